@@ -1,0 +1,184 @@
+// Where the elements of an array sit in one long row of memory.
+
+pub type Axis = i | j | k
+pub type Order = row_major | column_major
+
+// The number that counting starts from.
+pub type Origin = Int where 0 <= it <= 1
+
+// The arrays are small enough to draw, and to count by eye.
+pub type Length = Int where 1 <= it <= 7
+pub type Index = Int where 0 <= it <= 7
+
+// An array with two dimensions has no k, and neither do its elements.
+pub data Shape { i: Length, j: Length, k: Length? = none }
+
+// An element is named by its indices, as they're written in a program.
+pub data Element { i: Index, j: Index, k: Index? = none }
+
+pub data Layout { shape: Shape, order: Order, first_index: Origin, first_position: Origin = 0 }
+
+pub fn Shape.axes(self) -> List<Axis> {
+  if @k is none { [:i, :j] } else { [:i, :j, :k] }
+}
+
+pub fn Shape.length(self, axis: Axis) -> Length {
+  match axis {
+    :i => @i
+    :j => @j
+    :k => @k else 1
+  }
+}
+
+pub fn Shape.count(self) -> Int { @i * @j * @length(:k) }
+
+pub fn Element.moved(self, axis: Axis, index: Index) -> Element {
+  match axis {
+    :i => Element { ..self, i: index }
+    :j => Element { ..self, j: index }
+    :k => Element { ..self, k: index }
+  }
+}
+
+// The axes, from the one whose index changes least often in memory to the one that changes most.
+pub fn Layout.slowest_first(self) -> List<Axis> {
+  match @order {
+    :row_major => @shape.axes()
+    :column_major => @shape.axes().reversed()
+  }
+}
+
+// How far one step along an axis moves through memory.
+pub fn Layout.stride(self, axis: Axis) -> Int {
+  match (@order, axis) {
+    (:row_major, :i) => @shape.j * @shape.length(:k)
+    (:row_major, :j) => @shape.length(:k)
+    (:row_major, :k) => 1
+    (:column_major, :i) => 1
+    (:column_major, :j) => @shape.i
+    (:column_major, :k) => @shape.i * @shape.j
+  }
+}
+
+pub fn Layout.index(self, element: Element, axis: Axis) -> Index {
+  match axis {
+    :i => element.i
+    :j => element.j
+    :k => element.k else @first_index
+  }
+}
+
+// How many steps an element is from the start of an axis.
+pub fn Layout.steps(self, element: Element, axis: Axis) -> Int {
+  @index(element, axis) - @first_index
+}
+
+pub fn Layout.has(self, element: Element) -> Bool {
+  (element.k is none) == (@shape.k is none)
+    and 0 <= @steps(element, :i) < @shape.i
+    and 0 <= @steps(element, :j) < @shape.j
+    and 0 <= @steps(element, :k) < @shape.length(:k)
+}
+
+pub fn Layout.has_position(self, position: Int) -> Bool {
+  @first_position <= position < @first_position + @shape.count()
+}
+
+pub fn Layout.positions(self) -> List<Int> {
+  List.filled_by(@shape.count(), offset => @first_position + offset)
+}
+
+// Like compiled code, this doesn't check bounds. Someone who has the wrong layout in mind doesn't
+// either, and the drill has to follow their arithmetic.
+pub fn Layout.position_of(self, element: Element) -> Int {
+  @first_position
+    + @steps(element, :i) * @stride(:i)
+    + @steps(element, :j) * @stride(:j)
+    + @steps(element, :k) * @stride(:k)
+}
+
+pub fn Layout.element_at(self, position: Int) -> Element {
+  require @has_position(position)
+
+  Element {
+    i: @index_at(position, :i),
+    j: @index_at(position, :j),
+    k: if @shape.k is none { none } else { @index_at(position, :k) },
+  }
+}
+
+fn Layout.index_at(self, position: Int, axis: Axis) -> Index {
+  require @has_position(position)
+
+  @first_index + (position - @first_position) / @stride(axis) % @shape.length(axis)
+}
+
+// All the elements, in the order that memory holds them.
+pub fn Layout.elements(self) -> List<Element> {
+  @positions().map(position => @element_at(position))
+}
+
+// The elements in the order that nested loops visit them. The outermost loop comes first.
+pub fn Layout.visits(self, loops: [Axis]) -> List<Element> {
+  @elements().sorted_by(element => loops.map(axis => @index(element, axis)))
+}
+
+pub proof fn every_element_has_a_position(layout: Layout, element: Element) {
+  require layout.has(element)
+  claim layout.has_position(layout.position_of(element))
+  claim layout.element_at(layout.position_of(element)) == element
+
+  (i, j, k) = (layout.steps(element, :i), layout.steps(element, :j), layout.steps(element, :k))
+  shape = layout.shape
+  match layout.order {
+    :row_major => digits_read_back(i, j, k, shape.i, shape.j, shape.length(:k))
+    :column_major => digits_read_back(k, j, i, shape.length(:k), shape.j, shape.i)
+  }
+}
+
+pub proof fn every_position_has_an_element(layout: Layout, position: Int) {
+  require layout.has_position(position)
+  claim layout.has(layout.element_at(position))
+  claim layout.position_of(layout.element_at(position)) == position
+
+  (shape, offset) = (layout.shape, position - layout.first_position)
+  match layout.order {
+    :row_major => digits_add_up(offset, shape.i, shape.j, shape.length(:k))
+    :column_major => digits_add_up(offset, shape.length(:k), shape.j, shape.i)
+  }
+}
+
+pub proof fn no_position_is_shared(layout: Layout, a: Element, b: Element) {
+  require layout.has(a) and layout.has(b) and a != b
+  claim layout.position_of(a) != layout.position_of(b)
+
+  every_element_has_a_position(layout, a)
+  every_element_has_a_position(layout, b)
+}
+
+// An offset is a number with three digits, x, y and z, whose bases are the lengths a, b and c.
+proof fn digits_read_back(x: Int, y: Int, z: Int, a: Int, b: Int, c: Int) {
+  require 0 <= x < a and 0 <= y < b and 0 <= z < c
+
+  spec offset = x * (b * c) + y * c + z
+  claim 0 <= offset < a * b * c
+  claim offset / (b * c) % a == x and offset / c % b == y and offset % c == z
+
+  divides(offset, c, x * b + y, z)
+  divides(x * b + y, b, x, y)
+  divides(offset, b * c, x, y * c + z)
+}
+
+proof fn digits_add_up(offset: Int, a: Int, b: Int, c: Int) {
+  require a > 0 and b > 0 and c > 0 and 0 <= offset < a * b * c
+  claim offset == offset / (b * c) % a * (b * c) + offset / c % b * c + offset % c
+
+  (x, y, z) = (offset / c / b, offset / c % b, offset % c)
+  prove offset == x * (b * c) + y * c + z
+  digits_read_back(x, y, z, a, b, c)
+}
+
+proof fn divides(number: Int, divisor: Int, quotient: Int, remainder: Int) {
+  require number == quotient * divisor + remainder and quotient >= 0 and 0 <= remainder < divisor
+  claim number / divisor == quotient and number % divisor == remainder
+}
