@@ -1,0 +1,89 @@
+// A question, and the answer that each convention gives to it.
+import ./convention { Convention, Extents }
+import ./layout { Axis, Element, Layout }
+
+pub type Kind = locate | slice | loops
+
+// A slice runs the whole length of one axis, through an element.
+pub type Request = locate(Element) | slice(through: Element, along: Axis) | loops
+
+// Positions are in rising order, and the outermost loop comes first.
+pub type Answer = positions(List<Int>) | loops(List<Axis>)
+
+pub data Question { extents: Extents, stated: Convention, request: Request }
+
+pub fn Question.layout(self) -> Layout { @stated.layout(@extents) }
+
+pub fn Question.kind(self) -> Kind {
+  match @request {
+    :locate(_) => :locate
+    :slice(_, _) => :slice
+    :loops => :loops
+  }
+}
+
+// The elements that someone who follows a convention looks for. The page says how many to find, so
+// that number doesn't depend on the convention.
+pub fn Question.targets_under(self, reading: Convention) -> List<Element> {
+  match @request {
+    :locate(element) => [element]
+    :slice(through, along) => List.filled_by(
+      @layout().shape.length(along),
+      step => through.moved(along, reading.first_index + step),
+    )
+    :loops => []
+  }
+}
+
+pub fn Question.targets(self) -> List<Element> { @targets_under(@stated) }
+
+pub fn Question.answer_under(self, reading: Convention) -> Answer {
+  imagined = reading.layout(@extents)
+  if @request is :loops { return :loops(imagined.slowest_first()) }
+  :positions(@targets_under(reading).map(element => imagined.position_of(element)))
+}
+
+pub fn Question.right_answer(self) -> Answer { @answer_under(@stated) }
+
+// Whether all that's asked for is inside the array, as a convention has it.
+pub fn Question.makes_sense_under(self, reading: Convention) -> Bool {
+  @targets_under(reading).all(element => reading.layout(@extents).has(element))
+}
+
+// Whether an answer is a complete one that the page lets someone give.
+pub fn Question.accepts(self, answer: Answer) -> Bool {
+  stored = @layout()
+  match (@request, answer) {
+    (:loops, :loops(axes)) => axes.sorted_by(axis => Int(axis)) == stored.shape.axes()
+    (:locate(_) | :slice(_, _), :positions(picked)) => picked.size == @targets().size
+      and picked == stored.positions().filter(position => picked.has(position))
+    else => false
+  }
+}
+
+// Whether someone who follows the suspected convention, or just some parts of it, is sure to get
+// this question wrong.
+pub fn Question.exposes(self, suspected: Convention) -> Bool {
+  right = @right_answer()
+  @answer_under(suspected) != right and convention.all.all(blend => {
+    blend == @stated or not blend.is_blend_of(@stated, suspected) or @answer_under(blend) != right
+  })
+}
+
+pub proof fn no_part_of_a_mix_up_gets_through(
+  question: Question,
+  suspected: Convention,
+  blend: Convention,
+) {
+  require question.exposes(suspected) and blend != question.stated
+
+  spec stated = question.stated
+  claim if [stated.order, suspected.order].has(blend.order)
+      and [stated.first_index, suspected.first_index].has(blend.first_index)
+      and [stated.first_position, suspected.first_position].has(blend.first_position)
+      and [stated.sizing, suspected.sizing].has(blend.sizing) {
+    question.answer_under(blend) != question.right_answer()
+  }
+
+  convention.none_is_left_out(blend)
+}

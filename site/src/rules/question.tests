@@ -1,0 +1,56 @@
+import ./convention { c, fortran }
+
+const three_by_five = Extents { first: 3, second: 5 }
+const column_major = Convention { ..c, order: :column_major }
+
+fn locate(i: layout.Index, j: layout.Index) -> Question {
+  Question { extents: three_by_five, stated: c, request: :locate(Element { i, j }) }
+}
+
+test "an element's position under each convention" {
+  question = locate(2, 1)
+  expect question.right_answer() == :positions([11])
+  expect question.answer_under(column_major) == :positions([5])
+  expect question.answer_under(fortran) == :positions([1])
+  expect question.answer_under(Convention { ..c, first_position: 1 }) == :positions([12])
+  expect question.answer_under(Convention { ..c, sizing: :reversed }) == :positions([7])
+  expect question.answer_under(Convention { ..c, sizing: :one_shorter }) == :positions([9])
+  expect question.answer_under(Convention { ..c, sizing: :one_longer }) == :positions([13])
+}
+
+test "a slice starts from the reader's first index, and keeps its length" {
+  question = Question { ..locate(0, 0), request: :slice(Element { i: 0, j: 2 }, :i) }
+  expect question.right_answer() == :positions([2, 7, 12])
+  expect question.answer_under(column_major) == :positions([6, 7, 8])
+  expect question.answer_under(Convention { ..c, first_index: 1 }) == :positions([1, 6, 11])
+  expect question.answer_under(Convention { ..c, sizing: :one_shorter }) == :positions([2, 6, 10])
+  expect question.accepts(:positions([0, 1, 14]))
+  expect not question.accepts(:positions([0, 1]))
+  expect not question.accepts(:positions([0, 1, 1]))
+  expect not question.accepts(:positions([0, 1, 15]))
+}
+
+test "the order of loops can expose swapped axes, but not a wrong origin" {
+  question = Question { extents: Extents { ..three_by_five, third: 2 }, stated: c, request: :loops }
+  expect question.right_answer() == :loops([:i, :j, :k])
+  expect question.answer_under(fortran) == :loops([:k, :j, :i])
+  expect question.exposes(column_major) and not question.exposes(fortran)
+  expect question.accepts(:loops([:j, :k, :i])) and not question.accepts(:loops([:j, :j, :i]))
+}
+
+test "the corners and the middle of an array hide swapped axes" {
+  expect not locate(0, 0).exposes(column_major)
+  expect not locate(1, 2).exposes(column_major)
+  expect not locate(2, 4).exposes(column_major)
+  expect locate(2, 1).exposes(column_major)
+}
+
+test "the first row hides a miscounted stride, even beside a mistake that shows" {
+  expect not locate(0, 3).exposes(Convention { ..c, sizing: :one_longer })
+  expect not locate(0, 3).exposes(Convention { ..c, sizing: :one_longer, first_position: 1 })
+}
+
+test "two mistakes can cancel out" {
+  expect not locate(1, 3).exposes(Convention { ..c, sizing: :one_shorter, first_position: 1 })
+  expect locate(2, 3).exposes(Convention { ..c, sizing: :one_shorter, first_position: 1 })
+}
