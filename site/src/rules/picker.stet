@@ -1,0 +1,118 @@
+// Choosing questions that a mix-up can't get right by luck.
+import random
+import ./convention { Convention, Extents }
+import ./layout { Layout }
+import ./question { Answer, Kind, Question, Request }
+
+// A row of memory that's any longer is hard to read across a screen.
+const most_elements = 36
+
+// The sharpest of this many questions is asked. A longer list would always give the same few.
+const shortlist_size = 12
+
+pub type Dimensions = Int where 2 <= it <= 3
+pub data Topic { kind: Kind, dimensions: Dimensions, stated: Convention }
+
+// A question for when nothing is suspected, so it looks out for every mistake that it can.
+pub fn lesson(topic: Topic, seen: [Question], seed: Int) -> Question {
+  suspects = single_mistakes(topic.stated)
+    .filter(mistake => { topic.kind != :loops or mistake.order != topic.stated.order })
+
+  choose(topic, seen, seed, candidate => suspects.all(suspect => candidate.exposes(suspect)))
+    else panic("no question suits this lesson")
+}
+
+// A question that tells the stated convention from the suspected one. Some topics can't, as loops
+// say nothing about origins, and then it asks for an element.
+pub fn diagnostic(topic: Topic, suspected: Convention, seen: [Question], seed: Int) -> Question {
+  require suspected != topic.stated
+  claim result.stated == topic.stated and result.exposes(suspected)
+
+  for tried in [
+    topic,
+    Topic { ..topic, kind: :locate },
+    Topic { ..topic, kind: :locate, dimensions: 2 },
+  ] {
+    if choose(tried, seen, seed, candidate => can_catch(candidate, suspected)) is some(found) {
+      return found
+    }
+  }
+
+  panic("no question tells these conventions apart")
+}
+
+// The suspected answer has to be one that can be given, or the page would give the mistake away.
+fn can_catch(candidate: Question, suspected: Convention) -> Bool {
+  candidate.makes_sense_under(suspected)
+    and candidate.accepts(candidate.answer_under(suspected))
+    and candidate.exposes(suspected)
+}
+
+fn choose(
+  topic: Topic,
+  seen: [Question],
+  seed: Int,
+  is_suitable: pure fn(Question) -> Bool,
+) -> Question? {
+  claim if result is some(chosen) { chosen.stated == topic.stated and is_suitable(chosen) }
+
+  var rng = random.new(seed), pool = shapes_and_requests(topic), shortlist = List<Question>()
+  rng.shuffle(edit pool)
+  for (extents, request) in pool {
+    candidate = Question { extents, stated: topic.stated, request }
+    if is_suitable(candidate) { shortlist.push(candidate) }
+    if shortlist.size == shortlist_size { break }
+  }
+
+  shortlist.max_by(candidate => (not seen.has(candidate), sharpness(candidate)))
+}
+
+// How many different wrong answers the single mistakes lead to.
+fn sharpness(candidate: Question) -> Int {
+  answers = single_mistakes(candidate.stated).map(mistake => candidate.answer_under(mistake))
+  Set.of(answers.filter(answer => candidate.accepts(answer))).size
+}
+
+fn single_mistakes(stated: Convention) -> List<Convention> {
+  convention.all.filter(other => other.differences(stated).size == 1)
+}
+
+fn shapes_and_requests(topic: Topic) -> List<(Extents, Request)> {
+  all_extents(topic.dimensions)
+    .filter(extents => is_worth_drawing(topic.stated.layout(extents)))
+    .flat_map(extents => {
+      requests(topic.kind, topic.stated.layout(extents)).map(request => (extents, request))
+    })
+}
+
+fn all_extents(dimensions: Dimensions) -> List<Extents> {
+  var found = List<Extents>()
+  for first in 2..=6 {
+    for second in 2..=6 {
+      if dimensions == 2 {
+        found.push(Extents { first, second })
+      } else {
+        for third in 2..=4 { found.push(Extents { first, second, third }) }
+      }
+    }
+  }
+
+  found
+}
+
+fn is_worth_drawing(stored: Layout) -> Bool {
+  shape = stored.shape
+  12 <= shape.count() <= most_elements and shape.axes().all(axis => shape.length(axis) > 1)
+}
+
+fn requests(kind: Kind, stored: Layout) -> List<Request> {
+  match kind {
+    :locate => stored.elements().map(element => Request.locate(element))
+    :slice => stored.elements().flat_map(start => {
+      stored.shape.axes()
+        .filter(axis => stored.steps(start, axis) == 0)
+        .map(axis => Request.slice(start, axis))
+    })
+    :loops => [:loops]
+  }
+}

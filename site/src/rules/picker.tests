@@ -1,0 +1,39 @@
+import ./convention { c, fortran }
+
+fn is_answerable(asked: Question) -> Bool {
+  asked.makes_sense_under(asked.stated) and asked.accepts(asked.right_answer())
+}
+
+// This is the topic that `diagnostic` falls back on, and the seed only changes the order of its
+// search. So this test shows that it never gives up.
+test "any two conventions can be told apart" {
+  stated = convention.all[each(0..32)]
+  for suspected in convention.all.filter(other => other != stated) {
+    asked = diagnostic(Topic { kind: :locate, dimensions: 2, stated }, suspected, [], 1)
+    expect is_answerable(asked) and asked.accepts(asked.answer_under(suspected))
+  }
+}
+
+test "every lesson has a question on its own topic" {
+  topic = Topic {
+    kind: each(Kind.locate, Kind.slice, Kind.loops),
+    dimensions: each(2, 3),
+    stated: each(c, fortran),
+  }
+
+  asked = lesson(topic, [], each(0..5))
+  expect asked.kind() == topic.kind and asked.stated == topic.stated and is_answerable(asked)
+  expect asked.layout().shape.axes().size == topic.dimensions
+}
+
+test "loops are used to follow up swapped axes, but not a wrong origin" {
+  topic = Topic { kind: :loops, dimensions: 3, stated: c }
+  expect diagnostic(topic, Convention { ..c, order: :column_major }, [], 1).kind() == :loops
+  expect diagnostic(topic, Convention { ..c, first_index: 1 }, [], 1).kind() == :locate
+}
+
+test "a question that has been seen gives way to a new one" {
+  topic = Topic { kind: :slice, dimensions: 2, stated: c }
+  first = lesson(topic, [], 7)
+  expect lesson(topic, [first], 7) != first
+}
