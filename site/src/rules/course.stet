@@ -1,0 +1,28 @@
+// The lessons that a drill goes through when nothing goes wrong.
+import ./convention { Convention, c, fortran }
+import ./picker { Dimensions, Topic }
+import ./question { Kind }
+
+pub type Course = both | c_only | fortran_only
+
+// A stage has one lesson of each kind.
+pub data Stage { stated: Convention, dimensions: Dimensions }
+
+pub fn Course.stages(self) -> List<Stage> {
+  languages: List<Convention> = match self {
+    :both => [c, fortran]
+    :c_only => [c]
+    :fortran_only => [fortran]
+  }
+
+  languages.map(stated => Stage { stated, dimensions: 2 })
+    + languages.map(stated => Stage { stated, dimensions: 3 })
+}
+
+pub fn Course.lessons(self) -> List<Topic> {
+  @stages().flat_map(stage => {
+    Kind.all.map(kind => Topic { kind, dimensions: stage.dimensions, stated: stage.stated })
+  })
+}
+
+expect Course.all.map(course => course.lessons().size) == [12, 6, 6]

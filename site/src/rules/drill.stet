@@ -1,0 +1,130 @@
+// One person's way through a course, with a follow-up after each mix-up.
+import ./convention { Convention }
+import ./course { Course }
+import ./diagnosis { Verdict }
+import ./follow_up { FollowUp }
+import ./picker { Topic }
+import ./question { Answer, Question }
+
+pub type Phase = asking | answered | finished
+pub data Attempt { question: Question, answer: Answer, verdict: Verdict, is_lesson: Bool }
+
+pub type Drill {
+  pub readonly course: Course,
+  pub readonly question: Question,
+  pub readonly phase: Phase = :asking,
+  pub readonly attempts: List<Attempt> = [],
+  pub readonly follow_up: FollowUp? = none,
+  // A mix-up that's found during a follow-up waits until that one is over.
+  pub readonly waiting: List<FollowUp> = [],
+  pub readonly closed: List<FollowUp> = [],
+}
+  // A follow-up's question is in the convention whose turn it is, and exposes the other one.
+  claim if @follow_up is some(current) {
+    @question.stated == current.stating() and @question.exposes(current.rival())
+  }
+  claim every next in @waiting { next.turn == 0 and next.streak == 0 }
+
+pub fn Drill.new(course: Course, seed: Int) -> Drill {
+  Drill { course, question: picker.lesson(course.lessons()[0], [], seed) }
+}
+
+// The attempt whose feedback is being read.
+pub fn Drill.reviewed(self) -> Attempt? {
+  if @phase == :answered { @attempts.last() } else { none }
+}
+
+pub fn Drill.lessons_answered(self) -> List<Attempt> {
+  @attempts.filter(attempt => attempt.is_lesson)
+}
+
+// A second answer to the same question is ignored, and so is one that's incomplete.
+pub fn Drill.submit(edit self, answer: Answer) {
+  spec is_taken = old @phase == :asking and old @question.accepts(answer)
+  claim if not is_taken { identical(self, old self) }
+
+  // A mix-up that's found is always followed up, now or later.
+  claim if is_taken and @attempts.last()?.verdict is some(:right_under(theirs)) {
+    @is_following(@question.stated, theirs)
+  }
+
+  // Nobody gets any closer to clearing a follow-up by answering in the wrong convention.
+  claim if is_taken
+      and @follow_up is some(current)
+      and answer == @question.answer_under(current.rival()) {
+    current.streak == 0
+  }
+
+  if @phase != :asking or not @question.accepts(answer) { return }
+  verdict = diagnosis.diagnose(@question, answer, suspected: @follow_up?.rival())
+  if edit @follow_up is some(current) {
+    current.streak = if verdict is :right { current.streak + 1 } else { 0 }
+  }
+
+  if verdict is :right_under(theirs) { @plan_follow_up(theirs) }
+  @attempts.push(Attempt { question: @question, answer, verdict, is_lesson: @follow_up is none })
+  @phase = :answered
+}
+
+fn Drill.is_following(self, a: Convention, b: Convention) -> Bool {
+  (@follow_up?.is_between(a, b) else false) or @waiting.any(next => next.is_between(a, b))
+}
+
+fn Drill.plan_follow_up(edit self, suspected: Convention) {
+  require suspected != @question.stated
+
+  if @is_following(@question.stated, suspected) { return }
+  dimensions = if @question.extents.third is none { 2 } else { 3 }
+  missed = Topic { kind: @question.kind(), dimensions, stated: @question.stated }
+  @waiting.push(FollowUp { missed, suspected })
+}
+
+// Goes on from the feedback to the next question.
+pub fn Drill.advance(edit self, seed: Int) {
+  claim if old @phase != :answered { identical(self, old self) }
+
+  // The question after a mix-up states the person's own convention.
+  claim if old @phase == :answered
+      and old @follow_up is none
+      and (old @waiting).first() is some(found) {
+    @follow_up == found and @question.stated == found.suspected
+  }
+
+  // From then on, the two conventions change places at each question.
+  claim if old @phase == :answered and old @follow_up is some(before) and not before.is_cleared() {
+    @question.stated == before.rival() and @follow_up?.rival() == old @question.stated
+  }
+
+  if @phase != :answered { return }
+  if @follow_up is some(current) and not current.is_cleared() {
+    @follow(FollowUp { ..current, turn: current.turn + 1 }, seed)
+  } else {
+    @move_on(seed)
+  }
+}
+
+pub fn Drill.skip_follow_up(edit self, seed: Int) {
+  if @follow_up is not none { @move_on(seed) }
+}
+
+// Ends any follow-up, and goes to the next one, or else to the next lesson, or else to the end.
+fn Drill.move_on(edit self, seed: Int) {
+  if @follow_up.take() is some(ended) { @closed.push(ended) }
+  if not @waiting.is_empty() {
+    next = @waiting.remove(0)
+    @follow(next, seed)
+  } else if @course.lessons().get(@lessons_answered().size) is some(topic) {
+    @question = picker.lesson(topic, @seen(), seed)
+    @phase = :asking
+  } else {
+    @phase = :finished
+  }
+}
+
+fn Drill.follow(edit self, next: FollowUp, seed: Int) {
+  @question = next.question(@seen(), seed)
+  @follow_up = next
+  @phase = :asking
+}
+
+fn Drill.seen(self) -> List<Question> { @attempts.map(attempt => attempt.question) }

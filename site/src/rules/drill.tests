@@ -1,0 +1,75 @@
+import ./convention { c }
+
+const column_major = Convention { ..c, order: :column_major }
+
+fn answer_as(edit drill: Drill, reading: Convention) {
+  drill.submit(drill.question.answer_under(reading))
+  expect drill.phase == :answered
+  drill.advance(drill.attempts.size)
+}
+
+fn answer_rightly(edit drill: Drill, times: Int) {
+  for _ in 0..times { answer_as(edit drill, drill.question.stated) }
+}
+
+fn conventions_stated(drill: Drill) -> List<Convention> { drill.seen().map(asked => asked.stated) }
+
+test "someone who makes no mistakes gets the twelve lessons and no more" {
+  var drill = Drill(:both, 1)
+  answer_rightly(edit drill, 12)
+  expect drill.phase == :finished and drill.closed.is_empty()
+  expect conventions_stated(drill) == Course.both.lessons().map(topic => topic.stated)
+}
+
+test "a mix-up is followed by its own convention and the stated one, in turn" {
+  var drill = Drill(:both, 1)
+  answer_as(edit drill, column_major)
+  answer_rightly(edit drill, 4)
+  expect conventions_stated(drill) == [c, column_major, c, column_major, c]
+  expect drill.follow_up is none and drill.closed.map(ended => ended.is_cleared()) == [true]
+  expect drill.lessons_answered().size == 1 and drill.question.kind() == :slice
+}
+
+test "someone who keeps to one convention never clears the follow-up" {
+  habit = each(c, column_major)
+  var drill = Drill(:both, 1)
+  answer_as(edit drill, column_major)
+  for _ in 0..20 { answer_as(edit drill, habit) }
+  expect drill.follow_up?.turn == 20 and drill.waiting.is_empty()
+}
+
+test "a second mix-up waits until the first follow-up is over" {
+  var drill = Drill(:both, 1)
+  answer_as(edit drill, column_major)
+  second = Convention { ..column_major, first_position: 1 }
+  answer_as(edit drill, second)
+  expect drill.question.stated == c
+  drill.skip_follow_up(1)
+  expect drill.question.stated == second
+  expect drill.closed.map(ended => ended.is_cleared()) == [false]
+}
+
+test "answering or going on twice does no more than doing it once" {
+  var drill = Drill(:both, 1)
+  drill.submit(drill.question.right_answer())
+  drill.submit(drill.question.answer_under(column_major))
+  drill.advance(1)
+  drill.advance(2)
+  expect drill.attempts.size == 1 and drill.question.kind() == :slice
+}
+
+test "after any run of guesses, right answers reach the end" {
+  seed = each(0..40)
+  var drill = Drill(Course.all[seed % 3], seed)
+  for step in 0..40 {
+    drill.submit(drill.question.answer_under(convention.all[(seed * 7 + step * 5) % 32]))
+    drill.advance(step)
+  }
+
+  for _ in 0..200 {
+    if drill.phase != :finished { answer_rightly(edit drill, 1) }
+  }
+
+  expect drill.phase == :finished and drill.closed.all(ended => ended.is_cleared())
+  expect drill.lessons_answered().size == drill.course.lessons().size
+}
