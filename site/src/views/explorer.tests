@@ -1,0 +1,57 @@
+import test_tabs { BrowserTab, css, open_tab, wait }
+
+with test_tabs
+
+fn open_explorer() -> BrowserTab { open_tab("/") }
+
+fn indices(tab: BrowserTab, axis: Str) -> Text { tab.texts(css(".index-{axis}")).join("") }
+
+test "the chosen element stays put while the conventions change its name and position" {
+  tab = open_explorer()
+  expect tab.texts(css("h2, .sum")) == ["A[2][1] is at position 11", "2 × 5 + 1 = 11"]
+  expect indices(tab, "i") == "000001111122222" and indices(tab, "j") == "012340123401234"
+  place = tab.attribute(css(".bead.is-chosen"), "transform")
+  expect place == "translate(130 178)"
+
+  tab.click("Column-major")
+  tab.click("From 1")
+  expect tab.texts(css("h2, .sum")) == ["A(3,2) is at position 5", "(2 − 1) × 3 + (3 − 1) = 5"]
+  expect indices(tab, "i") == "123123123123123" and indices(tab, "j") == "111222333444555"
+  expect tab.texts(css(".tick-i")) == ["1", "2", "3"]
+  expect tab.texts(css(".tick-j")) == ["1", "2", "3", "4", "5"]
+  expect tab.texts(css(".bead.is-chosen")) == ["5"]
+  expect tab.attribute(css(".bead.is-chosen"), "transform") == place
+  expect tab.count(css(".thread")) == 5 and tab.count(css(".thread.jump")) == 1
+}
+
+test "three dimensions have three strides" {
+  tab = open_explorer()
+  tab.click("3D")
+  tab.click("Position 20, A[1][2][2]")
+  expect tab.texts(css(".sum")) == ["1 × 12 + 2 × 3 + 2 = 20"]
+  expect tab.is_visible("Strides: 12 for i, 3 for j, 1 for k")
+  expect tab.texts(css(".tick-k")) == ["k = 0", "k = 1", "k = 2"]
+}
+
+test "a walk stops at the end, even if the array shrinks on the way" {
+  tab = open_explorer()
+  tab.click("Walk through memory")
+  wait(step_time * 9 + 10ms)
+  expect tab.texts(css("h2")) == ["A[1][4] is at position 9"]
+  tab.type("Length of j", "2")
+  expect tab.texts(css("h2")) == ["A[1][1] is at position 3"]
+  wait(10s)
+  expect tab.texts(css("h2")) == ["A[2][1] is at position 5"]
+  expect tab.is_visible("Walk through memory")
+}
+
+test "picking a position ends a walk, and the arrow keys go on from there" {
+  tab = open_explorer()
+  tab.click("Walk through memory")
+  tab.click("Position 7, A[1][2]")
+  wait(2s)
+  expect tab.texts(css("h2")) == ["A[1][2] is at position 7"]
+  tab.press("right")
+  tab.press("enter")
+  expect tab.texts(css("h2")) == ["A[1][3] is at position 8"]
+}

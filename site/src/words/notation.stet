@@ -1,0 +1,46 @@
+// Writing arrays as programmers do. Each order and first index has a language that really uses it.
+import ../rules/layout { Axis, Element, Layout, Order, Origin, Shape }
+
+pub table Language | title: Str             | opening: Str | separator: Str | closing: Str {
+  c                | "C"                    | "A["         | "]["           | "]"
+  fortran          | "Fortran"              | "A("         | ","            | ")"
+  numpy            | "NumPy with order='F'" | "A["         | ","            | "]"
+  pascal           | "Pascal's array[1..n]" | "A["         | ","            | "]"
+}
+
+pub table language(order: Order, first_index: Origin) -> Language {
+  :row_major    | 0 => :c
+  :row_major    | _ => :pascal
+  :column_major | 0 => :numpy
+  :column_major | _ => :fortran
+}
+
+fn subscripted(stored: Layout, subscript: fn(Axis) -> Text) -> Text {
+  syntax = language(stored.order, stored.first_index)
+  subscripts = stored.shape.axes().map(axis => subscript(axis))
+  "{syntax.opening}{subscripts.join(syntax.separator)}{syntax.closing}"
+}
+
+pub fn element_name(stored: Layout, element: Element) -> Text {
+  subscripted(stored, axis => "{stored.index(element, axis)}")
+}
+
+pub fn shape_name(shape: Shape) -> Text {
+  shape.axes().map(axis => "{shape.length(axis)}").join(" × ")
+}
+
+// The sum that gives an element's position, as in "(3 − 1) × 4 + (2 − 1) = 9".
+pub fn working(stored: Layout, element: Element) -> Text {
+  var terms = stored.slowest_first().map(axis => {
+    (index, stride) = (stored.index(element, axis), stored.stride(axis))
+    steps = if stored.first_index == 0 { "{index}" } else { "({index} − 1)" }
+    if stride == 1 { steps } else { "{steps} × {stride}" }
+  })
+
+  if stored.first_position == 1 { terms.insert(0, "1") }
+  "{terms.join(" + ")} = {stored.position_of(element)}"
+}
+
+pub fn strides(stored: Layout) -> Text {
+  stored.shape.axes().map(axis => "{stored.stride(axis)} for {axis.name}").join(", ")
+}
