@@ -18,6 +18,8 @@ h1 { font-size: 1.6rem; }
 h2 { font: 700 2rem/1.25 var(--font-heading); letter-spacing: 0; }
 h2 code { padding: 0; background: none; font-size: 0.9em; color: var(--primary-text); white-space: nowrap; }
 
+[role="tabpanel"] { display: grid; grid-template-columns: minmax(0, 1fr); gap: 0.75rem; padding: 0; }
+
 /* A board has its words on the left, the array on the right, and memory across the bottom. */
 .board {
   display: grid;

@@ -1,5 +1,14 @@
 // A drill on where the elements of an array sit in memory.
+import widgets/tabs
 import ./views/explorer { Explorer }
+import ./views/question_board { QuestionBoard }
+
+table Mode | title: Str {
+  drill    | "Drill"
+  explore  | "Explore"
+}
+
+var mode = Mode.drill
 
 view Page() {
   <main>
@@ -8,7 +17,21 @@ view Page() {
         <h1>"Walking Through an Array"</h1>
         <p>"An array has many dimensions, but memory has only one."</p>
       </hgroup>
+      <tabs.Tabs
+        id="modes"
+        aria-label="Mode"
+        items={Mode.all}
+        selected={@mode}
+        on.select={@mode = value}
+      >
+        view label(tab) { {tab.title} }
+      </tabs.Tabs>
     </header>
-    <Explorer/>
+    <tabs.Panel id="modes">
+      match @mode {
+        :drill => <QuestionBoard/>
+        :explore => <Explorer/>
+      }
+    </tabs.Panel>
   </main>
 }

@@ -12,6 +12,10 @@ pub type Answer = positions(List<Int>) | loops(List<Axis>)
 
 pub data Question { extents: Extents, stated: Convention, request: Request }
 
+pub fn Answer.picked(self) -> List<Int> {
+  if self is :positions(positions) { positions } else { [] }
+}
+
 pub fn Question.layout(self) -> Layout { @stated.layout(@extents) }
 
 pub fn Question.kind(self) -> Kind {
@@ -48,6 +52,21 @@ pub fn Question.right_answer(self) -> Answer { @answer_under(@stated) }
 // Whether all that's asked for is inside the array, as a convention has it.
 pub fn Question.makes_sense_under(self, reading: Convention) -> Bool {
   @targets_under(reading).all(element => reading.layout(@extents).has(element))
+}
+
+// What the page shows before anything has been picked or moved. The loops start in an order that
+// only depends on the size, so it's no hint.
+pub fn Question.blank_answer(self) -> Answer {
+  if @request is not :loops { return :positions([]) }
+  if @extents.third is not none { return :loops([:j, :i, :k]) }
+  :loops(if @extents.first < @extents.second { [:i, :j] } else { [:j, :i] })
+}
+
+// The answer after a click on a position. Where only one is wanted, it replaces the last.
+pub fn Question.toggled(self, answer: Answer, position: Int) -> Answer {
+  picked = answer.picked()
+  if picked.has(position) { return :positions(picked.filter(other => other != position)) }
+  :positions(if @request is :locate(_) { [position] } else { (picked + [position]).sorted() })
 }
 
 // Whether an answer is a complete one that the page lets someone give.

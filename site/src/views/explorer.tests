@@ -2,7 +2,11 @@ import test_tabs { BrowserTab, css, open_tab, wait }
 
 with test_tabs
 
-fn open_explorer() -> BrowserTab { open_tab("/") }
+fn open_explorer() -> BrowserTab {
+  tab = open_tab("/")
+  tab.click("Explore")
+  tab
+}
 
 fn indices(tab: BrowserTab, axis: Str) -> Text { tab.texts(css(".index-{axis}")).join("") }
 

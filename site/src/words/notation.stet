@@ -25,6 +25,30 @@ pub fn element_name(stored: Layout, element: Element) -> Text {
   subscripted(stored, axis => "{stored.index(element, axis)}")
 }
 
+pub fn slice_name(stored: Layout, through: Element, along: Axis) -> Text {
+  subscripted(stored, axis => if axis == along { ":" } else { "{stored.index(through, axis)}" })
+}
+
+pub fn loop_header(stored: Layout, axis: Axis) -> Text {
+  (name, length) = (axis.name, stored.shape.length(axis))
+  match language(stored.order, stored.first_index) {
+    :c => "for ({name} = 0; {name} < {length}; {name}++)"
+    :fortran => "do {name} = 1, {length}"
+    :numpy => "for {name} in range({length}):"
+    :pascal => "for {name} := 1 to {length} do"
+  }
+}
+
+pub fn loop_body(stored: Layout) -> Text {
+  element = subscripted(stored, axis => axis.name)
+  match language(stored.order, stored.first_index) {
+    :c => "total += {element};"
+    :fortran => "total = total + {element}"
+    :numpy => "total += {element}"
+    :pascal => "total := total + {element};"
+  }
+}
+
 pub fn shape_name(shape: Shape) -> Text {
   shape.axes().map(axis => "{shape.length(axis)}").join(" × ")
 }

@@ -1,0 +1,66 @@
+// A learner for the page tests. It only knows what's on the screen, and works out its answers by
+// writing the array out in full, with none of the page's rules.
+import test_tabs { BrowserTab, css }
+
+pub type Habit = careful | swaps_axes | numbers_memory_from_one
+
+pub fn stated_facts(tab: BrowserTab) -> List<Text> { tab.texts(css(".facts strong")) }
+
+pub fn click_positions(tab: BrowserTab, positions: [Int]) {
+  for position in positions { tab.click("Position {position}") }
+}
+
+// Moves each loop to the top with the keys, starting with the one that's to be innermost.
+pub fn order_loops(tab: BrowserTab, outermost_first: [Str]) {
+  for name in outermost_first.reversed() {
+    tab.press_in(css(".nest button[aria-label*='over {name}']"), "space")
+    for key in ["up", "up", "space"] { tab.press(key) }
+  }
+}
+
+pub fn answer(tab: BrowserTab, habit: Habit = :careful) {
+  [order, first_index, size, first_position] = stated_facts(tab) else panic("a fact is missing")
+  is_row_major = (order == "Row-major") != (habit == :swaps_axes)
+  if tab.texts(css("h2 code")).first() is some(name) {
+    wanted = name.bytes.filter(byte => byte.is_digit() or byte == ':')
+    memory = written_out(lengths(size), digits(first_index)[0], is_row_major)
+    start = if habit == :numbers_memory_from_one { 1 } else { digits(first_position)[0] }
+    for offset, indices in memory {
+      if is_wanted(indices, wanted) { click_positions(tab, [start + offset]) }
+    }
+  } else {
+    names = ["i", "j", "k"][..lengths(size).size]
+    if is_row_major { order_loops(tab, names) } else { order_loops(tab, names.reversed()) }
+  }
+
+  tab.click("Check")
+}
+
+fn digits(text: Str) -> List<Int> {
+  text.bytes.filter_map(byte => byte.to_digit(10).map(digit => Int(digit)))
+}
+
+fn lengths(size: Str) -> List<Int> {
+  written = digits(size)
+  if size.ends_with("reversed") { return written.reversed() }
+  if size.ends_with("mesh points") { return written.map(length => length - 1) }
+  if size.ends_with("mesh cells") { return written.map(length => length + 1) }
+  written
+}
+
+fn written_out(axis_lengths: [Int], first: Int, is_row_major: Bool) -> List<List<Int>> {
+  var memory: List<List<Int>> = [[]]
+  for length in axis_lengths {
+    memory = memory.flat_map(start => List.filled_by(length, step => start + [first + step]))
+  }
+
+  if is_row_major { memory } else { memory.sorted_by(indices => indices.reversed()) }
+}
+
+fn is_wanted(indices: [Int], wanted: [u8]) -> Bool {
+  for at, subscript in wanted {
+    if subscript.to_digit(10) is some(digit) and Int(digit) != indices[at] { return false }
+  }
+
+  true
+}

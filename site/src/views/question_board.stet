@@ -1,0 +1,112 @@
+// One question, with its conventions, its array and its memory.
+import ../rules/convention { Part }
+import ../rules/question { Question }
+import ../session
+import ../words/facts
+import ../words/notation
+import ./array_picture { ArrayPicture }
+import ./loop_nest { LoopNest }
+import ./marks { Marks }
+import ./memory_row { MemoryRow }
+
+pub view QuestionBoard() {
+  live asked = session.current.question
+  live stored = @asked.layout()
+  live is_answered = session.current.reviewed() is not none
+  live marks = Marks {
+    chosen: session.draft.picked(),
+    right: if @is_answered { @asked.right_answer().picked() } else { [] },
+  }
+
+  <article class="board">
+    <div class="brief">
+      <Prompt asked={@asked}/>
+      <Facts asked={@asked}/>
+      if session.draft is :loops(loops) {
+        <LoopNest
+          stored={@stored}
+          loops={loops}
+          is_locked={@is_answered}
+          on.reorder={session.enter(:loops(value))}
+        />
+      }
+    </div>
+    <ArrayPicture
+      stored={@stored}
+      marks={@marks}
+      is_revealed={@is_answered}
+      thread={if @is_answered { @stored.elements() } else { [] }}
+    />
+    <section class="whole">
+      <h3 class="eyebrow">"Memory, one long row"</h3>
+      <MemoryRow
+        stored={@stored}
+        marks={@marks}
+        is_revealed={@is_answered}
+        is_locked={@is_answered or @asked.request is :loops}
+        on.pick={session.enter(@asked.toggled(session.draft, value))}
+      />
+    </section>
+    if @is_answered {
+      <button class="primary" on.click={session.next()}>"Continue"</button>
+    } else {
+      <CheckBar asked={@asked}/>
+    }
+  </article>
+}
+
+view Prompt(asked: Question) {
+  stored = asked.layout()
+
+  <hgroup id="prompt" tabindex="-1">
+    match asked.request {
+      :locate(element) => {
+        <h2>"Where is " <code>{notation.element_name(stored, element)}</code> "?"</h2>
+        <p>"Click the position in memory that holds this element."</p>
+      }
+      :slice(through, along) => {
+        <h2>
+          "Where is the slice " <code>{notation.slice_name(stored, through, along)}</code> "?"
+        </h2>
+        <p>
+          "The colon stands for every {along.name}. Click all {asked.targets().size} positions in memory."
+        </p>
+      }
+      :loops => {
+        <h2>"Which loop goes inside?"</h2>
+        <p>"Drag the loops into the order that reads memory consecutively."</p>
+      }
+    }
+  </hgroup>
+}
+
+view Facts(asked: Question) {
+  <dl class="facts">
+    for part in [Part.order, :first_index, :sizing, :first_position] key part {
+      fact = facts.fact(asked.stated, asked.extents, part)
+      <div>
+        <dt class="eyebrow">{fact.label}</dt>
+        <dd><strong>{fact.value}</strong><small>{fact.detail}</small></dd>
+      </div>
+    }
+  </dl>
+}
+
+view CheckBar(asked: Question) {
+  (picked, wanted) = (session.draft.picked().size, asked.targets().size)
+
+  <footer class="whole row">
+    <button class="primary" disabled={not asked.accepts(session.draft)} on.click={session.check()}>
+      "Check"
+    </button>
+    <p class="muted tally" role="status">
+      if asked.request is :loops {
+        "The top loop is the outermost."
+      } else if picked > wanted {
+        "That's {picked - wanted} too many. Click a position again to let it go."
+      } else {
+        "{picked} of {wanted} picked"
+      }
+    </p>
+  </footer>
+}
