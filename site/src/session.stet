@@ -1,20 +1,35 @@
-// The drill that's under way, and the answer that's being put together.
+// The drill that's under way, which is saved in the browser, and the answer that's being put
+// together, which isn't.
+import storage
 import ./rules/drill { Drill }
 import ./rules/question { Answer }
 
-pub var current = Drill(:both, new_seed())
-
+var first_drill = Drill(:both, new_seed())
 var entered: Answer? = none
 
+live saved = storage.slot("drill", @first_drill, on.outside_change: @entered = none)
+
+pub live current = @saved.value
 pub live draft = @current.reviewed()?.answer else @entered else @current.question.blank_answer()
 
 fn new_seed() -> Int { Random.below(1_000_000_000) }
 
 pub fn enter(answer: Answer) { @entered = answer }
 
-pub fn check() { @current.submit(@draft) }
+pub fn check() {
+  (asked, answer) = (@current.question, @draft)
+
+  // Another tab may have gone on to a different question.
+  @saved.change(it => if it.question == asked { it.submit(answer) })
+}
 
 pub fn next() {
+  seed = new_seed()
+  @saved.change(it => it.advance(seed))
+  show_question()
+}
+
+fn show_question() {
   @entered = none
-  @current.advance(new_seed())
+  Window.focus("prompt")
 }

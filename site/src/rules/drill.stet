@@ -1,4 +1,5 @@
 // One person's way through a course, with a follow-up after each mix-up.
+import json { Json }
 import ./convention { Convention }
 import ./course { Course }
 import ./diagnosis { Verdict }
@@ -24,6 +25,9 @@ pub type Drill {
     @question.stated == current.stating() and @question.exposes(current.rival())
   }
   claim every next in @waiting { next.turn == 0 and next.streak == 0 }
+  claim if @phase == :answered { not @attempts.is_empty() }
+
+pub Drill is Json
 
 pub fn Drill.new(course: Course, seed: Int) -> Drill {
   Drill { course, question: picker.lesson(course.lessons()[0], [], seed) }
