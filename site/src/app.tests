@@ -16,7 +16,7 @@ test "each question states enough to be answered from the screen alone" {
     expect learner.stated_facts(tab)[..2] == expected
     expect tab.count(css(".bead, .indices, .thread")) == 0
     learner.answer(tab)
-    expect tab.count(css(".is-wrong")) == 0 and tab.count(css(".bead")) >= 12
+    expect tab.is_visible("Right.") and tab.count(css(".bead")) >= 12
     tab.click("Continue")
   }
 }

@@ -2,7 +2,7 @@
 import ../rules/layout { Element, Layout }
 import ../words/notation
 import ./geometry { margin, middle, pitch }
-import ./marks { Marks }
+import ./marks { Mark, Marks }
 
 // `thread` has the elements to join up, in order. A click is only a shortcut, since the row of
 // memory has a button for each element.
@@ -26,8 +26,10 @@ pub view ArrayPicture(
     for position in stored.positions() {
       element = stored.element_at(position)
       at = geometry.center(stored, element)
+      // Before the answer, a mark would tell someone which element they had picked.
+      mark: Mark = if is_revealed { marks.at(position) } else { :unmarked }
       <rect
-        class="cell tinted is-{marks.at(position).name}"
+        class="cell tinted is-{mark.name}"
         style.--row="{stored.steps(element, :i)}"
         x={at.x - 21}
         y={at.y - 21}

@@ -5,6 +5,7 @@ import ../session
 import ../words/facts
 import ../words/notation
 import ./array_picture { ArrayPicture }
+import ./feedback { Feedback }
 import ./loop_nest { LoopNest }
 import ./marks { Marks }
 import ./memory_row { MemoryRow }
@@ -47,8 +48,8 @@ pub view QuestionBoard() {
         on.pick={session.enter(@asked.toggled(session.draft, value))}
       />
     </section>
-    if @is_answered {
-      <button class="primary" on.click={session.next()}>"Continue"</button>
+    if session.current.reviewed() is some(attempt) {
+      <Feedback attempt={attempt} on.next={session.next()}/>
     } else {
       <CheckBar asked={@asked}/>
     }

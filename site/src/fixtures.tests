@@ -1,0 +1,36 @@
+// Pages that open on a chosen question, so that a test's answers can be worked out by hand.
+import json
+import test_tabs { BrowserTab, open_tab }
+import ./rules/convention { Extents, c, fortran }
+import ./rules/course { Course }
+import ./rules/layout { Element }
+import ./rules/question { Question }
+
+// A[2][1] of a 3 × 5 array is at position 11.
+pub const element_in_c = Question {
+  extents: Extents { first: 3, second: 5 },
+  stated: c,
+  request: :locate(Element { i: 2, j: 1 }),
+}
+
+// A(2,:,3) of a 2 × 3 × 4 array is at positions 13, 15 and 17.
+pub const slice_in_fortran = Question {
+  extents: Extents { first: 2, second: 3, third: 4 },
+  stated: fortran,
+  request: :slice(Element { i: 2, j: 1, k: 3 }, :j),
+}
+
+pub const loops_in_fortran = Question {
+  extents: Extents { first: 2, second: 3, third: 2 },
+  stated: fortran,
+  request: :loops,
+}
+
+data Saved is json.Json { course: Course, question: Question }
+
+pub fn open_on(asked: Question) -> BrowserTab {
+  tab = open_tab("/")
+  tab.store(:local, "drill", json.encode(Saved { course: :both, question: asked }))
+  tab.reload()
+  tab
+}

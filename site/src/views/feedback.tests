@@ -1,0 +1,86 @@
+import test_tabs { BrowserTab, css }
+import ../fixtures { element_in_c, loops_in_fortran, open_on, slice_in_fortran }
+import ../learner
+
+with test_tabs
+
+fn after_picking(asked: Question, positions: [Int]) -> BrowserTab {
+  tab = open_on(asked)
+  learner.click_positions(tab, positions)
+  tab.click("Check")
+  tab
+}
+
+fn verdict(tab: BrowserTab) -> List<Text> { tab.texts(css("#verdict > *")) }
+
+test "a right answer is shown with its working" {
+  tab = after_picking(element_in_c, [11])
+  expect verdict(tab) == ["Right.", "You picked A[2][1]."]
+  expect tab.texts(css(".sum")) == ["2 × 5 + 1 = 11"]
+}
+
+test "swapped axes are named, along with another mix-up that fits as well" {
+  tab = after_picking(element_in_c, [5])
+  expect verdict(tab) == [
+    "That looks like swapped axes.",
+    "You picked A[1][0]. You'd be right if the storage were column-major. "
+      + "You'd get the same answer if the indices began at 1.",
+  ]
+  expect tab.texts(css(".sum")) == ["2 × 5 + 1 = 11", "1 × 3 + 2 = 5"]
+  expect tab.texts(css(".working small"))
+    == ["Strides: 5 for i, 1 for j", "Strides: 1 for i, 3 for j"]
+  expect tab.texts(css(".bead.is-right, .is-right .position")) == ["11", "11"]
+  expect tab.texts(css(".bead.is-wrong, .is-wrong .position")) == ["5", "5"]
+}
+
+test "each other mix-up gets its own name, condition and working" {
+  (position, name, condition, working) = each(
+    (12, "a wrong origin", "memory were numbered from 1", "1 + 2 × 5 + 1 = 12"),
+    (7, "miscounted strides", "the strides were those of a 5 × 3 array", "2 × 3 + 1 = 7"),
+    (13, "miscounted strides", "the strides were those of a 4 × 6 array", "2 × 6 + 1 = 13"),
+    (
+      9,
+      "miscounted strides",
+      "the strides were those of a 2 × 4 array, with no check on the bounds",
+      "2 × 4 + 1 = 9",
+    ),
+    (
+      1,
+      "swapped axes and a wrong origin",
+      "the storage were column-major and the indices began at 1",
+      "(1 − 1) × 3 + (2 − 1) = 1",
+    ),
+  )
+  tab = after_picking(element_in_c, [position])
+  expect verdict(tab)[0] == "That looks like {name}."
+  expect verdict(tab)[1].ends_with("You'd be right if {condition}.")
+  expect tab.texts(css(".is-wrong .sum")) == [working]
+}
+
+test "a guess isn't given an explanation" {
+  expect verdict(after_picking(element_in_c, [0]))
+    == ["Not quite.", "You picked A[0][0]. None of the usual mix-ups leads to that."]
+}
+
+test "a slice is worked out from its start and its stride" {
+  tab = after_picking(slice_in_fortran, [22, 14, 18])
+  expect verdict(tab)[1]
+    == "You picked A(1,2,3), A(1,1,4) and A(1,3,4). You'd be right if the storage were row-major."
+  expect tab.texts(css(".sum")) == [
+    "(3 − 1) × 6 + (1 − 1) × 2 + (2 − 1) = 13",
+    "in steps of 2: 13, 15, 17",
+    "(2 − 1) × 12 + (1 − 1) × 4 + (3 − 1) = 14",
+    "in steps of 4: 14, 18, 22",
+  ]
+}
+
+test "loops are judged by how often they jump" {
+  tab = open_on(loops_in_fortran)
+
+  // These read positions 0 1, 6 7, 2 3, 8 9, 4 5, 10 11.
+  learner.order_loops(tab, ["j", "k", "i"])
+  tab.click("Check")
+  expect verdict(tab)[0] == "Not quite."
+  expect verdict(tab)[1].starts_with("Your loops jump on 5 of their 11 steps.")
+  expect tab.texts(css(".sum")) == ["outer to inner: k, j, i"]
+}

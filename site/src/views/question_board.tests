@@ -1,0 +1,50 @@
+import test_tabs { css }
+import ../fixtures { element_in_c, loops_in_fortran, open_on, slice_in_fortran }
+import ../learner
+
+with test_tabs
+
+test "a second pick for an element replaces the first" {
+  tab = open_on(element_in_c)
+  expect tab.texts(css("h2")) == ["Where is A[2][1]?"] and tab.is_disabled("Check")
+  learner.click_positions(tab, [4, 11])
+  expect tab.texts(css(".slot.is-chosen")) == ["11"] and not tab.is_disabled("Check")
+}
+
+test "the array doesn't give away which element a pick has landed on" {
+  tab = open_on(element_in_c)
+  tab.click("Position 11")
+  expect tab.count(css(".cell.is-unmarked")) == 15
+  tab.click("Check")
+  expect tab.count(css(".cell.is-unmarked")) == 14
+}
+
+test "a slice can't be checked with too few positions or too many" {
+  tab = open_on(slice_in_fortran)
+  expect tab.texts(css("h2")) == ["Where is the slice A(2,:,3)?"]
+  expect learner.stated_facts(tab) == ["Column-major", "1", "2 × 3 × 4", "0"]
+  learner.click_positions(tab, [13, 15])
+  expect tab.is_visible("2 of 3 picked") and tab.is_disabled("Check")
+  learner.click_positions(tab, [16, 17])
+  expect tab.has_text(css(".tally"), "1 too many") and tab.is_disabled("Check")
+  tab.click("Position 16")
+  tab.click("Check")
+  expect tab.is_visible("Right.") and tab.is_disabled("Position 0, A(1,1,1)")
+}
+
+test "the loops can be dragged into order" {
+  tab = open_on(loops_in_fortran)
+  tab.drag(css(".nest code", text: "do k = 1, 2"), css(".nest code", text: "do j = 1, 3"))
+  expect tab.texts(css(".nest code"))
+    == ["do k = 1, 2", "do j = 1, 3", "do i = 1, 2", "total = total + A(i,j,k)"]
+  tab.click("Check")
+  expect tab.is_visible("Right.")
+}
+
+test "the focus goes to Continue, and then to the next question, which starts blank" {
+  tab = open_on(element_in_c)
+  learner.answer(tab)
+  expect tab.is_focused("Continue")
+  tab.press("enter")
+  expect tab.is_focused(css("#prompt")) and tab.count(css(".slot.is-chosen")) == 0
+}

@@ -1,0 +1,111 @@
+// What the page says about an answer.
+import ../rules/convention { Convention, MixUp }
+import ../rules/diagnosis
+import ../rules/drill { Attempt }
+import ../rules/layout { Axis, Layout }
+import ../rules/question { Answer, Question }
+import ./facts
+import ./notation
+
+table mix_up_name(mix_up: MixUp) -> Str {
+  :swapped_axes       => "swapped axes"
+  :wrong_origin       => "a wrong origin"
+  :miscounted_strides => "miscounted strides"
+}
+
+// Joins items as a sentence does: "a, b and c".
+fn listed(items: [Text]) -> Text {
+  if items.size < 2 { return items.join("") }
+  "{items[..items.size - 1].join(", ")} and {items[items.size - 1]}"
+}
+
+pub fn mix_up_names(stated: Convention, theirs: Convention) -> Text {
+  listed(stated.mix_ups(theirs).map(mix_up => "{mix_up_name(mix_up)}"))
+}
+
+pub fn answer_text(answer: Answer) -> Text {
+  match answer {
+    :positions(positions) => positions.map(position => "{position}").join(", ")
+    :loops(loops) => loops.map(axis => axis.name).join(", ")
+  }
+}
+
+pub fn headline(attempt: Attempt) -> Text {
+  match attempt.verdict {
+    :right => "Right."
+    :right_under(theirs) => "That looks like {mix_up_names(attempt.question.stated, theirs)}."
+    :unexplained => "Not quite."
+  }
+}
+
+pub fn sentences(attempt: Attempt) -> List<Text> {
+  (asked, answer) = (attempt.question, attempt.answer)
+  var said: List<Text> = [outcome(asked.layout(), answer)]
+  match attempt.verdict {
+    :right => {}
+    :unexplained => said.push("None of the usual mix-ups leads to that.")
+    :right_under(theirs) => {
+      caveat = if asked.makes_sense_under(theirs) { "" } else { ", with no check on the bounds" }
+      said.push("You'd be right if {condition(asked, theirs)}{caveat}.")
+      if diagnosis.runners_up(asked, answer, theirs).first() is some(other) {
+        said.push("You'd get the same answer if {condition(asked, other)}.")
+      }
+    }
+  }
+
+  said
+}
+
+// What would have to be different for their convention to be the true one.
+fn condition(asked: Question, theirs: Convention) -> Text {
+  shape = notation.shape_name(theirs.layout(asked.extents).shape)
+  listed(theirs.differences(asked.stated).map(part => match part {
+    :order => "the storage were {facts.order_name(theirs.order).lower_ascii()}"
+    :first_index => "the indices began at {theirs.first_index}"
+    :first_position => "memory were numbered from {theirs.first_position}"
+    :sizing => "the strides were those of a {shape} array"
+  }))
+}
+
+// What an answer really reaches.
+fn outcome(stored: Layout, answer: Answer) -> Text {
+  match answer {
+    :positions(positions) => {
+      names = positions.map(position => notation.element_name(stored, stored.element_at(position)))
+      "You picked {listed(names)}."
+    }
+    :loops(loops) => loop_outcome(stored, loops)
+  }
+}
+
+fn loop_outcome(stored: Layout, loops: [Axis]) -> Text {
+  reads = stored.visits(loops).map(element => stored.position_of(element))
+  var jumps = 0
+  for at in 1..reads.size {
+    if reads[at] != reads[at - 1] + 1 { jumps += 1 }
+  }
+
+  if jumps == 0 {
+    return "Each read is next to the last, so every cache line is used in full."
+  }
+
+  "Your loops jump on {jumps} of their {reads.size - 1} steps. In a large array, each jump can miss the cache."
+}
+
+pub fn layout_summary(stored: Layout) -> Text {
+  "{facts.order_name(stored.order)}, first index {stored.first_index}"
+}
+
+// The lines of arithmetic by which a convention reaches its answer.
+pub fn worked_lines(asked: Question, reading: Convention) -> List<Text> {
+  imagined = reading.layout(asked.extents)
+  answer = answer_text(asked.answer_under(reading))
+  match asked.request {
+    :locate(element) => [notation.working(imagined, element)]
+    :slice(_, along) => [
+      notation.working(imagined, asked.targets_under(reading)[0]),
+      "in steps of {imagined.stride(along)}: {answer}",
+    ]
+    :loops => ["outer to inner: {answer}"]
+  }
+}
