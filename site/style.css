@@ -8,6 +8,7 @@
   --font-mono: ui-monospace, "SF Mono", Menlo, Consolas, "DejaVu Sans Mono", monospace;
   /* When an array is revealed, this is the time from one element to the next. */
   --pace: 45ms;
+  --hops-height: 2.75rem;
 }
 
 html, body { background: light-dark(#f5f2ea, #141318); }

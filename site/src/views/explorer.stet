@@ -1,8 +1,10 @@
 // A sandbox, where nothing is hidden and the shape and the conventions can be changed.
 import icons { Icon }
 import ../rules/layout { Element, Layout, Length, Order, Origin, Shape }
+import ../rules/route
 import ../words/notation
 import ./array_picture { ArrayPicture }
+import ./hops { Hops }
 import ./marks { Marks }
 import ./memory_row { MemoryRow }
 
@@ -75,6 +77,7 @@ pub view Explorer() {
       on.pick={pick(value)}
     />
     <section class="whole" aria-label="Memory, as one long row">
+      <Hops stored={@stored} stops={route.to_element(@stored, @element)} mark={:chosen}/>
       <MemoryRow stored={@stored} marks={@marks} is_revealed={true} on.pick={pick(value)}/>
     </section>
     <footer class="whole row">

@@ -1,5 +1,7 @@
 hgroup { outline: none; }
-h3 { margin-bottom: 0.4rem; }
+
+/* The hops take this heading's place, so the row stays where it was clicked. */
+h3 { display: flex; align-items: end; height: var(--hops-height); padding-bottom: 0.4rem; }
 
 .facts { display: grid; grid-template-columns: repeat(2, minmax(0, 1fr)); gap: 0.5rem; margin: 0; }
 .facts div { padding: 0.45rem 0.75rem; border: 1px solid var(--border); border-radius: 0.6rem; }

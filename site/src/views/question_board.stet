@@ -1,11 +1,14 @@
 // One question, with its conventions, its array and its memory.
 import ../rules/convention { Part }
+import ../rules/drill { Attempt }
 import ../rules/question { Question }
+import ../rules/route
 import ../session
 import ../words/facts
 import ../words/notation
 import ./array_picture { ArrayPicture }
 import ./feedback { Feedback }
+import ./hops { Hops }
 import ./loop_nest { LoopNest }
 import ./marks { Marks }
 import ./memory_row { MemoryRow }
@@ -38,16 +41,7 @@ pub view QuestionBoard() {
       is_revealed={@is_answered}
       thread={if @is_answered { @stored.elements() } else { [] }}
     />
-    <section class="whole">
-      <h3 class="eyebrow">"Memory, one long row"</h3>
-      <MemoryRow
-        stored={@stored}
-        marks={@marks}
-        is_revealed={@is_answered}
-        is_locked={@is_answered or @asked.request is :loops}
-        on.pick={session.enter(@asked.toggled(session.draft, value))}
-      />
-    </section>
+    <Memory asked={@asked} marks={@marks} reviewed={session.current.reviewed()}/>
     if session.current.reviewed() is some(attempt) {
       <Feedback attempt={attempt} on.next={session.next()}/>
     } else {
@@ -91,6 +85,27 @@ view Facts(asked: Question) {
       </div>
     }
   </dl>
+}
+
+view Memory(asked: Question, marks: Marks, reviewed: Attempt?) {
+  (stored, is_answered) = (asked.layout(), reviewed is not none)
+  mistaken = reviewed.map(attempt => route.mistaken(attempt)) else []
+
+  <section class="whole">
+    if is_answered {
+      <Hops stored={stored} stops={route.under(asked, asked.stated)} mark={:right}/>
+    } else {
+      <h3 class="eyebrow">"Memory, one long row"</h3>
+    }
+    <MemoryRow
+      stored={stored}
+      marks={marks}
+      is_revealed={is_answered}
+      is_locked={is_answered or asked.request is :loops}
+      on.pick={session.enter(asked.toggled(session.draft, value))}
+    />
+    if mistaken.size > 1 { <Hops stored={stored} stops={mistaken} mark={:wrong}/> }
+  </section>
 }
 
 view CheckBar(asked: Question) {

@@ -4,6 +4,7 @@ import ../rules/diagnosis
 import ../rules/drill { Attempt }
 import ../rules/layout { Axis, Layout }
 import ../rules/question { Answer, Question }
+import ../rules/route
 import ./facts
 import ./notation
 
@@ -79,7 +80,7 @@ fn outcome(stored: Layout, answer: Answer) -> Text {
 }
 
 fn loop_outcome(stored: Layout, loops: [Axis]) -> Text {
-  reads = stored.visits(loops).map(element => stored.position_of(element))
+  reads = route.of_loops(stored, loops)
   var jumps = 0
   for at in 1..reads.size {
     if reads[at] != reads[at - 1] + 1 { jumps += 1 }

@@ -1,0 +1,47 @@
+// The walk through memory that's behind an answer, as the positions that it lands on.
+import ./convention { Convention }
+import ./drill { Attempt }
+import ./layout { Axis, Element, Layout }
+import ./question { Question }
+
+// From the start of memory, this takes a stride for each step along each axis, longest first.
+pub fn to_element(stored: Layout, element: Element) -> List<Int> {
+  var stops: List<Int> = [stored.first_position], position: Int = stored.first_position
+  for axis in stored.slowest_first() {
+    steps = stored.steps(element, axis)
+    for _ in 0..steps.abs() {
+      position += if steps < 0 { -stored.stride(axis) } else { stored.stride(axis) }
+      stops.push(position)
+    }
+  }
+
+  stops
+}
+
+pub fn of_loops(stored: Layout, loops: [Axis]) -> List<Int> {
+  stored.visits(loops).map(element => stored.position_of(element))
+}
+
+pub fn under(asked: Question, reading: Convention) -> List<Int> {
+  imagined = reading.layout(asked.extents)
+  match asked.request {
+    :locate(element) => to_element(imagined, element)
+    :slice(_, _) => asked.answer_under(reading).picked()
+    :loops => of_loops(asked.layout(), imagined.slowest_first())
+  }
+}
+
+// This is empty for a right answer.
+pub fn mistaken(attempt: Attempt) -> List<Int> {
+  match (attempt.verdict, attempt.answer) {
+    (:right, _) => []
+    (:right_under(theirs), _) => under(attempt.question, theirs)
+    (:unexplained, :positions(picked)) => picked
+    (:unexplained, :loops(loops)) => of_loops(attempt.question.layout(), loops)
+  }
+}
+
+test "a walk ends at its element's position" (stored: Layout, element: Element) {
+  if (element.k is none) != (stored.shape.k is none) { return }
+  expect to_element(stored, element).last() == stored.position_of(element)
+}

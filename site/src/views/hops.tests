@@ -1,0 +1,41 @@
+import test_tabs { BrowserTab, css }
+import ../fixtures { element_in_c, loops_in_fortran, open_on, slice_in_fortran }
+import ../learner
+import ../rules/convention { Convention, c }
+import ../rules/question { Question }
+
+with test_tabs
+
+fn labels(tab: BrowserTab, mark: Mark) -> Text {
+  tab.texts(css(".hops.is-{mark.name} span")).join(" ")
+}
+
+test "the right walk and the mistaken one take their own strides" {
+  tab = open_on(element_in_c)
+  learner.answer(tab, habit: :swaps_axes)
+  expect labels(tab, :right) == "+5 +5 +1" and labels(tab, :wrong) == "+3 +1 +1"
+}
+
+test "a right answer has only one walk" {
+  tab = open_on(slice_in_fortran)
+  learner.answer(tab)
+  expect labels(tab, :right) == "+2 +2" and tab.count(css(".hops")) == 1
+}
+
+test "a hop runs between the middles of its slots, however they're numbered" {
+  tab = open_on(Question { ..element_in_c, stated: Convention { ..c, first_position: each(0, 1) } })
+  learner.answer(tab)
+
+  // The second hop starts 5.5 slots along a row of 15, and spans 5.
+  style = tab.attribute(css(".hop:nth-child(2)"), "style") else ""
+  expect style.contains("36.67%") and style.contains("33.33%")
+}
+
+test "backward loops are drawn through the memory that was stated" {
+  tab = open_on(loops_in_fortran)
+
+  // These read positions 0 6, 2 8, 4 10, 1 7, 3 9, 5 11.
+  learner.answer(tab, habit: :swaps_axes)
+  expect tab.count(css(".is-wrong .hop")) == 11 and tab.count(css(".is-wrong .back")) == 5
+  expect tab.count(css(".is-right .hop")) == 11 and tab.count(css(".is-right .back")) == 0
+}
