@@ -8,6 +8,7 @@
   --font-mono: ui-monospace, "SF Mono", Menlo, Consolas, "DejaVu Sans Mono", monospace;
   /* When an array is revealed, this is the time from one element to the next. */
   --pace: 45ms;
+  --highlight: light-dark(#fbeab8, #3d3313);
   --hops-height: 2.75rem;
 }
 
@@ -51,6 +52,8 @@ h2 code { padding: 0; background: none; font-size: 0.9em; color: var(--primary-t
   --hue: calc(215 + var(--row) * 58);
   --tint: light-dark(oklch(0.88 0.065 var(--hue)), oklch(0.42 0.075 var(--hue)));
 }
+
+.pip { display: block; width: 1.4rem; height: 0.5rem; border-radius: 1rem; background: var(--mark, #8884); }
 
 .is-chosen { --mark: var(--primary-text); }
 .is-right { --mark: var(--success); }

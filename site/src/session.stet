@@ -29,6 +29,12 @@ pub fn next() {
   show_question()
 }
 
+pub fn skip_follow_up() {
+  seed = new_seed()
+  @saved.change(it => it.skip_follow_up(seed))
+  show_question()
+}
+
 fn show_question() {
   @entered = none
   Window.focus("prompt")

@@ -1,5 +1,5 @@
 // One question, with its conventions, its array and its memory.
-import ../rules/convention { Part }
+import ../rules/convention { Convention, Part }
 import ../rules/drill { Attempt }
 import ../rules/question { Question }
 import ../rules/route
@@ -8,6 +8,7 @@ import ../words/facts
 import ../words/notation
 import ./array_picture { ArrayPicture }
 import ./feedback { Feedback }
+import ./follow_up_banner { FollowUpBanner }
 import ./hops { Hops }
 import ./loop_nest { LoopNest }
 import ./marks { Marks }
@@ -22,10 +23,13 @@ pub view QuestionBoard() {
     right: if @is_answered { @asked.right_answer().picked() } else { [] },
   }
 
+  if session.current.follow_up is some(current) {
+    <FollowUpBanner current={current} on.skip={session.skip_follow_up()}/>
+  }
   <article class="board">
     <div class="brief">
       <Prompt asked={@asked}/>
-      <Facts asked={@asked}/>
+      <Facts asked={@asked} rival={session.current.follow_up?.rival()}/>
       if session.draft is :loops(loops) {
         <LoopNest
           stored={@stored}
@@ -75,11 +79,12 @@ view Prompt(asked: Question) {
   </hgroup>
 }
 
-view Facts(asked: Question) {
+// In a follow-up, the facts that change from one question to the next stand out.
+view Facts(asked: Question, rival: Convention?) {
   <dl class="facts">
     for part in [Part.order, :first_index, :sizing, :first_position] key part {
       fact = facts.fact(asked.stated, asked.extents, part)
-      <div>
+      <div class.alternates={rival is some(other) and not other.agrees_on(asked.stated, part)}>
         <dt class="eyebrow">{fact.label}</dt>
         <dd><strong>{fact.value}</strong><small>{fact.detail}</small></dd>
       </div>

@@ -1,0 +1,56 @@
+import test_tabs { BrowserTab, css }
+import ../fixtures { element_in_c, open_on }
+import ../learner
+
+with test_tabs
+
+fn after_missing(position: Int) -> BrowserTab {
+  tab = open_on(element_in_c)
+  learner.click_positions(tab, [position])
+  tab.click("Check")
+  tab.click("Continue")
+  tab
+}
+
+test "after each mix-up, questions alternate between its convention and the stated one" {
+  (position, label, theirs) = each(
+    (5, "Storage order", "Column-major"),
+    (12, "First position", "1"),
+    (7, "Size", "reversed"),
+    (9, "Size", "mesh points"),
+    (13, "Size", "mesh cells"),
+  )
+  tab = after_missing(position)
+  for turn in 0..4 {
+    is_theirs = turn % 2 == 0
+    expect tab.texts(css(".alternates dt")) == [label]
+    expect tab.texts(css(".alternates strong"))[0].ends_with(theirs) == is_theirs
+    expect tab.is_visible("This array really is stored your way.") == is_theirs
+    expect tab.is_visible("{turn} of 4 in a row")
+    learner.answer(tab)
+    expect tab.is_visible("Right.")
+    expect tab.is_visible("You've told the two conventions apart.") == (turn == 3)
+    tab.click("Continue")
+  }
+
+  expect tab.count(css(".banner, .alternates")) == 0
+}
+
+test "a relapse starts the count again, and the questions go on alternating" {
+  tab = after_missing(5)
+  learner.answer(tab)
+  tab.click("Continue")
+  learner.answer(tab, habit: :swaps_axes)
+  expect tab.is_visible("That looks like swapped axes.") and tab.is_visible("0 of 4 in a row")
+  tab.click("Continue")
+  tab.reload()
+  expect learner.stated_facts(tab)[0] == "Column-major"
+}
+
+test "skipping drops a half-made answer, and goes to the next lesson" {
+  tab = after_missing(5)
+  tab.click("Position 2")
+  tab.click("Skip these")
+  expect tab.count(css(".banner, .slot.is-chosen")) == 0
+  expect tab.has_text(css("h2"), "Where is the slice")
+}
