@@ -1,6 +1,8 @@
 // A drill on where the elements of an array sit in memory.
 import widgets/tabs
+import ./session
 import ./views/explorer { Explorer }
+import ./views/progress { Progress }
 import ./views/question_board { QuestionBoard }
 
 table Mode | title: Str {
@@ -29,7 +31,10 @@ view Page() {
     </header>
     <tabs.Panel id="modes">
       match @mode {
-        :drill => <QuestionBoard/>
+        :drill => {
+          <Progress current={session.current}/>
+          <QuestionBoard/>
+        }
         :explore => <Explorer/>
       }
     </tabs.Panel>

@@ -1,6 +1,7 @@
 // The drill that's under way, which is saved in the browser, and the answer that's being put
 // together, which isn't.
 import storage
+import ./rules/course { Course }
 import ./rules/drill { Drill }
 import ./rules/question { Answer }
 
@@ -32,6 +33,11 @@ pub fn next() {
 pub fn skip_follow_up() {
   seed = new_seed()
   @saved.change(it => it.skip_follow_up(seed))
+  show_question()
+}
+
+pub fn start(choice: Course) {
+  @saved.set(Drill(choice, new_seed()))
   show_question()
 }
 
