@@ -4,6 +4,7 @@ import ./session
 import ./views/explorer { Explorer }
 import ./views/progress { Progress }
 import ./views/question_board { QuestionBoard }
+import ./views/summary { Summary }
 
 table Mode | title: Str {
   drill    | "Drill"
@@ -33,7 +34,11 @@ view Page() {
       match @mode {
         :drill => {
           <Progress current={session.current}/>
-          <QuestionBoard/>
+          if session.current.phase == :finished {
+            <Summary finished={session.current}/>
+          } else {
+            <QuestionBoard/>
+          }
         }
         :explore => <Explorer/>
       }

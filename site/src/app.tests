@@ -19,4 +19,6 @@ test "each question states enough to be answered from the screen alone" {
     expect tab.is_visible("Right.") and tab.count(css(".bead")) >= 12
     tab.click("Continue")
   }
+
+  expect tab.texts(css("h2")) == ["12 of 12 right the first time"]
 }

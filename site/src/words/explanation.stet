@@ -94,7 +94,9 @@ fn loop_outcome(stored: Layout, loops: [Axis]) -> Text {
 }
 
 pub fn layout_summary(stored: Layout) -> Text {
-  "{facts.order_name(stored.order)}, first index {stored.first_index}"
+  order = facts.order_name(stored.order).lower_ascii()
+  numbering = if stored.first_position == 0 { "" } else { ", memory from 1" }
+  "{notation.shape_name(stored.shape)}, {order}, from {stored.first_index}{numbering}"
 }
 
 // The lines of arithmetic by which a convention reaches its answer.

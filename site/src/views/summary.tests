@@ -1,0 +1,38 @@
+import test_tabs { css }
+import ../fixtures { element_in_c, open_on }
+import ../learner
+
+with test_tabs
+
+test "the summary counts lessons, and tells a cleared mix-up from a skipped one" {
+  set_time_limit(120s)
+  tab = open_on(element_in_c)
+
+  // The axes are swapped in the first lesson, and again in its follow-up, which is then cleared.
+  for number in 0..6 {
+    learner.answer(tab, habit: if number < 2 { :swaps_axes } else { :careful })
+    tab.click("Continue")
+  }
+
+  // The next lesson that asks for an element is answered one position too high.
+  for number in 0..3 {
+    learner.answer(tab, habit: if number == 2 { :numbers_memory_from_one } else { :careful })
+    tab.click("Continue")
+  }
+
+  tab.click("Skip these")
+  for _ in 0..8 {
+    learner.answer(tab)
+    tab.click("Continue")
+  }
+
+  expect tab.texts(css("h2")) == ["10 of 12 right the first time"]
+  expect tab.texts(css(".findings .badge"))
+    == ["In 2 answers, then cleared", "In 1 answer, follow-up skipped", "Not seen"]
+  expect tab.texts(css("tbody :is(td, th):not(:empty)"))[..6].join(" | ")
+    == "1 | A[2][1] | 3 × 5, row-major, from 0 | 5 | 11 | swapped axes"
+  expect tab.count(css("tbody .success")) == 14 and tab.count(css("tbody .warning")) == 3
+
+  tab.click("Only C")
+  expect tab.is_visible("0 of 6 done") and tab.is_focused(css("#prompt"))
+}
