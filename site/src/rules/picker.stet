@@ -4,8 +4,11 @@ import ./convention { Convention, Extents }
 import ./layout { Layout }
 import ./question { Answer, Kind, Question, Request }
 
-// A row of memory that's any longer is hard to read across a screen.
+// A smaller array is too easy to guess in, and a larger one is too hard to read. The columns are
+// counted across all the sheets of its picture.
+const fewest_elements = 12
 const most_elements = 36
+const most_columns = 12
 
 // The sharpest of this many questions is asked. A longer list would always give the same few.
 const shortlist_size = 12
@@ -67,10 +70,13 @@ fn choose(
   shortlist.max_by(candidate => (not seen.has(candidate), sharpness(candidate)))
 }
 
-// How many different wrong answers the single mistakes lead to.
-fn sharpness(candidate: Question) -> Int {
-  answers = single_mistakes(candidate.stated).map(mistake => candidate.answer_under(mistake))
-  Set.of(answers.filter(answer => candidate.accepts(answer))).size
+// A question is sharper if the single mistakes lead to more different answers, and then if more of
+// them stay inside the array, which makes them easier to explain.
+fn sharpness(candidate: Question) -> (Int, Int) {
+  mistakes = single_mistakes(candidate.stated)
+  answers = mistakes.map(mistake => candidate.answer_under(mistake))
+  distinct = Set.of(answers.filter(answer => candidate.accepts(answer))).size
+  (distinct, mistakes.count(mistake => candidate.makes_sense_under(mistake)))
 }
 
 fn single_mistakes(stated: Convention) -> List<Convention> {
@@ -102,7 +108,10 @@ fn all_extents(dimensions: Dimensions) -> List<Extents> {
 
 fn is_worth_drawing(stored: Layout) -> Bool {
   shape = stored.shape
-  12 <= shape.count() <= most_elements and shape.axes().all(axis => shape.length(axis) > 1)
+  longest = if shape.k is none { 6 } else { 4 }
+  fewest_elements <= shape.count() <= most_elements
+    and shape.j * shape.length(:k) <= most_columns
+    and shape.axes().all(axis => 2 <= shape.length(axis) <= longest)
 }
 
 fn requests(kind: Kind, stored: Layout) -> List<Request> {

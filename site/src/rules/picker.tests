@@ -37,3 +37,27 @@ test "a question that has been seen gives way to a new one" {
   first = lesson(topic, [], 7)
   expect lesson(topic, [first], 7) != first
 }
+
+test "no single mistake gets a lesson's element or slice right" {
+  topic = Topic {
+    kind: each(Kind.locate, Kind.slice),
+    dimensions: each(2, 3),
+    stated: each(c, fortran),
+  }
+
+  asked = lesson(topic, [], each(0..20))
+  mistakes = single_mistakes(topic.stated)
+  expect mistakes.count(mistake => asked.answer_under(mistake) != asked.right_answer()) == 6
+}
+
+// A diagnostic question is one of these, whatever its seed.
+test "every question that could be chosen can be answered" {
+  topic = Topic {
+    kind: each(Kind.locate, Kind.slice, Kind.loops),
+    dimensions: each(2, 3),
+    stated: convention.all[each(0..32)],
+  }
+
+  expect shapes_and_requests(topic)
+    .all(((extents, request)) => is_answerable(Question { extents, stated: topic.stated, request }))
+}
