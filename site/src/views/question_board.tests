@@ -48,3 +48,24 @@ test "the focus goes to Continue, and then to the next question, which starts bl
   tab.press("enter")
   expect tab.is_focused(css("#prompt")) and tab.count(css(".slot.is-chosen")) == 0
 }
+
+// The page scrolls as it changes, which can bring one of these buttons under a pointer that has
+// just pressed the other.
+test "a double click on Check doesn't skip the feedback" {
+  set_time_limit(120s)
+  tab = open_on(element_in_c)
+  tab.resize(1280, each(660, 680, 700))
+  tab.click("Position 11")
+  tab.double_click("Check")
+  expect tab.is_visible("Right.")
+}
+
+test "a loop that's still held when Check is pressed goes back to its place" {
+  tab = open_on(loops_in_fortran)
+  tab.press_in(css(".nest button[aria-label*='over k']"), "space")
+  tab.press("up")
+  tab.press("up")
+  tab.click("Check")
+  expect tab.texts(css(".locked code")) == ["do j = 1, 3", "do i = 1, 2", "do k = 1, 2"]
+  expect tab.is_visible("Not quite.")
+}
