@@ -12,15 +12,43 @@
   --hops-height: 2.75rem;
 }
 
-html, body { background: light-dark(#f5f2ea, #141318); }
-main { display: grid; grid-template-columns: minmax(0, 1fr); gap: 1rem; max-width: 74rem; margin-inline: auto; padding: 1.25rem 1.5rem 3rem; }
+html, body { background: light-dark(#f5f2ea, #12100d); }
 
-.masthead { display: flex; flex-wrap: wrap; align-items: center; justify-content: space-between; gap: 0.5rem 2rem; }
+main {
+  display: grid;
+  grid-template-columns: minmax(0, 1fr);
+  gap: 1rem;
+  max-width: 74rem;
+  margin-inline: auto;
+  padding: 1.25rem 1.5rem 2rem;
+}
+
+.masthead {
+  display: flex;
+  flex-wrap: wrap;
+  align-items: center;
+  justify-content: space-between;
+  gap: 0.5rem 2rem;
+}
+
+p, h3, h4 { margin-block: 0; }
 h1 { font-size: 1.6rem; }
 h2 { font: 700 2rem/1.25 var(--font-heading); letter-spacing: 0; }
-h2 code { padding: 0; background: none; font-size: 0.9em; color: var(--primary-text); white-space: nowrap; }
 
-[role="tabpanel"] { display: grid; grid-template-columns: minmax(0, 1fr); gap: 0.75rem; padding: 0; }
+h2 code {
+  padding: 0;
+  background: none;
+  font-size: 0.9em;
+  color: var(--primary-text);
+  white-space: nowrap;
+}
+
+[role="tabpanel"] {
+  display: grid;
+  grid-template-columns: minmax(0, 1fr);
+  gap: 0.75rem;
+  padding: 0;
+}
 
 /* A board has its words on the left, the array on the right, and memory across the bottom. */
 .board {
@@ -35,6 +63,7 @@ h2 code { padding: 0; background: none; font-size: 0.9em; color: var(--primary-t
   box-shadow: 0 12px 32px -20px #0005;
 }
 
+#prompt { outline: none; }
 .brief { display: grid; gap: 1rem; align-self: start; }
 .whole { grid-column: 1 / -1; }
 
@@ -45,7 +74,7 @@ h2 code { padding: 0; background: none; font-size: 0.9em; color: var(--primary-t
   color: var(--muted-foreground);
 }
 
-.sum { font: 600 1.05rem/1.5 var(--font-mono); }
+.sum { font: 600 1rem/1.5 var(--font-mono); }
 
 /* Each row of the array keeps its color in memory. */
 .tinted {
@@ -53,7 +82,13 @@ h2 code { padding: 0; background: none; font-size: 0.9em; color: var(--primary-t
   --tint: light-dark(oklch(0.88 0.065 var(--hue)), oklch(0.42 0.075 var(--hue)));
 }
 
-.pip { display: block; width: 1.4rem; height: 0.5rem; border-radius: 1rem; background: var(--mark, #8884); }
+.pip {
+  display: block;
+  width: 1.4rem;
+  height: 0.5rem;
+  border-radius: 1rem;
+  background: var(--mark, #8884);
+}
 
 .is-chosen { --mark: var(--primary-text); }
 .is-right { --mark: var(--success); }
@@ -64,6 +99,8 @@ h2 code { padding: 0; background: none; font-size: 0.9em; color: var(--primary-t
 @media (width < 56rem) {
   main { padding-inline: 0.6rem; }
   h2 { font-size: 1.5rem; }
+  .masthead p { display: none; }
+  .sum { font-size: 0.9rem; word-spacing: -0.3em; }
   .board { grid-template-columns: minmax(0, 1fr); padding: 1.1rem; }
 }
 

@@ -32,7 +32,7 @@ pub view AnswerLog(attempts: [Attempt]) {
   live entries = List.filled_by(attempts.size, at => entry(at + 1, attempts[at]))
   live columns = [
     data_table.column("number", "No.", width: 64),
-    data_table.column("asked", "Question", sortable: false, width: 110),
+    data_table.column("asked", "Question", sortable: false, width: 160),
     data_table.column("array", "Array", sortable: false, width: 280),
     data_table.column("given", "Your answer", sortable: false),
     data_table.column("right", "Right answer", sortable: false),

@@ -1,4 +1,4 @@
-.array { display: block; width: 100%; max-height: 18rem; margin-inline: auto; user-select: none; }
+.array { display: block; width: 100%; max-height: 19rem; margin-inline: auto; user-select: none; }
 
 text {
   font: 17px var(--font-mono);
@@ -25,6 +25,6 @@ text {
   animation: draw 0.12s calc(var(--step) * var(--pace)) linear backwards;
 }
 
-.thread.jump { stroke-width: 1.25; opacity: 0.4; }
+.thread.jump { stroke-width: 1.25; opacity: 0.3; }
 
 @keyframes draw { from { stroke-dashoffset: 1; } }

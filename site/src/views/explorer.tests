@@ -21,6 +21,7 @@ test "the chosen element stays put while the conventions change its name and pos
   tab.click("From 1")
   expect tab.texts(css("h2, .sum")) == ["A(3,2) is at position 5", "(2 − 1) × 3 + (3 − 1) = 5"]
   expect indices(tab, "i") == "123123123123123" and indices(tab, "j") == "111222333444555"
+  expect tab.is_visible("This is the layout of Fortran.")
   expect tab.texts(css(".tick-i")) == ["1", "2", "3"]
   expect tab.texts(css(".tick-j")) == ["1", "2", "3", "4", "5"]
   expect tab.texts(css(".bead.is-chosen")) == ["5"]

@@ -33,7 +33,7 @@ view Working(asked: Question, reading: Convention) {
   <div class="working" class.is-right={is_stated} class.is-wrong={not is_stated}>
     <header>
       <h4 class="eyebrow">
-        if is_stated { "As stated" } else { "Your way" }
+        if is_stated { "As stated" } else { "As you answered" }
       </h4>
       <small class="muted">"Strides: {notation.strides(reading.layout(asked.extents))}"</small>
     </header>

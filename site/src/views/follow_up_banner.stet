@@ -14,9 +14,9 @@ pub view FollowUpBanner(current: FollowUp, on.skip) {
         if current.is_cleared() {
           "You've told the two conventions apart."
         } else if current.stating() == current.suspected {
-          "This array really is stored your way."
+          "This array really follows the convention that you used."
         } else {
-          "This one is back to the stated way."
+          "This one is back to the original convention."
         }
       </span>
     </p>

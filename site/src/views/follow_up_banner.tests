@@ -25,7 +25,7 @@ test "after each mix-up, questions alternate between its convention and the stat
     is_theirs = turn % 2 == 0
     expect tab.texts(css(".alternates dt")) == [label]
     expect tab.texts(css(".alternates strong"))[0].ends_with(theirs) == is_theirs
-    expect tab.is_visible("This array really is stored your way.") == is_theirs
+    expect tab.is_visible("This array really follows the convention that you used.") == is_theirs
     expect tab.is_visible("{turn} of 4 in a row")
     learner.answer(tab)
     expect tab.is_visible("Right.")

@@ -5,7 +5,7 @@ import ../rules/layout { Element, Layout, Shape }
 pub const pitch = 48
 pub const margin = 58
 const sheet_gap = 28
-const sheet_rise = 60
+const sheet_rise = 32
 
 pub data Point { x: Int, y: Int }
 

@@ -19,6 +19,9 @@
   border-top: 7px solid;
 }
 
+.crowded.is-wrong { height: 5rem; margin-bottom: -1rem; }
+.crowded.is-wrong .hop { border-width: 1px 1px 0; }
+
 .hop.back { border-width: 1px 1px 0; border-style: dashed; }
 .hop.back::after { right: auto; left: -5px; }
 

@@ -6,9 +6,15 @@ import ./marks { Mark }
 const most_labels = 10
 
 pub view Hops(stored: Layout, stops: [Int], mark: Mark) {
+  is_crowded = stops.size - 1 > most_labels
   slot_width = 100.0 / F64(stored.shape.count())
 
-  <div class="hops is-{mark.name}" style.--slot="{slot_width}%" aria-hidden="true">
+  <div
+    class="hops is-{mark.name}"
+    class.crowded={is_crowded}
+    style.--slot="{slot_width}%"
+    aria-hidden="true"
+  >
     for step in 1..stops.size {
       (from, to) = (stops[step - 1], stops[step])
 
@@ -24,7 +30,7 @@ pub view Hops(stored: Layout, stops: [Int], mark: Mark) {
         style.height="{min(22 + 8 * distance, 75)}%"
         style.--step="{step}"
       >
-        if stops.size - 1 <= most_labels {
+        if not is_crowded {
           <span>
             if to < from { "−{distance}" } else { "+{distance}" }
           </span>

@@ -2,7 +2,14 @@
 .slots { display: grid; grid-auto-flow: column; grid-auto-columns: minmax(0, 1fr); }
 
 .legend, .indices { display: grid; place-content: center; text-align: center; }
-.legend { position: absolute; right: 100%; width: 1.1rem; height: var(--box-height); font-weight: 700; }
+
+.legend {
+  position: absolute;
+  right: 100%;
+  width: 1.1rem;
+  height: var(--box-height);
+  font-weight: 700;
+}
 
 .slot {
   display: grid;
@@ -47,5 +54,10 @@
 /* A finger needs more room than one line can give, so the row wraps like text. */
 @media (width < 56rem) {
   .memory { --box-height: 3.4rem; }
-  .slots { grid-auto-flow: row; grid-template-columns: repeat(auto-fill, minmax(2.4rem, 1fr)); row-gap: 0.5rem; }
+
+  .slots {
+    grid-auto-flow: row;
+    grid-template-columns: repeat(auto-fill, minmax(2.4rem, 1fr));
+    row-gap: 0.5rem;
+  }
 }

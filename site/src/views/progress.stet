@@ -54,9 +54,9 @@ pub view Progress(current: Drill) {
         <p>
           "Choose what to practice. You'll get new questions, and your answers so far will be cleared."
         </p>
+        <div class="row"><CourseButtons on.start={@is_restarting = false}/></div>
         <div class="row">
-          <CourseButtons on.start={@is_restarting = false}/>
-          <button class="ghost" autofocus on.click={@is_restarting = false}>"Cancel"</button>
+          <button class="ghost end" autofocus on.click={@is_restarting = false}>"Cancel"</button>
         </div>
       </div>
     </dialog.Dialog>

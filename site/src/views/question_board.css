@@ -1,5 +1,3 @@
-hgroup { outline: none; }
-
 /* The hops take this heading's place, so the row stays where it was clicked. */
 h3 { display: flex; align-items: end; height: var(--hops-height); padding-bottom: 0.4rem; }
 

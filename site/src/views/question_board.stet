@@ -123,6 +123,8 @@ view CheckBar(asked: Question) {
     <p class="muted tally" role="status">
       if asked.request is :loops {
         "The top loop is the outermost."
+      } else if picked == 0 {
+        "Pick {wanted.with_noun("position", "positions")} in the row above."
       } else if picked > wanted {
         "That's {picked - wanted} too many. Click a position again to let it go."
       } else {

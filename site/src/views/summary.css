@@ -1,5 +1,4 @@
 .summary { row-gap: 1.5rem; }
-hgroup { outline: none; }
 .again { display: grid; gap: 0.35rem; }
 
 .findings {
@@ -25,7 +24,6 @@ hgroup { outline: none; }
 .findings .badge { background: var(--card); }
 h3 { font: 700 1.3rem/1.25 var(--font-heading); }
 
-section { --background: var(--card); }
 section :global(td), section :global(.status) { white-space: normal; }
 
 @media (width >= 56rem) {
