@@ -63,7 +63,9 @@ h2 code {
   box-shadow: 0 12px 32px -20px #0005;
 }
 
-#prompt { outline: none; }
+/* Scrolling to a new question brings its banner into view too. */
+#prompt { outline: none; scroll-margin-top: 14rem; }
+
 .brief { display: grid; gap: 1rem; align-self: start; }
 .whole { grid-column: 1 / -1; }
 

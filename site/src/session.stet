@@ -44,4 +44,5 @@ pub fn start(choice: Course) {
 fn show_question() {
   @entered = none
   Window.focus("prompt")
+  Window.scroll_to("prompt")
 }

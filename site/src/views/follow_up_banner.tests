@@ -54,3 +54,11 @@ test "skipping drops a half-made answer, and goes to the next lesson" {
   expect tab.count(css(".banner, .slot.is-chosen")) == 0
   expect tab.has_text(css("h2"), "Where is the slice")
 }
+
+test "on a phone, the page scrolls back up to the banner and the new question" {
+  tab = open_on(element_in_c)
+  tab.resize(390, 700)
+  learner.answer(tab, habit: :swaps_axes)
+  tab.click("Continue")
+  expect 0.0 <= tab.bounding_box(css(".banner")).y < 300.0
+}
