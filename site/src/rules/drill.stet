@@ -46,6 +46,12 @@ pub fn Drill.lessons_answered(self) -> List<Attempt> {
 pub fn Drill.submit(edit self, answer: Answer) {
   spec is_taken = old @phase == :asking and old @question.accepts(answer)
   claim if not is_taken { identical(self, old self) }
+  claim if is_taken {
+    @reviewed() is some(attempt)
+      and attempt.question == old @question
+      and attempt.answer == answer
+      and attempt.verdict == diagnosis.diagnose(@question, answer, suspected: @follow_up?.rival())
+  }
 
   // A mix-up that's found is always followed up, now or later.
   claim if is_taken and @attempts.last()?.verdict is some(:right_under(theirs)) {
@@ -87,7 +93,7 @@ fn Drill.plan_follow_up(edit self, suspected: Convention) {
 pub fn Drill.advance(edit self, seed: Int) {
   claim if old @phase != :answered { identical(self, old self) }
 
-  // The question after a mix-up states the person's own convention.
+  // A follow-up's first question states the person's own convention.
   claim if old @phase == :answered
       and old @follow_up is none
       and (old @waiting).first() is some(found) {
@@ -98,6 +104,10 @@ pub fn Drill.advance(edit self, seed: Int) {
   claim if old @phase == :answered and old @follow_up is some(before) and not before.is_cleared() {
     @question.stated == before.rival() and @follow_up?.rival() == old @question.stated
   }
+
+  // No follow-up loses its place in the queue.
+  claim @waiting == old @waiting
+    or (@follow_up is some(begun) and old @waiting == [begun] + @waiting)
 
   if @phase != :answered { return }
   if @follow_up is some(current) and not current.is_cleared() {

@@ -17,6 +17,8 @@ pub fn FollowUp.stating(self) -> Convention {
 
 // The convention that this turn's question has to expose.
 pub fn FollowUp.rival(self) -> Convention {
+  claim result != @stating() and @is_between(result, @stating())
+
   if @turn % 2 == 0 { @missed.stated } else { @suspected }
 }
 

@@ -156,6 +156,19 @@ pub proof fn no_position_is_shared(layout: Layout, a: Element, b: Element) {
   every_element_has_a_position(layout, b)
 }
 
+// This is what the two orders mean. Memory is sorted by the indices, read from the first for
+// row-major storage and from the last for column-major.
+pub proof fn memory_is_in_the_stated_order(layout: Layout, a: Element, b: Element) {
+  require layout.has(a) and layout.has(b)
+
+  spec comes_first = match layout.order {
+    :row_major => (a.i, a.j, layout.index(a, :k)) < (b.i, b.j, layout.index(b, :k))
+    :column_major => (layout.index(a, :k), a.j, a.i) < (layout.index(b, :k), b.j, b.i)
+  }
+
+  claim if comes_first { layout.position_of(a) < layout.position_of(b) }
+}
+
 // An offset is a number with three digits, x, y and z, whose bases are the lengths a, b and c.
 proof fn digits_read_back(x: Int, y: Int, z: Int, a: Int, b: Int, c: Int) {
   require 0 <= x < a and 0 <= y < b and 0 <= z < c
