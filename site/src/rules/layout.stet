@@ -177,6 +177,7 @@ proof fn digits_read_back(x: Int, y: Int, z: Int, a: Int, b: Int, c: Int) {
   claim 0 <= offset < a * b * c
   claim offset / (b * c) % a == x and offset / c % b == y and offset % c == z
 
+  // Each division takes out one digit: z, then y, then x.
   divides(offset, c, x * b + y, z)
   divides(x * b + y, b, x, y)
   divides(offset, b * c, x, y * c + z)
@@ -185,10 +186,6 @@ proof fn digits_read_back(x: Int, y: Int, z: Int, a: Int, b: Int, c: Int) {
 proof fn digits_add_up(offset: Int, a: Int, b: Int, c: Int) {
   require a > 0 and b > 0 and c > 0 and 0 <= offset < a * b * c
   claim offset == offset / (b * c) % a * (b * c) + offset / c % b * c + offset % c
-
-  (x, y, z) = (offset / c / b, offset / c % b, offset % c)
-  prove offset == x * (b * c) + y * c + z
-  digits_read_back(x, y, z, a, b, c)
 }
 
 proof fn divides(number: Int, divisor: Int, quotient: Int, remainder: Int) {
