@@ -26,6 +26,7 @@ test "a mix-up is followed by its own convention and the stated one, in turn" {
   answer_as(edit drill, column_major)
   answer_rightly(edit drill, 4)
   expect conventions_stated(drill) == [c, column_major, c, column_major, c]
+  expect drill.seen().map(asked => asked.kind()) == [:locate, :locate, :locate, :slice, :slice]
   expect drill.follow_up is none and drill.closed.map(ended => ended.is_cleared()) == [true]
   expect drill.lessons_answered().size == 1 and drill.question.kind() == :slice
 }

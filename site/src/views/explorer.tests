@@ -36,6 +36,9 @@ test "three dimensions have three strides" {
   expect tab.texts(css(".sum")) == ["1 × 12 + 2 × 3 + 2 = 20"]
   expect tab.is_visible("Strides: 12 for i, 3 for j, 1 for k")
   expect tab.texts(css(".tick-k")) == ["k = 0", "k = 1", "k = 2"]
+
+  // That's the third column and the second row of the top sheet, whose corner is at (498, 58).
+  expect tab.attribute(css(".bead.is-chosen"), "transform") == "translate(618 130)"
 }
 
 test "a walk stops at the end, even if the array shrinks on the way" {
@@ -59,4 +62,13 @@ test "picking a position ends a walk, and the arrow keys go on from there" {
   tab.press("right")
   tab.press("enter")
   expect tab.texts(css("h2")) == ["A[1][3] is at position 8"]
+}
+
+test "an element that's clicked in the picture has its row's color in memory" {
+  tab = open_explorer()
+  tab.click(css(".cell:nth-of-type(9)"))
+  expect tab.texts(css("h2")) == ["A[1][3] is at position 8"]
+  for part in [".cell.is-chosen", ".is-chosen .indices"] {
+    expect (tab.attribute(css(part), "style") else "").contains("--row: 1")
+  }
 }

@@ -39,6 +39,7 @@ test "the loops can be dragged into order" {
     == ["do k = 1, 2", "do j = 1, 3", "do i = 1, 2", "total = total + A(i,j,k)"]
   tab.click("Check")
   expect tab.is_visible("Right.")
+  expect tab.has_text(css("#verdict"), "Each read is next to the last")
 }
 
 test "the focus goes to Continue, and then to the next question, which starts blank" {
@@ -68,4 +69,14 @@ test "a loop that's still held when Check is pressed goes back to its place" {
   tab.click("Check")
   expect tab.texts(css(".locked code")) == ["do j = 1, 3", "do i = 1, 2", "do k = 1, 2"]
   expect tab.is_visible("Not quite.")
+}
+
+test "a question says what its storage order and its origins mean" {
+  expect open_on(element_in_c).texts(css(".facts small"))[0] == "The last index changes fastest."
+  expect open_on(slice_in_fortran).texts(css(".facts small")) == [
+    "The first index changes fastest.",
+    "Each axis counts from 1.",
+    "The length of i comes first.",
+    "Memory is numbered from 0.",
+  ]
 }

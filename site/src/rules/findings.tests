@@ -1,0 +1,15 @@
+import ./convention { Convention, c }
+
+test "a mix-up that comes back and is skipped doesn't count as cleared" {
+  column_major = Convention { ..c, order: :column_major }
+  var run = Drill(:c_only, 1)
+  for number in 0..6 {
+    reading = if number is 0 | 5 { column_major } else { run.question.stated }
+    run.submit(run.question.answer_under(reading))
+    run.advance(number)
+  }
+
+  run.skip_follow_up(1)
+  expect run.closed.map(ended => ended.is_cleared()) == [true, false]
+  expect standing(run, :swapped_axes) == :skipped and times_seen(run, :swapped_axes) == 2
+}
