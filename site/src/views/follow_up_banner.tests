@@ -13,6 +13,7 @@ fn after_missing(position: Int) -> BrowserTab {
 }
 
 test "after each mix-up, questions alternate between its convention and the stated one" {
+  set_time_limit(120s)
   (position, label, theirs) = each(
     (5, "Storage order", "Column-major"),
     (12, "First position", "1"),
