@@ -58,6 +58,14 @@ pub fn Drill.submit(edit self, answer: Answer) {
     @is_following(@question.stated, theirs)
   }
 
+  // A new follow-up joins the back of the queue, and suspects the person's own convention.
+  claim if @waiting != old @waiting {
+    @waiting.last() is some(added)
+      and @waiting == old @waiting + [added]
+      and added.missed.stated == @question.stated
+      and @attempts.last()?.verdict == Verdict.right_under(added.suspected)
+  }
+
   // Nobody gets any closer to clearing a follow-up by answering in the wrong convention.
   claim if is_taken
       and @follow_up is some(current)
