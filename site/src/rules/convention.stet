@@ -76,6 +76,14 @@ pub fn Convention.agrees_on(self, other: Convention, part: Part) -> Bool {
 }
 
 pub fn Convention.differences(self, other: Convention) -> List<Part> {
+  claim result.size
+    == [
+      @order != other.order,
+      @first_index != other.first_index,
+      @first_position != other.first_position,
+      @sizing != other.sizing,
+    ].count_of(true)
+
   Part.all.filter(part => not @agrees_on(other, part))
 }
 

@@ -16,13 +16,36 @@ const shortlist_size = 12
 pub type Dimensions = Int where 2 <= it <= 3
 pub data Topic { kind: Kind, dimensions: Dimensions, stated: Convention }
 
-// A question for when nothing is suspected, so it looks out for every mistake that it can.
+// A question for when nothing is suspected, so it looks out for the likeliest mix-ups.
 pub fn lesson(topic: Topic, seen: [Question], seed: Int) -> Question {
-  suspects = single_mistakes(topic.stated)
-    .filter(mistake => { topic.kind != :loops or mistake.order != topic.stated.order })
+  claim result.stated == topic.stated and catches_likely_mix_ups(result)
 
-  choose(topic, seen, seed, candidate => suspects.all(suspect => candidate.exposes(suspect)))
+  suspects = single_mistakes(topic.stated) + other_language(topic.stated)
+  choose(topic, seen, seed, candidate => suits_lesson(candidate, suspects))
     else panic("no question suits this lesson")
+}
+
+// Nobody gets it right with just one part wrong, or by reading C as Fortran or Fortran as C,
+// however they number memory. Loops can only show a wrong storage order.
+pub spec fn catches_likely_mix_ups(asked: Question) -> Bool {
+  stated = asked.stated
+  every reading in convention.all {
+    is_other_language = reading.order != stated.order
+      and reading.first_index != stated.first_index
+      and reading.sizing == stated.sizing
+    is_likely = is_other_language or reading.differences(stated).size == 1
+    if is_likely and (asked.request is not :loops or reading.order != stated.order) {
+      asked.answer_under(reading) != asked.right_answer()
+    }
+  }
+}
+
+fn suits_lesson(candidate: Question, suspects: [Convention]) -> Bool {
+  right = candidate.right_answer()
+  suspects.all(suspect => {
+    candidate.answer_under(suspect) != right
+      or (candidate.request is :loops and suspect.order == candidate.stated.order)
+  })
 }
 
 // A question that tells the stated convention from the suspected one. Some topics can't, as loops
@@ -81,6 +104,15 @@ fn sharpness(candidate: Question) -> (Int, Int) {
 
 fn single_mistakes(stated: Convention) -> List<Convention> {
   convention.all.filter(other => other.differences(stated).size == 1)
+}
+
+// C and Fortran differ in order and first index. Neither says how memory is numbered.
+fn other_language(stated: Convention) -> List<Convention> {
+  convention.all.filter(other => {
+    other.order != stated.order
+      and other.first_index != stated.first_index
+      and other.sizing == stated.sizing
+  })
 }
 
 fn shapes_and_requests(topic: Topic) -> List<(Extents, Request)> {

@@ -50,6 +50,28 @@ test "no single mistake gets a lesson's element or slice right" {
   expect mistakes.count(mistake => asked.answer_under(mistake) != asked.right_answer()) == 6
 }
 
+test "someone who reads a lesson as the other language never gets it right" {
+  (stated, other) = each((c, fortran), (fortran, c))
+  topic = Topic { kind: each(Kind.locate, Kind.slice, Kind.loops), dimensions: each(2, 3), stated }
+  for seed in 0..50 {
+    asked = lesson(topic, [], seed)
+    expect asked.answer_under(other) != asked.right_answer()
+    expect asked.answer_under(Convention { ..other, first_position: 1 }) != asked.right_answer()
+  }
+}
+
+test "A[2][5] of a 4 × 6 array is no lesson, since Fortran also puts it at 17" {
+  asked = Question {
+    extents: Extents { first: 4, second: 6 },
+    stated: c,
+    request: :locate(layout.Element { i: 2, j: 5 }),
+  }
+
+  expect asked.right_answer() == :positions([17])
+    and asked.answer_under(fortran) == :positions([17])
+  expect suits_lesson(asked, single_mistakes(c)) and not suits_lesson(asked, other_language(c))
+}
+
 // A diagnostic question is one of these, whatever its seed.
 test "every question that could be chosen can be answered" {
   topic = Topic {
