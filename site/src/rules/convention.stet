@@ -98,6 +98,23 @@ pub fn Convention.is_blend_of(self, a: Convention, b: Convention) -> Bool {
 
 pub proof fn none_is_left_out(convention: Convention) { claim all.has(convention) }
 
+pub proof fn a_layout_is_as_stated(stated: Convention, extents: Extents) {
+  spec stored = stated.layout(extents)
+  spec written = lengths(extents.first, extents.second, extents.third)
+  claim stored.order == stated.order
+  claim stored.first_index == stated.first_index and stored.first_position == stated.first_position
+  claim lengths(stored.shape.i, stored.shape.j, stored.shape.k) == match stated.sizing {
+    :as_written => written
+    :reversed => written.reversed()
+    :one_shorter => written.map(length => length - 1)
+    :one_longer => written.map(length => length + 1)
+  }
+}
+
+spec fn lengths(first: Int, second: Int, third: Int?) -> List<Int> {
+  if third is some(last) { [first, second, last] } else { [first, second] }
+}
+
 test "each sizing gives its own lengths" {
   extents = Extents { first: 2, second: 3, third: 5 }
   expect Sizing.all.map(sizing => extents.shape(sizing)) == [

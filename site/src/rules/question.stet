@@ -54,6 +54,13 @@ pub fn Question.makes_sense_under(self, reading: Convention) -> Bool {
   @targets_under(reading).all(element => reading.layout(@extents).has(element))
 }
 
+// Whether it stays inside its array, and has just one right answer. If an axis had only one
+// element, its loop could go anywhere.
+pub fn Question.is_well_posed(self) -> Bool {
+  shape = @layout().shape
+  @makes_sense_under(@stated) and shape.i > 1 and shape.j > 1 and shape.k != 1
+}
+
 // What the page shows before anything has been picked or moved. The loops start in an order that
 // only depends on the size, so it's no hint.
 pub fn Question.blank_answer(self) -> Answer {
