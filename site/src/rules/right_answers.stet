@@ -62,3 +62,68 @@ pub proof fn a_reading_is_right_if_it_is_stated(asked: Question, reading: Conven
     theirs.picked()[step] == restated.picked()[step]
   }
 }
+
+// The element that nested loops read after this one, if any. The innermost loop takes a step, or
+// else it has run out, and starts again as the loops around it take theirs.
+spec fn next_read(stored: Layout, loops: [Axis], element: Element) -> Element? {
+  inner = try loops.last()
+  if stored.steps(element, inner) < stored.shape.length(inner) - 1 {
+    return element.moved(inner, stored.index(element, inner) + 1)
+  }
+
+  next_read(stored, loops[..loops.size - 1], element.moved(inner, stored.first_index))
+}
+
+spec fn jumps_after(stored: Layout, loops: [Axis], element: Element) -> Bool {
+  stored.has(element)
+    and next_read(stored, loops, element) is some(next)
+    and stored.position_of(next) != stored.position_of(element) + 1
+}
+
+// The right order of loops reads memory consecutively.
+pub proof fn the_right_loops_never_jump(asked: Question, loops: List<Axis>, element: Element) {
+  require asked.right_answer() == :loops(loops)
+  claim not jumps_after(asked.layout(), loops, element)
+}
+
+// No other order that can be given does.
+pub proof fn all_other_loops_jump(asked: Question, loops: List<Axis>) {
+  require asked.is_well_posed() and asked.accepts(:loops(loops))
+  require asked.right_answer() != :loops(loops)
+  claim any element: Element { jumps_after(asked.layout(), loops, element) }
+
+  // They jump at their first step, or else when the innermost loop first runs out.
+  stored = asked.layout()
+  first = stored.first_index
+  start = Element { i: first, j: first, k: if stored.shape.k is none { none } else { first } }
+  prove is_permutation(loops, stored.shape.axes())
+  prove loops.size == stored.shape.axes().size
+  prove loops.has(:i) and loops.has(:j) and (stored.shape.k is none or loops.has(:k))
+  inner = loops[loops.size - 1]
+  end = start.moved(inner, first + stored.shape.length(inner) - 1)
+  prove jumps_after(stored, loops, start) or jumps_after(stored, loops, end)
+}
+
+// The page lets someone give the right answer.
+pub proof fn the_right_answer_is_accepted(asked: Question) {
+  require asked.is_well_posed()
+  claim asked.accepts(asked.right_answer())
+
+  (stored, right) = (asked.layout(), asked.right_answer().picked())
+  if asked.request is not :loops {
+    prove every step in 0..right.size { stored.has_position(right[step]) } by {
+      layout.every_element_has_a_position(stored, asked.targets()[step])
+    }
+
+    prove every position in right {
+      stored.positions()[position - stored.first_position] == position
+    }
+
+    prove every step in 1..right.size { right[step - 1] < right[step] }
+    same_members_sorted(
+      right,
+      stored.positions().filter(position => right.has(position)),
+      (a, b) => a < b,
+    )
+  }
+}
