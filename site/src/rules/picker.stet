@@ -16,9 +16,16 @@ const shortlist_size = 12
 pub type Dimensions = Int where 2 <= it <= 3
 pub data Topic { kind: Kind, dimensions: Dimensions, stated: Convention }
 
+pub spec fn fits(asked: Question, topic: Topic) -> Bool {
+  asked.is_well_posed()
+    and asked.stated == topic.stated
+    and asked.kind() == topic.kind
+    and (asked.extents.third is none) == (topic.dimensions == 2)
+}
+
 // A question for when nothing is suspected, so it looks out for the likeliest mix-ups.
 pub fn lesson(topic: Topic, seen: [Question], seed: Int) -> Question {
-  claim result.stated == topic.stated and catches_likely_mix_ups(result)
+  claim fits(result, topic) and catches_likely_mix_ups(result)
 
   suspects = single_mistakes(topic.stated) + other_language(topic.stated)
   choose(topic, seen, seed, candidate => suits_lesson(candidate, suspects))
@@ -52,7 +59,8 @@ fn suits_lesson(candidate: Question, suspects: [Convention]) -> Bool {
 // say nothing about origins, and then it asks for an element.
 pub fn diagnostic(topic: Topic, suspected: Convention, seen: [Question], seed: Int) -> Question {
   require suspected != topic.stated
-  claim result.stated == topic.stated and result.exposes(suspected)
+  claim result.stated == topic.stated and result.is_well_posed() and result.exposes(suspected)
+  claim gives_nothing_away(result, suspected)
 
   for tried in [
     topic,
@@ -67,7 +75,14 @@ pub fn diagnostic(topic: Topic, suspected: Convention, seen: [Question], seed: I
   panic("no question tells these conventions apart")
 }
 
-// The suspected answer has to be one that can be given, or the page would give the mistake away.
+// Someone who has the mix-up finds all that's asked for inside the array that they imagine, and can
+// give their answer. Otherwise the page would tell them of their mistake before they had made it.
+pub spec fn gives_nothing_away(asked: Question, suspected: Convention) -> Bool {
+  imagined = suspected.layout(asked.extents)
+  asked.accepts(asked.answer_under(suspected))
+    and every element in asked.targets_under(suspected) { imagined.has(element) }
+}
+
 fn can_catch(candidate: Question, suspected: Convention) -> Bool {
   candidate.makes_sense_under(suspected)
     and candidate.accepts(candidate.answer_under(suspected))
@@ -80,11 +95,25 @@ fn choose(
   seed: Int,
   is_suitable: pure fn(Question) -> Bool,
 ) -> Question? {
-  claim if result is some(chosen) { chosen.stated == topic.stated and is_suitable(chosen) }
+  claim if result is some(chosen) { fits(chosen, topic) and is_suitable(chosen) }
+
+  // So whether it finds one doesn't depend on the seed, or on what has been seen.
+  claim if result is none {
+    every (extents, request) in shapes_and_requests(topic) {
+      not is_suitable(Question { extents, stated: topic.stated, request })
+    }
+  }
 
   var rng = random.new(seed), pool = shapes_and_requests(topic), shortlist = List<Question>()
   rng.shuffle(edit pool)
-  for (extents, request) in pool {
+  for at, (extents, request) in pool {
+    invariant every listed in shortlist { fits(listed, topic) and is_suitable(listed) }
+    invariant if shortlist.is_empty() {
+      every tried in pool[..at] {
+        not is_suitable(Question { extents: tried.0, stated: topic.stated, request: tried.1 })
+      }
+    }
+
     candidate = Question { extents, stated: topic.stated, request }
     if is_suitable(candidate) { shortlist.push(candidate) }
     if shortlist.size == shortlist_size { break }
@@ -116,6 +145,10 @@ fn other_language(stated: Convention) -> List<Convention> {
 }
 
 fn shapes_and_requests(topic: Topic) -> List<(Extents, Request)> {
+  claim every (extents, request) in result {
+    fits(Question { extents, stated: topic.stated, request }, topic)
+  }
+
   all_extents(topic.dimensions)
     .filter(extents => is_worth_drawing(topic.stated.layout(extents)))
     .flat_map(extents => {
@@ -124,6 +157,8 @@ fn shapes_and_requests(topic: Topic) -> List<(Extents, Request)> {
 }
 
 fn all_extents(dimensions: Dimensions) -> List<Extents> {
+  claim every extents in result { (extents.third is none) == (dimensions == 2) }
+
   var found = List<Extents>()
   for first in 2..=6 {
     for second in 2..=6 {
@@ -147,6 +182,14 @@ fn is_worth_drawing(stored: Layout) -> Bool {
 }
 
 fn requests(kind: Kind, stored: Layout) -> List<Request> {
+  claim every request in result {
+    match request {
+      :locate(element) => kind == :locate and stored.has(element)
+      :slice(start, axis) => kind == :slice and stored.has(start) and stored.shape.axes().has(axis)
+      :loops => kind == :loops
+    }
+  }
+
   match kind {
     :locate => stored.elements().map(element => Request.locate(element))
     :slice => stored.elements().flat_map(start => {

@@ -11,7 +11,20 @@ test "any two conventions can be told apart" {
   for suspected in convention.all.filter(other => other != stated) {
     asked = diagnostic(Topic { kind: :locate, dimensions: 2, stated }, suspected, [], 1)
     expect is_answerable(asked) and asked.accepts(asked.answer_under(suspected))
+    expect asked.makes_sense_under(suspected)
   }
+}
+
+test "A[2][1] of a 3 × 5 array isn't put to someone who thinks that it has only two rows" {
+  one_shorter = Convention { ..c, sizing: :one_shorter }
+  asked = Question {
+    extents: Extents { first: 3, second: 5 },
+    stated: c,
+    request: :locate(layout.Element { i: 2, j: 1 }),
+  }
+
+  expect asked.exposes(one_shorter) and asked.accepts(asked.answer_under(one_shorter))
+  expect not can_catch(asked, one_shorter)
 }
 
 test "every lesson has a question on its own topic" {
