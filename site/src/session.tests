@@ -1,5 +1,9 @@
 import test_tabs { css, open_tab }
+import ./fixtures { element_in_c, open_on }
 import ./learner
+import ./rules/convention { Convention, Extents, c }
+import ./rules/layout { Element }
+import ./rules/question { Question }
 
 with test_tabs
 
@@ -44,4 +48,27 @@ test "a saved follow-up is only loaded if its question exposes the mix-up" {
   )
   tab.reload()
   expect (learner.stated_facts(tab)[0] == "Column-major") == is_loaded
+}
+
+test "a saved question that leaves its array, or has two right answers, gives way to a new drill" {
+  tab = open_on(
+    each(
+      Question { ..element_in_c, request: :locate(Element { i: 7, j: 7 }) },
+      // This one's position is in memory, though it isn't in the array.
+      Question { ..element_in_c, request: :locate(Element { i: 0, j: 6 }) },
+      Question { ..element_in_c, request: :slice(Element { i: 3, j: 0 }, :j) },
+      Question { ..element_in_c, request: :slice(Element { i: 1, j: 1 }, :k) },
+      // A 1 × 4 array is read consecutively by its loops in either order.
+      Question {
+        extents: Extents { first: 2, second: 5 },
+        stated: Convention { ..c, sizing: :one_shorter },
+        request: :loops,
+      },
+    )
+  )
+
+  name = tab.texts(css("h2 code")).join("")
+  expect tab.texts(css("h2")) == ["Where is {name}?"]
+  learner.answer(tab)
+  expect tab.texts(css("#verdict > *")) == ["Right.", "You picked {name}."]
 }

@@ -10,6 +10,16 @@ import ./question { Answer, Question }
 pub type Phase = asking | answered | finished
 pub data Attempt { question: Question, answer: Answer, verdict: Verdict, is_lesson: Bool }
 
+// Whether its question and its answer stay inside the array, and its verdict is true.
+fn Attempt.is_sound(self) -> Bool {
+  @question.is_well_posed() and @question.accepts(@answer) and match @verdict {
+    :right => @answer == @question.right_answer()
+    :right_under(theirs) =>
+      @answer != @question.right_answer() and @answer == @question.answer_under(theirs)
+    :unexplained => @answer != @question.right_answer()
+  }
+}
+
 pub type Drill {
   pub readonly course: Course,
   pub readonly question: Question,
@@ -20,12 +30,16 @@ pub type Drill {
   pub readonly waiting: List<FollowUp> = [],
   pub readonly closed: List<FollowUp> = [],
 }
+  // These are also checked as a saved drill is loaded.
+  claim @question.is_well_posed()
+  claim every attempt in @attempts { attempt.is_sound() }
   // A follow-up's question is in the convention whose turn it is, and exposes the other one.
   claim if @follow_up is some(current) {
     @question.stated == current.stating() and @question.exposes(current.rival())
   }
   claim every next in @waiting { next.turn == 0 and next.streak == 0 }
-  claim if @phase == :answered { not @attempts.is_empty() }
+  // The feedback is about the question that's on the screen.
+  claim if @phase == :answered { @attempts.last()?.question == @question }
 
 pub Drill is Json
 

@@ -1,4 +1,5 @@
-import ./convention { c }
+import ./convention { Extents, c }
+import ./layout { Element }
 
 const column_major = Convention { ..c, order: :column_major }
 
@@ -73,4 +74,51 @@ test "after any run of guesses, right answers reach the end" {
 
   expect drill.phase == :finished and drill.closed.all(ended => ended.is_cleared())
   expect drill.lessons_answered().size == drill.course.lessons().size
+}
+
+// A drill as it might be written by hand, with nothing to keep it true.
+data Saved is Json {
+  course: Course = :both,
+  question: Question = at_eleven,
+  phase: Phase = :answered,
+  attempts: List<Attempt>,
+}
+
+const at_eleven = Question {
+  extents: Extents { first: 3, second: 5 },
+  stated: c,
+  request: :locate(Element { i: 2, j: 1 }),
+}
+
+fn loads(saved: Saved) -> Bool { json.try_decode<Drill>(json.encode(saved)) is not none }
+
+fn picking(position: Int, verdict: Verdict) -> Attempt {
+  Attempt { question: at_eleven, answer: :positions([position]), verdict, is_lesson: true }
+}
+
+fn loads_answer(position: Int, verdict: Verdict) -> Bool {
+  loads(Saved { attempts: [picking(position, verdict)] })
+}
+
+test loads_answer {
+  11, :right                    => true
+  5, :right                     => false
+  5, :right_under(column_major) => true
+  6, :right_under(column_major) => false
+  11, :right_under(c)           => false
+  0, :unexplained               => true
+  11, :unexplained              => false
+  42, :unexplained              => false
+}
+
+test "saved feedback has to be about the question that's shown" {
+  other = Question { ..at_eleven, request: :loops }
+  expect not loads(Saved { question: other, attempts: [picking(11, :right)] })
+  expect loads(Saved { question: other, attempts: [picking(11, :right)], phase: :asking })
+}
+
+test "an earlier question has to be inside its array too" {
+  outside = Question { ..at_eleven, request: :locate(Element { i: 7, j: 7 }) }
+  attempt = Attempt { ..picking(0, :unexplained), question: outside }
+  expect not loads(Saved { attempts: [attempt], phase: :asking })
 }

@@ -31,6 +31,7 @@ pub fn FollowUp.is_between(self, a: Convention, b: Convention) -> Bool {
 // The first two questions are of the kind that was missed, and each later pair tries the next kind.
 pub fn FollowUp.question(self, seen: [Question], seed: Int) -> Question {
   claim result.stated == @stating() and result.exposes(@rival())
+  claim result.is_well_posed() and picker.gives_nothing_away(result, @rival())
 
   kind = Kind.all[(Int(@missed.kind) + @turn / 2) % Kind.all.size]
   picker.diagnostic(Topic { ..@missed, kind, stated: @stating() }, @rival(), seen, seed)
