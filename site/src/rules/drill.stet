@@ -37,11 +37,23 @@ pub type Drill {
   claim if @follow_up is some(current) {
     @question.stated == current.stating() and @question.exposes(current.rival())
   }
+  claim if @follow_up is some(current) { is_earned(current, @attempts, @phase) }
   claim every next in @waiting { next.turn == 0 and next.streak == 0 }
   // The feedback is about the question that's on the screen.
   claim if @phase == :answered { @attempts.last()?.question == @question }
 
 pub Drill is Json
+
+// Whether a streak stands for the latest answers, which were all right, all given in this
+// follow-up, and in its two conventions by turns.
+fn is_earned(current: FollowUp, attempts: [Attempt], phase: Phase) -> Bool {
+  turns_answered = if phase == :answered { current.turn + 1 } else { current.turn }
+  current.streak <= min(turns_answered, attempts.size) and every back in 1..=current.streak {
+    attempt = attempts[attempts.size - back]
+    attempt.verdict is :right
+      and attempt.question.stated == current.stating_on(turns_answered - back)
+  }
+}
 
 pub fn Drill.new(course: Course, seed: Int) -> Drill {
   Drill { course, question: picker.lesson(course.lessons()[0], [], seed) }
@@ -78,6 +90,13 @@ pub fn Drill.submit(edit self, answer: Answer) {
       and @waiting == old @waiting + [added]
       and added.missed.stated == @question.stated
       and @attempts.last()?.verdict == Verdict.right_under(added.suspected)
+  }
+
+  // A right answer adds one to the streak, and any other starts it again.
+  claim if is_taken and old @follow_up is some(before) {
+    @follow_up is some(current)
+      and current.streak == (if answer == @question.right_answer() { before.streak + 1 } else { 0 })
+      and current == FollowUp { ..before, streak: current.streak }
   }
 
   // Nobody gets any closer to clearing a follow-up by answering in the wrong convention.
@@ -127,6 +146,18 @@ pub fn Drill.advance(edit self, seed: Int) {
     @question.stated == before.rival() and @follow_up?.rival() == old @question.stated
   }
 
+  // A follow-up ends with the fourth right answer in a row, and no sooner.
+  claim if old @phase == :answered and old @follow_up is some(before) {
+    if before.streak >= 4 {
+      @closed == old @closed + [before]
+    } else {
+      @closed == old @closed
+        and @follow_up is some(current)
+        and current.turn == before.turn + 1
+        and current == FollowUp { ..before, turn: current.turn }
+    }
+  }
+
   // No follow-up loses its place in the queue.
   claim @waiting == old @waiting
     or (@follow_up is some(begun) and old @waiting == [begun] + @waiting)
@@ -158,6 +189,8 @@ fn Drill.move_on(edit self, seed: Int) {
 }
 
 fn Drill.follow(edit self, next: FollowUp, seed: Int) {
+  proved require is_earned(next, @attempts, :asking)
+
   @question = next.question(@seen(), seed)
   @follow_up = next
   @phase = :asking

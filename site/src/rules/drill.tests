@@ -40,6 +40,43 @@ test "someone who keeps to one convention never clears the follow-up" {
   expect drill.follow_up?.turn == 20 and drill.waiting.is_empty()
 }
 
+// A run of positions that no mix-up explains.
+fn guess(asked: Question) -> Answer {
+  for start in asked.layout().positions() {
+    answer: Answer = :positions(List.filled_by(asked.targets().size, step => start + step))
+    if asked.accepts(answer) and diagnosis.diagnose(asked, answer) is :unexplained { return answer }
+  }
+
+  panic("every run of positions has an explanation")
+}
+
+type Miss = guess | relapse | new_mix_up
+
+test "any wrong answer starts the four in a row again" {
+  (miss, right_first) = (each(Miss.guess, Miss.relapse, Miss.new_mix_up), each(0..4))
+  var drill = Drill(:both, 1)
+  answer_as(edit drill, column_major)
+  answer_rightly(edit drill, right_first)
+  expect drill.follow_up?.streak == right_first
+
+  (asked, rival) = (drill.question, drill.follow_up?.rival() else panic("there's no follow-up"))
+  drill.submit(match miss {
+    :guess => guess(asked)
+    :relapse => asked.answer_under(rival)
+    :new_mix_up => asked.answer_under(Convention { ..asked.stated, first_position: 1 })
+  })
+
+  expect drill.phase == :answered and drill.waiting.is_empty() == (miss != :new_mix_up)
+  drill.advance(1)
+
+  for streak in 0..4 {
+    expect drill.follow_up?.streak == streak and drill.closed.is_empty()
+    answer_rightly(edit drill, 1)
+  }
+
+  expect drill.closed.map(ended => ended.is_cleared()) == [true]
+}
+
 test "a second mix-up waits until the first follow-up is over" {
   var drill = Drill(:both, 1)
   answer_as(edit drill, column_major)
@@ -82,6 +119,7 @@ data Saved is Json {
   question: Question = at_eleven,
   phase: Phase = :answered,
   attempts: List<Attempt>,
+  follow_up: FollowUp? = none,
 }
 
 const at_eleven = Question {
@@ -121,4 +159,21 @@ test "an earlier question has to be inside its array too" {
   outside = Question { ..at_eleven, request: :locate(Element { i: 7, j: 7 }) }
   attempt = Attempt { ..picking(0, :unexplained), question: outside }
   expect not loads(Saved { attempts: [attempt], phase: :asking })
+}
+
+test "a saved streak has to have its right answers" {
+  theirs = Question { ..at_eleven, stated: column_major }
+  (position, verdict, streak, is_loaded) = each(
+    (5, Verdict.right, 1, true),
+    (5, Verdict.right, 2, false),
+    (0, Verdict.unexplained, 0, true),
+    (0, Verdict.unexplained, 1, false),
+  )
+  attempts: List<Attempt> = [
+    picking(5, :right_under(column_major)),
+    Attempt { ..picking(position, verdict), question: theirs },
+  ]
+  missed = Topic { kind: :locate, dimensions: 2, stated: c }
+  current = FollowUp { missed, suspected: column_major, turn: 1, streak }
+  expect loads(Saved { attempts, phase: :asking, follow_up: current }) == is_loaded
 }

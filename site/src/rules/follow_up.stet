@@ -11,8 +11,10 @@ pub data FollowUp { missed: Topic, suspected: Convention, turn: Size = 0, streak
   where suspected != missed.stated
 
 // The convention that this turn's question states.
-pub fn FollowUp.stating(self) -> Convention {
-  if @turn % 2 == 0 { @suspected } else { @missed.stated }
+pub fn FollowUp.stating(self) -> Convention { @stating_on(@turn) }
+
+pub fn FollowUp.stating_on(self, turn: Int) -> Convention {
+  if turn % 2 == 0 { @suspected } else { @missed.stated }
 }
 
 // The convention that this turn's question has to expose.
@@ -22,7 +24,11 @@ pub fn FollowUp.rival(self) -> Convention {
   if @turn % 2 == 0 { @missed.stated } else { @suspected }
 }
 
-pub fn FollowUp.is_cleared(self) -> Bool { @streak >= streak_to_clear }
+pub fn FollowUp.is_cleared(self) -> Bool {
+  claim result == (@streak >= 4)
+
+  @streak >= streak_to_clear
+}
 
 pub fn FollowUp.is_between(self, a: Convention, b: Convention) -> Bool {
   (@missed.stated == a and @suspected == b) or (@missed.stated == b and @suspected == a)
