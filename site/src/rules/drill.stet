@@ -56,6 +56,8 @@ fn is_earned(current: FollowUp, attempts: [Attempt], phase: Phase) -> Bool {
 }
 
 pub fn Drill.new(course: Course, seed: Int) -> Drill {
+  claim result.course == course and result.attempts.is_empty() and result.is_on_next_lesson()
+
   Drill { course, question: picker.lesson(course.lessons()[0], [], seed) }
 }
 
@@ -77,6 +79,15 @@ pub fn Drill.submit(edit self, answer: Answer) {
       and attempt.question == old @question
       and attempt.answer == answer
       and attempt.verdict == diagnosis.diagnose(@question, answer, suspected: @follow_up?.rival())
+  }
+
+  // The answer joins the log, and only counts as a lesson outside a follow-up.
+  claim if is_taken {
+    @attempts.last() is some(added)
+      and @attempts == old @attempts + [added]
+      and added.is_lesson == (old @follow_up is none)
+      and (@follow_up is none) == (old @follow_up is none)
+      and @closed == old @closed
   }
 
   // A mix-up that's found is always followed up, now or later.
@@ -158,6 +169,16 @@ pub fn Drill.advance(edit self, seed: Int) {
     }
   }
 
+  claim if old @phase == :answered and ((old @follow_up)?.is_cleared() else true) {
+    @has_moved_on_from(old self)
+  }
+
+  claim if old @phase == :answered and @follow_up is some(current) {
+    @phase == :asking and picker.gives_nothing_away(@question, current.rival())
+  }
+
+  claim @attempts == old @attempts
+
   // No follow-up loses its place in the queue.
   claim @waiting == old @waiting
     or (@follow_up is some(begun) and old @waiting == [begun] + @waiting)
@@ -171,7 +192,43 @@ pub fn Drill.advance(edit self, seed: Int) {
 }
 
 pub fn Drill.skip_follow_up(edit self, seed: Int) {
+  claim if old @follow_up is none {
+    identical(self, old self)
+  } else {
+    @has_moved_on_from(old self)
+  }
+
   if @follow_up is not none { @move_on(seed) }
+}
+
+// Any follow-up was closed as it stood, so one that's skipped doesn't count as cleared. The first
+// in the queue has begun, in the person's own convention. Only if there was none does the course go
+// on.
+spec fn Drill.has_moved_on_from(self, before: Drill) -> Bool {
+  @course == before.course
+    and @attempts == before.attempts
+    and @closed
+      == (if before.follow_up is some(ended) { before.closed + [ended] } else { before.closed })
+    and if before.waiting.first() is some(next) {
+      @follow_up == next
+        and @waiting == before.waiting[1..]
+        and @phase == :asking
+        and @question.stated == next.suspected
+        and picker.gives_nothing_away(@question, next.missed.stated)
+    } else {
+      @is_on_next_lesson()
+    }
+}
+
+// It asks the first lesson that hasn't been answered, or has finished if there's none.
+spec fn Drill.is_on_next_lesson(self) -> Bool {
+  done = @attempts.count(attempt => attempt.is_lesson)
+  @follow_up is none and @waiting.is_empty() and match @course.lessons().get(done) {
+    some(topic) => @phase == :asking
+      and picker.fits(@question, topic)
+      and picker.catches_likely_mix_ups(@question)
+    none => @phase == :finished
+  }
 }
 
 // Ends any follow-up, and goes to the next one, or else to the next lesson, or else to the end.
