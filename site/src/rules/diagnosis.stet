@@ -25,6 +25,19 @@ pub fn diagnose(asked: Question, answer: Answer, suspected: Convention? = none) 
     reading != asked.stated and asked.answer_under(reading) == answer
   }
 
+  // A guess is never blamed. The suspected convention is, if it fits, and otherwise none that fits
+  // has fewer mistakes.
+  claim if result is :right_under(blamed) {
+    is_believable(blamed, asked.stated) and every other in convention.all {
+      if is_believable(other, asked.stated)
+          and asked.answer_under(other) == answer
+          and suspected != blamed {
+        suspected != other
+          and blamed.differences(asked.stated).size <= other.differences(asked.stated).size
+      }
+    }
+  }
+
   claim if result is :unexplained {
     every reading in convention.all {
       asked.answer_under(reading) != answer or not is_believable(reading, asked.stated)
@@ -45,6 +58,8 @@ pub fn diagnose(asked: Question, answer: Answer, suspected: Convention? = none) 
 
 // The other explanations that need no more mistakes than the chosen one.
 pub fn runners_up(asked: Question, answer: Answer, chosen: Convention) -> List<Convention> {
+  claim every other in result { other != chosen and asked.answer_under(other) == answer }
+
   mistakes = chosen.differences(asked.stated).size
   explanations(asked, answer).filter(reading => {
     reading != chosen and reading.differences(asked.stated).size <= mistakes
@@ -58,5 +73,5 @@ pub proof fn only_three_mistakes_are_too_many(reading: Convention, stated: Conve
     reading.first_position != stated.first_position,
   ]
   claim is_believable(reading, stated)
-    or (reading.sizing != stated.sizing and others.count(it => it) >= 2)
+    == (reading.sizing == stated.sizing or others.count(it => it) < 2)
 }
