@@ -20,16 +20,17 @@ pub fn order_loops(tab: BrowserTab, outermost_first: [Str]) {
 
 pub fn answer(tab: BrowserTab, habit: Habit = :careful) {
   [order, first_index, size, first_position] = stated_facts(tab) else panic("a fact is missing")
+  axis_lengths = lengths(size, tab.texts(css(".facts small"))[2])
   is_row_major = (order == "Row-major") != (habit == :swaps_axes)
   if tab.texts(css("h2 code")).first() is some(name) {
     wanted = name.bytes.filter(byte => byte.is_digit() or byte == ':')
-    memory = written_out(lengths(size), digits(first_index)[0], is_row_major)
+    memory = written_out(axis_lengths, digits(first_index)[0], is_row_major)
     start = if habit == :numbers_memory_from_one { 1 } else { digits(first_position)[0] }
     for offset, indices in memory {
       if is_wanted(indices, wanted) { click_positions(tab, [start + offset]) }
     }
   } else {
-    names = ["i", "j", "k"][..lengths(size).size]
+    names = ["i", "j", "k"][..axis_lengths.size]
     if is_row_major { order_loops(tab, names) } else { order_loops(tab, names.reversed()) }
   }
 
@@ -40,7 +41,11 @@ fn digits(text: Str) -> List<Int> {
   text.bytes.filter_map(byte => byte.to_digit(10).map(digit => Int(digit)))
 }
 
-fn lengths(size: Str) -> List<Int> {
+// A size and the sentence below it have to agree, since a reader may go by either.
+fn lengths(size: Str, meaning: Str) -> List<Int> {
+  expect size.ends_with("reversed") == meaning.contains("i comes last")
+  expect size.ends_with("mesh points") == meaning.contains("one shorter")
+  expect size.ends_with("mesh cells") == meaning.contains("one longer")
   written = digits(size)
   if size.ends_with("reversed") { return written.reversed() }
   if size.ends_with("mesh points") { return written.map(length => length - 1) }

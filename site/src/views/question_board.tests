@@ -1,6 +1,8 @@
-import test_tabs { css }
+import test_tabs { BrowserTab, css }
 import ../fixtures { element_in_c, loops_in_fortran, open_on, slice_in_fortran }
 import ../learner
+import ../rules/convention { Extents, Sizing }
+import ../rules/layout { Element }
 
 with test_tabs
 
@@ -79,4 +81,56 @@ test "a question says what its storage order and its origins mean" {
     "The length of i comes first.",
     "Memory is numbered from 0.",
   ]
+}
+
+table size_words(sizing: Sizing) -> (Str, Str) {
+  :as_written  => ("", "The length of i comes first.")
+  :reversed    => (", reversed", "The length of i comes last, as in an image's width × height.")
+  :one_shorter => (" mesh points", "A holds the cells between them, so each axis is one shorter.")
+  :one_longer  => (" mesh cells", "A holds their corners, so each axis is one longer.")
+}
+
+// Each fact's label, value and meaning.
+fn words_for(stated: Convention, size: Str) -> List<Text> {
+  (unit, size_meaning) = size_words(stated.sizing)
+  (order, fastest) = if stated.order == :row_major {
+    ("Row-major", "last")
+  } else {
+    ("Column-major", "first")
+  }
+
+  [
+    "Storage order | {order} | The {fastest} index changes fastest.",
+    "First index | {stated.first_index} | Each axis counts from {stated.first_index}.",
+    "Size | {size}{unit} | {size_meaning}",
+    "First position | {stated.first_position} | Memory is numbered from {stated.first_position}.",
+  ]
+}
+
+fn words_shown(tab: BrowserTab) -> List<Text> {
+  tab.texts(css(".facts :is(dt, strong, small)")).chunks(3).map(words => words.join(" | "))
+}
+
+test "every convention is stated in full, and is the one that the answer is judged by" {
+  set_time_limit(120s)
+  stated = convention.all[each(0..32)]
+  tab = open_on(Question {
+    extents: Extents { first: 4, second: 5 },
+    stated,
+    request: :locate(Element { i: 2, j: 1 }),
+  })
+
+  expect words_shown(tab) == words_for(stated, "4 × 5")
+  learner.answer(tab)
+  expect tab.is_visible("Right.") and words_shown(tab) == words_for(stated, "4 × 5")
+}
+
+test "slices and loops state their conventions too, even on a phone" {
+  set_time_limit(120s)
+  (asked, size) = each((slice_in_fortran, "2 × 3 × 4"), (loops_in_fortran, "2 × 3 × 2"))
+  tab = open_on(asked)
+  for width in [1280, 360] {
+    tab.resize(width, 740)
+    expect words_shown(tab) == words_for(asked.stated, size)
+  }
 }
