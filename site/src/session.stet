@@ -17,22 +17,21 @@ fn new_seed() -> Int { Random.below(1_000_000_000) }
 
 pub fn enter(answer: Answer) { @entered = answer }
 
+// These three only act on the question that's shown, since another tab may have gone on from it.
 pub fn check() {
   (asked, answer) = (@current.question, @draft)
-
-  // Another tab may have gone on to a different question.
   @saved.change(it => if it.question == asked { it.submit(answer) })
 }
 
 pub fn next() {
-  seed = new_seed()
-  @saved.change(it => it.advance(seed))
+  (asked, seed) = (@current.question, new_seed())
+  @saved.change(it => if it.question == asked { it.advance(seed) })
   show_question()
 }
 
 pub fn skip_follow_up() {
-  seed = new_seed()
-  @saved.change(it => it.skip_follow_up(seed))
+  (asked, seed) = (@current.question, new_seed())
+  @saved.change(it => if it.question == asked { it.skip_follow_up(seed) })
   show_question()
 }
 

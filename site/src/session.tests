@@ -1,4 +1,4 @@
-import test_tabs { css, open_tab }
+import test_tabs { BrowserTab, css, open_tab }
 import ./fixtures { element_in_c, open_on }
 import ./learner
 import ./rules/convention { Convention, Extents, c }
@@ -71,4 +71,52 @@ test "a saved question that leaves its array, or has two right answers, gives wa
   expect tab.texts(css("h2")) == ["Where is {name}?"]
   learner.answer(tab)
   expect tab.texts(css("#verdict > *")) == ["Right.", "You picked {name}."]
+}
+
+// Saves what's in the other tab without telling this one, as happens while a tab is frozen.
+fn fall_behind(tab: BrowserTab, other: BrowserTab) {
+  tab.store(:local, "drill", other.stored(:local, "drill"), is_heard: false)
+}
+
+// The same drill, in a browser of its own.
+fn open_copy(tab: BrowserTab) -> BrowserTab {
+  other = open_tab("/", browser: "other")
+  other.store(:local, "drill", tab.stored(:local, "drill"))
+  other
+}
+
+test "a tab that has fallen behind doesn't answer a question that it never showed" {
+  tab = open_on(element_in_c)
+  other = open_copy(tab)
+  learner.answer(other, habit: :swaps_axes)
+  other.click("Continue")
+  tab.click("Position 11")
+  fall_behind(tab, other)
+  tab.click("Check")
+  expect tab.texts(css("h2")) == other.texts(css("h2"))
+  expect tab.count(css("#verdict, .slot.is-chosen")) == 0
+}
+
+test "a tab that has fallen behind doesn't skip a follow-up that it never showed" {
+  tab = open_on(element_in_c)
+  learner.answer(tab, habit: :swaps_axes)
+  tab.click("Continue")
+  other = open_copy(tab)
+  learner.answer(other, habit: :numbers_memory_from_one)
+  other.click("Skip these")
+  fall_behind(tab, other)
+  expect tab.texts(css(".banner strong")) == ["Following up on swapped axes."]
+  tab.click("Skip these")
+  expect tab.texts(css(".banner strong")) == ["Following up on a wrong origin."]
+}
+
+test "a tab that has fallen behind doesn't go on from feedback that it never showed" {
+  tab = open_on(element_in_c)
+  learner.answer(tab)
+  other = open_copy(tab)
+  other.click("Continue")
+  learner.answer(other)
+  fall_behind(tab, other)
+  tab.click("Continue")
+  expect tab.texts(css("h2")) == other.texts(css("h2")) and tab.is_visible("Right.")
 }
