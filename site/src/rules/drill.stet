@@ -95,11 +95,12 @@ pub fn Drill.submit(edit self, answer: Answer) {
     @is_following(@question.stated, theirs)
   }
 
-  // A new follow-up joins the back of the queue, and suspects the person's own convention.
+  // A new follow-up joins the back of the queue. It's on the topic that was missed, and suspects
+  // the person's own convention.
   claim if @waiting != old @waiting {
     @waiting.last() is some(added)
       and @waiting == old @waiting + [added]
-      and added.missed.stated == @question.stated
+      and picker.fits(@question, added.missed)
       and @attempts.last()?.verdict == Verdict.right_under(added.suspected)
   }
 

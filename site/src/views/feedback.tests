@@ -62,6 +62,12 @@ test "a guess isn't given an explanation" {
     == ["Not quite.", "You picked A[0][0]. None of the usual mix-ups leads to that."]
 }
 
+test "a guess is marked wrong, in its feedback and in the course's progress" {
+  (position, mark) = each((11, "right"), (0, "wrong"))
+  tab = after_picking(element_in_c, [position])
+  expect tab.count(css(".verdict.is-{mark}")) == 1 and tab.count(css(".progress .is-{mark}")) == 1
+}
+
 test "a slice is worked out from its start and its stride" {
   tab = after_picking(slice_in_fortran, [22, 14, 18])
   expect verdict(tab)[1]

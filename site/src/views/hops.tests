@@ -39,3 +39,13 @@ test "backward loops are drawn through the memory that was stated" {
   expect tab.count(css(".is-wrong .hop")) == 11 and tab.count(css(".is-wrong .back")) == 5
   expect tab.count(css(".is-right .hop")) == 11 and tab.count(css(".is-right .back")) == 0
 }
+
+test "loops that no mix-up explains are drawn as they were ordered" {
+  tab = open_on(loops_in_fortran)
+
+  // These read positions 0 1, 6 7, 2 3, 8 9, 4 5, 10 11.
+  learner.order_loops(tab, ["j", "k", "i"])
+  tab.click("Check")
+  expect tab.count(css(".is-wrong .back")) == 2
+  expect tab.count(css(".is-wrong .back:is(:nth-child(4), :nth-child(8))")) == 2
+}

@@ -34,6 +34,12 @@ test "a slice can't be checked with too few positions or too many" {
   expect tab.is_visible("Right.") and tab.is_disabled("Position 0, A(1,1,1)")
 }
 
+test "a slice and a nest of loops each say how they're to be read" {
+  expect open_on(slice_in_fortran)
+    .is_visible("The colon stands for every j. Click all 3 positions in memory.")
+  expect open_on(loops_in_fortran).is_visible("The top loop is the outermost.")
+}
+
 test "the loops can be dragged into order" {
   tab = open_on(loops_in_fortran)
   tab.drag(css(".nest code", text: "do k = 1, 2"), css(".nest code", text: "do j = 1, 3"))
