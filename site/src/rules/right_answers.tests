@@ -1,0 +1,42 @@
+import ./convention { Extents }
+import ./route
+
+// The feedback counts a nest's jumps from route.of_loops, which the proofs don't cover.
+test "the feedback finds a jump in every order of loops but the right one" (
+  extents: Extents,
+  stated: Convention,
+) {
+  asked = Question { extents, stated, request: :loops }
+  if not asked.is_well_posed() { return }
+  orders: List<List<Axis>> = if extents.third is none {
+    [[:i, :j], [:j, :i]]
+  } else {
+    [[:i, :j, :k], [:i, :k, :j], [:j, :i, :k], [:j, :k, :i], [:k, :i, :j], [:k, :j, :i]]
+  }
+
+  for loops in orders {
+    is_consecutive = route.of_loops(asked.layout(), loops) == asked.layout().positions()
+    expect asked.accepts(:loops(loops))
+      and is_consecutive == (asked.right_answer() == :loops(loops))
+  }
+}
+
+test "clicking a slice's elements, last first, gives the right answer" (
+  extents: Extents,
+  stated: Convention,
+  offset: u16,
+) {
+  stored = stated.layout(extents)
+  through = stored.elements()[Int(offset) % stored.shape.count()]
+  for along in stored.shape.axes() {
+    asked = Question { extents, stated, request: :slice(through, along) }
+    var answer = asked.blank_answer()
+    for position in reverse stored.positions() {
+      if stored.element_at(position).moved(along, 0) == through.moved(along, 0) {
+        answer = asked.toggled(answer, position)
+      }
+    }
+
+    expect answer == asked.right_answer()
+  }
+}
