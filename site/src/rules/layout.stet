@@ -179,10 +179,9 @@ proof fn digits_read_back(x: Int, y: Int, z: Int, a: Int, b: Int, c: Int) {
   claim 0 <= offset < a * b * c
   claim offset / (b * c) % a == x and offset / c % b == y and offset % c == z
 
-  // Each division takes out one digit: z, then y, then x.
-  divides(offset, c, x * b + y, z)
-  divides(x * b + y, b, x, y)
-  divides(offset, b * c, x, y * c + z)
+  divides(offset, c, x * b + y, z)      // The remainder is z.
+  divides(x * b + y, b, x, y)           // Dividing that quotient leaves y.
+  divides(offset, b * c, x, y * c + z)  // Dividing by both lengths gives x.
 }
 
 proof fn digits_add_up(offset: Int, a: Int, b: Int, c: Int) {
