@@ -30,28 +30,39 @@ The brief left these open, so they're our decisions.
 - Your arithmetic is followed even where it leaves the array that you imagined, and the feedback then says so.
 - If several conventions fit, the one that's being followed up wins, and then the one with the fewest mistakes. One runner-up is mentioned.
 - A new mix-up that shows during a follow-up gets its own follow-up afterward.
+- A lesson guards against each single mistake, and against the other language. Other mistakes can still cancel each other out there. Counting both indices and memory from 1 gets every column of a 2D C array right, so ruling that out would leave only rows to ask for.
 
 ## Its rules
 
 ### Proved
 
-- **Every element maps to exactly one memory position.** No two share one, none is empty, and they come in the order that row-major or column-major means. This covers two and three dimensions with lengths up to 7, which is all that the page can show.
-- **A diagnosis is true.** An answer is called right exactly when it's the stated convention's answer. A convention that's blamed does give your answer. If none is blamed, none of the 32 gives it, apart from the guesses above.
-- **Follow-ups alternate.** A mix-up that's found is being followed up or joins a queue, and Continue takes follow-ups from that in order. One that comes straight after a lesson begins in your convention. The two conventions then change places at every question until it's cleared or skipped.
-- **A diagnostic question never lets the suspected mix-up give the right answer.** Nor can just some parts of that mix-up. The picker keeps this by checking each candidate on every call, and would panic if none passed. What's proved is that no follow-up holds a question that fails the check. A saved drill is checked as it's loaded.
+The proofs cover two and three dimensions with lengths up to 7, which is all that the page can show. They're about the rules, and stop short of what's drawn and said.
 
-The last three share one function, which gives a convention's answer to a question. Its use of the positions for slices, sizes and loops is only tested.
+- **Every element maps to exactly one memory position.** No two share one, none is empty, and they come in the order that row-major or column-major means.
+- **The answer that's called right is right.** Its position holds the element, or its positions hold all of the slice and nothing else. Its loops read memory consecutively, and no other order that can be given does. The array has the stated order, origins and size.
+- **A drill's questions stay inside their arrays,** and each has a right answer that Check accepts.
+- **A diagnosis is true.** An answer is called right exactly when it's the right answer. A convention that's blamed would have made your answer right, except that a slice keeps the number of positions that the page asked for. It's the one being followed up if that fits, and otherwise none that fits has fewer mistakes. If none is blamed, none of the 32 fits. The guesses above never count as fitting.
+- **Follow-ups alternate.** A mix-up that's found is being followed up or joins a queue, and Continue and Skip take follow-ups from that in order. Each begins in your convention, and the two conventions then change places at every question.
+- **A follow-up takes four in a row.** A right answer adds one, and any other starts the count again. Continue ends the follow-up at four and no sooner, and that's two in each convention. Skip closes it with the count that it had.
+- **A diagnostic question never lets the suspected mix-up give the right answer.** Nor can just some parts of that mix-up. Someone who has the mix-up finds the question inside the array that they imagine, and can give their answer.
+- **No single mistake gets a lesson's element or slice right, and nor does the other language,** with memory numbered from 0 or from 1. The other storage order never gets a lesson's loops right.
+- **No lesson is passed over.** When no follow-up is left, the drill asks the course's next lesson, and only ends if there's none.
+
+### Checked as the page runs
+
+- The picker keeps the rules about diagnostic questions and lessons by checking each candidate on every call, and would panic if none passed. What's proved is that its checks mean what those rules say, that every new question has passed them, and that the search only gives up once every candidate has failed.
+- A saved drill is checked as it's loaded, and a new drill starts if it fails. Its questions and answers have to be inside their arrays, answers called right or wrong have to be so, and a blamed convention has to fit. The follow-up under way has to have earned its count, and its question has to expose its mix-up. The picker's other checks aren't repeated, so a lesson that an earlier version saved is still asked.
 
 ### Only tested
 
-- **Each question states its storage order and first index.** A test learner answers whole drills from the words on the screen, using none of the page's rules.
-- The picker always finds a diagnostic question, which is tried for all 992 ordered pairs of conventions. Every question that it could choose can be answered.
-- No single mistake gets a lesson's element or slice right.
-- Which convention is blamed when several fit, and what Skip and a queued follow-up do.
-- All that's drawn and said, the summary's counts, saving, a second tab, and fitting a phone.
+- **Each question states its storage order and first index.** The words are read back for all 32 conventions. A test learner answers each of those, and whole drills, from the screen alone, using none of the page's rules.
+- The picker always finds a question, which is tried for every lesson and for all 992 ordered pairs of conventions.
+- Which lessons each course has, which kinds of question a follow-up asks, and which of two equally likely conventions is blamed.
+- That clicks and drags become the answer that's checked, and that a tab which has fallen behind doesn't act on another tab's question.
+- All that's drawn and said, the summary's counts, saving, and fitting a phone.
 
 ## The code
 
-In site/src, rules/ has the rules and their claims, with no vars or views. words/ turns them into sentences and notation, session.stet has the drill's state, and views/ draws it.
+In site/src, rules/ has the rules and their claims, with no vars or views, and its right_answers.stet has the proofs about right answers. words/ turns the rules into sentences and notation, session.stet has the drill's state, and views/ draws it.
 
 It uses Stet's look, icons, tabs, dialog, list_keys, sortable and data_table. It leaves out code_view, which draws a block of code, because each line of a loop nest has to be a row that can be dragged. It has no tooltips or toasts, since the conventions and the feedback have to stay in view, and no shortcuts, since the focus already moves to the next thing to do.

@@ -10,7 +10,8 @@ import ./question { Answer, Question }
 pub type Phase = asking | answered | finished
 pub data Attempt { question: Question, answer: Answer, verdict: Verdict, is_lesson: Bool }
 
-// Whether its question and its answer stay inside the array, and its verdict is true.
+// Whether it stays inside its array, is called right just if it is, and blames no convention
+// falsely.
 fn Attempt.is_sound(self) -> Bool {
   @question.is_well_posed() and @question.accepts(@answer) and match @verdict {
     :right => @answer == @question.right_answer()
