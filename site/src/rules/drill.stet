@@ -96,6 +96,14 @@ pub fn Drill.submit(edit self, answer: Answer) {
     @is_following(@question.stated, theirs)
   }
 
+  // The code calls is_following too, so this says the same without it.
+  claim if is_taken and @attempts.last()?.verdict is some(:right_under(theirs)) {
+    @follow_up?.rival() == theirs or any next in @waiting {
+      pair = [next.missed.stated, next.suspected]
+      pair.has(@question.stated) and pair.has(theirs)
+    }
+  }
+
   // A new follow-up joins the back of the queue. It's on the topic that was missed, and suspects
   // the person's own convention.
   claim if @waiting != old @waiting {
@@ -171,10 +179,12 @@ pub fn Drill.advance(edit self, seed: Int) {
     }
   }
 
+  // Unless a follow-up has further to go, the drill moves on.
   claim if old @phase == :answered and ((old @follow_up)?.is_cleared() else true) {
     @has_moved_on_from(old self)
   }
 
+  // Each of a follow-up's questions leaves room to make the mistake.
   claim if old @phase == :answered and @follow_up is some(current) {
     @phase == :asking and picker.gives_nothing_away(@question, current.rival())
   }
