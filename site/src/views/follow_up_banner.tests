@@ -63,3 +63,11 @@ test "on a phone, the page scrolls back up to the banner and the new question" {
   tab.click("Continue")
   expect 0.0 <= tab.bounding_box(css(".banner")).y < 300.0
 }
+
+test "a double click on Skip leaves the follow-up that was waiting" {
+  tab = after_missing(5)
+  learner.answer(tab, habit: :numbers_memory_from_one)
+  tab.click("Continue")
+  tab.double_click("Skip these")
+  expect tab.texts(css(".banner strong")) == ["Following up on a wrong origin."]
+}
