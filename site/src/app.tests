@@ -1,6 +1,8 @@
-import test_tabs { css, open_tab }
-import ./fixtures
+import test_tabs { BrowserTab, css, open_tab }
+import ./fixtures { column_major }
 import ./learner
+import ./rules/convention { Convention, c }
+import ./rules/drill { Drill }
 
 with test_tabs
 
@@ -41,4 +43,48 @@ test "random use doesn't break the page" {
   tab = open_tab("/")
   tab.run_random_steps(80)
   expect tab.count(css(".board")) == 1
+}
+
+// Each of these is followed by a screen on which a second press could do harm.
+type Press = check_answer | go_on_to_loops | skip_to_follow_up | skip_to_loops | go_on_to_summary
+
+fn open_before(press: Press) -> (BrowserTab, Text) {
+  var drill = Drill(:c_only, 1)
+  (right_answers, button) = match press {
+    :check_answer => (2, "Check")
+    :go_on_to_loops => (1, "Continue")
+    :skip_to_follow_up => (0, "Skip these")
+    :skip_to_loops => (1, "Skip these")
+    :go_on_to_summary => (5, "Continue")
+  }
+
+  for _ in 0..right_answers { fixtures.answer_as(edit drill, c) }
+  if button == "Continue" { drill.submit(drill.question.right_answer()) }
+  if button == "Skip these" { fixtures.answer_as(edit drill, column_major) }
+  if press == :skip_to_follow_up {
+    fixtures.answer_as(edit drill, Convention { ..column_major, first_position: 1 })
+  }
+
+  (fixtures.open_at(drill), button)
+}
+
+fn progress_shown(tab: BrowserTab) -> List<Text> {
+  tab.texts(css(".progress small, .banner strong, #verdict h3, .summary h2"))
+}
+
+test "a double click moves the drill on just as far as a click does" {
+  set_time_limit(120s)
+  press = Press.all[each(0..Press.all.size)]
+  (width, height) = each((1280, 700), (390, 700))
+  (tab, button) = open_before(press)
+  tab.resize(width, height)
+  (saved, before) = (tab.stored(:local, "drill"), progress_shown(tab))
+  tab.click(button)
+  after_one = progress_shown(tab)
+  expect after_one != before
+
+  tab.store(:local, "drill", saved)
+  tab.reload()
+  tab.double_click(button)
+  expect progress_shown(tab) == after_one
 }

@@ -1,10 +1,13 @@
 // Pages that open on a chosen question, so that a test's answers can be worked out by hand.
 import json
 import test_tabs { BrowserTab, open_tab }
-import ./rules/convention { Extents, c, fortran }
+import ./rules/convention { Convention, Extents, c, fortran }
 import ./rules/course { Course }
+import ./rules/drill { Drill }
 import ./rules/layout { Element }
 import ./rules/question { Question }
+
+pub const column_major = Convention { ..c, order: :column_major }
 
 // A[2][1] of a 3 × 5 array is at position 11.
 pub const element_in_c = Question {
@@ -29,8 +32,21 @@ pub const loops_in_fortran = Question {
 data Saved is json.Json { course: Course, question: Question }
 
 pub fn open_on(asked: Question) -> BrowserTab {
+  open_with(json.encode(Saved { course: :both, question: asked }))
+}
+
+pub fn open_at(reached: Drill) -> BrowserTab { open_with(json.encode(reached)) }
+
+fn open_with(saved: Str) -> BrowserTab {
   tab = open_tab("/")
-  tab.store(:local, "drill", json.encode(Saved { course: :both, question: asked }))
+  tab.store(:local, "drill", saved)
   tab.reload()
   tab
+}
+
+// Answers in a convention, and goes on to the next question.
+pub fn answer_as(edit run: Drill, reading: Convention) {
+  run.submit(run.question.answer_under(reading))
+  expect run.phase == :answered
+  run.advance(run.attempts.size)
 }

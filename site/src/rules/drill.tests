@@ -1,13 +1,6 @@
+import ../fixtures { answer_as, column_major }
 import ./convention { Extents, c }
 import ./layout { Element }
-
-const column_major = Convention { ..c, order: :column_major }
-
-fn answer_as(edit drill: Drill, reading: Convention) {
-  drill.submit(drill.question.answer_under(reading))
-  expect drill.phase == :answered
-  drill.advance(drill.attempts.size)
-}
 
 fn answer_rightly(edit drill: Drill, times: Int) {
   for _ in 0..times { answer_as(edit drill, drill.question.stated) }
