@@ -24,7 +24,13 @@ pub view QuestionBoard() {
   }
 
   if session.current.follow_up is some(current) {
-    <FollowUpBanner current={current} on.skip={session.skip_follow_up()}/>
+    // With a key, each follow-up has a new Skip button, which the rest of a double click can't
+    // press.
+    <FollowUpBanner
+      key={session.current.closed.size}
+      current={current}
+      on.skip={session.skip_follow_up()}
+    />
   }
   <article class="board">
     <div class="brief">
