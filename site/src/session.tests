@@ -120,3 +120,19 @@ test "a tab that has fallen behind doesn't go on from feedback that it never sho
   tab.click("Continue")
   expect tab.texts(css("h2")) == other.texts(css("h2")) and tab.is_visible("Right.")
 }
+
+fn finished_drill() -> Drill {
+  var run = Drill(:c_only, 1)
+  for _ in 0..6 { fixtures.answer_as(edit run, c) }
+  run
+}
+
+test "a tab that was left on the summary doesn't erase a drill that began in another" {
+  tab = fixtures.open_at(finished_drill())
+  other = open_copy(tab)
+  other.click("C and Fortran")
+  learner.answer(other)
+  fall_behind(tab, other)
+  tab.click("Only C")
+  expect tab.is_visible("1 of 12 done")
+}
