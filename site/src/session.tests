@@ -1,3 +1,4 @@
+import json
 import test_tabs { BrowserTab, css, open_tab }
 import ./fixtures { element_in_c, open_on }
 import ./learner
@@ -135,4 +136,33 @@ test "a tab that was left on the summary doesn't erase a drill that began in ano
   fall_behind(tab, other)
   tab.click("Only C")
   expect tab.is_visible("1 of 12 done")
+}
+
+// Each kind of screen, with the presses that save something from it.
+fn screens() -> List<(Drill, List<Text>)> {
+  var run = Drill(:c_only, 1), found = List<(Drill, List<Text>)>()
+  found.push((run, ["Position 1", "Check"]))
+  run.submit(run.question.answer_under(fixtures.column_major))
+  found.push((run, ["Continue"]))
+  run.advance(1)
+  found.push((run, ["Skip these"]))
+  run.submit(run.question.right_answer())
+  found.push((run, ["Start over", "Only C"]))
+  found.push((finished_drill(), ["Only C"]))
+  found
+}
+
+test "a press only changes the saved drill if that's the one on the screen" {
+  set_time_limit(120s)
+  (shown, presses) = screens()[each(0..5)]
+  (newest, _) = screens()[each(0..5)]
+  (tab, text) = (fixtures.open_at(shown), json.encode(newest))
+  tab.store(:local, "drill", text, is_heard: false)
+  for button in presses { tab.click(button) }
+  expect (tab.stored(:local, "drill") != text) == (newest == shown)
+
+  // Either way, the tab has caught up.
+  after_press = tab.screen()
+  tab.reload()
+  expect tab.screen() == after_press
 }
