@@ -17,26 +17,32 @@ fn new_seed() -> Int { Random.below(1_000_000_000) }
 
 pub fn enter(answer: Answer) { @entered = answer }
 
-// These three only act on the question that's shown, since another tab may have gone on from it.
+// Every save goes through this. A tab can miss another's saves, and then it only catches up.
+fn change_shown(make_change: pure fn(edit Drill)) {
+  shown = @current
+  @saved.change(it => if it == shown { make_change(edit it) })
+}
+
 pub fn check() {
-  (asked, answer) = (@current.question, @draft)
-  @saved.change(it => if it.question == asked { it.submit(answer) })
+  answer = @draft
+  change_shown(it => it.submit(answer))
 }
 
 pub fn next() {
-  (asked, seed) = (@current.question, new_seed())
-  @saved.change(it => if it.question == asked { it.advance(seed) })
+  seed = new_seed()
+  change_shown(it => it.advance(seed))
   show_question()
 }
 
 pub fn skip_follow_up() {
-  (asked, seed) = (@current.question, new_seed())
-  @saved.change(it => if it.question == asked { it.skip_follow_up(seed) })
+  seed = new_seed()
+  change_shown(it => it.skip_follow_up(seed))
   show_question()
 }
 
 pub fn start(choice: Course) {
-  @saved.set(Drill(choice, new_seed()))
+  seed = new_seed()
+  change_shown(it => it = Drill(choice, seed))
   show_question()
 }
 

@@ -155,14 +155,30 @@ fn screens() -> List<(Drill, List<Text>)> {
 test "a press only changes the saved drill if that's the one on the screen" {
   set_time_limit(120s)
   (shown, presses) = screens()[each(0..5)]
-  (newest, _) = screens()[each(0..5)]
-  (tab, text) = (fixtures.open_at(shown), json.encode(newest))
-  tab.store(:local, "drill", text, is_heard: false)
-  for button in presses { tab.click(button) }
-  expect (tab.stored(:local, "drill") != text) == (newest == shown)
+  tab = open_tab("/")
+  for (newest, _) in screens() {
+    text = json.encode(newest)
+    tab.store(:local, "drill", json.encode(shown))
+    tab.store(:local, "drill", text, is_heard: false)
+    for button in presses { tab.click(button) }
+    expect (tab.stored(:local, "drill") != text) == (newest == shown)
 
-  // Either way, the tab has caught up.
-  after_press = tab.screen()
-  tab.reload()
-  expect tab.screen() == after_press
+    // Either way, the tab has caught up.
+    after_press = tab.screen()
+    tab.reload()
+    expect tab.screen() == after_press
+  }
+}
+
+test "the drill goes on, and can start over, when it can't be saved or the last save can't be read" {
+  tab = open_on(element_in_c)
+  if each(true, false) { tab.set_storage_full(true) } else { tab.store(:local, "drill", "[") }
+  for _ in 0..2 {
+    learner.answer(tab)
+    tab.click("Continue")
+  }
+
+  expect tab.is_visible("2 of 12 done")
+  for button in ["Start over", "Only C"] { tab.click(button) }
+  expect tab.is_visible("0 of 6 done")
 }
