@@ -96,3 +96,15 @@ test "every question that could be chosen can be answered" {
   expect shapes_and_requests(topic)
     .all(((extents, request)) => is_answerable(Question { extents, stated: topic.stated, request }))
 }
+
+test "a row of five isn't put to someone who thinks that each row has six" {
+  one_longer = Convention { ..c, sizing: :one_longer }
+  asked = Question {
+    extents: Extents { first: 3, second: 5 },
+    stated: c,
+    request: :slice(layout.Element { i: 1, j: 0 }, :j),
+  }
+
+  expect not asked.accepts(:positions([6, 7, 8, 9, 10, 11]))
+  expect not can_catch(asked, one_longer)
+}
