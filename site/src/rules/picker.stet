@@ -76,10 +76,12 @@ pub fn diagnostic(topic: Topic, suspected: Convention, seen: [Question], seed: I
 }
 
 // Someone who has the mix-up finds all that's asked for inside the array that they imagine, and can
-// give their answer. Otherwise the page would tell them of their mistake before they had made it.
+// give the whole answer that's right for that array. Otherwise the page would tell them of their
+// mistake before they had made it.
 pub spec fn gives_nothing_away(asked: Question, suspected: Convention) -> Bool {
   imagined = suspected.layout(asked.extents)
   asked.accepts(asked.answer_under(suspected))
+    and asked.accepts(Question { ..asked, stated: suspected }.right_answer())
     and every element in asked.targets_under(suspected) { imagined.has(element) }
 }
 
