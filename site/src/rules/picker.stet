@@ -88,6 +88,7 @@ pub spec fn gives_nothing_away(asked: Question, suspected: Convention) -> Bool {
 fn can_catch(candidate: Question, suspected: Convention) -> Bool {
   candidate.makes_sense_under(suspected)
     and candidate.accepts(candidate.answer_under(suspected))
+    and candidate.accepts(Question { ..candidate, stated: suspected }.right_answer())
     and candidate.exposes(suspected)
 }
 
