@@ -81,6 +81,17 @@ test "a second mix-up waits until the first follow-up is over" {
   expect drill.closed.map(ended => ended.is_cleared()) == [false]
 }
 
+test "someone who's known to count everything from 1 doesn't get the next lesson right that way" {
+  from_one = Convention { ..c, first_index: 1, first_position: 1 }
+  asked = Question { ..at_eleven, extents: Extents { first: 6, second: 4 } }
+  var drill =
+    json.decode<Drill>(json.encode(Saved { question: asked, phase: :asking, attempts: [] }))
+  answer_as(edit drill, from_one)
+  expect drill.follow_up?.suspected == from_one
+  drill.skip_follow_up(each(0..10))
+  expect drill.question.answer_under(from_one) != drill.question.right_answer()
+}
+
 test "answering or going on twice does no more than doing it once" {
   var drill = Drill(:both, 1)
   drill.submit(drill.question.right_answer())
