@@ -239,7 +239,18 @@ spec fn Drill.is_on_next_lesson(self) -> Bool {
     some(topic) => @phase == :asking
       and picker.fits(@question, topic)
       and picker.catches_likely_mix_ups(@question)
+      and @catches_every_relapse()
     none => @phase == :finished
+  }
+}
+
+// No convention that an earlier answer was put down to gets this element or slice right, in whole
+// or in part, unless it's the one that's stated.
+spec fn Drill.catches_every_relapse(self) -> Bool {
+  @question.request is :loops or every attempt in @attempts {
+    if attempt.verdict is :right_under(theirs) and theirs != @question.stated {
+      @question.exposes(theirs)
+    }
   }
 }
 
