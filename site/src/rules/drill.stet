@@ -261,7 +261,7 @@ fn Drill.move_on(edit self, seed: Int) {
     next = @waiting.remove(0)
     @follow(next, seed)
   } else if @course.lessons().get(@lessons_answered().size) is some(topic) {
-    @question = picker.lesson(topic, @seen(), seed)
+    @question = picker.lesson(topic, @seen(), seed, blamed: @blamed())
     @phase = :asking
   } else {
     @phase = :finished
@@ -277,3 +277,11 @@ fn Drill.follow(edit self, next: FollowUp, seed: Int) {
 }
 
 fn Drill.seen(self) -> List<Question> { @attempts.map(attempt => attempt.question) }
+
+fn Drill.blamed(self) -> List<Convention> {
+  @attempts.filter_map(attempt => if attempt.verdict is :right_under(theirs) {
+    theirs
+  } else {
+    none
+  })
+}

@@ -23,13 +23,19 @@ pub spec fn fits(asked: Question, topic: Topic) -> Bool {
     and (asked.extents.third is none) == (topic.dimensions == 2)
 }
 
-// A question for when nothing is suspected, so it looks out for the likeliest mix-ups.
-pub fn lesson(topic: Topic, seen: [Question], seed: Int) -> Question {
+// A question that looks out for the likeliest mix-ups, and for those that this person has had.
+pub fn lesson(topic: Topic, seen: [Question], seed: Int, blamed: [Convention] = []) -> Question {
   claim fits(result, topic) and catches_likely_mix_ups(result)
+  claim exposes_each(result, blamed)
 
   suspects = single_mistakes(topic.stated) + other_language(topic.stated)
-  choose(topic, seen, seed, candidate => suits_lesson(candidate, suspects))
+  choose(topic, seen, seed, it => suits_lesson(it, suspects) and exposes_each(it, blamed))
     else panic("no question suits this lesson")
+}
+
+fn exposes_each(candidate: Question, blamed: [Convention]) -> Bool {
+  candidate.request is :loops
+    or blamed.all(theirs => theirs == candidate.stated or candidate.exposes(theirs))
 }
 
 // Nobody gets it right with just one part wrong, or by reading C as Fortran or Fortran as C,

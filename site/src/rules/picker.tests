@@ -39,6 +39,17 @@ test "every lesson has a question on its own topic" {
   expect asked.layout().shape.axes().size == topic.dimensions
 }
 
+// Fewer suspects only let more questions through, so this shows that `lesson` never gives up.
+test "every lesson has a question for someone who has had every mix-up" {
+  topic = Topic {
+    kind: each(Kind.locate, Kind.slice, Kind.loops),
+    dimensions: each(2, 3),
+    stated: each(c, fortran),
+  }
+
+  expect is_answerable(lesson(topic, [], 1, blamed: convention.all))
+}
+
 test "loops are used to follow up swapped axes, but not a wrong origin" {
   topic = Topic { kind: :loops, dimensions: 3, stated: c }
   expect diagnostic(topic, Convention { ..c, order: :column_major }, [], 1).kind() == :loops
