@@ -119,3 +119,19 @@ test "a row of five isn't put to someone who thinks that each row has six" {
   expect not asked.accepts(:positions([6, 7, 8, 9, 10, 11]))
   expect not can_catch(asked, one_longer)
 }
+
+test "someone who forgets to multiply two lengths doesn't get a question in three dimensions right" {
+  topic = Topic { kind: each(Kind.locate, Kind.slice), dimensions: 3, stated: fortran }
+  for seed in 0..20 {
+    follow_up = diagnostic(topic, Convention { ..fortran, sizing: :one_shorter }, [], seed)
+    for asked in [lesson(topic, [], seed), follow_up] {
+      (rows, columns) = (asked.extents.first, asked.extents.second)
+      picked = asked.targets().map(at => {
+        sheet = at.k else panic("it has only two dimensions")
+        (at.i - 1) + (at.j - 1) * rows + (sheet - 1) * columns
+      })
+
+      expect asked.right_answer() != :positions(picked)
+    }
+  }
+}
