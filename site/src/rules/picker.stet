@@ -27,6 +27,7 @@ pub spec fn fits(asked: Question, topic: Topic) -> Bool {
 pub fn lesson(topic: Topic, seen: [Question], seed: Int, blamed: [Convention] = []) -> Question {
   claim fits(result, topic) and catches_likely_mix_ups(result)
   claim exposes_each(result, blamed)
+  claim result.takes_every_stride()
 
   suspects = single_mistakes(topic.stated) + other_language(topic.stated)
   choose(topic, seen, seed, it => suits_lesson(it, suspects) and exposes_each(it, blamed))
@@ -67,6 +68,7 @@ pub fn diagnostic(topic: Topic, suspected: Convention, seen: [Question], seed: I
   require suspected != topic.stated
   claim result.stated == topic.stated and result.is_well_posed() and result.exposes(suspected)
   claim gives_nothing_away(result, suspected)
+  claim result.takes_every_stride()
 
   for tried in [
     topic,

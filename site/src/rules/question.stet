@@ -96,6 +96,15 @@ pub fn Question.exposes(self, suspected: Convention) -> Bool {
   })
 }
 
+// Whether getting to the answer takes each stride that has to be worked out, so that any miscount
+// of one stride shows.
+pub fn Question.takes_every_stride(self) -> Bool {
+  stored = @layout()
+  @request is :loops or stored.shape.axes().all(axis => {
+    stored.stride(axis) == 1 or @targets().any(element => stored.steps(element, axis) != 0)
+  })
+}
+
 pub proof fn no_part_of_a_mix_up_gets_through(
   question: Question,
   suspected: Convention,

@@ -54,3 +54,10 @@ test "two mistakes can cancel out" {
   expect not locate(1, 3).exposes(Convention { ..c, sizing: :one_shorter, first_position: 1 })
   expect locate(2, 3).exposes(Convention { ..c, sizing: :one_shorter, first_position: 1 })
 }
+
+test "an element only takes the strides of the axes that it's some way along" {
+  solid = Question { ..locate(0, 0), extents: Extents { ..three_by_five, third: 2 } }
+  (i, j, k, takes_all) = each((1, 1, 0, true), (0, 1, 1, false), (1, 0, 1, false))
+  asked = Question { ..solid, request: :locate(Element { i, j, k }) }
+  expect asked.takes_every_stride() == takes_all
+}
