@@ -56,7 +56,7 @@ pub spec fn catches_likely_mix_ups(asked: Question) -> Bool {
 
 fn suits_lesson(candidate: Question, suspects: [Convention]) -> Bool {
   right = candidate.right_answer()
-  suspects.all(suspect => {
+  candidate.takes_every_stride() and suspects.all(suspect => {
     candidate.answer_under(suspect) != right
       or (candidate.request is :loops and suspect.order == candidate.stated.order)
   })
@@ -94,7 +94,8 @@ pub spec fn gives_nothing_away(asked: Question, suspected: Convention) -> Bool {
 }
 
 fn can_catch(candidate: Question, suspected: Convention) -> Bool {
-  candidate.makes_sense_under(suspected)
+  candidate.takes_every_stride()
+    and candidate.makes_sense_under(suspected)
     and candidate.accepts(candidate.answer_under(suspected))
     and candidate.accepts(Question { ..candidate, stated: suspected }.right_answer())
     and candidate.exposes(suspected)
