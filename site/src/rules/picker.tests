@@ -1,4 +1,5 @@
 import ./convention { c, fortran }
+import ./diagnosis
 
 fn is_answerable(asked: Question) -> Bool {
   asked.makes_sense_under(asked.stated) and asked.accepts(asked.right_answer())
@@ -133,5 +134,14 @@ test "someone who forgets to multiply two lengths doesn't get a question in thre
 
       expect asked.right_answer() != :positions(picked)
     }
+  }
+}
+
+test "someone who only numbers memory from 1 isn't told of swapped axes in the first lesson" {
+  for seed in 0..50 {
+    asked = lesson(Topic { kind: :locate, dimensions: 2, stated: c }, [], seed)
+    answer = asked.answer_under(Convention { ..c, first_position: 1 })
+    expect diagnosis.diagnose(asked, answer)
+      != :right_under(Convention { ..c, order: :column_major })
   }
 }
