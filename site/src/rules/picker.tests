@@ -145,3 +145,29 @@ test "someone who only numbers memory from 1 isn't told of swapped axes in the f
       != :right_under(Convention { ..c, order: :column_major })
   }
 }
+
+// Each way to make just one mistake in C or Fortran, and what it's called.
+fn named_mistakes(stated: Convention) -> List<(Convention, convention.MixUp)> {
+  other = if stated == c { fortran } else { c }
+  [
+    (Convention { ..stated, order: other.order }, :swapped_axes),
+    (Convention { ..stated, first_index: other.first_index }, :wrong_origin),
+    (Convention { ..stated, first_position: 1 }, :wrong_origin),
+    (Convention { ..stated, sizing: :reversed }, :miscounted_strides),
+    (Convention { ..stated, sizing: :one_shorter }, :miscounted_strides),
+    (Convention { ..stated, sizing: :one_longer }, :miscounted_strides),
+  ]
+}
+
+test "a single mistake in a lesson's element or slice is called by its own name" {
+  set_time_limit(120s)
+  stated = each(c, fortran)
+  topic = Topic { kind: each(Kind.locate, Kind.slice), dimensions: each(2, 3), stated }
+  for seed in 0..50 {
+    asked = lesson(topic, [], seed)
+    for (habit, name) in named_mistakes(stated) {
+      expect diagnosis.diagnose(asked, asked.answer_under(habit)) is :right_under(blamed)
+        and stated.mix_ups(blamed) == [name]
+    }
+  }
+}
