@@ -30,8 +30,22 @@ pub fn lesson(topic: Topic, seen: [Question], seed: Int, blamed: [Convention] = 
   claim result.takes_every_stride()
 
   suspects = single_mistakes(topic.stated) + other_language(topic.stated)
-  choose(topic, seen, seed, it => suits_lesson(it, suspects) and exposes_each(it, blamed))
-    else panic("no question suits this lesson")
+  found = choose(topic, seen, seed, candidate => {
+    suits_lesson(candidate, suspects)
+      and exposes_each(candidate, blamed)
+      and tells_mix_ups_apart(candidate)
+  })
+
+  found else panic("no question suits this lesson")
+}
+
+// If two single mistakes led to the same answer, one of them would be blamed for the other.
+fn tells_mix_ups_apart(candidate: Question) -> Bool {
+  stated = candidate.stated
+  outcomes = single_mistakes(stated).map(it => (candidate.answer_under(it), stated.mix_ups(it)))
+  candidate.request is :loops or outcomes.all(((answer, name)) => {
+    outcomes.all(((other_answer, other_name)) => other_answer != answer or other_name == name)
+  })
 }
 
 fn exposes_each(candidate: Question, blamed: [Convention]) -> Bool {
