@@ -1,6 +1,7 @@
 import test_tabs { BrowserTab, css }
 import ../fixtures { element_in_c, loops_in_fortran, open_on, slice_in_fortran }
 import ../learner
+import ../rules/convention { Extents }
 
 with test_tabs
 
@@ -31,6 +32,12 @@ test "swapped axes are named, along with another mix-up that fits as well" {
     == ["Strides: 5 for i, 1 for j", "Strides: 1 for i, 3 for j"]
   expect tab.texts(css(".bead.is-right, .is-right .position")) == ["11", "11"]
   expect tab.texts(css(".bead.is-wrong, .is-wrong .position")) == ["5", "5"]
+}
+
+test "picking A[1][2] for A[2][1] is swapped axes, and nothing else" {
+  tab = after_picking(Question { ..element_in_c, extents: Extents { first: 6, second: 4 } }, [6])
+  expect verdict(tab)[0] == "That looks like swapped axes."
+  expect verdict(tab)[1].starts_with("You picked A[1][2].")
 }
 
 test "each other mix-up gets its own name, condition and working" {
