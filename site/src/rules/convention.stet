@@ -1,5 +1,5 @@
 // The conventions that turn an array's written size into a layout, and the ways to mix them up.
-import ./layout { Layout, Order, Origin, Shape }
+import ./layout { Element, Layout, Order, Origin, Shape }
 
 // There's room for an axis to be one longer or shorter than it's written.
 pub type Extent = Int where 2 <= it <= 6
@@ -87,6 +87,12 @@ pub fn Convention.differences(self, other: Convention) -> List<Part> {
   Part.all.filter(part => not @agrees_on(other, part))
 }
 
+// Reading A[i][j] as A[j][i] comes to the same as having the other order and the size reversed.
+pub fn Convention.transposes(self, other: Convention) -> Bool {
+  @order != other.order
+    and (@sizing, other.sizing) is (:as_written, :reversed) | (:reversed, :as_written)
+}
+
 pub fn Convention.mix_ups(self, other: Convention) -> List<MixUp> {
   MixUp.all.filter(mix_up => @differences(other).any(part => part.mix_up == mix_up))
 }
@@ -109,6 +115,23 @@ pub proof fn a_layout_is_as_stated(stated: Convention, extents: Extents) {
     :one_shorter => written.map(length => length - 1)
     :one_longer => written.map(length => length + 1)
   }
+}
+
+pub proof fn a_transpose_reads_the_indices_backward(
+  reading: Convention,
+  stated: Convention,
+  extents: Extents,
+  element: Element,
+) {
+  require reading.transposes(stated) and (element.k is none) == (extents.third is none)
+  require reading.agrees_on(stated, :first_index) and reading.agrees_on(stated, :first_position)
+
+  spec backward = match element.k {
+    some(k) => Element { i: k, j: element.j, k: element.i }
+    none => Element { i: element.j, j: element.i }
+  }
+
+  claim reading.layout(extents).position_of(element) == stated.layout(extents).position_of(backward)
 }
 
 spec fn lengths(first: Int, second: Int, third: Int?) -> List<Int> {

@@ -53,15 +53,18 @@ fn exposes_each(candidate: Question, blamed: [Convention]) -> Bool {
     or blamed.all(theirs => theirs == candidate.stated or candidate.exposes(theirs))
 }
 
-// Nobody gets it right with just one part wrong, or by reading C as Fortran or Fortran as C,
-// however they number memory. Loops can only show a wrong storage order.
+// Nobody gets it right with just one part wrong, or by reading the indices backward, or by reading
+// C as Fortran or Fortran as C, however they number memory. Loops can only show a wrong order.
 pub spec fn catches_likely_mix_ups(asked: Question) -> Bool {
   stated = asked.stated
   every reading in convention.all {
     is_other_language = reading.order != stated.order
       and reading.first_index != stated.first_index
       and reading.sizing == stated.sizing
-    is_likely = is_other_language or reading.differences(stated).size == 1
+    is_backward = reading.transposes(stated)
+      and reading.first_index == stated.first_index
+      and reading.first_position == stated.first_position
+    is_likely = is_other_language or is_backward or reading.differences(stated).size == 1
     if is_likely and (asked.request is not :loops or reading.order != stated.order) {
       asked.answer_under(reading) != asked.right_answer()
     }

@@ -151,6 +151,7 @@ fn named_mistakes(stated: Convention) -> List<(Convention, convention.MixUp)> {
   other = if stated == c { fortran } else { c }
   [
     (Convention { ..stated, order: other.order }, :swapped_axes),
+    (Convention { ..stated, order: other.order, sizing: :reversed }, :swapped_axes),
     (Convention { ..stated, first_index: other.first_index }, :wrong_origin),
     (Convention { ..stated, first_position: 1 }, :wrong_origin),
     (Convention { ..stated, sizing: :reversed }, :miscounted_strides),
