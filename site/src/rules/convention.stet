@@ -93,8 +93,15 @@ pub fn Convention.transposes(self, other: Convention) -> Bool {
     and (@sizing, other.sizing) is (:as_written, :reversed) | (:reversed, :as_written)
 }
 
+// The parts that someone has got wrong. A transpose changes two, but it's one mistake, of order.
+pub fn Convention.mistakes(self, other: Convention) -> List<Part> {
+  claim result.size == @differences(other).size - (if @transposes(other) { 1 } else { 0 })
+
+  @differences(other).filter(part => part != :sizing or not @transposes(other))
+}
+
 pub fn Convention.mix_ups(self, other: Convention) -> List<MixUp> {
-  MixUp.all.filter(mix_up => @differences(other).any(part => part.mix_up == mix_up))
+  MixUp.all.filter(mix_up => @mistakes(other).any(part => part.mix_up == mix_up))
 }
 
 // Whether each part comes from a or from b, as it does for someone who has half mended a mix-up.

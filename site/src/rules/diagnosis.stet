@@ -7,7 +7,7 @@ pub type Verdict = right | right_under(Convention) | unexplained
 // In so small an array, enough mistakes at once would explain any guess. So the drill only believes
 // in two at a time, or in another language's order and origins.
 pub fn is_believable(reading: Convention, stated: Convention) -> Bool {
-  reading.sizing == stated.sizing or reading.differences(stated).size <= 2
+  reading.sizing == stated.sizing or reading.mistakes(stated).size <= 2
 }
 
 // The believable conventions that lead to this answer.
@@ -18,7 +18,8 @@ pub fn explanations(asked: Question, answer: Answer) -> List<Convention> {
 }
 
 // A convention that's already suspected is the best explanation. After that it's the one with the
-// fewest mistakes, and then one under which the question stays inside the array.
+// fewest mistakes, and then one under which the question stays inside the array. Loops and square
+// arrays can't tell a transpose from the other order, which is the simpler one to follow up.
 pub fn diagnose(asked: Question, answer: Answer, suspected: Convention? = none) -> Verdict {
   claim (result is :right) == (answer == asked.right_answer())
   claim if result is :right_under(reading) {
@@ -33,7 +34,7 @@ pub fn diagnose(asked: Question, answer: Answer, suspected: Convention? = none) 
           and asked.answer_under(other) == answer
           and suspected != blamed {
         suspected != other
-          and blamed.differences(asked.stated).size <= other.differences(asked.stated).size
+          and blamed.mistakes(asked.stated).size <= other.mistakes(asked.stated).size
       }
     }
   }
@@ -48,8 +49,9 @@ pub fn diagnose(asked: Question, answer: Answer, suspected: Convention? = none) 
   likeliest = explanations(asked, answer).min_by(
     reading => (
       suspected != reading,
-      reading.differences(asked.stated).size,
+      reading.mistakes(asked.stated).size,
       not asked.makes_sense_under(reading),
+      reading.transposes(asked.stated),
     )
   )
 
@@ -60,9 +62,9 @@ pub fn diagnose(asked: Question, answer: Answer, suspected: Convention? = none) 
 pub fn runners_up(asked: Question, answer: Answer, chosen: Convention) -> List<Convention> {
   claim every other in result { other != chosen and asked.answer_under(other) == answer }
 
-  mistakes = chosen.differences(asked.stated).size
+  mistakes = chosen.mistakes(asked.stated).size
   explanations(asked, answer).filter(reading => {
-    reading != chosen and reading.differences(asked.stated).size <= mistakes
+    reading != chosen and reading.mistakes(asked.stated).size <= mistakes
   })
 }
 
@@ -72,6 +74,7 @@ pub proof fn only_three_mistakes_are_too_many(reading: Convention, stated: Conve
     reading.first_index != stated.first_index,
     reading.first_position != stated.first_position,
   ]
+  spec most_others = if reading.transposes(stated) { 2 } else { 1 }
   claim is_believable(reading, stated)
-    == (reading.sizing == stated.sizing or others.count(it => it) < 2)
+    == (reading.sizing == stated.sizing or others.count(it => it) <= most_others)
 }

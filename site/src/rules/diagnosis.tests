@@ -38,5 +38,16 @@ test "only loops that are exactly backwards suit the other order" {
 
   expect diagnose(asked, :loops([:k, :j, :i])) == :right_under(column_major)
   expect diagnose(asked, :loops([:j, :i, :k])) == :unexplained
-  expect runners_up(asked, :loops([:k, :j, :i]), column_major).is_empty()
+  expect runners_up(asked, :loops([:k, :j, :i]), column_major)
+    == [Convention { ..column_major, sizing: :reversed }]
+}
+
+test "backward loops are put down to the order alone, however the size is stated" {
+  stated = Convention {
+    ..c,
+    sizing: each(convention.Sizing.as_written, convention.Sizing.reversed),
+  }
+
+  expect diagnose(Question { ..in_c, stated, request: :loops }, :loops([:j, :i]))
+    == :right_under(Convention { ..stated, order: :column_major })
 }

@@ -161,7 +161,7 @@ fn sharpness(candidate: Question) -> (Int, Int) {
 }
 
 fn single_mistakes(stated: Convention) -> List<Convention> {
-  convention.all.filter(other => other.differences(stated).size == 1)
+  convention.all.filter(other => other.mistakes(stated).size == 1)
 }
 
 // C and Fortran differ in order and first index. Neither says how memory is numbered.

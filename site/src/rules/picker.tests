@@ -72,7 +72,7 @@ test "no single mistake gets a lesson's element or slice right" {
 
   asked = lesson(topic, [], each(0..20))
   mistakes = single_mistakes(topic.stated)
-  expect mistakes.count(mistake => asked.answer_under(mistake) != asked.right_answer()) == 6
+  expect mistakes.count(mistake => asked.answer_under(mistake) != asked.right_answer()) == 7
 }
 
 test "someone who reads a lesson as the other language never gets it right" {

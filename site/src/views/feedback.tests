@@ -37,30 +37,37 @@ test "swapped axes are named, along with another mix-up that fits as well" {
 test "picking A[1][2] for A[2][1] is swapped axes, and nothing else" {
   tab = after_picking(Question { ..element_in_c, extents: Extents { first: 6, second: 4 } }, [6])
   expect verdict(tab)[0] == "That looks like swapped axes."
-  expect verdict(tab)[1].starts_with("You picked A[1][2].")
+  expect verdict(tab)[1]
+    == "You picked A[1][2]. "
+      + "You'd be right if the indices were read backward (as in a column-major 4 × 6 array)."
+  expect tab.texts(css(".sum")) == ["2 × 4 + 1 = 9", "1 × 4 + 2 = 6"]
 }
 
 test "each other mix-up gets its own name, condition and working" {
-  (position, name, condition, working) = each(
-    (12, "a wrong origin", "memory were numbered from 1", "1 + 2 × 5 + 1 = 12"),
-    (7, "miscounted strides", "the strides were those of a 5 × 3 array", "2 × 3 + 1 = 7"),
-    (13, "miscounted strides", "the strides were those of a 4 × 6 array", "2 × 6 + 1 = 13"),
+  backward = "the indices were read backward (as in a column-major 5 × 3 array)"
+  (position, name, condition, runner_up, working) = each(
+    (12, "a wrong origin", "memory were numbered from 1", "", "1 + 2 × 5 + 1 = 12"),
+    (7, "miscounted strides", "the strides were those of a 5 × 3 array", backward, "2 × 3 + 1 = 7"),
+    (13, "miscounted strides", "the strides were those of a 4 × 6 array", "", "2 × 6 + 1 = 13"),
     (
       9,
       "miscounted strides",
       "the strides were those of a 2 × 4 array, with no check on the bounds",
+      "",
       "2 × 4 + 1 = 9",
     ),
     (
       1,
       "swapped axes and a wrong origin",
       "the storage were column-major and the indices began at 1",
+      "{backward} and the indices began at 1",
       "(1 − 1) × 3 + (2 − 1) = 1",
     ),
   )
   tab = after_picking(element_in_c, [position])
+  ending = if runner_up.is_empty() { "" } else { " You'd get the same answer if {runner_up}." }
   expect verdict(tab)[0] == "That looks like {name}."
-  expect verdict(tab)[1].ends_with("You'd be right if {condition}.")
+  expect verdict(tab)[1].ends_with("You'd be right if {condition}.{ending}")
   expect tab.texts(css(".is-wrong .sum")) == [working]
 }
 

@@ -60,8 +60,11 @@ pub fn sentences(attempt: Attempt) -> List<Text> {
 // What would have to be different for their convention to be the true one.
 fn condition(asked: Question, theirs: Convention) -> Text {
   shape = notation.shape_name(theirs.layout(asked.extents).shape)
-  listed(theirs.differences(asked.stated).map(part => match part {
-    :order => "the storage were {facts.order_name(theirs.order).lower_ascii()}"
+  order = facts.order_name(theirs.order).lower_ascii()
+  listed(theirs.mistakes(asked.stated).map(part => match part {
+    :order if theirs.transposes(asked.stated) =>
+      "the indices were read backward (as in a {order} {shape} array)"
+    :order => "the storage were {order}"
     :first_index => "the indices began at {theirs.first_index}"
     :first_position => "memory were numbered from {theirs.first_position}"
     :sizing => "the strides were those of a {shape} array"
