@@ -172,3 +172,14 @@ test "a single mistake in a lesson's element or slice is called by its own name"
     }
   }
 }
+
+test "reading a lesson's element or slice as the other language is called just that" {
+  set_time_limit(120s)
+  (stated, other) = each((fortran, c), (c, fortran))
+  topic = Topic { kind: each(Kind.locate, Kind.slice), dimensions: each(2, 3), stated }
+  for seed in 0..50 {
+    asked = lesson(topic, [], seed)
+    expect diagnosis.diagnose(asked, asked.answer_under(other)) is :right_under(blamed)
+      and stated.mix_ups(blamed) == [:swapped_axes, :wrong_origin]
+  }
+}
