@@ -1,6 +1,7 @@
 // Choosing questions that a mix-up can't get right by luck.
 import random
 import ./convention { Convention, Extents }
+import ./diagnosis
 import ./layout { Layout }
 import ./question { Answer, Kind, Question, Request }
 
@@ -39,12 +40,15 @@ pub fn lesson(topic: Topic, seen: [Question], seed: Int, blamed: [Convention] = 
   found else panic("no question suits this lesson")
 }
 
-// If two single mistakes led to the same answer, one of them would be blamed for the other.
+// If two likely habits led to the same answer, one of them would be blamed for the other. Adding
+// the other language with its memory misnumbered would leave some lessons with no question.
 fn tells_mix_ups_apart(candidate: Question) -> Bool {
   stated = candidate.stated
-  outcomes = single_mistakes(stated).map(it => (candidate.answer_under(it), stated.mix_ups(it)))
-  candidate.request is :loops or outcomes.all(((answer, name)) => {
-    outcomes.all(((other_answer, other_name)) => other_answer != answer or other_name == name)
+  habits = single_mistakes(stated)
+    + other_language(stated).filter(habit => habit.agrees_on(stated, :first_position))
+  candidate.request is :loops or habits.all(habit => {
+    diagnosis.diagnose(candidate, candidate.answer_under(habit)) is :right_under(blamed)
+      and stated.mix_ups(blamed) == stated.mix_ups(habit)
   })
 }
 
