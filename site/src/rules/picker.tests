@@ -183,3 +183,13 @@ test "reading a lesson's element or slice as the other language is called just t
       and stated.mix_ups(blamed) == [:swapped_axes, :wrong_origin]
   }
 }
+
+test "counting everything from 1 to find an element in C is called a wrong origin" {
+  from_one = Convention { ..c, first_index: 1, first_position: 1 }
+  topic = Topic { kind: :locate, dimensions: each(2, 3), stated: c }
+  for seed in 0..50 {
+    asked = lesson(topic, [], seed)
+    expect diagnosis.diagnose(asked, asked.answer_under(from_one)) is :right_under(blamed)
+      and c.mix_ups(blamed) == [:wrong_origin]
+  }
+}
