@@ -40,15 +40,11 @@ pub fn lesson(topic: Topic, seen: [Question], seed: Int, blamed: [Convention] = 
   found else panic("no question suits this lesson")
 }
 
-// If two likely habits led to the same answer, one of them would be blamed for the other. Adding
-// the other language with its memory misnumbered would leave some lessons with no question.
+// If two common habits led to the same answer, one of them would be blamed for the other.
 fn tells_mix_ups_apart(candidate: Question) -> Bool {
-  stated = candidate.stated
-  habits = single_mistakes(stated)
-    + other_language(stated).filter(habit => habit.agrees_on(stated, :first_position))
-  candidate.request is :loops or habits.all(habit => {
+  candidate.request is :loops or common_habits(candidate).all(habit => {
     diagnosis.diagnose(candidate, candidate.answer_under(habit)) is :right_under(blamed)
-      and stated.mix_ups(blamed) == stated.mix_ups(habit)
+      and candidate.stated.mix_ups(blamed) == candidate.stated.mix_ups(habit)
   })
 }
 
@@ -155,13 +151,25 @@ fn choose(
   shortlist.max_by(candidate => (not seen.has(candidate), sharpness(candidate)))
 }
 
-// A question is sharper if the single mistakes lead to more different answers, and then if more of
+// A question is sharper if the common habits lead to more different answers, and then if more of
 // them stay inside the array, which makes them easier to explain.
 fn sharpness(candidate: Question) -> (Int, Int) {
-  mistakes = single_mistakes(candidate.stated)
+  mistakes = common_habits(candidate)
   answers = mistakes.map(mistake => candidate.answer_under(mistake))
   distinct = Set.of(answers.filter(answer => candidate.accepts(answer))).size
   (distinct, mistakes.count(mistake => candidate.makes_sense_under(mistake)))
+}
+
+// Counting everything from 1 is left to elements, since it gets every column of a C array right.
+fn common_habits(candidate: Question) -> List<Convention> {
+  stated = candidate.stated
+  var habits = single_mistakes(stated)
+    + other_language(stated).filter(habit => habit.agrees_on(stated, :first_position))
+  if candidate.request is :locate(_) and stated == convention.c {
+    habits.push(Convention { ..stated, first_index: 1, first_position: 1 })
+  }
+
+  habits
 }
 
 fn single_mistakes(stated: Convention) -> List<Convention> {
