@@ -61,6 +61,13 @@ pub fn diagnose(asked: Question, answer: Answer, suspected: Convention? = none) 
 // The other explanations that need no more mistakes than the chosen one.
 pub fn runners_up(asked: Question, answer: Answer, chosen: Convention) -> List<Convention> {
   claim every other in result { other != chosen and asked.answer_under(other) == answer }
+  claim every other in convention.all {
+    if other != chosen
+        and asked.answer_under(other) == answer
+        and is_believable(other, asked.stated) {
+      result.has(other) == (other.mistakes(asked.stated).size <= chosen.mistakes(asked.stated).size)
+    }
+  }
 
   mistakes = chosen.mistakes(asked.stated).size
   explanations(asked, answer).filter(reading => {

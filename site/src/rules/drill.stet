@@ -89,6 +89,7 @@ pub fn Drill.submit(edit self, answer: Answer) {
       and added.is_lesson == (old @follow_up is none)
       and (@follow_up is none) == (old @follow_up is none)
       and @closed == old @closed
+      and @course == old @course
   }
 
   // A mix-up that's found is always followed up, now or later.
@@ -189,7 +190,7 @@ pub fn Drill.advance(edit self, seed: Int) {
     @phase == :asking and picker.gives_nothing_away(@question, current.rival())
   }
 
-  claim @attempts == old @attempts
+  claim @attempts == old @attempts and @course == old @course
 
   // No follow-up loses its place in the queue.
   claim @waiting == old @waiting

@@ -116,6 +116,7 @@ fn Layout.index_at(self, position: Int, axis: Axis) -> Index {
 // All the elements, in the order that memory holds them.
 pub fn Layout.elements(self) -> List<Element> {
   claim every element in result { @has(element) }
+  claim result.size == @shape.count()
 
   @positions().map(position => @element_at(position))
 }
