@@ -15,22 +15,30 @@ It's written in Stet, whose pages are experimental, and has only been tried in C
     stet test           # runs the tests
     stet release        # writes the site to site/dist
 
+## Questions for the owner
+
+1. **Should it recognize mistakes that are none of its 32 conventions?** Forgetting to multiply two lengths never gets a 3D question right, but it's called a guess or blamed on a convention that happens to fit. Swapping just two neighboring indices of three isn't recognized either, and can be right by luck. The page could name these, but has no convention to state in their follow-ups.
+2. **Should a lesson rule out every convention, even before it's suspected?** Two mistakes can cancel in a lesson. Counting both indices and memory from 1 gets every column of a 2D C array right, so that lesson would only ever ask for rows. Today the lesson before it catches that habit.
+3. **Is a true diagnosis worth less variety?** Few small arrays keep all the common habits apart, so the first lesson is usually one of about nine questions. Larger arrays would give more.
+4. **Should it blame a convention under which the element doesn't exist?** It does, and says "with no check on the bounds". It could call those guesses, or prefer a convention with more mistakes.
+5. **Should a reload keep an answer that hasn't been checked?** It doesn't, and until the very first answer it also draws a new question.
+
 ## What it recognizes
 
 A convention has four parts, which make 32 conventions in all.
 
-- **Swapped axes:** the storage order is row-major or column-major.
+- **Swapped axes:** the storage order is row-major or column-major. Reading the indices backward, as A[j][i] for A[i][j], is the other order with the size reversed, and counts as this one mistake.
 - **Wrong origins:** the first index is 0 or 1, and so is the number of memory's first position.
 - **Miscounted strides:** the axes have the lengths that are written, or those reversed, or each one shorter, or each one longer. A follow-up states these as things that scientists really meet: an image's width × height, the cells between mesh points, and the corners of mesh cells.
 
 The brief left these open, so they're our decisions.
 
-- Miscounted strides along with two other wrong parts count as a guess, since that many mistakes would explain nearly any click.
-- A stride that no array could have, as from forgetting to multiply two lengths, isn't recognized as such.
-- Your arithmetic is followed even where it leaves the array that you imagined, and the feedback then says so.
+- Miscounted strides or backward indices along with two other mistakes count as a guess, since that many would explain nearly any click.
 - If several conventions fit, the one that's being followed up wins, and then the one with the fewest mistakes. One runner-up is mentioned.
 - A new mix-up that shows during a follow-up gets its own follow-up afterward.
-- A lesson guards against each single mistake, and against the other language. Other mistakes can still cancel each other out there. Counting both indices and memory from 1 gets every column of a 2D C array right, so ruling that out would leave only rows to ask for.
+- A convention that has been blamed stays suspected in later lessons, whether its follow-up was cleared or skipped.
+- A lesson may ask for something that a habit would put outside memory. A follow-up never does that to its suspect.
+- The summary says that a mix-up's follow-up was skipped if any of them was, even if a later one was cleared.
 
 ## Its rules
 
@@ -41,11 +49,13 @@ The proofs cover two and three dimensions with lengths up to 7, which is all tha
 - **Every element maps to exactly one memory position.** No two share one, none is empty, and they come in the order that row-major or column-major means.
 - **The answer that's called right is right.** Its position holds the element, or its positions hold all of the slice and nothing else. Its loops read memory consecutively, and no other order that can be given does. The array has the stated order, origins and size.
 - **A drill's questions stay inside their arrays,** and each has a right answer that Check accepts.
-- **A diagnosis is true.** An answer is called right exactly when it's the right answer. A convention that's blamed would have made your answer right, except that a slice keeps the number of positions that the page asked for. It's the one being followed up if that fits, and otherwise none that fits has fewer mistakes. If none is blamed, none of the 32 fits. The guesses above never count as fitting.
+- **A diagnosis is true.** An answer is called right exactly when it's the right answer. The arithmetic of a convention that's blamed gives your answer. It isn't held to the bounds of the array that you imagined, and a slice keeps the number of positions that the page asked for. It's the one being followed up if that fits, and otherwise none that fits has fewer mistakes. If none is blamed, none of the 32 fits. The guesses above never count as fitting.
 - **Follow-ups alternate.** A mix-up that's found is being followed up or joins a queue, and Continue and Skip take follow-ups from that in order. Each begins in your convention, and the two conventions then change places at every question.
 - **A follow-up takes four in a row.** A right answer adds one, and any other starts the count again. Continue ends the follow-up at four and no sooner, and that's two in each convention. Skip closes it with the count that it had.
-- **A diagnostic question never lets the suspected mix-up give the right answer.** Nor can just some parts of that mix-up. Someone who has the mix-up finds the question inside the array that they imagine, and can give their answer.
-- **No single mistake gets a lesson's element or slice right, and nor does the other language,** with memory numbered from 0 or from 1. The other storage order never gets a lesson's loops right.
+- **A diagnostic question never lets the suspected mix-up give the right answer.** Nor can just some parts of that mix-up. Someone who has the mix-up finds the question inside the array that they imagine, and can give the whole answer that's right for that array.
+- **No single mistake that it recognizes gets a lesson's element or slice right, and nor does the other language,** with memory numbered from 0 or from 1. The other storage order never gets a lesson's loops right.
+- **A convention that has been blamed never gets a later lesson's element or slice right,** in whole or in part, unless it's the one that's stated.
+- **The picker only chooses an element or a slice that takes every stride,** apart from the stride of 1.
 - **No lesson is passed over.** When no follow-up is left, the drill asks the course's next lesson, and only ends if there's none.
 
 ### Checked as the page runs
@@ -56,9 +66,10 @@ The proofs cover two and three dimensions with lengths up to 7, which is all tha
 ### Only tested
 
 - **Each question states its storage order and first index.** The words are read back for all 32 conventions. A test learner answers each of those, and whole drills, from the screen alone, using none of the page's rules.
-- The picker always finds a question, which is tried for every lesson and for all 992 ordered pairs of conventions.
+- In a lesson's element or slice, each single mistake and the other language are called by their own names, and so is counting everything from 1 to find an element in C. The picker checks this of each candidate, but no claim says so.
+- The picker always finds a question, which is tried for every lesson with all 32 conventions blamed, and for all 992 ordered pairs of conventions.
 - Which lessons each course has, which kinds of question a follow-up asks, and which of two equally likely conventions is blamed.
-- That clicks and drags become the answer that's checked, and that a tab which has fallen behind doesn't act on another tab's question.
+- That clicks and drags become the answer that's checked, that a double click goes no further than a click, and that a tab which has fallen behind never saves over another's drill.
 - All that's drawn and said, the summary's counts, saving, and fitting a phone.
 
 ## The code
