@@ -37,7 +37,7 @@ pub fn open_on(asked: Question) -> BrowserTab {
 
 pub fn open_at(reached: Drill) -> BrowserTab { open_with(json.encode(reached)) }
 
-fn open_with(saved: Str) -> BrowserTab {
+pub fn open_with(saved: Str) -> BrowserTab {
   tab = open_tab("/")
   tab.store(:local, "drill", saved)
   tab.reload()

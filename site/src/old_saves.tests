@@ -1,0 +1,69 @@
+// Drills as they were saved before the page knew of slips. They're written out, so that they stay
+// as they were when the types change.
+import test_tabs { css }
+import ./fixtures { open_with }
+import ./learner
+
+with test_tabs
+
+const in_c = `{"order":"row_major","first_index":0,"first_position":0,"sizing":"as_written"}`
+
+const in_fortran =
+  `{"order":"column_major","first_index":1,"first_position":0,"sizing":"as_written"}`
+
+fn element(stated: Str, i: Int, j: Int, k: Int) -> Text {
+  """
+    \{"extents":\{"first":3,"second":3,"third":4},"stated":{stated},
+    "request":\{"locate":\{"i":{i},"j":{j},"k":{k}}}}
+    """
+}
+
+fn on_feedback(asked: Str, position: Int, verdict: Str, waiting: Str = "") -> Text {
+  """
+    \{"course":"both","question":{asked},"phase":"answered",
+    "attempts":[\{"question":{asked},"answer":\{"positions":[{position}]},
+    "verdict":{verdict},"is_lesson":true}],
+    "waiting":[{waiting}],"closed":[]}
+    """
+}
+
+fn c_read_as_fortran(turn: Int) -> Text {
+  """
+    \{"missed":\{"kind":"locate","dimensions":3,"stated":{in_c}},
+    "suspected":{in_fortran},"turn":{turn},"streak":0}
+    """
+}
+
+test "an answer that was saved as unexplained stays so, and gets no follow-up" {
+  tab = open_with(on_feedback(element(in_fortran, 1, 2, 3), 15, `"unexplained"`))
+  expect tab.texts(css("#verdict > *"))
+    == ["Not quite.", "You picked A(1,3,2). None of the usual mix-ups leads to that."]
+  tab.click("Continue")
+  expect tab.count(css(".banner")) == 0 and tab.is_visible("1 of 12 done")
+  expect tab.has_text(css("h2"), "Where is the slice")
+}
+
+test "a convention that was blamed is still blamed, and still followed up" {
+  verdict = "\{\"right_under\":{in_fortran}}"
+  tab = open_with(on_feedback(element(in_c, 1, 1, 2), 9, verdict, waiting: c_read_as_fortran(0)))
+  expect tab.is_visible("That looks like swapped axes and a wrong origin.")
+  for order in ["Column-major", "Row-major"] {
+    tab.click("Continue")
+    expect learner.stated_facts(tab)[0] == order
+    learner.answer(tab)
+  }
+
+  expect tab.is_visible("2 of 4 in a row")
+}
+
+test "a follow-up that was under way goes on alternating, and one that was closed is kept" {
+  tab = open_with("""
+    \{"course":"both","question":{element(in_c, 2, 1, 1)},"phase":"asking","attempts":[],
+    "follow_up":{c_read_as_fortran(1)},"waiting":[],"closed":[{c_read_as_fortran(2)}]}
+    """)
+  expect tab.is_visible("This one is back to the original convention.")
+  learner.answer(tab)
+  tab.click("Continue")
+  expect learner.stated_facts(tab)[0] == "Column-major"
+  expect (tab.stored(:local, "drill") else "").contains(c_read_as_fortran(2).replace("\n", ""))
+}
