@@ -23,6 +23,13 @@ pub const slice_in_fortran = Question {
   request: :slice(Element { i: 2, j: 1, k: 3 }, :j),
 }
 
+// A[1][1][2] of a 3 × 3 × 4 array is at position 18.
+pub const solid_in_c = Question {
+  extents: Extents { first: 3, second: 3, third: 4 },
+  stated: c,
+  request: :locate(Element { i: 1, j: 1, k: 2 }),
+}
+
 pub const loops_in_fortran = Question {
   extents: Extents { first: 2, second: 3, third: 2 },
   stated: fortran,

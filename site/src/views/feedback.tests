@@ -1,5 +1,5 @@
 import test_tabs { BrowserTab, css }
-import ../fixtures { element_in_c, loops_in_fortran, open_on, slice_in_fortran }
+import ../fixtures { element_in_c, loops_in_fortran, open_on, slice_in_fortran, solid_in_c }
 import ../learner
 import ../rules/convention { Extents }
 
@@ -69,6 +69,13 @@ test "each other mix-up gets its own name, condition and working" {
   expect verdict(tab)[0] == "That looks like {name}."
   expect verdict(tab)[1].ends_with("You'd be right if {condition}.{ending}")
   expect tab.texts(css(".is-wrong .sum")) == [working]
+}
+
+test "forgetting to multiply two lengths is miscounted strides, and nothing else" {
+  tab = after_picking(solid_in_c, [9])
+  expect verdict(tab)[0] == "That looks like miscounted strides."
+  expect verdict(tab)[1].contains("two lengths weren't multiplied")
+  expect tab.texts(css(".sum")) == ["1 × 12 + 1 × 4 + 2 = 18", "1 × 3 + 1 × 4 + 2 = 9"]
 }
 
 test "a guess isn't given an explanation" {
