@@ -1,3 +1,4 @@
+import ./by_hand
 import ./convention { c, fortran }
 import ./diagnosis
 
@@ -191,5 +192,37 @@ test "counting everything from 1 to find an element in C is called a wrong origi
     asked = lesson(topic, [], seed)
     expect diagnosis.diagnose(asked, asked.answer_under(from_one)) is :right_under(blamed)
       and c.mix_ups(blamed) == [:wrong_origin]
+  }
+}
+
+// Each slip's answer, and what it's called.
+fn named_slips(asked: Question) -> List<(Answer, convention.MixUp)> {
+  [(by_hand.forgetting_the_product(asked), :miscounted_strides)]
+}
+
+test "a slip in a lesson's 3D element or slice is called by its own name" {
+  set_time_limit(120s)
+  stated = each(c, fortran)
+  topic = Topic { kind: each(Kind.locate, Kind.slice), dimensions: 3, stated }
+  for seed in 0..20 {
+    asked = lesson(topic, [], seed)
+    for (answer, name) in named_slips(asked) {
+      expect diagnosis.diagnose(asked, answer) is :right_under(blamed)
+        and blamed.mix_ups(stated) == [name]
+    }
+  }
+}
+
+test "in any 3D element or slice, a slip that shows is put down to just one mistake" {
+  set_time_limit(120s)
+  stated = convention.all[each(0..32)]
+  topic = Topic { kind: each(Kind.locate, Kind.slice), dimensions: 3, stated }
+  for (extents, request) in shapes_and_requests(topic) {
+    asked = Question { extents, stated, request }
+    for (answer, _) in named_slips(asked) {
+      expect answer == asked.right_answer()
+        or (diagnosis.diagnose(asked, answer) is :right_under(blamed)
+          and blamed.mistakes(stated).size == 1)
+    }
   }
 }

@@ -1,0 +1,21 @@
+// The answers that slips lead to, worked out as a person would, with none of the rules' strides.
+import ./question { Answer, Question }
+
+// Each element that's asked for, with its indices counted from 0.
+fn wanted(asked: Question) -> List<(Int, Int, Int)> {
+  first = asked.stated.first_index
+  asked.targets().map(at => (at.i - first, at.j - first, (at.k else panic("it's 2D")) - first))
+}
+
+fn lengths(asked: Question) -> (Int, Int, Int) {
+  shape = asked.layout().shape
+  (shape.i, shape.j, shape.k else panic("it's 2D"))
+}
+
+pub fn forgetting_the_product(asked: Question) -> Answer {
+  (nx, ny, nz) = lengths(asked)
+  :positions(wanted(asked).map(((i, j, k)) => asked.stated.first_position + match asked.stated.order {
+    :row_major => i * ny + j * nz + k
+    :column_major => i + j * nx + k * ny
+  }))
+}
