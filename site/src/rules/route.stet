@@ -3,14 +3,16 @@ import ./convention { Convention }
 import ./drill { Attempt }
 import ./layout { Axis, Element, Layout }
 import ./question { Question }
+import ./slip { Arithmetic }
 
 // From the start of memory, this takes a stride for each step along each axis, longest first.
-pub fn to_element(stored: Layout, element: Element) -> List<Int> {
+pub fn to_element(used: Arithmetic, element: Element) -> List<Int> {
+  stored = used.layout
   var stops: List<Int> = [stored.first_position], position: Int = stored.first_position
-  for axis in stored.slowest_first() {
+  for axis in used.slowest_first() {
     steps = stored.steps(element, axis)
     for _ in 0..steps.abs() {
-      position += if steps < 0 { -stored.stride(axis) } else { stored.stride(axis) }
+      position += if steps < 0 { -used.stride(axis) } else { used.stride(axis) }
       stops.push(position)
     }
   }
@@ -25,7 +27,7 @@ pub fn of_loops(stored: Layout, loops: [Axis]) -> List<Int> {
 pub fn under(asked: Question, reading: Convention) -> List<Int> {
   imagined = reading.layout(asked.extents)
   match asked.request {
-    :locate(element) => to_element(imagined, element)
+    :locate(element) => to_element(Arithmetic { layout: imagined }, element)
     :slice(_, _) => asked.answer_under(reading).picked()
     :loops => of_loops(asked.layout(), imagined.slowest_first())
   }
@@ -41,7 +43,7 @@ pub fn mistaken(attempt: Attempt) -> List<Int> {
   }
 }
 
-test "a walk ends at its element's position" (stored: Layout, element: Element) {
-  if (element.k is none) != (stored.shape.k is none) { return }
-  expect to_element(stored, element).last() == stored.position_of(element)
+test "a walk ends at its element's position" (used: Arithmetic, element: Element) {
+  if (element.k is none) != (used.layout.shape.k is none) { return }
+  expect to_element(used, element).last() == used.position_of(element)
 }

@@ -2,6 +2,7 @@
 import icons { Icon }
 import ../rules/layout { Element, Layout, Length, Order, Origin, Shape }
 import ../rules/route
+import ../rules/slip { Arithmetic }
 import ../words/notation
 import ./array_picture { ArrayPicture }
 import ./hops { Hops }
@@ -58,6 +59,7 @@ action walk() {
 pub view Explorer() {
   live marks = Marks { chosen: [@position] }
   live element = @stored.element_at(@position)
+  live arithmetic = Arithmetic { layout: @stored }
 
   <article class="board explorer">
     <div class="brief">
@@ -78,7 +80,7 @@ pub view Explorer() {
       on.pick={pick(value)}
     />
     <section class="whole" aria-label="Memory, as one long row">
-      <Hops stored={@stored} stops={route.to_element(@stored, @element)} mark={:chosen}/>
+      <Hops stored={@stored} stops={route.to_element(@arithmetic, @element)} mark={:chosen}/>
       <MemoryRow stored={@stored} marks={@marks} is_revealed={true} on.pick={pick(value)}/>
     </section>
     <footer class="whole row">
@@ -89,8 +91,8 @@ pub view Explorer() {
           <Icon name={icons.footprints}/>"Walk through memory"
         }
       </button>
-      <p class="end muted">"Strides: {notation.strides(@stored)}"</p>
-      <p class="sum">{notation.working(@stored, @element)}</p>
+      <p class="end muted">"Strides: {notation.strides(@arithmetic)}"</p>
+      <p class="sum">{notation.working(@arithmetic, @element)}</p>
     </footer>
   </article>
 }

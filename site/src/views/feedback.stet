@@ -3,6 +3,7 @@ import icons { Icon }
 import ../rules/convention { Convention }
 import ../rules/drill { Attempt }
 import ../rules/question { Question }
+import ../rules/slip { Arithmetic }
 import ../words/explanation
 import ../words/notation
 
@@ -35,7 +36,7 @@ view Working(asked: Question, reading: Convention) {
       <h4 class="eyebrow">
         if is_stated { "As stated" } else { "As you answered" }
       </h4>
-      <small class="muted">"Strides: {notation.strides(reading.layout(asked.extents))}"</small>
+      <small class="muted">"Strides: {notation.strides(Arithmetic { layout: reading.layout(asked.extents) })}"</small>
     </header>
     for line in explanation.worked_lines(asked, reading) { <p class="sum">{line}</p> }
   </div>

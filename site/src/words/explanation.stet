@@ -5,6 +5,7 @@ import ../rules/drill { Attempt }
 import ../rules/layout { Axis, Layout }
 import ../rules/question { Answer, Question }
 import ../rules/route
+import ../rules/slip { Arithmetic }
 import ./facts
 import ./notation
 
@@ -104,7 +105,7 @@ pub fn layout_summary(stored: Layout) -> Text {
 
 // The lines of arithmetic by which a convention reaches its answer.
 pub fn worked_lines(asked: Question, reading: Convention) -> List<Text> {
-  imagined = reading.layout(asked.extents)
+  imagined = Arithmetic { layout: reading.layout(asked.extents) }
   answer = answer_text(asked.answer_under(reading))
   match asked.request {
     :locate(element) => [notation.working(imagined, element)]

@@ -1,5 +1,6 @@
 // Writing arrays as programmers do. Each order and first index has a language that really uses it.
 import ../rules/layout { Axis, Element, Layout, Order, Origin, Shape }
+import ../rules/slip { Arithmetic }
 
 pub table Language | title: Str             | opening: Str | separator: Str | closing: Str {
   c                | "C"                    | "A["         | "]["           | "]"
@@ -54,17 +55,18 @@ pub fn shape_name(shape: Shape) -> Text {
 }
 
 // The sum that gives an element's position, as in "(3 − 1) × 4 + (2 − 1) = 9".
-pub fn working(stored: Layout, element: Element) -> Text {
-  var terms = stored.slowest_first().map(axis => {
-    (index, stride) = (stored.index(element, axis), stored.stride(axis))
+pub fn working(used: Arithmetic, element: Element) -> Text {
+  stored = used.layout
+  var terms = used.slowest_first().map(axis => {
+    (index, stride) = (stored.index(element, axis), used.stride(axis))
     steps = if stored.first_index == 0 { "{index}" } else { "({index} − 1)" }
     if stride == 1 { steps } else { "{steps} × {stride}" }
   })
 
   if stored.first_position == 1 { terms.insert(0, "1") }
-  "{terms.join(" + ")} = {stored.position_of(element)}"
+  "{terms.join(" + ")} = {used.position_of(element)}"
 }
 
-pub fn strides(stored: Layout) -> Text {
-  stored.shape.axes().map(axis => "{stored.stride(axis)} for {axis.name}").join(", ")
+pub fn strides(used: Arithmetic) -> Text {
+  used.layout.shape.axes().map(axis => "{used.stride(axis)} for {axis.name}").join(", ")
 }
