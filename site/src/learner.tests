@@ -2,7 +2,7 @@
 // writing the array out in full, with none of the page's rules.
 import test_tabs { BrowserTab, css }
 
-pub type Habit = careful | swaps_axes | numbers_memory_from_one
+pub type Habit = careful | swaps_axes | numbers_memory_from_one | forgets_product
 
 pub fn stated_facts(tab: BrowserTab) -> List<Text> { tab.texts(css(".facts strong")) }
 
@@ -27,7 +27,14 @@ pub fn answer(tab: BrowserTab, habit: Habit = :careful) {
     memory = written_out(axis_lengths, digits(first_index)[0], is_row_major)
     start = if habit == :numbers_memory_from_one { 1 } else { digits(first_position)[0] }
     for offset, indices in memory {
-      if is_wanted(indices, wanted) { click_positions(tab, [start + offset]) }
+      if not is_wanted(indices, wanted) { continue }
+      shortfall = if habit == :forgets_product {
+        steps_lost(indices, memory[0], axis_lengths, is_row_major)
+      } else {
+        0
+      }
+
+      click_positions(tab, [start + offset - shortfall])
     }
   } else {
     names = ["i", "j", "k"][..axis_lengths.size]
@@ -35,6 +42,12 @@ pub fn answer(tab: BrowserTab, habit: Habit = :careful) {
   }
 
   tab.click("Check")
+}
+
+// Each step of the slowest index passes a whole sheet, and not just the length of j.
+fn steps_lost(indices: [Int], first: [Int], axis_lengths: [Int], is_row_major: Bool) -> Int {
+  (slowest, fastest) = if is_row_major { (0, 2) } else { (2, 0) }
+  (indices[slowest] - first[slowest]) * axis_lengths[1] * (axis_lengths[fastest] - 1)
 }
 
 fn digits(text: Str) -> List<Int> {

@@ -47,6 +47,7 @@ test "a convention that was blamed is still blamed, and still followed up" {
   verdict = "\{\"right_under\":{in_fortran}}"
   tab = open_with(on_feedback(element(in_c, 1, 1, 2), 9, verdict, waiting: c_read_as_fortran(0)))
   expect tab.is_visible("That looks like swapped axes and a wrong origin.")
+  expect tab.has_text(css("#verdict"), "the same answer if two lengths weren't multiplied")
   for order in ["Column-major", "Row-major"] {
     tab.click("Continue")
     expect learner.stated_facts(tab)[0] == order

@@ -14,8 +14,12 @@ fn lengths(asked: Question) -> (Int, Int, Int) {
 
 pub fn forgetting_the_product(asked: Question) -> Answer {
   (nx, ny, nz) = lengths(asked)
-  :positions(wanted(asked).map(((i, j, k)) => asked.stated.first_position + match asked.stated.order {
-    :row_major => i * ny + j * nz + k
-    :column_major => i + j * nx + k * ny
-  }))
+  :positions(
+    wanted(asked).map(
+      ((i, j, k)) => asked.stated.first_position + match asked.stated.order {
+        :row_major => i * ny + j * nz + k
+        :column_major => i + j * nx + k * ny
+      }
+    )
+  )
 }

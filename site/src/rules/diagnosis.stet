@@ -1,78 +1,113 @@
-// Finding the convention under which a wrong answer would have been right.
+// Finding the convention under which a wrong answer would have been right, or the slip behind it.
 import ./convention { Convention }
+import ./habit { Habit }
 import ./question { Answer, Question }
+import ./slip { Slip }
 
-pub type Verdict = right | right_under(Convention) | unexplained
+pub type Verdict = right | right_under(Convention) | slipped(Slip) | unexplained
+
+pub fn Verdict.blamed(self) -> Habit? {
+  match self {
+    :right_under(reading) => Habit.convention(reading)
+    :slipped(made) => Habit.slip(made)
+    :right | :unexplained => none
+  }
+}
 
 // In so small an array, enough mistakes at once would explain any guess. So the drill only believes
 // in two at a time, or in another language's order and origins.
-pub fn is_believable(reading: Convention, stated: Convention) -> Bool {
-  reading.sizing == stated.sizing or reading.mistakes(stated).size <= 2
+pub fn is_believable(theirs: Habit, stated: Convention) -> Bool {
+  (theirs is :convention(reading) and reading.sizing == stated.sizing)
+    or theirs.mistake_count(stated) <= 2
 }
 
-// The believable conventions that lead to this answer.
-pub fn explanations(asked: Question, answer: Answer) -> List<Convention> {
-  convention.all.filter(reading => {
-    is_believable(reading, asked.stated) and asked.answer_under(reading) == answer
+// The believable habits that lead to this answer.
+pub fn explanations(asked: Question, answer: Answer) -> List<Habit> {
+  habit.all.filter(theirs => {
+    is_believable(theirs, asked.stated) and theirs.answer_to(asked) == answer
   })
 }
 
-// A convention that's already suspected is the best explanation. After that it's the one with the
-// fewest mistakes, and then one under which the question stays inside the array. Loops and square
-// arrays can't tell a transpose from the other order, which is the simpler one to follow up.
-pub fn diagnose(asked: Question, answer: Answer, suspected: Convention? = none) -> Verdict {
+// A habit that's already suspected is the best explanation. After that it's the one with the fewest
+// mistakes.
+pub fn diagnose(asked: Question, answer: Answer, suspected: Habit? = none) -> Verdict {
   claim (result is :right) == (answer == asked.right_answer())
-  claim if result is :right_under(reading) {
-    reading != asked.stated and asked.answer_under(reading) == answer
+  claim if result.blamed() is some(blamed) {
+    blamed != :convention(asked.stated) and blamed.answer_to(asked) == answer
   }
 
-  // A guess is never blamed. The suspected convention is, if it fits, and otherwise none that fits
-  // has fewer mistakes.
-  claim if result is :right_under(blamed) {
-    is_believable(blamed, asked.stated) and every other in convention.all {
+  // A guess is never blamed. The suspected habit is, if it fits, and otherwise none that fits has
+  // fewer mistakes.
+  claim if result.blamed() is some(blamed) {
+    is_believable(blamed, asked.stated) and every other in habit.all {
       if is_believable(other, asked.stated)
-          and asked.answer_under(other) == answer
+          and other.answer_to(asked) == answer
           and suspected != blamed {
         suspected != other
-          and blamed.mistakes(asked.stated).size <= other.mistakes(asked.stated).size
+          and blamed.mistake_count(asked.stated) <= other.mistake_count(asked.stated)
       }
     }
   }
 
+  // At a tie, a convention comes first, and then the slips in their order.
+  claim if result is :slipped(made) and suspected != Habit.slip(made) {
+    every other in habit.all {
+      if other.answer_to(asked) == answer and other.mistake_count(asked.stated) == 1 {
+        other is :slip(later) and Int(made) <= Int(later)
+      }
+    }
+  }
+
+  claim if result is :slipped(_) {
+    asked.extents.third is not none and asked.request is not :loops
+  }
+
   claim if result is :unexplained {
-    every reading in convention.all {
-      asked.answer_under(reading) != answer or not is_believable(reading, asked.stated)
+    every theirs in habit.all {
+      theirs.answer_to(asked) != answer or not is_believable(theirs, asked.stated)
     }
   }
 
   if answer == asked.right_answer() { return :right }
   likeliest = explanations(asked, answer).min_by(
-    reading => (
-      suspected != reading,
-      reading.mistakes(asked.stated).size,
-      not asked.makes_sense_under(reading),
-      reading.transposes(asked.stated),
-    )
+    theirs => (suspected != theirs, theirs.mistake_count(asked.stated), tie_break(asked, theirs))
   )
 
-  :right_under(likeliest else return :unexplained)
+  match likeliest {
+    some(:convention(reading)) => :right_under(reading)
+    some(:slip(made)) => :slipped(made)
+    none => :unexplained
+  }
 }
 
-// The other explanations that need no more mistakes than the chosen one.
-pub fn runners_up(asked: Question, answer: Answer, chosen: Convention) -> List<Convention> {
-  claim every other in result { other != chosen and asked.answer_under(other) == answer }
-  claim every other in convention.all {
-    if other != chosen
-        and asked.answer_under(other) == answer
-        and is_believable(other, asked.stated) {
-      result.has(other) == (other.mistakes(asked.stated).size <= chosen.mistakes(asked.stated).size)
+// Conventions come before slips, and first those under which the question stays inside the array.
+// Loops and square arrays can't tell a transpose from the other order, which is the simpler one to
+// follow up.
+fn tie_break(asked: Question, theirs: Habit) -> (Int, Bool, Bool) {
+  match theirs {
+    :convention(reading) =>
+      (0, not asked.makes_sense_under(reading), reading.transposes(asked.stated))
+    :slip(made) => (1 + Int(made), false, false)
+  }
+}
+
+// The other explanations that need no more mistakes than the chosen one. A slip goes ahead of the
+// conventions that need more than it does.
+pub fn runners_up(asked: Question, answer: Answer, chosen: Habit) -> List<Habit> {
+  claim every other in result { other != chosen and other.answer_to(asked) == answer }
+  claim every other in habit.all {
+    if other != chosen and other.answer_to(asked) == answer and is_believable(other, asked.stated) {
+      result.has(other) == (other.mistake_count(asked.stated) <= chosen.mistake_count(asked.stated))
     }
   }
 
-  mistakes = chosen.mistakes(asked.stated).size
-  explanations(asked, answer).filter(reading => {
-    reading != chosen and reading.mistakes(asked.stated).size <= mistakes
+  mistakes = chosen.mistake_count(asked.stated)
+  others = explanations(asked, answer).filter(other => {
+    other != chosen and other.mistake_count(asked.stated) <= mistakes
   })
+
+  if not others.any(other => other is :slip(_)) { return others }
+  others.sorted_by(other => other.mistake_count(asked.stated))
 }
 
 pub proof fn only_three_mistakes_are_too_many(reading: Convention, stated: Convention) {
@@ -82,6 +117,6 @@ pub proof fn only_three_mistakes_are_too_many(reading: Convention, stated: Conve
     reading.first_position != stated.first_position,
   ]
   spec most_others = if reading.transposes(stated) { 2 } else { 1 }
-  claim is_believable(reading, stated)
+  claim is_believable(:convention(reading), stated)
     == (reading.sizing == stated.sizing or others.count(it => it) <= most_others)
 }

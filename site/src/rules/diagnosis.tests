@@ -25,8 +25,8 @@ test "if two mistakes give the same answer, the suspected one is chosen and the 
   // Position 5 is 2 + 1 × 3 by columns, and (2 − 1) × 5 + (1 − 1) when counting from 1.
   answer: Answer = :positions([5])
   expect diagnose(in_c, answer) == :right_under(column_major)
-  expect diagnose(in_c, answer, suspected: from_one) == :right_under(from_one)
-  expect runners_up(in_c, answer, column_major) == [from_one]
+  expect diagnose(in_c, answer, suspected: Habit.convention(from_one)) == :right_under(from_one)
+  expect runners_up(in_c, answer, :convention(column_major)) == [:convention(from_one)]
 }
 
 test "only loops that are exactly backwards suit the other order" {
@@ -38,8 +38,8 @@ test "only loops that are exactly backwards suit the other order" {
 
   expect diagnose(asked, :loops([:k, :j, :i])) == :right_under(column_major)
   expect diagnose(asked, :loops([:j, :i, :k])) == :unexplained
-  expect runners_up(asked, :loops([:k, :j, :i]), column_major)
-    == [Convention { ..column_major, sizing: :reversed }]
+  expect runners_up(asked, :loops([:k, :j, :i]), :convention(column_major))
+    == [:convention(Convention { ..column_major, sizing: :reversed })]
 }
 
 test "backward loops are put down to the order alone, however the size is stated" {

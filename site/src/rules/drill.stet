@@ -4,19 +4,21 @@ import ./convention { Convention }
 import ./course { Course }
 import ./diagnosis { Verdict }
 import ./follow_up { FollowUp }
+import ./habit { Habit }
 import ./picker { Topic }
 import ./question { Answer, Question }
 
 pub type Phase = asking | answered | finished
 pub data Attempt { question: Question, answer: Answer, verdict: Verdict, is_lesson: Bool }
 
-// Whether it stays inside its array, is called right just if it is, and blames no convention
-// falsely.
+// Whether it stays inside its array, is called right just if it is, and blames no habit falsely.
 fn Attempt.is_sound(self) -> Bool {
   @question.is_well_posed() and @question.accepts(@answer) and match @verdict {
     :right => @answer == @question.right_answer()
     :right_under(theirs) =>
       @answer != @question.right_answer() and @answer == @question.answer_under(theirs)
+    :slipped(made) =>
+      @answer != @question.right_answer() and @answer == Habit.slip(made).answer_to(@question)
     :unexplained => @answer != @question.right_answer()
   }
 }
@@ -34,9 +36,9 @@ pub type Drill {
   // These are also checked as a saved drill is loaded.
   claim @question.is_well_posed()
   claim every attempt in @attempts { attempt.is_sound() }
-  // A follow-up's question is in the convention whose turn it is, and exposes the other one.
+  // A follow-up's question is in the convention whose turn it is, and exposes its rival.
   claim if @follow_up is some(current) {
-    @question.stated == current.stating() and @question.exposes(current.rival())
+    @question.stated == current.stating() and current.rival().is_exposed_by(@question)
   }
   claim if @follow_up is some(current) { is_earned(current, @attempts, @phase) }
   claim every next in @waiting { next.turn == 0 and next.streak == 0 }
@@ -46,7 +48,7 @@ pub type Drill {
 pub Drill is Json
 
 // Whether a streak stands for the latest answers, which were all right, all given in this
-// follow-up, and in its two conventions by turns.
+// follow-up, and each in the convention whose turn it was.
 fn is_earned(current: FollowUp, attempts: [Attempt], phase: Phase) -> Bool {
   turns_answered = if phase == :answered { current.turn + 1 } else { current.turn }
   current.streak <= min(turns_answered, attempts.size) and every back in 1..=current.streak {
@@ -93,25 +95,25 @@ pub fn Drill.submit(edit self, answer: Answer) {
   }
 
   // A mix-up that's found is always followed up, now or later.
-  claim if is_taken and @attempts.last()?.verdict is some(:right_under(theirs)) {
+  claim if is_taken and @attempts.last()?.verdict.blamed() is some(theirs) {
     @is_following(@question.stated, theirs)
   }
 
   // The code calls is_following too, so this says the same without it.
-  claim if is_taken and @attempts.last()?.verdict is some(:right_under(theirs)) {
+  claim if is_taken and @attempts.last()?.verdict.blamed() is some(theirs) {
     @follow_up?.rival() == theirs or any next in @waiting {
-      pair = [next.missed.stated, next.suspected]
-      pair.has(@question.stated) and pair.has(theirs)
+      pair = [Habit.convention(next.missed.stated), next.subject()]
+      pair.has(:convention(@question.stated)) and pair.has(theirs)
     }
   }
 
   // A new follow-up joins the back of the queue. It's on the topic that was missed, and suspects
-  // the person's own convention.
+  // the person's own habit.
   claim if @waiting != old @waiting {
     @waiting.last() is some(added)
       and @waiting == old @waiting + [added]
       and picker.fits(@question, added.missed)
-      and @attempts.last()?.verdict == Verdict.right_under(added.suspected)
+      and @attempts.last()?.verdict.blamed() == added.subject()
   }
 
   // A right answer adds one to the streak, and any other starts it again.
@@ -121,10 +123,10 @@ pub fn Drill.submit(edit self, answer: Answer) {
       and current == FollowUp { ..before, streak: current.streak }
   }
 
-  // Nobody gets any closer to clearing a follow-up by answering in the wrong convention.
+  // Nobody gets any closer to clearing a follow-up by keeping to the habit that it's about.
   claim if is_taken
       and @follow_up is some(current)
-      and answer == @question.answer_under(current.rival()) {
+      and answer == current.rival().answer_to(@question) {
     current.streak == 0
   }
 
@@ -134,38 +136,47 @@ pub fn Drill.submit(edit self, answer: Answer) {
     current.streak = if verdict is :right { current.streak + 1 } else { 0 }
   }
 
-  if verdict is :right_under(theirs) { @plan_follow_up(theirs) }
+  if verdict.blamed() is some(theirs) { @plan_follow_up(theirs) }
   @attempts.push(Attempt { question: @question, answer, verdict, is_lesson: @follow_up is none })
   @phase = :answered
 }
 
-fn Drill.is_following(self, a: Convention, b: Convention) -> Bool {
-  (@follow_up?.is_between(a, b) else false) or @waiting.any(next => next.is_between(a, b))
+fn Drill.is_following(self, stated: Convention, theirs: Habit) -> Bool {
+  (@follow_up?.is_between(stated, theirs) else false)
+    or @waiting.any(next => next.is_between(stated, theirs))
 }
 
-fn Drill.plan_follow_up(edit self, suspected: Convention) {
-  require suspected != @question.stated
+fn Drill.plan_follow_up(edit self, suspected: Habit) {
+  require suspected != :convention(@question.stated)
 
   if @is_following(@question.stated, suspected) { return }
   dimensions = if @question.extents.third is none { 2 } else { 3 }
   missed = Topic { kind: @question.kind(), dimensions, stated: @question.stated }
-  @waiting.push(FollowUp { missed, suspected })
+  @waiting.push(match suspected {
+    :convention(theirs) => FollowUp { missed, suspected: theirs }
+    :slip(made) => FollowUp { missed, suspected: missed.stated, slip: made }
+  })
 }
 
 // Goes on from the feedback to the next question.
 pub fn Drill.advance(edit self, seed: Int) {
   claim if old @phase != :answered { identical(self, old self) }
 
-  // A follow-up's first question states the person's own convention.
+  // A follow-up's first question states the person's own convention, unless they made a slip.
   claim if old @phase == :answered
       and old @follow_up is none
       and (old @waiting).first() is some(found) {
-    @follow_up == found and @question.stated == found.suspected
+    @has_begun(found)
   }
 
-  // From then on, the two conventions change places at each question.
+  // From then on, the two conventions change places at each question. After a slip, neither the
+  // convention nor the suspect changes.
   claim if old @phase == :answered and old @follow_up is some(before) and not before.is_cleared() {
-    @question.stated == before.rival() and @follow_up?.rival() == old @question.stated
+    match before.rival() {
+      :convention(other) =>
+        @question.stated == other and @follow_up?.rival() == Habit.convention(old @question.stated)
+      :slip(_) => @question.stated == old @question.stated and @follow_up?.rival() == before.rival()
+    }
   }
 
   // A follow-up ends with the fourth right answer in a row, and no sooner.
@@ -215,22 +226,28 @@ pub fn Drill.skip_follow_up(edit self, seed: Int) {
 }
 
 // Any follow-up was closed as it stood, so one that's skipped doesn't count as cleared. The first
-// in the queue has begun, in the person's own convention. Only if there was none does the course go
-// on.
+// in the queue has begun. Only if there was none does the course go on.
 spec fn Drill.has_moved_on_from(self, before: Drill) -> Bool {
   @course == before.course
     and @attempts == before.attempts
     and @closed
       == (if before.follow_up is some(ended) { before.closed + [ended] } else { before.closed })
     and if before.waiting.first() is some(next) {
-      @follow_up == next
-        and @waiting == before.waiting[1..]
-        and @phase == :asking
-        and @question.stated == next.suspected
-        and picker.gives_nothing_away(@question, next.missed.stated)
+      @has_begun(next) and @waiting == before.waiting[1..]
     } else {
       @is_on_next_lesson()
     }
+}
+
+// A follow-up begins in the person's own convention, or after a slip in that of the missed
+// question.
+spec fn Drill.has_begun(self, next: FollowUp) -> Bool {
+  @follow_up == next and @phase == :asking and match next.subject() {
+    :convention(theirs) => @question.stated == theirs
+      and picker.gives_nothing_away(@question, :convention(next.missed.stated))
+    :slip(_) => @question.stated == next.missed.stated
+      and picker.gives_nothing_away(@question, next.subject())
+  }
 }
 
 // It asks the first lesson that hasn't been answered, or has finished if there's none.

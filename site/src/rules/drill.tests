@@ -55,7 +55,7 @@ test "any wrong answer starts the four in a row again" {
   (asked, rival) = (drill.question, drill.follow_up?.rival() else panic("there's no follow-up"))
   drill.submit(match miss {
     :guess => guess(asked)
-    :relapse => asked.answer_under(rival)
+    :relapse => rival.answer_to(asked)
     :new_mix_up => asked.answer_under(Convention { ..asked.stated, first_position: 1 })
   })
 

@@ -10,13 +10,13 @@ pub fn score(finished: Drill) -> Int {
 
 pub fn times_seen(finished: Drill, mix_up: MixUp) -> Int {
   finished.attempts.count(attempt => {
-    attempt.verdict is :right_under(theirs) and attempt.question.stated.mix_ups(theirs).has(mix_up)
+    attempt.verdict.blamed() is some(theirs) and theirs.mix_ups(attempt.question.stated).has(mix_up)
   })
 }
 
 pub fn standing(finished: Drill, mix_up: MixUp) -> Standing {
   about_it =
-    finished.closed.filter(ended => ended.missed.stated.mix_ups(ended.suspected).has(mix_up))
+    finished.closed.filter(ended => ended.subject().mix_ups(ended.missed.stated).has(mix_up))
   if about_it.is_empty() { return :never_seen }
   if about_it.all(ended => ended.is_cleared()) { :cleared } else { :skipped }
 }

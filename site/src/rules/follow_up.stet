@@ -1,14 +1,32 @@
 // The questions that follow a mix-up. They take turns between the convention that the person seemed
-// to follow and the one that was stated.
+// to follow and the one that was stated. After a slip, they all keep the one that was stated.
 import ./convention { Convention }
+import ./habit { Habit }
 import ./picker { Topic }
 import ./question { Kind, Question }
+import ./slip { Slip }
 
-// That's two right answers in each convention.
+// Where conventions take turns, that's two right answers in each.
 pub const streak_to_clear = 4
 
-pub data FollowUp { missed: Topic, suspected: Convention, turn: Size = 0, streak: Size = 0 }
-  where suspected != missed.stated
+// Someone who made a slip followed the stated convention in all else, so that's their `suspected`.
+pub data FollowUp {
+  missed: Topic,
+  suspected: Convention,
+  slip: Slip? = none,
+  turn: Size = 0,
+  streak: Size = 0,
+}
+  where if slip is none {
+    suspected != missed.stated
+  } else {
+    suspected == missed.stated and missed.dimensions == 3 and missed.kind != :loops
+  }
+
+// What's being followed up.
+pub fn FollowUp.subject(self) -> Habit {
+  if @slip is some(made) { :slip(made) } else { :convention(@suspected) }
+}
 
 // The convention that this turn's question states.
 pub fn FollowUp.stating(self) -> Convention { @stating_on(@turn) }
@@ -17,11 +35,11 @@ pub fn FollowUp.stating_on(self, turn: Int) -> Convention {
   if turn % 2 == 0 { @suspected } else { @missed.stated }
 }
 
-// The convention that this turn's question has to expose.
-pub fn FollowUp.rival(self) -> Convention {
-  claim result != @stating() and @is_between(result, @stating())
+// The habit that this turn's question has to expose.
+pub fn FollowUp.rival(self) -> Habit {
+  claim result != :convention(@stating()) and @is_between(@stating(), result)
 
-  if @turn % 2 == 0 { @missed.stated } else { @suspected }
+  if @stating() == @missed.stated { @subject() } else { :convention(@missed.stated) }
 }
 
 pub fn FollowUp.is_cleared(self) -> Bool {
@@ -30,15 +48,18 @@ pub fn FollowUp.is_cleared(self) -> Bool {
   @streak >= streak_to_clear
 }
 
-pub fn FollowUp.is_between(self, a: Convention, b: Convention) -> Bool {
-  (@missed.stated == a and @suspected == b) or (@missed.stated == b and @suspected == a)
+pub fn FollowUp.is_between(self, stated: Convention, theirs: Habit) -> Bool {
+  (@missed.stated == stated and @subject() == theirs)
+    or (theirs == :convention(@missed.stated) and @subject() == :convention(stated))
 }
 
 // The first two questions are of the kind that was missed, and each later pair tries the next kind.
+// Loops can't show a slip.
 pub fn FollowUp.question(self, seen: [Question], seed: Int) -> Question {
-  claim result.stated == @stating() and result.exposes(@rival())
+  claim result.stated == @stating() and @rival().is_exposed_by(result)
   claim result.is_well_posed() and picker.gives_nothing_away(result, @rival())
 
-  kind = Kind.all[(Int(@missed.kind) + @turn / 2) % Kind.all.size]
+  kinds: List<Kind> = if @slip is none { Kind.all } else { [:locate, :slice] }
+  kind = kinds[(Int(@missed.kind) + @turn / 2) % kinds.size]
   picker.diagnostic(Topic { ..@missed, kind, stated: @stating() }, @rival(), seen, seed)
 }

@@ -2,6 +2,7 @@
 import random
 import ./convention { Convention, Extents }
 import ./diagnosis
+import ./habit { Habit }
 import ./layout { Layout }
 import ./question { Answer, Kind, Question, Request }
 
@@ -43,8 +44,8 @@ pub fn lesson(topic: Topic, seen: [Question], seed: Int, blamed: [Convention] = 
 // If two common habits led to the same answer, one of them would be blamed for the other.
 fn tells_mix_ups_apart(candidate: Question) -> Bool {
   candidate.request is :loops or common_habits(candidate).all(habit => {
-    diagnosis.diagnose(candidate, candidate.answer_under(habit)) is :right_under(blamed)
-      and candidate.stated.mix_ups(blamed) == candidate.stated.mix_ups(habit)
+    diagnosis.diagnose(candidate, candidate.answer_under(habit)).blamed() is some(blamed)
+      and blamed.mix_ups(candidate.stated) == candidate.stated.mix_ups(habit)
   })
 }
 
@@ -79,11 +80,11 @@ fn suits_lesson(candidate: Question, suspects: [Convention]) -> Bool {
   })
 }
 
-// A question that tells the stated convention from the suspected one. Some topics can't, as loops
-// say nothing about origins, and then it asks for an element.
-pub fn diagnostic(topic: Topic, suspected: Convention, seen: [Question], seed: Int) -> Question {
-  require suspected != topic.stated
-  claim result.stated == topic.stated and result.is_well_posed() and result.exposes(suspected)
+// A question that tells the stated convention from the suspected habit. Some topics can't, as
+// loops say nothing about origins, and then it asks for an element.
+pub fn diagnostic(topic: Topic, suspected: Habit, seen: [Question], seed: Int) -> Question {
+  require suspected != :convention(topic.stated)
+  claim result.stated == topic.stated and result.is_well_posed() and suspected.is_exposed_by(result)
   claim gives_nothing_away(result, suspected)
   claim result.takes_every_stride()
 
@@ -97,25 +98,28 @@ pub fn diagnostic(topic: Topic, suspected: Convention, seen: [Question], seed: I
     }
   }
 
-  panic("no question tells these conventions apart")
+  panic("no question exposes this habit")
 }
 
 // Someone who has the mix-up finds all that's asked for inside the array that they imagine, and can
 // give the whole answer that's right for that array. Otherwise the page would tell them of their
 // mistake before they had made it.
-pub spec fn gives_nothing_away(asked: Question, suspected: Convention) -> Bool {
-  imagined = suspected.layout(asked.extents)
-  asked.accepts(asked.answer_under(suspected))
-    and asked.accepts(Question { ..asked, stated: suspected }.right_answer())
-    and every element in asked.targets_under(suspected) { imagined.has(element) }
+pub spec fn gives_nothing_away(asked: Question, suspected: Habit) -> Bool {
+  asked.accepts(suspected.answer_to(asked)) and match suspected {
+    :convention(reading) => asked.accepts(Question { ..asked, stated: reading }.right_answer())
+      and every element in asked.targets_under(reading) {
+        reading.layout(asked.extents).has(element)
+      }
+    :slip(_) => true
+  }
 }
 
-fn can_catch(candidate: Question, suspected: Convention) -> Bool {
+fn can_catch(candidate: Question, suspected: Habit) -> Bool {
   candidate.takes_every_stride()
-    and candidate.makes_sense_under(suspected)
-    and candidate.accepts(candidate.answer_under(suspected))
-    and candidate.accepts(Question { ..candidate, stated: suspected }.right_answer())
-    and candidate.exposes(suspected)
+    and suspected.stays_inside(candidate)
+    and candidate.accepts(suspected.answer_to(candidate))
+    and candidate.accepts(suspected.restate(candidate).right_answer())
+    and suspected.is_exposed_by(candidate)
 }
 
 fn choose(

@@ -11,7 +11,8 @@ fn is_answerable(asked: Question) -> Bool {
 test "any two conventions can be told apart" {
   stated = convention.all[each(0..32)]
   for suspected in convention.all.filter(other => other != stated) {
-    asked = diagnostic(Topic { kind: :locate, dimensions: 2, stated }, suspected, [], 1)
+    asked =
+      diagnostic(Topic { kind: :locate, dimensions: 2, stated }, :convention(suspected), [], 1)
     expect is_answerable(asked) and asked.accepts(asked.answer_under(suspected))
     expect asked.makes_sense_under(suspected)
   }
@@ -26,7 +27,7 @@ test "A[2][1] of a 3 × 5 array isn't put to someone who thinks that it has only
   }
 
   expect asked.exposes(one_shorter) and asked.accepts(asked.answer_under(one_shorter))
-  expect not can_catch(asked, one_shorter)
+  expect not can_catch(asked, :convention(one_shorter))
 }
 
 test "every lesson has a question on its own topic" {
@@ -54,8 +55,9 @@ test "every lesson has a question for someone who has had every mix-up" {
 
 test "loops are used to follow up swapped axes, but not a wrong origin" {
   topic = Topic { kind: :loops, dimensions: 3, stated: c }
-  expect diagnostic(topic, Convention { ..c, order: :column_major }, [], 1).kind() == :loops
-  expect diagnostic(topic, Convention { ..c, first_index: 1 }, [], 1).kind() == :locate
+  expect diagnostic(topic, :convention(Convention { ..c, order: :column_major }), [], 1).kind()
+    == :loops
+  expect diagnostic(topic, :convention(Convention { ..c, first_index: 1 }), [], 1).kind() == :locate
 }
 
 test "a question that has been seen gives way to a new one" {
@@ -119,13 +121,14 @@ test "a row of five isn't put to someone who thinks that each row has six" {
   }
 
   expect not asked.accepts(:positions([6, 7, 8, 9, 10, 11]))
-  expect not can_catch(asked, one_longer)
+  expect not can_catch(asked, :convention(one_longer))
 }
 
 test "someone who forgets to multiply two lengths doesn't get a question in three dimensions right" {
   topic = Topic { kind: each(Kind.locate, Kind.slice), dimensions: 3, stated: fortran }
   for seed in 0..20 {
-    follow_up = diagnostic(topic, Convention { ..fortran, sizing: :one_shorter }, [], seed)
+    follow_up =
+      diagnostic(topic, :convention(Convention { ..fortran, sizing: :one_shorter }), [], seed)
     for asked in [lesson(topic, [], seed), follow_up] {
       (rows, columns) = (asked.extents.first, asked.extents.second)
       picked = asked.targets().map(at => {
@@ -207,7 +210,7 @@ test "a slip in a lesson's 3D element or slice is called by its own name" {
   for seed in 0..20 {
     asked = lesson(topic, [], seed)
     for (answer, name) in named_slips(asked) {
-      expect diagnosis.diagnose(asked, answer) is :right_under(blamed)
+      expect diagnosis.diagnose(asked, answer).blamed() is some(blamed)
         and blamed.mix_ups(stated) == [name]
     }
   }
@@ -221,8 +224,23 @@ test "in any 3D element or slice, a slip that shows is put down to just one mist
     asked = Question { extents, stated, request }
     for (answer, _) in named_slips(asked) {
       expect answer == asked.right_answer()
-        or (diagnosis.diagnose(asked, answer) is :right_under(blamed)
-          and blamed.mistakes(stated).size == 1)
+        or (diagnosis.diagnose(asked, answer).blamed() is some(blamed)
+          and blamed.mistake_count(stated) == 1)
+    }
+  }
+}
+
+// The seed only changes the order of the search, so this shows that it never falls back or gives
+// up.
+test "each slip has an element and a slice to follow it up, in every convention" {
+  set_time_limit(120s)
+  stated = convention.all[each(0..32)]
+  for kind in [Kind.locate, Kind.slice] {
+    for at, suspected in habit.slips {
+      asked = diagnostic(Topic { kind, dimensions: 3, stated }, suspected, [], 1)
+      (answer, _) = named_slips(asked)[at]
+      expect asked.kind() == kind and asked.stated == stated and is_answerable(asked)
+      expect asked.accepts(answer) and answer != asked.right_answer()
     }
   }
 }

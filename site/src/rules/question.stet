@@ -26,6 +26,10 @@ pub fn Question.kind(self) -> Kind {
   }
 }
 
+pub fn Question.is_open_to_slips(self) -> Bool {
+  @extents.third is not none and @request is not :loops
+}
+
 // The elements that someone who follows a convention looks for. The page says how many to find, so
 // that number doesn't depend on the convention.
 pub fn Question.targets_under(self, reading: Convention) -> List<Element> {

@@ -1,6 +1,6 @@
 // The walk through memory that's behind an answer, as the positions that it lands on.
-import ./convention { Convention }
 import ./drill { Attempt }
+import ./habit { Habit }
 import ./layout { Axis, Element, Layout }
 import ./question { Question }
 import ./slip { Arithmetic }
@@ -24,12 +24,12 @@ pub fn of_loops(stored: Layout, loops: [Axis]) -> List<Int> {
   stored.visits(loops).map(element => stored.position_of(element))
 }
 
-pub fn under(asked: Question, reading: Convention) -> List<Int> {
-  imagined = reading.layout(asked.extents)
+pub fn under(asked: Question, followed: Habit) -> List<Int> {
+  used = followed.arithmetic(asked)
   match asked.request {
-    :locate(element) => to_element(Arithmetic { layout: imagined }, element)
-    :slice(_, _) => asked.answer_under(reading).picked()
-    :loops => of_loops(asked.layout(), imagined.slowest_first())
+    :locate(element) => to_element(used, element)
+    :slice(_, _) => followed.answer_to(asked).picked()
+    :loops => of_loops(asked.layout(), used.slowest_first())
   }
 }
 
@@ -37,7 +37,8 @@ pub fn under(asked: Question, reading: Convention) -> List<Int> {
 pub fn mistaken(attempt: Attempt) -> List<Int> {
   match (attempt.verdict, attempt.answer) {
     (:right, _) => []
-    (:right_under(theirs), _) => under(attempt.question, theirs)
+    (:right_under(theirs), _) => under(attempt.question, :convention(theirs))
+    (:slipped(made), _) => under(attempt.question, :slip(made))
     (:unexplained, :positions(picked)) => picked
     (:unexplained, :loops(loops)) => of_loops(attempt.question.layout(), loops)
   }

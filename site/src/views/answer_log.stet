@@ -20,10 +20,10 @@ fn entry(number: Int, attempt: Attempt) -> Entry {
     array: explanation.layout_summary(stored),
     given: explanation.answer_text(attempt.answer),
     right: explanation.answer_text(asked.right_answer()),
-    verdict: match attempt.verdict {
-      :right => "right"
-      :right_under(theirs) => explanation.mix_up_names(asked.stated, theirs)
-      :unexplained => "no usual mix-up"
+    verdict: match attempt.verdict.blamed() {
+      some(theirs) => explanation.mix_up_names(asked.stated, theirs)
+      none if attempt.verdict is :right => "right"
+      none => "no usual mix-up"
     },
   }
 }

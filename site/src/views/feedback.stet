@@ -1,9 +1,8 @@
 // The verdict on an answer, with the right working beside the person's own.
 import icons { Icon }
-import ../rules/convention { Convention }
 import ../rules/drill { Attempt }
+import ../rules/habit { Habit }
 import ../rules/question { Question }
-import ../rules/slip { Arithmetic }
 import ../words/explanation
 import ../words/notation
 
@@ -22,22 +21,22 @@ pub view Feedback(attempt: Attempt, on.next) {
       </button>
     </div>
     <div class="workings">
-      <Working asked={asked} reading={asked.stated}/>
-      if attempt.verdict is :right_under(theirs) { <Working asked={asked} reading={theirs}/> }
+      <Working asked={asked} followed={:convention(asked.stated)}/>
+      if attempt.verdict.blamed() is some(theirs) { <Working asked={asked} followed={theirs}/> }
     </div>
   </footer>
 }
 
-view Working(asked: Question, reading: Convention) {
-  is_stated = reading == asked.stated
+view Working(asked: Question, followed: Habit) {
+  is_stated = followed == :convention(asked.stated)
 
   <div class="working" class.is-right={is_stated} class.is-wrong={not is_stated}>
     <header>
       <h4 class="eyebrow">
         if is_stated { "As stated" } else { "As you answered" }
       </h4>
-      <small class="muted">"Strides: {notation.strides(Arithmetic { layout: reading.layout(asked.extents) })}"</small>
+      <small class="muted">"Strides: {notation.strides(followed.arithmetic(asked))}"</small>
     </header>
-    for line in explanation.worked_lines(asked, reading) { <p class="sum">{line}</p> }
+    for line in explanation.worked_lines(asked, followed) { <p class="sum">{line}</p> }
   </div>
 }

@@ -1,7 +1,8 @@
 import test_tabs { BrowserTab, css }
 import ../fixtures { element_in_c, loops_in_fortran, open_on, slice_in_fortran, solid_in_c }
 import ../learner
-import ../rules/convention { Extents }
+import ../rules/convention { Extents, fortran }
+import ../rules/layout { Element }
 
 with test_tabs
 
@@ -76,6 +77,17 @@ test "forgetting to multiply two lengths is miscounted strides, and nothing else
   expect verdict(tab)[0] == "That looks like miscounted strides."
   expect verdict(tab)[1].contains("two lengths weren't multiplied")
   expect tab.texts(css(".sum")) == ["1 × 12 + 1 × 4 + 2 = 18", "1 × 3 + 1 × 4 + 2 = 9"]
+}
+
+test "a convention wins a tie with a slip, which is the runner-up" {
+  asked = Question { ..solid_in_c, stated: fortran, request: :locate(Element { i: 1, j: 2, k: 2 }) }
+  expect verdict(after_picking(asked, [6])) == [
+    "That looks like miscounted strides.",
+    "You picked A(1,3,1). You'd be right if the strides were those of a 2 × 2 × 3 array. "
+      + "You'd get the same answer if two lengths weren't multiplied, "
+      + "so that k's stride were the length of j alone (a forgotten product).",
+  ]
+  expect verdict(after_picking(asked, [12]))[0] == "Right."
 }
 
 test "a guess isn't given an explanation" {

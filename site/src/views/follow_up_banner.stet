@@ -1,24 +1,14 @@
-// Says why the conventions keep changing, and how near the follow-up is to its end.
+// Says what's being followed up, and how near the follow-up is to its end.
 import icons { Icon }
 import ../rules/follow_up { FollowUp, streak_to_clear }
 import ../words/explanation
 
 pub view FollowUpBanner(current: FollowUp, on.skip) {
   <aside class="banner" aria-label="Follow-up">
-    <Icon name={icons.arrow_left_right}/>
+    <Icon name={if current.slip is none { icons.arrow_left_right } else { icons.repeat }}/>
     <p>
-      <strong>
-        "Following up on {explanation.mix_up_names(current.missed.stated, current.suspected)}. "
-      </strong>
-      <span class="turn">
-        if current.is_cleared() {
-          "You've told the two conventions apart."
-        } else if current.stating() == current.suspected {
-          "This array really follows the convention that you used."
-        } else {
-          "This one is back to the original convention."
-        }
-      </span>
+      <strong>"Following up on {title(current)}. "</strong>
+      <span class="turn">{remark(current)}</span>
     </p>
     <div class="streak">
       for pip in 0..streak_to_clear {
@@ -30,4 +20,20 @@ pub view FollowUpBanner(current: FollowUp, on.skip) {
       "Skip these"
     </button>
   </aside>
+}
+
+fn title(current: FollowUp) -> Text {
+  if current.slip is some(made) { return explanation.slip_name(made) }
+  explanation.mix_up_names(current.missed.stated, current.subject())
+}
+
+fn remark(current: FollowUp) -> Text {
+  match current.slip {
+    some(_) if current.is_cleared() => "You've kept clear of that slip."
+    some(:forgotten_product) => "The slowest index's stride is two lengths multiplied together."
+    none if current.is_cleared() => "You've told the two conventions apart."
+    none if current.stating() == current.suspected =>
+      "This array really follows the convention that you used."
+    none => "This one is back to the original convention."
+  }
 }

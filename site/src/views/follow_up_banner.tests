@@ -1,5 +1,5 @@
 import test_tabs { BrowserTab, css }
-import ../fixtures { element_in_c, open_on }
+import ../fixtures { element_in_c, open_on, solid_in_c }
 import ../learner
 
 with test_tabs
@@ -70,4 +70,36 @@ test "a double click on Skip leaves the follow-up that was waiting" {
   tab.click("Continue")
   tab.double_click("Skip these")
   expect tab.texts(css(".banner strong")) == ["Following up on a wrong origin."]
+}
+
+test "a slip is followed up in the missed question's convention, until there are four in a row" {
+  set_time_limit(120s)
+  tab = open_on(solid_in_c)
+  learner.answer(tab, habit: :forgets_product)
+  for turn, streak in [0, 1, 2, 0, 1, 2, 3] {
+    tab.click("Continue")
+    before = tab.screen()
+    tab.reload()
+    expect tab.screen() == before and tab.is_visible("{streak} of 4 in a row")
+    expect tab.texts(css(".banner strong")) == ["Following up on a forgotten product."]
+    expect tab.has_text(css("h2"), if turn / 2 % 2 == 0 { "Where is A[" } else { "the slice A[" })
+    [order, first_index, size, first_position] = learner.stated_facts(tab) else panic("no facts")
+    expect order == "Row-major" and first_index == "0" and first_position == "0"
+    expect size.char_count() == "3 × 3 × 4".char_count() and tab.count(css(".alternates")) == 0
+    learner.answer(tab, habit: if turn == 2 { :forgets_product } else { :careful })
+    expect tab.is_visible(if turn == 2 { "That looks like miscounted strides." } else { "Right." })
+    expect not tab.has_text(css(".banner"), "convention")
+  }
+
+  expect tab.is_visible("You've kept clear of that slip.")
+  tab.click("Continue")
+  expect tab.count(css(".banner")) == 0 and tab.is_visible("1 of 12 done")
+  for _ in 0..11 {
+    learner.answer(tab)
+    tab.click("Continue")
+  }
+
+  expect tab.texts(css(".findings .badge"))
+    == ["Not seen", "Not seen", "In 2 answers, then cleared"]
+  expect tab.texts(css("tbody .warning")) == ["miscounted strides", "miscounted strides"]
 }

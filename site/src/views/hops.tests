@@ -1,5 +1,5 @@
 import test_tabs { BrowserTab, css }
-import ../fixtures { element_in_c, loops_in_fortran, open_on, slice_in_fortran }
+import ../fixtures { element_in_c, loops_in_fortran, open_on, slice_in_fortran, solid_in_c }
 import ../learner
 import ../rules/convention { Convention, c }
 import ../rules/question { Question }
@@ -14,6 +14,12 @@ test "the right walk and the mistaken one take their own strides" {
   tab = open_on(element_in_c)
   learner.answer(tab, habit: :swaps_axes)
   expect labels(tab, :right) == "+5 +5 +1" and labels(tab, :wrong) == "+3 +1 +1"
+}
+
+test "a forgotten product's walk takes the short stride" {
+  tab = open_on(solid_in_c)
+  learner.answer(tab, habit: :forgets_product)
+  expect labels(tab, :right) == "+12 +4 +1 +1" and labels(tab, :wrong) == "+3 +4 +1 +1"
 }
 
 test "a right answer has only one walk" {

@@ -1,6 +1,7 @@
 // One question, with its conventions, its array and its memory.
-import ../rules/convention { Convention, Part }
+import ../rules/convention { Part }
 import ../rules/drill { Attempt }
+import ../rules/habit { Habit }
 import ../rules/question { Question }
 import ../rules/route
 import ../session
@@ -86,11 +87,15 @@ view Prompt(asked: Question) {
 }
 
 // In a follow-up, the facts that change from one question to the next stand out.
-view Facts(asked: Question, rival: Convention?) {
+view Facts(asked: Question, rival: Habit?) {
   <dl class="facts">
     for part in [Part.order, :first_index, :sizing, :first_position] key part {
       fact = facts.fact(asked.stated, asked.extents, part)
-      <div class.alternates={rival is some(other) and not other.agrees_on(asked.stated, part)}>
+      <div
+        class.alternates={
+          rival is some(:convention(other)) and not other.agrees_on(asked.stated, part)
+        }
+      >
         <dt class="eyebrow">{fact.label}</dt>
         <dd><strong>{fact.value}</strong><small>{fact.detail}</small></dd>
       </div>
@@ -104,7 +109,7 @@ view Memory(asked: Question, marks: Marks, reviewed: Attempt?) {
 
   <section class="whole">
     if is_answered {
-      <Hops stored={stored} stops={route.under(asked, asked.stated)} mark={:right}/>
+      <Hops stored={stored} stops={route.under(asked, :convention(asked.stated))} mark={:right}/>
     } else {
       <h3 class="eyebrow">"Memory, one long row"</h3>
     }

@@ -1,7 +1,7 @@
 import test_tabs { BrowserTab, css }
 import ../fixtures { element_in_c, loops_in_fortran, open_on, slice_in_fortran }
 import ../learner
-import ../rules/convention { Extents, Sizing }
+import ../rules/convention { Convention, Extents, Sizing }
 import ../rules/layout { Element }
 
 with test_tabs

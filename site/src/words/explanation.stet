@@ -2,10 +2,11 @@
 import ../rules/convention { Convention, MixUp }
 import ../rules/diagnosis
 import ../rules/drill { Attempt }
+import ../rules/habit { Habit }
 import ../rules/layout { Axis, Layout }
 import ../rules/question { Answer, Question }
 import ../rules/route
-import ../rules/slip { Arithmetic }
+import ../rules/slip { Slip }
 import ./facts
 import ./notation
 
@@ -15,14 +16,16 @@ table mix_up_name(mix_up: MixUp) -> Str {
   :miscounted_strides => "miscounted strides"
 }
 
+pub table slip_name(made: Slip) -> Str { :forgotten_product => "a forgotten product" }
+
 // Joins items as a sentence does: "a, b and c".
 fn listed(items: [Text]) -> Text {
   if items.size < 2 { return items.join("") }
   "{items[..items.size - 1].join(", ")} and {items[items.size - 1]}"
 }
 
-pub fn mix_up_names(stated: Convention, theirs: Convention) -> Text {
-  listed(stated.mix_ups(theirs).map(mix_up => "{mix_up_name(mix_up)}"))
+pub fn mix_up_names(stated: Convention, theirs: Habit) -> Text {
+  listed(theirs.mix_ups(stated).map(mix_up => "{mix_up_name(mix_up)}"))
 }
 
 pub fn answer_text(answer: Answer) -> Text {
@@ -33,33 +36,43 @@ pub fn answer_text(answer: Answer) -> Text {
 }
 
 pub fn headline(attempt: Attempt) -> Text {
-  match attempt.verdict {
-    :right => "Right."
-    :right_under(theirs) => "That looks like {mix_up_names(attempt.question.stated, theirs)}."
-    :unexplained => "Not quite."
-  }
+  if attempt.verdict is :right { return "Right." }
+  theirs = attempt.verdict.blamed() else return "Not quite."
+  "That looks like {mix_up_names(attempt.question.stated, theirs)}."
 }
 
 pub fn sentences(attempt: Attempt) -> List<Text> {
   (asked, answer) = (attempt.question, attempt.answer)
   var said: List<Text> = [outcome(asked.layout(), answer)]
-  match attempt.verdict {
-    :right => {}
-    :unexplained => said.push("None of the usual mix-ups leads to that.")
-    :right_under(theirs) => {
-      caveat = if asked.makes_sense_under(theirs) { "" } else { ", with no check on the bounds" }
-      said.push("You'd be right if {condition(asked, theirs)}{caveat}.")
-      if diagnosis.runners_up(asked, answer, theirs).first() is some(other) {
-        said.push("You'd get the same answer if {condition(asked, other)}.")
-      }
+  if attempt.verdict is :unexplained { said.push("None of the usual mix-ups leads to that.") }
+  if attempt.verdict.blamed() is some(theirs) {
+    opening = if theirs is :slip(_) { "You'd get that" } else { "You'd be right" }
+    caveat = if theirs.stays_inside(asked) { "" } else { ", with no check on the bounds" }
+    said.push("{opening} if {condition(asked, theirs)}{caveat}.")
+    if diagnosis.runners_up(asked, answer, theirs).first() is some(other) {
+      said.push("You'd get the same answer if {condition(asked, other)}.")
     }
   }
 
   said
 }
 
+fn condition(asked: Question, theirs: Habit) -> Text {
+  match theirs {
+    :convention(reading) => convention_condition(asked, reading)
+    :slip(made) => slip_condition(asked, made)
+  }
+}
+
+fn slip_condition(asked: Question, made: Slip) -> Text {
+  stored = asked.layout()
+  match made {
+    :forgotten_product => "two lengths weren't multiplied, so that {stored.slowest_first()[0].name}'s stride were the length of j alone ({slip_name(made)})"
+  }
+}
+
 // What would have to be different for their convention to be the true one.
-fn condition(asked: Question, theirs: Convention) -> Text {
+fn convention_condition(asked: Question, theirs: Convention) -> Text {
   shape = notation.shape_name(theirs.layout(asked.extents).shape)
   order = facts.order_name(theirs.order).lower_ascii()
   listed(theirs.mistakes(asked.stated).map(part => match part {
@@ -103,15 +116,15 @@ pub fn layout_summary(stored: Layout) -> Text {
   "{notation.shape_name(stored.shape)}, {order}, from {stored.first_index}{numbering}"
 }
 
-// The lines of arithmetic by which a convention reaches its answer.
-pub fn worked_lines(asked: Question, reading: Convention) -> List<Text> {
-  imagined = Arithmetic { layout: reading.layout(asked.extents) }
-  answer = answer_text(asked.answer_under(reading))
+// The lines of arithmetic by which a habit reaches its answer.
+pub fn worked_lines(asked: Question, followed: Habit) -> List<Text> {
+  used = followed.arithmetic(asked)
+  answer = answer_text(followed.answer_to(asked))
   match asked.request {
-    :locate(element) => [notation.working(imagined, element)]
-    :slice(_, along) => [
-      notation.working(imagined, asked.targets_under(reading)[0]),
-      "in steps of {imagined.stride(along)}: {answer}",
+    :locate(element) => [notation.working(used, element)]
+    :slice(through, along) => [
+      notation.working(used, through.moved(along, used.layout.first_index)),
+      "in steps of {used.stride(along)}: {answer}",
     ]
     :loops => ["outer to inner: {answer}"]
   }

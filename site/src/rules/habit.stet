@@ -1,0 +1,73 @@
+// All that a wrong answer can be put down to.
+import ./convention { Convention, MixUp }
+import ./question { Answer, Question }
+import ./slip { Arithmetic, Slip }
+
+// A slip follows the stated convention in everything else, so it never comes with another mistake.
+pub type Habit = convention(Convention) | slip(Slip)
+
+pub const slips: List<Habit> = Slip.all.map(made => Habit.slip(made))
+pub const all: List<Habit> = convention.all.map(reading => Habit.convention(reading)) + slips
+
+pub fn Habit.mistake_count(self, stated: Convention) -> Int {
+  match self {
+    :convention(reading) => reading.mistakes(stated).size
+    :slip(_) => 1
+  }
+}
+
+pub fn Habit.mix_ups(self, stated: Convention) -> List<MixUp> {
+  match self {
+    :convention(reading) => stated.mix_ups(reading)
+    :slip(made) => [made.mix_up]
+  }
+}
+
+pub fn Habit.arithmetic(self, asked: Question) -> Arithmetic {
+  match self {
+    :convention(reading) => Arithmetic { layout: reading.layout(asked.extents) }
+    :slip(made) => Arithmetic { layout: asked.layout(), slip: made }
+  }
+}
+
+// A slip makes no difference to loops, or in two dimensions.
+pub fn Habit.answer_to(self, asked: Question) -> Answer {
+  match self {
+    :convention(reading) => asked.answer_under(reading)
+    :slip(_) if asked.is_open_to_slips() =>
+      :positions(asked.targets().map(element => @arithmetic(asked).position_of(element)))
+    :slip(_) => asked.right_answer()
+  }
+}
+
+// The question as someone with this habit understands it.
+pub fn Habit.restate(self, asked: Question) -> Question {
+  match self {
+    :convention(reading) => Question { ..asked, stated: reading }
+    :slip(_) => asked
+  }
+}
+
+// Whether all that they look for is inside the array that they imagine.
+pub fn Habit.stays_inside(self, asked: Question) -> Bool {
+  match self {
+    :convention(reading) => asked.makes_sense_under(reading)
+    :slip(_) => asked.makes_sense_under(asked.stated)
+  }
+}
+
+// Whether someone who has this habit, or just some parts of it, is sure to get a question wrong.
+pub fn Habit.is_exposed_by(self, asked: Question) -> Bool {
+  claim if result { @answer_to(asked) != asked.right_answer() }
+
+  match self {
+    :convention(reading) => asked.exposes(reading)
+    :slip(_) => @answer_to(asked) != asked.right_answer()
+  }
+}
+
+pub proof fn none_is_left_out(theirs: Habit) {
+  claim all.has(theirs)
+
+  if theirs is :convention(reading) { convention.none_is_left_out(reading) }
+}
