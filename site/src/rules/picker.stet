@@ -43,9 +43,9 @@ pub fn lesson(topic: Topic, seen: [Question], seed: Int, blamed: [Convention] = 
 
 // If two common habits led to the same answer, one of them would be blamed for the other.
 fn tells_mix_ups_apart(candidate: Question) -> Bool {
-  candidate.request is :loops or common_habits(candidate).all(habit => {
-    diagnosis.diagnose(candidate, candidate.answer_under(habit)).blamed() is some(blamed)
-      and blamed.mix_ups(candidate.stated) == candidate.stated.mix_ups(habit)
+  candidate.request is :loops or common_habits(candidate).all(theirs => {
+    diagnosis.diagnose(candidate, theirs.answer_to(candidate)).blamed() is some(blamed)
+      and blamed.mix_ups(candidate.stated) == theirs.mix_ups(candidate.stated)
   })
 }
 
@@ -159,21 +159,22 @@ fn choose(
 // them stay inside the array, which makes them easier to explain.
 fn sharpness(candidate: Question) -> (Int, Int) {
   mistakes = common_habits(candidate)
-  answers = mistakes.map(mistake => candidate.answer_under(mistake))
+  answers = mistakes.map(mistake => mistake.answer_to(candidate))
   distinct = Set.of(answers.filter(answer => candidate.accepts(answer))).size
-  (distinct, mistakes.count(mistake => candidate.makes_sense_under(mistake)))
+  (distinct, mistakes.count(mistake => mistake.stays_inside(candidate)))
 }
 
 // Counting everything from 1 is left to elements, since it gets every column of a C array right.
-fn common_habits(candidate: Question) -> List<Convention> {
+fn common_habits(candidate: Question) -> List<Habit> {
   stated = candidate.stated
-  var habits = single_mistakes(stated)
-    + other_language(stated).filter(habit => habit.agrees_on(stated, :first_position))
+  var readings = single_mistakes(stated)
+    + other_language(stated).filter(other => other.agrees_on(stated, :first_position))
   if candidate.request is :locate(_) and stated == convention.c {
-    habits.push(Convention { ..stated, first_index: 1, first_position: 1 })
+    readings.push(Convention { ..stated, first_index: 1, first_position: 1 })
   }
 
-  habits
+  conventions = readings.map(reading => Habit.convention(reading))
+  if candidate.is_open_to_slips() { conventions + habit.slips } else { conventions }
 }
 
 fn single_mistakes(stated: Convention) -> List<Convention> {
