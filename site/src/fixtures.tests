@@ -30,6 +30,13 @@ pub const solid_in_c = Question {
   request: :locate(Element { i: 1, j: 1, k: 2 }),
 }
 
+// A(1,2,3) of a 3 × 3 × 4 array is at position 21.
+pub const solid_in_fortran = Question {
+  ..solid_in_c,
+  stated: fortran,
+  request: :locate(Element { i: 1, j: 2, k: 3 }),
+}
+
 pub const loops_in_fortran = Question {
   extents: Extents { first: 2, second: 3, third: 2 },
   stated: fortran,

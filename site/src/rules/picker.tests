@@ -244,3 +244,13 @@ test "each slip has an element and a slice to follow it up, in every convention"
     }
   }
 }
+
+test "no lesson asks for A[1][1][2] or A(1,2,2), since swapping two indices gets them right" {
+  set_time_limit(120s)
+  (stated, element) =
+    each((c, layout.Element { i: 1, j: 1, k: 2 }), (fortran, layout.Element { i: 1, j: 2, k: 2 }))
+  for seed in 0..50 {
+    expect lesson(Topic { kind: :locate, dimensions: 3, stated }, [], seed).request
+      != :locate(element)
+  }
+}

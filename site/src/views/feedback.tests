@@ -1,7 +1,9 @@
 import test_tabs { BrowserTab, css }
-import ../fixtures { element_in_c, loops_in_fortran, open_on, slice_in_fortran, solid_in_c }
+import ../fixtures {
+  element_in_c, loops_in_fortran, open_on, slice_in_fortran, solid_in_c, solid_in_fortran,
+}
 import ../learner
-import ../rules/convention { Extents, fortran }
+import ../rules/convention { Extents }
 import ../rules/layout { Element }
 
 with test_tabs
@@ -79,8 +81,12 @@ test "forgetting to multiply two lengths is miscounted strides, and nothing else
   expect tab.texts(css(".sum")) == ["1 × 12 + 1 × 4 + 2 = 18", "1 × 3 + 1 × 4 + 2 = 9"]
 }
 
+test "picking A(1,3,2) for A(1,2,3) is swapped axes" {
+  expect verdict(after_picking(solid_in_fortran, [15]))[0] == "That looks like swapped axes."
+}
+
 test "a convention wins a tie with a slip, which is the runner-up" {
-  asked = Question { ..solid_in_c, stated: fortran, request: :locate(Element { i: 1, j: 2, k: 2 }) }
+  asked = Question { ..solid_in_fortran, request: :locate(Element { i: 1, j: 2, k: 2 }) }
   expect verdict(after_picking(asked, [6])) == [
     "That looks like miscounted strides.",
     "You picked A(1,3,1). You'd be right if the strides were those of a 2 × 2 × 3 array. "
