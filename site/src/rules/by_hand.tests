@@ -23,3 +23,19 @@ pub fn forgetting_the_product(asked: Question) -> Answer {
     )
   )
 }
+
+pub fn swapping_i_and_j(asked: Question) -> Answer {
+  :positions(wanted(asked).map(((i, j, k)) => position(asked, j, i, k)))
+}
+
+pub fn swapping_j_and_k(asked: Question) -> Answer {
+  :positions(wanted(asked).map(((i, j, k)) => position(asked, i, k, j)))
+}
+
+fn position(asked: Question, i: Int, j: Int, k: Int) -> Int {
+  (nx, ny, nz) = lengths(asked)
+  asked.stated.first_position + match asked.stated.order {
+    :row_major => (i * ny + j) * nz + k
+    :column_major => i + nx * (j + ny * k)
+  }
+}

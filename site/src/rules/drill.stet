@@ -257,6 +257,7 @@ spec fn Drill.is_on_next_lesson(self) -> Bool {
     some(topic) => @phase == :asking
       and picker.fits(@question, topic)
       and picker.catches_likely_mix_ups(@question)
+      and picker.catches_every_slip(@question)
       and @catches_every_relapse()
     none => @phase == :finished
   }

@@ -3,7 +3,7 @@ import random
 import ./convention { Convention, Extents }
 import ./diagnosis
 import ./habit { Habit }
-import ./layout { Layout }
+import ./layout { Element, Layout }
 import ./question { Answer, Kind, Question, Request }
 
 // A smaller array is too easy to guess in, and a larger one is too hard to read. The columns are
@@ -28,6 +28,7 @@ pub spec fn fits(asked: Question, topic: Topic) -> Bool {
 // A question that looks out for the likeliest mix-ups, and for those that this person has had.
 pub fn lesson(topic: Topic, seen: [Question], seed: Int, blamed: [Convention] = []) -> Question {
   claim fits(result, topic) and catches_likely_mix_ups(result)
+  claim catches_every_slip(result)
   claim exposes_each(result, blamed)
   claim result.takes_every_stride()
 
@@ -70,6 +71,23 @@ pub spec fn catches_likely_mix_ups(asked: Question) -> Bool {
       asked.answer_under(reading) != asked.right_answer()
     }
   }
+}
+
+// Nobody gets a 3D element or slice right by swapping i with j, or j with k, or by multiplying the
+// slowest index by the length of j alone.
+pub spec fn catches_every_slip(asked: Question) -> Bool {
+  if asked.extents.third is none or asked.request is :loops { return true }
+  (stored, wanted) = (asked.layout(), asked.targets())
+  slowest: layout.Axis = if stored.order == :row_major { :i } else { :k }
+  wanted.any(at => stored.position_of(Element { ..at, i: at.j, j: at.i }) != stored.position_of(at))
+    and wanted.any(at => {
+      stored.position_of(Element { ..at, j: stored.index(at, :k), k: at.j })
+        != stored.position_of(at)
+    })
+    and wanted.any(at => {
+      stored.steps(at, slowest) * stored.shape.j
+        != stored.steps(at, slowest) * stored.stride(slowest)
+    })
 }
 
 fn suits_lesson(candidate: Question, suspects: [Convention]) -> Bool {

@@ -200,7 +200,11 @@ test "counting everything from 1 to find an element in C is called a wrong origi
 
 // Each slip's answer, and what it's called.
 fn named_slips(asked: Question) -> List<(Answer, convention.MixUp)> {
-  [(by_hand.forgetting_the_product(asked), :miscounted_strides)]
+  [
+    (by_hand.forgetting_the_product(asked), :miscounted_strides),
+    (by_hand.swapping_i_and_j(asked), :swapped_axes),
+    (by_hand.swapping_j_and_k(asked), :swapped_axes),
+  ]
 }
 
 test "a slip in a lesson's 3D element or slice is called by its own name" {
