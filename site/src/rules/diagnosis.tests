@@ -1,3 +1,4 @@
+import ../fixtures { solid_in_c, solid_in_fortran }
 import ./convention { Extents, c, fortran }
 import ./layout { Element }
 
@@ -50,4 +51,32 @@ test "backward loops are put down to the order alone, however the size is stated
 
   expect diagnose(Question { ..in_c, stated, request: :loops }, :loops([:j, :i]))
     == :right_under(Convention { ..stated, order: :column_major })
+}
+
+fn verdict_in_3d(position: Int) -> Verdict { diagnose(solid_in_fortran, :positions([position])) }
+
+test verdict_in_3d {
+  21 => :right
+  9  => :slipped(:forgotten_product)
+  19 => :slipped(:i_swapped_with_j)
+  15 => :slipped(:j_swapped_with_k)
+}
+
+test "a slip comes before a convention with two mistakes, unless that's being followed up" {
+  slice = Question { ..solid_in_c, request: :slice(Element { i: 2, j: 1, k: 0 }, :k) }
+  (answer, swap) = (Answer.positions([20, 21, 22, 23]), Habit.slip(:i_swapped_with_j))
+  expect slice.right_answer() == :positions([28, 29, 30, 31])
+  expect diagnose(slice, answer).blamed() == swap and runners_up(slice, answer, swap).is_empty()
+
+  other = explanations(slice, answer)[0]
+  expect other.mistake_count(c) == 2 and diagnose(slice, answer, suspected: other).blamed() == other
+  expect runners_up(slice, answer, other).first() == swap
+}
+
+test "a slip that's being followed up comes before a convention that fits as well" {
+  asked = Question { ..solid_in_fortran, request: :locate(Element { i: 1, j: 2, k: 2 }) }
+  expect diagnose(asked, :positions([6]))
+    == :right_under(Convention { ..fortran, sizing: :one_shorter })
+  expect diagnose(asked, :positions([6]), suspected: Habit.slip(:forgotten_product))
+    == :slipped(:forgotten_product)
 }

@@ -26,7 +26,8 @@ pub fn Habit.mix_ups(self, stated: Convention) -> List<MixUp> {
 pub fn Habit.arithmetic(self, asked: Question) -> Arithmetic {
   match self {
     :convention(reading) => Arithmetic { layout: reading.layout(asked.extents) }
-    :slip(made) => Arithmetic { layout: asked.layout(), slip: made }
+    :slip(made) if asked.is_open_to_slips() => Arithmetic { layout: asked.layout(), slip: made }
+    :slip(_) => Arithmetic { layout: asked.layout() }
   }
 }
 
@@ -44,7 +45,14 @@ pub fn Habit.answer_to(self, asked: Question) -> Answer {
 pub fn Habit.restate(self, asked: Question) -> Question {
   match self {
     :convention(reading) => Question { ..asked, stated: reading }
-    :slip(_) => asked
+    :slip(made) => Question {
+      ..asked,
+      request: match asked.request {
+        :locate(element) => :locate(made.misread(element))
+        :slice(through, along) => :slice(made.misread(through), made.place_of(along))
+        :loops => :loops
+      },
+    }
   }
 }
 
@@ -52,7 +60,7 @@ pub fn Habit.restate(self, asked: Question) -> Question {
 pub fn Habit.stays_inside(self, asked: Question) -> Bool {
   match self {
     :convention(reading) => asked.makes_sense_under(reading)
-    :slip(_) => asked.makes_sense_under(asked.stated)
+    :slip(made) => asked.targets().all(element => asked.layout().has(made.misread(element)))
   }
 }
 

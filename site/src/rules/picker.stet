@@ -128,7 +128,8 @@ pub spec fn gives_nothing_away(asked: Question, suspected: Habit) -> Bool {
       and every element in asked.targets_under(reading) {
         reading.layout(asked.extents).has(element)
       }
-    :slip(_) => true
+    :slip(made) => asked.accepts(suspected.restate(asked).right_answer())
+      and every element in asked.targets() { asked.layout().has(made.misread(element)) }
   }
 }
 

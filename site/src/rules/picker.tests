@@ -258,3 +258,15 @@ test "no lesson asks for A[1][1][2] or A(1,2,2), since swapping two indices gets
       != :locate(element)
   }
 }
+
+test "a swap isn't followed up where it leaves the array, or changes a slice's length" {
+  (request, is_asked) = each(
+    (Request.locate(layout.Element { i: 1, j: 1, k: 2 }), true),
+    (Request.locate(layout.Element { i: 1, j: 1, k: 3 }), false),
+    (Request.slice(layout.Element { i: 0, j: 1, k: 2 }, :i), true),
+    (Request.slice(layout.Element { i: 1, j: 0, k: 2 }, :j), false),
+  )
+  asked = Question { extents: Extents { first: 3, second: 3, third: 4 }, stated: c, request }
+  expect asked.accepts(by_hand.swapping_j_and_k(asked))
+  expect can_catch(asked, :slip(:j_swapped_with_k)) == is_asked
+}

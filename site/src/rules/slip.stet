@@ -1,23 +1,50 @@
 // Slips in the arithmetic of three dimensions. They aren't conventions, so no question states one.
 import ./convention { MixUp }
-import ./layout { Axis, Element, Layout }
+import ./layout { Axis, Element, Index, Layout }
 
+// At a tie, the earlier one is blamed.
 pub table Slip      | mix_up: MixUp {
   forgotten_product | :miscounted_strides
+  i_swapped_with_j  | :swapped_axes
+  j_swapped_with_k  | :swapped_axes
+}
+
+// The axis that an index ends up on.
+pub fn Slip.place_of(self, axis: Axis) -> Axis {
+  match (self, axis) {
+    (:i_swapped_with_j, :i) | (:j_swapped_with_k, :k) => :j
+    (:i_swapped_with_j, :j) => :i
+    (:j_swapped_with_k, :j) => :k
+    else => axis
+  }
+}
+
+// The element that's looked for in place of this one.
+pub fn Slip.misread(self, element: Element) -> Element {
+  match (self, element.k) {
+    (:i_swapped_with_j, some(k)) => Element { i: element.j, j: element.i, k }
+    (:j_swapped_with_k, some(k)) => Element { i: element.i, j: k, k: element.j }
+    else => element
+  }
 }
 
 // How someone works out a position: the layout that they have in mind, and any slip that they make.
 pub data Arithmetic { layout: Layout, slip: Slip? = none }
+  where slip is none or layout.shape.k is not none
+
+fn Arithmetic.place_of(self, axis: Axis) -> Axis { @slip?.place_of(axis) else axis }
 
 // The indices, in the order that their terms are added.
-pub fn Arithmetic.slowest_first(self) -> List<Axis> { @layout.slowest_first() }
+pub fn Arithmetic.slowest_first(self) -> List<Axis> {
+  @layout.slowest_first().map(axis => @place_of(axis))
+}
 
 // What each step of an index is multiplied by.
 pub fn Arithmetic.stride(self, axis: Axis) -> Int {
   match (@slip, @layout.order, axis) {
     (some(:forgotten_product), :row_major, :i) | (some(:forgotten_product), :column_major, :k) =>
       @layout.shape.j
-    else => @layout.stride(axis)
+    else => @layout.stride(@place_of(axis))
   }
 }
 
@@ -32,6 +59,8 @@ pub fn Arithmetic.position_of(self, element: Element) -> Int {
 
 // The slowest index is multiplied by the length of j alone, and all else is as it's stated.
 pub proof fn a_forgotten_product_leaves_out_a_length(stored: Layout, element: Element) {
+  require stored.shape.k is not none
+
   spec (nx, ny, nz) = (stored.shape.i, stored.shape.j, stored.shape.length(:k))
   spec (i, j, k) = (stored.steps(element, :i), stored.steps(element, :j), stored.steps(element, :k))
   claim Arithmetic { layout: stored, slip: :forgotten_product }.position_of(element)
@@ -39,4 +68,25 @@ pub proof fn a_forgotten_product_leaves_out_a_length(stored: Layout, element: El
       :row_major => i * ny + j * nz + k
       :column_major => k * ny + j * nx + i
     }
+}
+
+// The two indices change places, and the array keeps its size.
+pub proof fn a_swap_finds_another_element(
+  stored: Layout,
+  made: Slip,
+  i: Index,
+  j: Index,
+  k: Index,
+) {
+  require stored.shape.k is not none and made != :forgotten_product
+
+  spec other = if made == :i_swapped_with_j {
+    Element { i: j, j: i, k }
+  } else {
+    Element { i, j: k, k: j }
+  }
+
+  claim made.misread(Element { i, j, k }) == other
+  claim Arithmetic { layout: stored, slip: made }.position_of(Element { i, j, k })
+    == stored.position_of(other)
 }

@@ -12,11 +12,7 @@ fn entry(number: Int, attempt: Attempt) -> Entry {
   (asked, stored) = (attempt.question, attempt.question.layout())
   Entry {
     number,
-    asked: match asked.request {
-      :locate(element) => notation.element_name(stored, element)
-      :slice(through, along) => notation.slice_name(stored, through, along)
-      :loops => "Loops"
-    },
+    asked: notation.request_name(asked),
     array: explanation.layout_summary(stored),
     given: explanation.answer_text(attempt.answer),
     right: explanation.answer_text(asked.right_answer()),

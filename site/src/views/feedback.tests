@@ -82,7 +82,63 @@ test "forgetting to multiply two lengths is miscounted strides, and nothing else
 }
 
 test "picking A(1,3,2) for A(1,2,3) is swapped axes" {
-  expect verdict(after_picking(solid_in_fortran, [15]))[0] == "That looks like swapped axes."
+  tab = after_picking(solid_in_fortran, [15])
+  expect verdict(tab) == [
+    "That looks like swapped axes.",
+    "You picked A(1,3,2). You'd get that if j were swapped with k, as in A(1,3,2).",
+  ]
+  expect tab.texts(css(".sum"))
+    == ["(3 − 1) × 9 + (2 − 1) × 3 + (1 − 1) = 21", "(2 − 1) × 9 + (3 − 1) × 3 + (1 − 1) = 15"]
+  expect tab.texts(css(".working small"))
+    == ["Strides: 1 for i, 3 for j, 9 for k", "Strides: 1 for i, 9 for j, 3 for k"]
+}
+
+test "each other slip in an element or a slice is named, and worked out to the answer" {
+  slice = Question { ..solid_in_c, request: :slice(Element { i: 2, j: 1, k: 0 }, :k) }
+  cases: List<(Question, List<Int>, Text, Text, Text)> = [
+    (
+      solid_in_fortran,
+      [9],
+      "miscounted strides",
+      "two lengths weren't multiplied",
+      "(3 − 1) × 3 + (2 − 1) × 3 + (1 − 1) = 9",
+    ),
+    (
+      solid_in_fortran,
+      [19],
+      "swapped axes",
+      "i were swapped with j, as in A(2,1,3).",
+      "(3 − 1) × 9 + (1 − 1) × 3 + (2 − 1) = 19",
+    ),
+    (
+      slice,
+      [10, 11, 12, 13],
+      "miscounted strides",
+      "two lengths weren't multiplied",
+      "2 × 3 + 1 × 4 + 0 = 10 in steps of 1: 10, 11, 12, 13",
+    ),
+    (
+      slice,
+      [20, 21, 22, 23],
+      "swapped axes",
+      "i were swapped with j, as in A[1][2][:].",
+      "1 × 12 + 2 × 4 + 0 = 20 in steps of 1: 20, 21, 22, 23",
+    ),
+  ]
+  (asked, positions, name, condition, working) = cases[each(0..4)]
+  tab = after_picking(asked, positions)
+  expect verdict(tab)[0] == "That looks like {name}."
+  expect verdict(tab)[1].contains("You'd get that if {condition}")
+  expect tab.texts(css(".is-wrong .sum")).join(" ") == working
+}
+
+test "a swap moves a slice's colon, and can leave the array" {
+  slice = Question { ..solid_in_c, request: :slice(Element { i: 1, j: 2, k: 0 }, :k) }
+  tab = after_picking(slice, [14, 18, 22, 26])
+  expect verdict(tab)[1]
+    .contains("j were swapped with k, as in A[1][:][2], with no check on the bounds.")
+  expect tab.texts(css(".is-wrong .sum"))
+    == ["1 × 12 + 0 × 4 + 2 = 14", "in steps of 4: 14, 18, 22, 26"]
 }
 
 test "a convention wins a tie with a slip, which is the runner-up" {

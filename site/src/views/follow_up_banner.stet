@@ -1,6 +1,7 @@
 // Says what's being followed up, and how near the follow-up is to its end.
 import icons { Icon }
 import ../rules/follow_up { FollowUp, streak_to_clear }
+import ../rules/slip { Slip }
 import ../words/explanation
 
 pub view FollowUpBanner(current: FollowUp, on.skip) {
@@ -22,8 +23,14 @@ pub view FollowUpBanner(current: FollowUp, on.skip) {
   </aside>
 }
 
+table slip_name(made: Slip) -> Str {
+  :forgotten_product => "a forgotten product"
+  :i_swapped_with_j  => "i swapped with j"
+  :j_swapped_with_k  => "j swapped with k"
+}
+
 fn title(current: FollowUp) -> Text {
-  if current.slip is some(made) { return explanation.slip_name(made) }
+  if current.slip is some(made) { return slip_name(made) }
   explanation.mix_up_names(current.missed.stated, current.subject())
 }
 
@@ -31,6 +38,8 @@ fn remark(current: FollowUp) -> Text {
   match current.slip {
     some(_) if current.is_cleared() => "You've kept clear of that slip."
     some(:forgotten_product) => "The slowest index's stride is two lengths multiplied together."
+    some(:i_swapped_with_j | :j_swapped_with_k) =>
+      "The indices are written i, j, k, and each takes its own axis's stride."
     none if current.is_cleared() => "You've told the two conventions apart."
     none if current.stating() == current.suspected =>
       "This array really follows the convention that you used."

@@ -1,5 +1,5 @@
 import test_tabs { BrowserTab, css }
-import ../fixtures { element_in_c, open_on, solid_in_c }
+import ../fixtures { element_in_c, open_on, solid_in_c, solid_in_fortran }
 import ../learner
 
 with test_tabs
@@ -102,4 +102,15 @@ test "a slip is followed up in the missed question's convention, until there are
   expect tab.texts(css(".findings .badge"))
     == ["Not seen", "Not seen", "In 2 answers, then cleared"]
   expect tab.texts(css("tbody .warning")) == ["miscounted strides", "miscounted strides"]
+}
+
+test "the banner says which two indices were swapped, and its follow-up can be skipped" {
+  (position, name) = each((19, "i swapped with j"), (15, "j swapped with k"))
+  tab = open_on(solid_in_fortran)
+  for button in ["Position {position}", "Check", "Continue"] { tab.click(button) }
+  expect tab.texts(css(".banner strong")) == ["Following up on {name}."]
+  expect not tab.has_text(css(".banner"), "convention")
+  expect learner.stated_facts(tab)[..2] == ["Column-major", "1"]
+  tab.click("Skip these")
+  expect tab.count(css(".banner")) == 0 and tab.is_visible("1 of 12 done")
 }

@@ -1,5 +1,7 @@
 import test_tabs { BrowserTab, css }
-import ../fixtures { element_in_c, loops_in_fortran, open_on, slice_in_fortran, solid_in_c }
+import ../fixtures {
+  element_in_c, loops_in_fortran, open_on, slice_in_fortran, solid_in_c, solid_in_fortran,
+}
 import ../learner
 import ../rules/convention { Convention, c }
 import ../rules/question { Question }
@@ -20,6 +22,13 @@ test "a forgotten product's walk takes the short stride" {
   tab = open_on(solid_in_c)
   learner.answer(tab, habit: :forgets_product)
   expect labels(tab, :right) == "+12 +4 +1 +1" and labels(tab, :wrong) == "+3 +4 +1 +1"
+}
+
+test "a swap's walk takes each stride as many times as the other index says" {
+  tab = open_on(solid_in_fortran)
+  tab.click("Position 15")
+  tab.click("Check")
+  expect labels(tab, :right) == "+9 +9 +3" and labels(tab, :wrong) == "+9 +3 +3"
 }
 
 test "a right answer has only one walk" {

@@ -16,8 +16,6 @@ table mix_up_name(mix_up: MixUp) -> Str {
   :miscounted_strides => "miscounted strides"
 }
 
-pub table slip_name(made: Slip) -> Str { :forgotten_product => "a forgotten product" }
-
 // Joins items as a sentence does: "a, b and c".
 fn listed(items: [Text]) -> Text {
   if items.size < 2 { return items.join("") }
@@ -65,9 +63,13 @@ fn condition(asked: Question, theirs: Habit) -> Text {
 }
 
 fn slip_condition(asked: Question, made: Slip) -> Text {
-  stored = asked.layout()
+  slowest = asked.layout().slowest_first()[0].name
+  misread = notation.request_name(Habit.slip(made).restate(asked))
   match made {
-    :forgotten_product => "two lengths weren't multiplied, so that {stored.slowest_first()[0].name}'s stride were the length of j alone ({slip_name(made)})"
+    :forgotten_product => "two lengths weren't multiplied, "
+      + "so that {slowest}'s stride were the length of j alone (a forgotten product)"
+    :i_swapped_with_j => "i were swapped with j, as in {misread}"
+    :j_swapped_with_k => "j were swapped with k, as in {misread}"
   }
 }
 

@@ -1,5 +1,6 @@
 // Writing arrays as programmers do. Each order and first index has a language that really uses it.
 import ../rules/layout { Axis, Element, Layout, Order, Origin, Shape }
+import ../rules/question { Question }
 import ../rules/slip { Arithmetic }
 
 pub table Language | title: Str             | opening: Str | separator: Str | closing: Str {
@@ -28,6 +29,14 @@ pub fn element_name(stored: Layout, element: Element) -> Text {
 
 pub fn slice_name(stored: Layout, through: Element, along: Axis) -> Text {
   subscripted(stored, axis => if axis == along { ":" } else { "{stored.index(through, axis)}" })
+}
+
+pub fn request_name(asked: Question) -> Text {
+  match asked.request {
+    :locate(element) => element_name(asked.layout(), element)
+    :slice(through, along) => slice_name(asked.layout(), through, along)
+    :loops => "Loops"
+  }
 }
 
 pub fn loop_header(stored: Layout, axis: Axis) -> Text {
