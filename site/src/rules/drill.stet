@@ -40,6 +40,13 @@ pub type Drill {
   claim if @follow_up is some(current) {
     @question.stated == current.stating() and current.rival().is_exposed_by(@question)
   }
+  // A slip's follow-up keeps one convention, and only asks what the slip gets wrong.
+  claim if @follow_up is some(current) and current.slip is some(made) {
+    @question.stated == current.missed.stated
+      and @question.extents.third is not none
+      and @question.request is not :loops
+      and Habit.slip(made).answer_to(@question) != @question.right_answer()
+  }
   claim if @follow_up is some(current) { is_earned(current, @attempts, @phase) }
   claim every next in @waiting { next.turn == 0 and next.streak == 0 }
   // The feedback is about the question that's on the screen.
@@ -275,6 +282,8 @@ spec fn Drill.catches_every_relapse(self) -> Bool {
 
 // Ends any follow-up, and goes to the next one, or else to the next lesson, or else to the end.
 fn Drill.move_on(edit self, seed: Int) {
+  claim @has_moved_on_from(old self)
+
   if @follow_up.take() is some(ended) { @closed.push(ended) }
   if not @waiting.is_empty() {
     next = @waiting.remove(0)

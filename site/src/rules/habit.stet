@@ -79,3 +79,22 @@ pub proof fn none_is_left_out(theirs: Habit) {
 
   if theirs is :convention(reading) { convention.none_is_left_out(reading) }
 }
+
+// Other claims and the code both go through a Habit's methods, so these say what they come to.
+pub proof fn a_convention_is_itself(asked: Question, reading: Convention) {
+  spec theirs = Habit.convention(reading)
+  claim theirs.answer_to(asked) == asked.answer_under(reading)
+  claim theirs.is_exposed_by(asked) == asked.exposes(reading)
+  claim theirs.mistake_count(asked.stated) == reading.mistakes(asked.stated).size
+}
+
+pub proof fn a_slip_is_one_mistake_in_the_stated_array(asked: Question, made: Slip) {
+  require asked.extents.third is not none and asked.request is not :loops
+
+  spec theirs = Habit.slip(made)
+  spec used = Arithmetic { layout: asked.layout(), slip: made }
+  claim theirs.answer_to(asked) == :positions(asked.targets().map(at => used.position_of(at)))
+  claim theirs.mistake_count(asked.stated) == 1
+  claim theirs.mix_ups(asked.stated)
+    == [if made == :forgotten_product { MixUp.miscounted_strides } else { :swapped_axes }]
+}

@@ -5,6 +5,7 @@ import ./diagnosis
 import ./habit { Habit }
 import ./layout { Element, Layout }
 import ./question { Answer, Kind, Question, Request }
+import ./slip { Arithmetic, Slip }
 
 // A smaller array is too easy to guess in, and a larger one is too hard to read. The columns are
 // counted across all the sheets of its picture.
@@ -28,7 +29,7 @@ pub spec fn fits(asked: Question, topic: Topic) -> Bool {
 // A question that looks out for the likeliest mix-ups, and for those that this person has had.
 pub fn lesson(topic: Topic, seen: [Question], seed: Int, blamed: [Convention] = []) -> Question {
   claim fits(result, topic) and catches_likely_mix_ups(result)
-  claim catches_every_slip(result)
+  claim catches_every_slip(result) and names_every_slip(result)
   claim exposes_each(result, blamed)
   claim result.takes_every_stride()
 
@@ -39,11 +40,16 @@ pub fn lesson(topic: Topic, seen: [Question], seed: Int, blamed: [Convention] = 
       and tells_mix_ups_apart(candidate)
   })
 
-  found else panic("no question suits this lesson")
+  chosen = found else panic("no question suits this lesson")
+  proof the_suspects_are_the_likely_mix_ups(chosen)
+  proof a_slip_that_is_named_is_wrong(chosen)
+  chosen
 }
 
 // If two common habits led to the same answer, one of them would be blamed for the other.
 fn tells_mix_ups_apart(candidate: Question) -> Bool {
+  claim if result { names_every_slip(candidate) }
+
   candidate.request is :loops or common_habits(candidate).all(theirs => {
     diagnosis.diagnose(candidate, theirs.answer_to(candidate)).blamed() is some(blamed)
       and blamed.mix_ups(candidate.stated) == theirs.mix_ups(candidate.stated)
@@ -90,6 +96,37 @@ pub spec fn catches_every_slip(asked: Question) -> Bool {
     })
 }
 
+// In a 3D element or slice, each slip's answer is put down to its own mix-up, and to no other.
+pub spec fn names_every_slip(asked: Question) -> Bool {
+  asked.extents.third is none or asked.request is :loops or every made in Slip.all {
+    diagnosis.diagnose(asked, Habit.slip(made).answer_to(asked)).blamed() is some(blamed)
+      and blamed.mix_ups(asked.stated) == [made.mix_up]
+  }
+}
+
+proof fn a_slip_that_is_named_is_wrong(asked: Question) {
+  require names_every_slip(asked)
+  claim catches_every_slip(asked)
+
+  if asked.is_open_to_slips() {
+    a_target_shows(asked, :forgotten_product)
+    a_target_shows(asked, :i_swapped_with_j)
+    a_target_shows(asked, :j_swapped_with_k)
+  }
+}
+
+proof fn a_target_shows(asked: Question, made: Slip) {
+  require asked.is_open_to_slips() and Habit.slip(made).answer_to(asked) != asked.right_answer()
+
+  spec used = Arithmetic { layout: asked.layout(), slip: made }
+  claim asked.targets().any(at => used.position_of(at) != asked.layout().position_of(at))
+}
+
+proof fn the_suspects_are_the_likely_mix_ups(asked: Question) {
+  require suits_lesson(asked, single_mistakes(asked.stated) + other_language(asked.stated))
+  claim catches_likely_mix_ups(asked)
+}
+
 fn suits_lesson(candidate: Question, suspects: [Convention]) -> Bool {
   right = candidate.right_answer()
   candidate.takes_every_stride() and suspects.all(suspect => {
@@ -128,8 +165,12 @@ pub spec fn gives_nothing_away(asked: Question, suspected: Habit) -> Bool {
       and every element in asked.targets_under(reading) {
         reading.layout(asked.extents).has(element)
       }
-    :slip(made) => asked.accepts(suspected.restate(asked).right_answer())
-      and every element in asked.targets() { asked.layout().has(made.misread(element)) }
+    :slip(made) => {
+      stored = asked.layout()
+      keeps_its_length = asked.request is not :slice(_, along)
+        or stored.shape.length(made.place_of(along)) == stored.shape.length(along)
+      keeps_its_length and every element in asked.targets() { stored.has(made.misread(element)) }
+    }
   }
 }
 
