@@ -1,6 +1,7 @@
-import ../fixtures { answer_as, column_major }
+import ../fixtures { answer_as, column_major, solid_in_c }
 import ./convention { Extents, c }
 import ./layout { Element }
+import ./slip { Slip }
 
 fn answer_rightly(edit drill: Drill, times: Int) {
   for _ in 0..times { answer_as(edit drill, drill.question.stated) }
@@ -84,12 +85,76 @@ test "a second mix-up waits until the first follow-up is over" {
 test "someone who's known to count everything from 1 doesn't get the next lesson right that way" {
   from_one = Convention { ..c, first_index: 1, first_position: 1 }
   asked = Question { ..at_eleven, extents: Extents { first: 6, second: 4 } }
-  var drill =
-    json.decode<Drill>(json.encode(Saved { question: asked, phase: :asking, attempts: [] }))
+  var drill = starting_on(asked)
   answer_as(edit drill, from_one)
   expect drill.follow_up?.suspected == from_one
   drill.skip_follow_up(each(0..10))
   expect drill.question.answer_under(from_one) != drill.question.right_answer()
+}
+
+fn starting_on(asked: Question) -> Drill {
+  json.decode<Drill>(json.encode(Saved { question: asked, phase: :asking, attempts: [] }))
+}
+
+fn answer_with(edit drill: Drill, theirs: Habit) {
+  drill.submit(theirs.answer_to(drill.question))
+  expect drill.reviewed()?.verdict.blamed() == theirs
+  drill.advance(1)
+}
+
+test "a slip in a slice is followed up with slices, and then with elements" {
+  var drill =
+    starting_on(Question { ..solid_in_c, request: :slice(Element { i: 2, j: 1, k: 0 }, :k) })
+  answer_with(edit drill, :slip(:i_swapped_with_j))
+  answer_rightly(edit drill, 4)
+  expect drill.seen().map(asked => asked.kind()) == [:slice, :slice, :slice, :locate, :locate]
+  expect conventions_stated(drill) == [c, c, c, c, c] and drill.follow_up is none
+}
+
+test "a slip in a convention's follow-up waits, and keeps the convention that it was made in" {
+  var drill = starting_on(Question { ..solid_in_c, request: :locate(Element { i: 2, j: 1, k: 1 }) })
+  answer_with(edit drill, :convention(column_major))
+  answer_with(edit drill, :slip(:forgotten_product))
+  expect drill.question.stated == c and drill.waiting.size == 1
+  answer_rightly(edit drill, 8)
+  expect conventions_stated(drill)[2..]
+    == [c, column_major, c, column_major, column_major, column_major, column_major, column_major]
+  expect drill.closed.map(ended => ended.slip) == [none, Slip.forgotten_product]
+}
+
+test "other mix-ups in a slip's follow-up wait their turn, once each" {
+  from_one = Habit.convention(Convention { ..c, first_position: 1 })
+  swap = Habit.slip(:j_swapped_with_k)
+  var drill = starting_on(solid_in_c)
+  answer_with(edit drill, :slip(:forgotten_product))
+  for theirs in [from_one, swap, from_one, swap] { answer_with(edit drill, theirs) }
+  expect drill.waiting.map(next => next.subject()) == [from_one, swap]
+}
+
+test "someone who keeps to a slip gets no 3D element or slice right, and none of its follow-up" {
+  (theirs, seed) = (habit.slips[each(0..3)], each(0..5))
+  var drill = Drill(:both, seed), caught = 0
+  while drill.phase != :finished {
+    if not drill.question.is_open_to_slips()
+        or not drill.question.accepts(theirs.answer_to(drill.question)) {
+      answer_rightly(edit drill, 1)
+      continue
+    }
+
+    drill.submit(theirs.answer_to(drill.question))
+    drill.advance(seed)
+    caught += 1
+    rival = drill.follow_up?.subject() else panic("there's no follow-up")
+    expect rival.mix_ups(drill.question.stated) == theirs.mix_ups(drill.question.stated)
+    if rival == theirs {
+      for _ in 0..6 { answer_with(edit drill, theirs) }
+      expect drill.follow_up?.streak == 0 and drill.waiting.is_empty()
+    }
+
+    drill.skip_follow_up(seed)
+  }
+
+  expect caught >= 3
 }
 
 test "answering or going on twice does no more than doing it once" {
@@ -180,4 +245,23 @@ test "a saved streak has to have its right answers" {
   missed = Topic { kind: :locate, dimensions: 2, stated: c }
   current = FollowUp { missed, suspected: column_major, turn: 1, streak }
   expect loads(Saved { attempts, phase: :asking, follow_up: current }) == is_loaded
+}
+
+test "a saved slip has to give the answer, in three dimensions" {
+  (asked, position, is_loaded) =
+    each((solid_in_c, 9, true), (solid_in_c, 10, false), (at_eleven, 11, false))
+  attempt = Attempt { ..picking(position, :slipped(:forgotten_product)), question: asked }
+  expect loads(Saved { question: asked, attempts: [attempt] }) == is_loaded
+}
+
+test "a slip's saved follow-up has to ask something that the slip gets wrong" {
+  (made, is_loaded) = each((Slip.j_swapped_with_k, true), (Slip.i_swapped_with_j, false))
+  current = FollowUp {
+    missed: Topic { kind: :locate, dimensions: 3, stated: c },
+    suspected: c,
+    slip: made,
+  }
+
+  expect loads(Saved { question: solid_in_c, attempts: [], phase: :asking, follow_up: current })
+    == is_loaded
 }

@@ -42,7 +42,8 @@ test "every lesson has a question on its own topic" {
   expect asked.layout().shape.axes().size == topic.dimensions
 }
 
-// Fewer suspects only let more questions through, so this shows that `lesson` never gives up.
+// Fewer suspects only let more questions through, and every slip is always suspected. So this shows
+// that `lesson` never gives up.
 test "every lesson has a question for someone who has had every mix-up" {
   topic = Topic {
     kind: each(Kind.locate, Kind.slice, Kind.loops),
