@@ -32,8 +32,17 @@ pub fn explanations(asked: Question, answer: Answer) -> List<Habit> {
 // mistakes.
 pub fn diagnose(asked: Question, answer: Answer, suspected: Habit? = none) -> Verdict {
   claim (result is :right) == (answer == asked.right_answer())
-  claim if result.blamed() is some(blamed) {
-    blamed != :convention(asked.stated) and blamed.answer_to(asked) == answer
+  claim if result is :right_under(reading) {
+    reading != asked.stated
+      and asked.answer_under(reading) == answer
+      and result.blamed() == Habit.convention(reading)
+  }
+
+  claim if result is :slipped(made) {
+    asked.extents.third is not none
+      and asked.request is not :loops
+      and Habit.slip(made).answer_to(asked) == answer
+      and result.blamed() == Habit.slip(made)
   }
 
   // A guess is never blamed. The suspected habit is, if it fits, and otherwise none that fits has
@@ -56,10 +65,6 @@ pub fn diagnose(asked: Question, answer: Answer, suspected: Habit? = none) -> Ve
         other is :slip(later) and Int(made) <= Int(later)
       }
     }
-  }
-
-  claim if result is :slipped(_) {
-    asked.extents.third is not none and asked.request is not :loops
   }
 
   claim if result is :unexplained {

@@ -80,3 +80,10 @@ test "a slip that's being followed up comes before a convention that fits as wel
   expect diagnose(asked, :positions([6]), suspected: Habit.slip(:forgotten_product))
     == :slipped(:forgotten_product)
 }
+
+test "where two slips give the same answer, the forgotten product is blamed before a swap" {
+  // A(1,1,2) is at 3 if k's stride is 3, and so is A(1,2,1).
+  asked = Question { ..solid_in_fortran, request: :locate(Element { i: 1, j: 1, k: 2 }) }
+  expect diagnose(asked, :positions([3])) == :slipped(:forgotten_product)
+  expect runners_up(asked, :positions([3]), :slip(:forgotten_product)) == [:slip(:j_swapped_with_k)]
+}

@@ -179,10 +179,11 @@ pub fn Drill.advance(edit self, seed: Int) {
   // From then on, the two conventions change places at each question. After a slip, neither the
   // convention nor the suspect changes.
   claim if old @phase == :answered and old @follow_up is some(before) and not before.is_cleared() {
-    match before.rival() {
-      :convention(other) =>
-        @question.stated == other and @follow_up?.rival() == Habit.convention(old @question.stated)
-      :slip(_) => @question.stated == old @question.stated and @follow_up?.rival() == before.rival()
+    if before.slip is some(made) {
+      @question.stated == old @question.stated and @follow_up?.rival() == Habit.slip(made)
+    } else {
+      before.rival() == :convention(@question.stated)
+        and @follow_up?.rival() == Habit.convention(old @question.stated)
     }
   }
 
@@ -249,11 +250,11 @@ spec fn Drill.has_moved_on_from(self, before: Drill) -> Bool {
 // A follow-up begins in the person's own convention, or after a slip in that of the missed
 // question.
 spec fn Drill.has_begun(self, next: FollowUp) -> Bool {
-  @follow_up == next and @phase == :asking and match next.subject() {
-    :convention(theirs) => @question.stated == theirs
+  @follow_up == next and @phase == :asking and match next.slip {
+    none => @question.stated == next.suspected
       and picker.gives_nothing_away(@question, :convention(next.missed.stated))
-    :slip(_) => @question.stated == next.missed.stated
-      and picker.gives_nothing_away(@question, next.subject())
+    some(made) => @question.stated == next.missed.stated
+      and picker.gives_nothing_away(@question, :slip(made))
   }
 }
 
