@@ -2,7 +2,7 @@
 
 A drill for new supercomputer users on where the elements of an array sit in memory. It shows a small array with its conventions, and asks you to locate an element, click a slice, or order loops so that memory is read consecutively.
 
-When you're wrong, it looks for the convention under which you'd have been right, and draws your walk through memory beside the true one. The next questions alternate between your convention and the stated one, until you get four in a row or skip them.
+When you're wrong, it looks for the convention under which you'd have been right, and draws your walk through memory beside the true one. The next questions alternate between your convention and the stated one, until you get four in a row or skip them. In three dimensions it also knows three slips, whose questions keep the stated convention.
 
 - **Drill** has twelve lessons, in C and Fortran and in two and three dimensions, and ends with a summary. "Start over" also offers six lessons in one language. Your place is saved in the browser.
 - **Explore** is a sandbox. Change the shape, the order or the first index, and watch the elements move.
@@ -15,14 +15,6 @@ It's written in Stet, whose pages are experimental, and has only been tried in C
     stet test           # runs the tests
     stet release        # writes the site to site/dist
 
-## Questions for the owner
-
-1. **Should it recognize mistakes that are none of its 32 conventions?** Forgetting to multiply two lengths never gets a 3D question right, but it's called a guess or blamed on a convention that happens to fit. Swapping just two neighboring indices of three isn't recognized either, and can be right by luck. The page could name these, but has no convention to state in their follow-ups.
-2. **Should a lesson rule out every convention, even before it's suspected?** Two mistakes can cancel in a lesson. Counting both indices and memory from 1 gets every column of a 2D C array right, so that lesson would only ever ask for rows. Today the lesson before it catches that habit.
-3. **Is a true diagnosis worth less variety?** Few small arrays keep all the common habits apart, so the first lesson is usually one of about nine questions. Larger arrays would give more.
-4. **Should it blame a convention under which the element doesn't exist?** It does, and says "with no check on the bounds". It could call those guesses, or prefer a convention with more mistakes.
-5. **Should a reload keep an answer that hasn't been checked?** It doesn't, and until the very first answer it also draws a new question.
-
 ## What it recognizes
 
 A convention has four parts, which make 32 conventions in all.
@@ -31,14 +23,31 @@ A convention has four parts, which make 32 conventions in all.
 - **Wrong origins:** the first index is 0 or 1, and so is the number of memory's first position.
 - **Miscounted strides:** the axes have the lengths that are written, or those reversed, or each one shorter, or each one longer. A follow-up states these as things that scientists really meet: an image's width × height, the cells between mesh points, and the corners of mesh cells.
 
-The brief left these open, so they're our decisions.
+In a 3D element or slice it also recognizes three slips. Each follows the stated convention in everything else, counts as one mistake, and is never combined with another.
+
+- **A forgotten product** is miscounted strides: the slowest index is multiplied by the length of j alone.
+- **i swapped with j,** and **j swapped with k,** are swapped axes: the two indices change places, and the array keeps its size.
+
+No question states a slip, since a forgotten product puts two elements in one place. So a slip's follow-up keeps the convention of the missed question. It asks for 3D elements and slices, two of each in turn, starting with the kind that was missed.
+
+Any mistake beyond the conventions and these slips may be called a guess, or misnamed.
+
+## Decisions
+
+The brief left these open.
 
 - Miscounted strides or backward indices along with two other mistakes count as a guess, since that many would explain nearly any click.
-- If several conventions fit, the one that's being followed up wins, and then the one with the fewest mistakes. One runner-up is mentioned.
-- A new mix-up that shows during a follow-up gets its own follow-up afterward.
+- If several explanations fit, the one that's being followed up wins, and then the one with the fewest mistakes. At a tie a convention comes first, and then the slips in the order above. One runner-up is mentioned, which can be a slip.
+- A convention under which the element doesn't exist may be blamed, since real code reads out of bounds in just that way. So may a swap that leaves the array. The feedback says "with no check on the bounds".
+- A slice keeps the number of positions that the page asked for, even if a swap moves its colon to an axis of another length. A swap's follow-up never asks for such a slice.
+- A new mix-up that shows during a follow-up gets its own follow-up afterward. The same slip in another convention counts as a new one.
 - A convention that has been blamed stays suspected in later lessons, whether its follow-up was cleared or skipped.
+- A lesson needn't rule out a pair of mistakes that isn't suspected yet.
+- A true diagnosis is worth less variety, and the arrays stay as small as they are. The first lesson is usually one of about nine questions, and a language's 3D element is one of two or three.
 - A lesson may ask for something that a habit would put outside memory. A follow-up never does that to its suspect.
 - The summary says that a mix-up's follow-up was skipped if any of them was, even if a later one was cleared.
+- A reload needn't keep an unchecked answer, or the very first question.
+- A saved answer keeps the verdict that it was given, even if a slip would explain it now.
 
 ## Its rules
 
@@ -49,11 +58,13 @@ The proofs cover two and three dimensions with lengths up to 7, which is all tha
 - **Every element maps to exactly one memory position.** No two share one, none is empty, and they come in the order that row-major or column-major means.
 - **The answer that's called right is right.** Its position holds the element, or its positions hold all of the slice and nothing else. Its loops read memory consecutively, and no other order that can be given does. The array has the stated order, origins and size.
 - **A drill's questions stay inside their arrays,** and each has a right answer that Check accepts.
-- **A diagnosis is true.** An answer is called right exactly when it's the right answer. The arithmetic of a convention that's blamed gives your answer. It isn't held to the bounds of the array that you imagined, and a slice keeps the number of positions that the page asked for. It's the one being followed up if that fits, and otherwise none that fits has fewer mistakes. If none is blamed, none of the 32 fits. The guesses above never count as fitting.
-- **Follow-ups alternate.** A mix-up that's found is being followed up or joins a queue, and Continue and Skip take follow-ups from that in order. Each begins in your convention, and the two conventions then change places at every question.
-- **A follow-up takes four in a row.** A right answer adds one, and any other starts the count again. Continue ends the follow-up at four and no sooner, and that's two in each convention. Skip closes it with the count that it had.
+- **A diagnosis is true.** An answer is called right exactly when it's the right answer. The arithmetic of a convention or a slip that's blamed gives exactly your answer, and a slip is only blamed in a 3D element or slice. It isn't held to the bounds of the array that you imagined, and a slice keeps the number of positions that the page asked for. It's the one being followed up if that fits, and otherwise none that fits has fewer mistakes, and a slip never wins a tie with a convention or an earlier slip. If none is blamed, none of the 32 conventions or the three slips fits. The guesses above never count as fitting.
+- **Follow-ups on conventions alternate.** A mix-up that's found is being followed up or joins a queue, and Continue and Skip take follow-ups from that in order. A convention's follow-up begins in your convention, and the two conventions then change places at every question.
+- **A slip's follow-up keeps the convention of the missed question.** It only asks for 3D elements and slices where the slip's answer is wrong and can be clicked.
+- **A follow-up takes four in a row.** A right answer adds one, and any other starts the count again. Continue ends the follow-up at four and no sooner, which is two in each convention where they alternate. Skip closes it with the count that it had.
 - **A diagnostic question never lets the suspected mix-up give the right answer.** Nor can just some parts of that mix-up. Someone who has the mix-up finds the question inside the array that they imagine, and can give the whole answer that's right for that array.
 - **No single mistake that it recognizes gets a lesson's element or slice right, and nor does the other language,** with memory numbered from 0 or from 1. The other storage order never gets a lesson's loops right.
+- **No slip gets a new lesson's 3D element or slice right,** and each slip's answer is put down to its own mix-up. What's blamed may be another mistake of that name, if it gives the same answer.
 - **A convention that has been blamed never gets a later lesson's element or slice right,** in whole or in part, unless it's the one that's stated.
 - **The picker only chooses an element or a slice that takes every stride,** apart from the stride of 1.
 - **No lesson is passed over.** When no follow-up is left, the drill asks the course's next lesson, and only ends if there's none.
@@ -61,19 +72,19 @@ The proofs cover two and three dimensions with lengths up to 7, which is all tha
 ### Checked as the page runs
 
 - The picker keeps the rules about diagnostic questions and lessons by checking each candidate on every call, and would panic if none passed. What's proved is that its checks mean what those rules say, that every new question has passed them, and that the search only gives up once every candidate has failed.
-- A saved drill is checked as it's loaded, and a new drill starts if it fails. Its questions and answers have to be inside their arrays, answers called right or wrong have to be so, and a blamed convention has to fit. The follow-up under way has to have earned its count, and its question has to expose its mix-up. The picker's other checks aren't repeated, so a lesson that an earlier version saved is still asked.
+- A saved drill is checked as it's loaded, and a new drill starts if it fails. Its questions and answers have to be inside their arrays, answers called right or wrong have to be so, and a blamed convention or slip has to fit. The follow-up under way has to have earned its count, and its question has to expose its mix-up. The picker's other checks aren't repeated, so a lesson that an earlier version saved is still asked.
 
 ### Only tested
 
 - **Each question states its storage order and first index.** The words are read back for all 32 conventions. A test learner answers each of those, and whole drills, from the screen alone, using none of the page's rules.
-- In a lesson's element or slice, each single mistake and the other language are called by their own names, and so is counting everything from 1 to find an element in C. The picker checks this of each candidate, but no claim says so.
-- The picker always finds a question, which is tried for every lesson with all 32 conventions blamed, and for all 992 ordered pairs of conventions.
-- Which lessons each course has, which kinds of question a follow-up asks, and which of two equally likely conventions is blamed.
+- In a lesson's element or slice, each convention with a single mistake and the other language are called by their own names, and so is counting everything from 1 to find an element in C. The picker checks this of each candidate, but no claim says so.
+- The picker always finds a question, which is tried for every lesson with all 32 conventions blamed, for all 992 ordered pairs of conventions, and for each slip's element and slice in every convention. Lessons always suspect all three slips.
+- Which lessons each course has, which kinds of question a follow-up asks, which of two equally likely conventions is blamed, and which runner-up is mentioned.
 - That clicks and drags become the answer that's checked, that a double click goes no further than a click, and that a tab which has fallen behind never saves over another's drill.
-- All that's drawn and said, the summary's counts, saving, and fitting a phone.
+- All that's drawn and said, the summary's counts, saving, opening drills that were saved before there were slips, and fitting a phone.
 
 ## The code
 
-In site/src, rules/ has the rules and their claims, with no vars or views, and its right_answers.stet has the proofs about right answers. words/ turns the rules into sentences and notation, session.stet has the drill's state, and views/ draws it.
+In site/src, rules/ has the rules and their claims, with no vars or views, and its right_answers.stet has the proofs about right answers. A wrong answer is put down to a Habit, which is a convention or a slip. words/ turns the rules into sentences and notation, session.stet has the drill's state, and views/ draws it.
 
 It uses Stet's look, icons, tabs, dialog, list_keys, sortable and data_table. It leaves out code_view, which draws a block of code, because each line of a loop nest has to be a row that can be dragged. It has no tooltips or toasts, since the conventions and the feedback have to stay in view, and no shortcuts, since the focus already moves to the next thing to do.
