@@ -253,8 +253,8 @@ spec fn Drill.has_begun(self, next: FollowUp) -> Bool {
   @follow_up == next and @phase == :asking and match next.slip {
     none => @question.stated == next.suspected
       and picker.gives_nothing_away(@question, :convention(next.missed.stated))
-    some(made) => @question.stated == next.missed.stated
-      and picker.gives_nothing_away(@question, :slip(made))
+    some(made) =>
+      @question.stated == next.missed.stated and picker.gives_nothing_away(@question, :slip(made))
   }
 }
 
