@@ -4,8 +4,8 @@ A drill for new supercomputer users on where the elements of an array sit in mem
 
 When you're wrong, it looks for the convention under which you'd have been right, and draws your walk through memory beside the true one. The next questions alternate between your convention and the stated one, until you get four in a row or skip them. In three dimensions it also knows three slips, whose questions keep the stated convention.
 
-- **Drill** has twelve lessons, in C and Fortran and in two and three dimensions, and ends with a summary. "Start over" also offers six lessons in one language. Your place is saved in the browser.
-- **Explore** is a sandbox. Change the shape, the order or the first index, and watch the elements move.
+- **Drill** has twelve lessons, in C and Fortran and in two and three dimensions, and ends with a summary. "Start over" and the summary also offer six lessons in one language, or twelve on halos and padding. Every question names its language. Your place is saved in the browser.
+- **Explore** is a sandbox. Change the shape, the order or the first index, add a halo or padding in 2D, and watch the elements move.
 - With a keyboard, the arrows move along memory and Space picks a position. On a loop's handle, Space lifts it, the arrows move it, and Space drops it.
 
 It's written in Stet, whose pages are experimental, and has only been tried in Chromium. There's no server. These commands need Node 22.15 or later, and the tests need Chromium.
@@ -17,7 +17,7 @@ It's written in Stet, whose pages are experimental, and has only been tried in C
 
 ## What it recognizes
 
-A convention has four parts, which make 32 conventions in all.
+A convention has four parts, which make 32 conventions for plain arrays.
 
 - **Swapped axes:** the storage order is row-major or column-major. Reading the indices backward, as A[j][i] for A[i][j], is the other order with the size reversed, and counts as this one mistake.
 - **Wrong origins:** the first index is 0 or 1, and so is the number of memory's first position.
@@ -31,6 +31,17 @@ In a 3D element or slice it also recognizes three slips. Each follows the stated
 No question states a slip, since a forgotten product puts two elements in one place. So a slip's follow-up keeps the convention of the missed question. It asks for 3D elements and slices, two of each in turn, starting with the kind that was missed.
 
 Any mistake beyond the conventions and these slips may be called a guess, or misnamed.
+
+## Halos and padding
+
+A 2D array can have a halo or be padded, but not both, and either size can be reversed. That makes 16 conventions with a halo and 16 that are padded. Memory never has more than 36 positions, and they all look alike until Check.
+
+- **With a halo,** the size is the interior's, each axis has one more element at each end, and the first index is the halo's. The question shows the declaration, and a column-major one is written in Fortran. It only asks about the interior, and a slice's range is given in words, and means the same indices under any convention.
+- **Padded,** each row of a row-major array, or column of a column-major one, is followed by unused positions up to a multiple of 4. The feedback calls that length the leading dimension.
+- **The course** has C with a halo, Fortran with a halo, C padded and Fortran padded. Indices count from 0, but from 1 in padded Fortran.
+- **Loops** run over the interior, or over a padded array's elements, and the right order never steps backward. Passing over halo or padding to the next element isn't a jump.
+- **A diagnosis** tries the 32 plain conventions, the 16 with the question's own halo or padding, and whatever is being followed up. A wrong size is miscounted strides, and the feedback says when it's just a forgotten halo or forgotten padding. Reading the indices backward keeps the halo or padding.
+- **In a lesson's element or slice,** each single mistake is called by its own name. Forgetting the halo or padding never gets it right, and nor does the other language, a convention that has been blamed, or treating the interior as a plain array from 1.
 
 ## Decisions
 
