@@ -68,3 +68,23 @@ test "a follow-up that was under way goes on alternating, and one that was close
   expect learner.stated_facts(tab)[0] == "Column-major"
   expect (tab.stored(:local, "drill") else "").contains(c_read_as_fortran(2).replace("\n", ""))
 }
+
+// The page saved this after it knew of slips, and before it knew of halos or padding.
+test "a drill that was saved in the middle of a follow-up opens where it was" {
+  longer = in_c.replace("as_written", "one_longer")
+  (missed, first) = (element(in_c, 1, 1, 2), element(longer, 1, 1, 1))
+  tab = open_with("""
+    \{"course":"c_only","question":{element(in_c, 1, 2, 1)},"phase":"asking","attempts":[
+    \{"question":{missed},"answer":\{"positions":[27]},
+    "verdict":\{"right_under":{longer}},"is_lesson":true},
+    \{"question":{first},"answer":\{"positions":[26]},"verdict":"right","is_lesson":false}],
+    "follow_up":\{"missed":\{"kind":"locate","dimensions":3,"stated":{in_c}},
+    "suspected":{longer},"turn":1,"streak":1},"waiting":[],"closed":[]}
+    """)
+  expect tab.texts(css("h2, .banner strong"))
+    == ["Following up on miscounted strides.", "Where is A[1][2][1]?"]
+  expect tab.is_visible("1 of 4 in a row") and tab.is_visible("1 of 6 done")
+  learner.answer(tab)
+  tab.click("Continue")
+  expect tab.is_visible("2 of 4 in a row") and learner.stated_facts(tab)[2].ends_with("mesh cells")
+}

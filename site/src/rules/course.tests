@@ -1,0 +1,41 @@
+import codec
+import json
+import sha256
+import ./drill { Drill }
+import ./habit { Habit }
+
+// A drill with a mistake at about every third question, and a follow-up skipped now and then.
+fn stumbled_through(choice: Course, seed: Int) -> Drill {
+  var run = Drill(choice, seed)
+  for step in 0..40 {
+    theirs: Habit = if step % 3 == 0 {
+      :convention(convention.all[(seed * 7 + step * 5) % 32])
+    } else if step % 7 == 1 {
+      habit.slips[step % 3]
+    } else {
+      :convention(run.question.stated)
+    }
+
+    // The second answer is only taken if the first couldn't be clicked.
+    run.submit(theirs.answer_to(run.question))
+    run.submit(run.question.right_answer())
+    if step % 5 == 4 { run.skip_follow_up(step) }
+    run.advance(step)
+  }
+
+  run
+}
+
+// This sums up every question, verdict and follow-up of ten such drills.
+fn fingerprint(choice: Course) -> Text {
+  var hash = sha256.Sha256()
+  for seed in 0..10 { hash.add(json.encode(stumbled_through(choice, seed))) }
+  codec.hex(hash.digest()[..6])
+}
+
+// These were taken before there were halos or padding.
+test fingerprint {
+  :both         => "bfdb160e9241"
+  :c_only       => "a0cd7015f881"
+  :fortran_only => "ca071d1ca858"
+}
