@@ -36,6 +36,7 @@ pub view QuestionBoard() {
   <article class="board">
     <div class="brief">
       <Prompt asked={@asked}/>
+      <p class="language">"It's written in " <strong>{notation.written_in(@stored)}</strong> "."</p>
       <Facts asked={@asked} rival={session.current.follow_up?.rival()}/>
       if session.draft is :loops(loops) {
         <LoopNest

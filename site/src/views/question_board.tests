@@ -140,3 +140,20 @@ test "slices and loops state their conventions too, even on a phone" {
     expect words_shown(tab) == words_for(asked.stated, size)
   }
 }
+
+test "every kind of question names its language" {
+  (order, first_index, name) = each(
+    (layout.Order.row_major, 0, "C"),
+    (layout.Order.row_major, 1, "Pascal"),
+    (layout.Order.column_major, 0, "NumPy with order='F'"),
+    (layout.Order.column_major, 1, "Fortran"),
+  )
+  asked = each(element_in_c, slice_in_fortran, loops_in_fortran)
+  tab = open_on(Question {
+    ..asked,
+    extents: Extents { first: 3, second: 4, third: asked.extents.third },
+    stated: Convention { order, first_index },
+  })
+
+  expect tab.texts(css(".language")) == ["It's written in {name}."]
+}

@@ -17,6 +17,11 @@ pub table language(order: Order, first_index: Origin) -> Language {
   :column_major | _ => :fortran
 }
 
+pub fn written_in(stored: Layout) -> Text {
+  syntax = language(stored.order, stored.first_index)
+  if syntax == :pascal { "Pascal" } else { syntax.title }
+}
+
 fn subscripted(stored: Layout, subscript: fn(Axis) -> Text) -> Text {
   syntax = language(stored.order, stored.first_index)
   subscripts = stored.shape.axes().map(axis => subscript(axis))
