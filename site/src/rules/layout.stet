@@ -7,8 +7,14 @@ pub type Order = row_major | column_major
 pub type Origin = Int where 0 <= it <= 1
 
 // The arrays are small enough to draw, and to count by eye.
-pub type Length = Int where 1 <= it <= 7
-pub type Index = Int where 0 <= it <= 7
+pub type Length = Int where 1 <= it <= 8
+pub type Index = Int where 0 <= it <= 8
+
+// A halo is the first and last element of each axis, and counts in the shape. Padding is unused
+// positions after each run of the fastest index, and doesn't.
+pub type Packing = plain | halo | padded
+
+pub const pad_to = 4
 
 // An array with two dimensions has no k, and neither do its elements.
 pub data Shape { i: Length, j: Length, k: Length? = none }
@@ -16,7 +22,13 @@ pub data Shape { i: Length, j: Length, k: Length? = none }
 // An element is named by its indices, as they're written in a program.
 pub data Element { i: Index, j: Index, k: Index? = none }
 
-pub data Layout { shape: Shape, order: Order, first_index: Origin, first_position: Origin = 0 }
+pub data Layout {
+  shape: Shape,
+  order: Order,
+  first_index: Origin,
+  first_position: Origin = 0,
+  packing: Packing = :plain,
+}
 
 pub fn Shape.axes(self) -> List<Axis> {
   if @k is none { [:i, :j] } else { [:i, :j, :k] }
@@ -48,15 +60,29 @@ pub fn Layout.slowest_first(self) -> List<Axis> {
   }
 }
 
+pub fn Layout.fastest(self) -> Axis {
+  if @order == :column_major { :i } else if @shape.k is none { :j } else { :k }
+}
+
+// The length that memory has room for along an axis, padding and all.
+fn Layout.room(self, axis: Axis) -> Length {
+  length = @shape.length(axis)
+  if @packing == :padded and axis == @fastest() { length.ceil_div(pad_to) * pad_to } else { length }
+}
+
+pub fn Layout.leading_dimension(self) -> Length { @room(@fastest()) }
+
+pub fn Layout.position_count(self) -> Int { @room(:i) * @room(:j) * @room(:k) }
+
 // How far one step along an axis moves through memory.
 pub fn Layout.stride(self, axis: Axis) -> Int {
   match (@order, axis) {
-    (:row_major, :i) => @shape.j * @shape.length(:k)
-    (:row_major, :j) => @shape.length(:k)
+    (:row_major, :i) => @room(:j) * @room(:k)
+    (:row_major, :j) => @room(:k)
     (:row_major, :k) => 1
     (:column_major, :i) => 1
-    (:column_major, :j) => @shape.i
-    (:column_major, :k) => @shape.i * @shape.j
+    (:column_major, :j) => @room(:i)
+    (:column_major, :k) => @room(:i) * @room(:j)
   }
 }
 
@@ -80,12 +106,35 @@ pub fn Layout.has(self, element: Element) -> Bool {
     and 0 <= @steps(element, :k) < @shape.length(:k)
 }
 
+// How many elements at each end of an axis are halo. An axis that the array lacks has none.
+pub fn Layout.halo_width(self, axis: Axis) -> Int {
+  if @packing == :halo and @shape.length(axis) > 2 { 1 } else { 0 }
+}
+
+// The interior is all of an array but its halo, so most arrays are all interior.
+pub fn Layout.interior_start(self, axis: Axis) -> Index { @first_index + @halo_width(axis) }
+
+pub fn Layout.interior_length(self, axis: Axis) -> Length {
+  @shape.length(axis) - 2 * @halo_width(axis)
+}
+
+pub fn Layout.interior_end(self, axis: Axis) -> Index {
+  @interior_start(axis) + @interior_length(axis) - 1
+}
+
+pub fn Layout.is_interior(self, element: Element) -> Bool {
+  (element.k is none) == (@shape.k is none)
+    and @interior_start(:i) <= @index(element, :i) <= @interior_end(:i)
+    and @interior_start(:j) <= @index(element, :j) <= @interior_end(:j)
+    and @interior_start(:k) <= @index(element, :k) <= @interior_end(:k)
+}
+
 pub fn Layout.has_position(self, position: Int) -> Bool {
-  @first_position <= position < @first_position + @shape.count()
+  @first_position <= position < @first_position + @position_count()
 }
 
 pub fn Layout.positions(self) -> List<Int> {
-  List.filled_by(@shape.count(), offset => @first_position + offset)
+  List.filled_by(@position_count(), offset => @first_position + offset)
 }
 
 // Like compiled code, this doesn't check bounds. Someone who has the wrong layout in mind doesn't
@@ -97,7 +146,15 @@ pub fn Layout.position_of(self, element: Element) -> Int {
     + @steps(element, :k) * @stride(:k)
 }
 
-pub fn Layout.element_at(self, position: Int) -> Element {
+// This is none where there's padding.
+pub fn Layout.element_at(self, position: Int) -> Element? {
+  require @has_position(position)
+
+  found = @indices_at(position)
+  if @has(found) { found } else { none }
+}
+
+fn Layout.indices_at(self, position: Int) -> Element {
   require @has_position(position)
 
   Element {
@@ -110,7 +167,7 @@ pub fn Layout.element_at(self, position: Int) -> Element {
 fn Layout.index_at(self, position: Int, axis: Axis) -> Index {
   require @has_position(position)
 
-  @first_index + (position - @first_position) / @stride(axis) % @shape.length(axis)
+  @first_index + (position - @first_position) / @stride(axis) % @room(axis)
 }
 
 // All the elements, in the order that memory holds them.
@@ -118,12 +175,19 @@ pub fn Layout.elements(self) -> List<Element> {
   claim every element in result { @has(element) }
   claim result.size == @shape.count()
 
-  @positions().map(position => @element_at(position))
+  packed = Layout { ..self, packing: :plain }
+  packed.positions().map(position => packed.indices_at(position))
+}
+
+pub fn Layout.interior(self) -> List<Element> {
+  @elements().filter(element => @is_interior(element))
 }
 
 // The elements in the order that nested loops visit them. The outermost loop comes first.
 pub fn Layout.visits(self, loops: [Axis]) -> List<Element> {
-  @elements().sorted_by(element => loops.map(axis => @index(element, axis)))
+  claim every element in result { @is_interior(element) }
+
+  @interior().sorted_by(element => loops.map(axis => @index(element, axis)))
 }
 
 pub proof fn every_element_has_a_position(layout: Layout, element: Element) {
@@ -132,22 +196,24 @@ pub proof fn every_element_has_a_position(layout: Layout, element: Element) {
   claim layout.element_at(layout.position_of(element)) == element
 
   (i, j, k) = (layout.steps(element, :i), layout.steps(element, :j), layout.steps(element, :k))
-  shape = layout.shape
   match layout.order {
-    :row_major => digits_read_back(i, j, k, shape.i, shape.j, shape.length(:k))
-    :column_major => digits_read_back(k, j, i, shape.length(:k), shape.j, shape.i)
+    :row_major => digits_read_back(i, j, k, layout.room(:i), layout.room(:j), layout.room(:k))
+    :column_major => digits_read_back(k, j, i, layout.room(:k), layout.room(:j), layout.room(:i))
   }
 }
 
-pub proof fn every_position_has_an_element(layout: Layout, position: Int) {
+pub proof fn every_position_has_an_element_or_padding(layout: Layout, position: Int) {
   require layout.has_position(position)
-  claim layout.has(layout.element_at(position))
-  claim layout.position_of(layout.element_at(position)) == position
 
-  (shape, offset) = (layout.shape, position - layout.first_position)
+  spec offset = position - layout.first_position
+  claim match layout.element_at(position) {
+    some(element) => layout.has(element) and layout.position_of(element) == position
+    none => layout.packing == :padded
+  }
+
   match layout.order {
-    :row_major => digits_add_up(offset, shape.i, shape.j, shape.length(:k))
-    :column_major => digits_add_up(offset, shape.length(:k), shape.j, shape.i)
+    :row_major => digits_add_up(offset, layout.room(:i), layout.room(:j), layout.room(:k))
+    :column_major => digits_add_up(offset, layout.room(:k), layout.room(:j), layout.room(:i))
   }
 }
 

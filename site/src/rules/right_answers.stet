@@ -13,7 +13,9 @@ pub proof fn the_right_position_holds_the_element(asked: Question, wanted: Eleme
     == (stored.has_position(position) and stored.element_at(position) == wanted)
 
   layout.every_element_has_a_position(stored, wanted)
-  if stored.has_position(position) { layout.every_position_has_an_element(stored, position) }
+  if stored.has_position(position) {
+    layout.every_position_has_an_element_or_padding(stored, position)
+  }
 }
 
 // A(2,:,3) is every element whose other indices are 2 and 3.
@@ -34,16 +36,20 @@ pub proof fn the_right_positions_hold_the_slice(
 
   spec stored = asked.layout()
   claim asked.right_answer().picked().has(position)
-    == (stored.has_position(position) and is_in_slice(stored.element_at(position), through, along))
+    == (stored.has_position(position)
+      and stored.element_at(position) is some(held)
+      and is_in_slice(held, through, along))
 
   if asked.right_answer().picked().find(position) is some(step) {
     layout.every_element_has_a_position(stored, asked.targets()[step])
   }
 
-  if stored.has_position(position) and is_in_slice(stored.element_at(position), through, along) {
-    layout.every_position_has_an_element(stored, position)
-    step = stored.steps(stored.element_at(position), along)
-    prove asked.targets()[step] == stored.element_at(position)
+  if stored.has_position(position)
+      and stored.element_at(position) is some(found)
+      and is_in_slice(found, through, along) {
+    layout.every_position_has_an_element_or_padding(stored, position)
+    step = stored.steps(found, along)
+    prove asked.targets()[step] == found
     prove asked.right_answer().picked()[step] == position
   }
 }

@@ -32,7 +32,7 @@ test "clicking a slice's elements, last first, gives the right answer" (
     asked = Question { extents, stated, request: :slice(through, along) }
     var answer = asked.blank_answer()
     for position in reverse stored.positions() {
-      if stored.element_at(position).moved(along, 0) == through.moved(along, 0) {
+      if stored.element_at(position)?.moved(along, 0) == through.moved(along, 0) {
         answer = asked.toggled(answer, position)
       }
     }

@@ -59,7 +59,7 @@ pub fn Arithmetic.position_of(self, element: Element) -> Int {
 
 // The slowest index is multiplied by the length of j alone, and all else is as it's stated.
 pub proof fn a_forgotten_product_leaves_out_a_length(stored: Layout, element: Element) {
-  require stored.shape.k is not none
+  require stored.shape.k is not none and stored.packing != :padded
 
   spec (nx, ny, nz) = (stored.shape.i, stored.shape.j, stored.shape.length(:k))
   spec (i, j, k) = (stored.steps(element, :i), stored.steps(element, :j), stored.steps(element, :k))

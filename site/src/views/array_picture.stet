@@ -24,7 +24,7 @@ pub view ArrayPicture(
   >
     for sheet in 0..stored.shape.length(:k) { <Sheet stored={stored} sheet={sheet}/> }
     for position in stored.positions() {
-      element = stored.element_at(position)
+      element = stored.element_at(position) else continue
       at = geometry.center(stored, element)
       // Before the answer, a mark would tell someone which element they had picked.
       mark: Mark = if is_revealed { marks.at(position) } else { :unmarked }
@@ -43,7 +43,8 @@ pub view ArrayPicture(
     <Thread stored={stored} thread={thread}/>
     if is_revealed {
       for position in stored.positions() {
-        at = geometry.center(stored, stored.element_at(position))
+        element = stored.element_at(position) else continue
+        at = geometry.center(stored, element)
         <g class="bead is-{marks.at(position).name}" transform="translate({at.x} {at.y})">
           <circle r="14"/>
           <text>"{position}"</text>

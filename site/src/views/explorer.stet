@@ -38,7 +38,9 @@ live position = @from_zero.position_of(Element {
   k: min(@cursor.k else 0, @shape.length(:k) - 1),
 })
 
-fn go_to(target: Int) { @cursor = @from_zero.element_at(target) }
+fn go_to(target: Int) {
+  @cursor = @from_zero.element_at(target) else panic("there is no padding")
+}
 
 fn pick(target: Int) {
   walk.stop()
@@ -58,7 +60,7 @@ action walk() {
 
 pub view Explorer() {
   live marks = Marks { chosen: [@position] }
-  live element = @stored.element_at(@position)
+  live element = @stored.element_at(@position) else panic("the cursor is always on an element")
   live arithmetic = Arithmetic { layout: @stored }
 
   <article class="board explorer">

@@ -7,7 +7,7 @@ const most_labels = 10
 
 pub view Hops(stored: Layout, stops: [Int], mark: Mark) {
   is_crowded = stops.size - 1 > most_labels
-  slot_width = 100.0 / F64(stored.shape.count())
+  slot_width = 100.0 / F64(stored.position_count())
 
   <div
     class="hops is-{mark.name}"

@@ -45,6 +45,12 @@
   animation: drop 0.25s calc(var(--step) * var(--pace)) ease-out backwards;
 }
 
+.padding {
+  display: block;
+  height: 100%;
+  background: repeating-linear-gradient(135deg, var(--input) 0 2px, var(--card) 2px 7px);
+}
+
 .position { padding-block: 0.1rem; border-radius: 1rem; text-align: center; }
 .slot:not(.is-unmarked) .position { background: var(--mark); color: var(--card); font-weight: 700; }
 .is-wrong .position { text-decoration: line-through; }

@@ -13,11 +13,11 @@ pub view MemoryRow(
 ) {
   // The row is one stop for the Tab key, and the arrow keys move along it.
   var last_focused: Size = 0
-  live tab_stop = min(@last_focused, stored.shape.count() - 1)
+  live tab_stop = min(@last_focused, stored.position_count() - 1)
 
   fn move_focus(move: list_keys.Move) {
     offset =
-      list_keys.item_after(move, @tab_stop, stored.shape.count(), :stop, _ => true) else return
+      list_keys.item_after(move, @tab_stop, stored.position_count(), :stop, _ => true) else return
     Window.focus("slot-{offset}")
   }
 
@@ -37,8 +37,7 @@ pub view MemoryRow(
       }
     >
       for offset, position in stored.positions() key offset {
-        element = stored.element_at(position)
-        contents = if is_revealed { ", {notation.element_name(stored, element)}" } else { "" }
+        contents = if is_revealed { ", {contents_name(stored, position)}" } else { "" }
         <button
           id="slot-{offset}"
           class="plain slot is-{marks.at(position).name}"
@@ -50,21 +49,32 @@ pub view MemoryRow(
           on.click={on.pick(position)}
         >
           <span class="box">
-            if is_revealed {
-              <span
-                class="indices tinted"
-                style.--row="{stored.steps(element, :i)}"
-                style.--step="{offset}"
-              >
-                for axis in stored.shape.axes() {
-                  <span class="index-{axis.name}">"{stored.index(element, axis)}"</span>
-                }
-              </span>
-            }
+            if is_revealed { <Contents stored={stored} position={position}/> }
           </span>
           <span class="position">"{position}"</span>
         </button>
       }
     </div>
   </div>
+}
+
+fn contents_name(stored: Layout, position: Int) -> Text {
+  element = stored.element_at(position) else return "padding"
+  notation.element_name(stored, element)
+}
+
+view Contents(stored: Layout, position: Int) {
+  if stored.element_at(position) is some(element) {
+    <span
+      class="indices tinted"
+      style.--row="{stored.steps(element, :i)}"
+      style.--step="{position - stored.first_position}"
+    >
+      for axis in stored.shape.axes() {
+        <span class="index-{axis.name}">"{stored.index(element, axis)}"</span>
+      }
+    </span>
+  } else {
+    <span class="padding"></span>
+  }
 }

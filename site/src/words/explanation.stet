@@ -90,11 +90,18 @@ fn convention_condition(asked: Question, theirs: Convention) -> Text {
 // What an answer really reaches.
 fn outcome(stored: Layout, answer: Answer) -> Text {
   match answer {
-    :positions(positions) => {
-      names = positions.map(position => notation.element_name(stored, stored.element_at(position)))
-      "You picked {listed(names)}."
-    }
+    :positions(positions) => "You picked {listed(contents(stored, positions))}."
     :loops(loops) => loop_outcome(stored, loops)
+  }
+}
+
+fn contents(stored: Layout, positions: [Int]) -> List<Text> {
+  elements = positions.filter_map(position => stored.element_at(position))
+  names = elements.map(element => notation.element_name(stored, element))
+  match positions.size - elements.size {
+    0 => names
+    1 => names + ["padding"]
+    unused => names + ["{unused} positions of padding"]
   }
 }
 
