@@ -43,6 +43,39 @@ pub const loops_in_fortran = Question {
   request: :loops,
 }
 
+pub const halo_in_c = Convention { ..c, sizing: :with_halo }
+pub const halo_in_fortran = Convention { ..column_major, sizing: :with_halo }
+pub const padded_in_c = Convention { ..c, sizing: :padded }
+pub const padded_in_fortran = Convention { ..fortran, sizing: :padded }
+
+// A(3,2) of A(0:5,0:4) is at position 15.
+pub const element_in_halo = Question {
+  extents: Extents { first: 4, second: 3 },
+  stated: halo_in_fortran,
+  request: :locate(Element { i: 3, j: 2 }),
+}
+
+// A[i][4] of A[5][6], for i from 1 to 3, is at positions 10, 16 and 22.
+pub const slice_in_halo = Question {
+  extents: Extents { first: 3, second: 4 },
+  stated: halo_in_c,
+  request: :slice(Element { i: 1, j: 4 }, :i),
+}
+
+// A(4,2) of a padded 5 × 3 array is at position 11.
+pub const padded_element = Question {
+  extents: Extents { first: 5, second: 3 },
+  stated: padded_in_fortran,
+  request: :locate(Element { i: 4, j: 2 }),
+}
+
+// A[:][3] of a padded 3 × 5 array is at positions 3, 11 and 19.
+pub const padded_slice = Question {
+  extents: Extents { first: 3, second: 5 },
+  stated: padded_in_c,
+  request: :slice(Element { i: 0, j: 3 }, :i),
+}
+
 data Saved is json.Json { course: Course, question: Question }
 
 pub fn open_on(asked: Question) -> BrowserTab {

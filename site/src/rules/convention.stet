@@ -1,13 +1,22 @@
 // The conventions that turn an array's written size into a layout, and the ways to mix them up.
-import ./layout { Element, Layout, Order, Origin, Shape }
+import ./layout { Element, Layout, Order, Origin, Packing, Shape }
 
-// There's room for an axis to be one longer or shorter than it's written.
+// There's room for an axis to be one shorter than it's written, or to have a halo.
 pub type Extent = Int where 2 <= it <= 6
 pub data Extents { first: Extent, second: Extent, third: Extent? = none }
 
 // How the written size gives the lengths of the axes. A miscounted stride is the true stride of an
 // array with other lengths, so each miscount is a convention that a question can state.
-pub type Sizing = as_written | reversed | one_shorter | one_longer
+pub table Sizing     | packing: Packing | is_reversed: Bool {
+  as_written         | :plain           | false
+  reversed           | :plain           | true
+  one_shorter        | :plain           | false
+  one_longer         | :plain           | false
+  with_halo          | :halo            | false
+  reversed_with_halo | :halo            | true
+  padded             | :padded          | false
+  reversed_padded    | :padded          | true
+}
 
 pub data Convention {
   order: Order,
@@ -19,6 +28,7 @@ pub data Convention {
 pub const c = Convention { order: :row_major, first_index: 0 }
 pub const fortran = Convention { order: :column_major, first_index: 1 }
 pub const all: List<Convention> = every_convention()
+pub const plain: List<Convention> = all.filter(convention => convention.packing() == :plain)
 
 pub type MixUp = swapped_axes | wrong_origin | miscounted_strides
 
@@ -46,16 +56,23 @@ fn every_convention() -> List<Convention> {
 }
 
 fn Extents.shape(self, sizing: Sizing) -> Shape {
-  match sizing {
-    :as_written => Shape { i: @first, j: @second, k: @third }
-    :one_shorter => Shape { i: @first - 1, j: @second - 1, k: @third.map(third => third - 1) }
-    :one_longer => Shape { i: @first + 1, j: @second + 1, k: @third.map(third => third + 1) }
-    :reversed => match @third {
-      some(third) => Shape { i: third, j: @second, k: @first }
-      none => Shape { i: @second, j: @first }
-    }
+  more = match sizing {
+    :one_shorter => -1
+    :one_longer => 1
+    :with_halo | :reversed_with_halo => 2
+    :as_written | :reversed | :padded | :reversed_padded => 0
+  }
+
+  (first, second) = (@first + more, @second + more)
+  match (sizing.is_reversed, @third) {
+    (false, none) => Shape { i: first, j: second }
+    (true, none) => Shape { i: second, j: first }
+    (false, some(third)) => Shape { i: first, j: second, k: third + more }
+    (true, some(third)) => Shape { i: third + more, j: second, k: first }
   }
 }
+
+pub fn Convention.packing(self) -> Packing { @sizing.packing }
 
 pub fn Convention.layout(self, extents: Extents) -> Layout {
   Layout {
@@ -63,6 +80,7 @@ pub fn Convention.layout(self, extents: Extents) -> Layout {
     order: @order,
     first_index: @first_index,
     first_position: @first_position,
+    packing: @packing(),
   }
 }
 
@@ -88,9 +106,26 @@ pub fn Convention.differences(self, other: Convention) -> List<Part> {
 }
 
 // Reading A[i][j] as A[j][i] comes to the same as having the other order and the size reversed.
+// Any halo or padding is kept.
 pub fn Convention.transposes(self, other: Convention) -> Bool {
-  @order != other.order
-    and (@sizing, other.sizing) is (:as_written, :reversed) | (:reversed, :as_written)
+  @order != other.order and (reverses(@sizing, other.sizing) or reverses(other.sizing, @sizing))
+}
+
+fn reverses(sizing: Sizing, other: Sizing) -> Bool {
+  (sizing, other) is (:reversed, :as_written)
+    | (:reversed_with_halo, :with_halo)
+    | (:reversed_padded, :padded)
+}
+
+// Whether its size is the stated one, with just the halo or the padding left out.
+pub fn Convention.forgets(self, stated: Convention) -> Bool {
+  stated.packing() != :plain
+    and @sizing == (if stated.sizing.is_reversed { Sizing.reversed } else { :as_written })
+}
+
+// Nobody is thought to imagine a halo or padding that the question doesn't speak of.
+pub fn Convention.is_tried_for(self, stated: Convention) -> Bool {
+  @packing() == :plain or @packing() == stated.packing()
 }
 
 // The parts that someone has got wrong. A transpose changes two, but it's one mistake, of order.
@@ -117,11 +152,16 @@ pub proof fn a_layout_is_as_stated(stated: Convention, extents: Extents) {
   claim stored.order == stated.order
   claim stored.first_index == stated.first_index and stored.first_position == stated.first_position
   claim lengths(stored.shape.i, stored.shape.j, stored.shape.k) == match stated.sizing {
-    :as_written => written
-    :reversed => written.reversed()
+    :as_written | :padded => written
+    :reversed | :reversed_padded => written.reversed()
     :one_shorter => written.map(length => length - 1)
     :one_longer => written.map(length => length + 1)
+    :with_halo => written.map(length => length + 2)
+    :reversed_with_halo => written.reversed().map(length => length + 2)
   }
+
+  claim (stored.packing == :halo) == (stated.sizing is :with_halo | :reversed_with_halo)
+  claim (stored.packing == :padded) == (stated.sizing is :padded | :reversed_padded)
 }
 
 pub proof fn a_transpose_reads_the_indices_backward(
@@ -152,9 +192,14 @@ test "each sizing gives its own lengths" {
     Shape { i: 5, j: 3, k: 2 },
     Shape { i: 1, j: 2, k: 4 },
     Shape { i: 3, j: 4, k: 6 },
+    Shape { i: 4, j: 5, k: 7 },
+    Shape { i: 7, j: 5, k: 4 },
+    Shape { i: 2, j: 3, k: 5 },
+    Shape { i: 5, j: 3, k: 2 },
   ]
 }
 
+expect all.size == 64 and plain.size == 32
 expect c.mix_ups(fortran) == [:swapped_axes, :wrong_origin]
 expect c.mix_ups(Convention { ..c, first_index: 1, first_position: 1 }) == [:wrong_origin]
 expect all.count(blend => blend.is_blend_of(c, fortran)) == 4

@@ -1,5 +1,5 @@
 // Finding the convention under which a wrong answer would have been right, or the slip behind it.
-import ./convention { Convention }
+import ./convention { Convention, Sizing }
 import ./habit { Habit }
 import ./question { Answer, Question }
 import ./slip { Slip }
@@ -21,10 +21,16 @@ pub fn is_believable(theirs: Habit, stated: Convention) -> Bool {
     or theirs.mistake_count(stated) <= 2
 }
 
-// The believable habits that lead to this answer.
-pub fn explanations(asked: Question, answer: Answer) -> List<Habit> {
+// Whether a habit may be blamed, if it fits. The one that's being followed up is always tried.
+fn is_candidate(theirs: Habit, stated: Convention, suspected: Habit? = none) -> Bool {
+  (theirs is not :convention(reading) or reading.is_tried_for(stated) or suspected == theirs)
+    and is_believable(theirs, stated)
+}
+
+// The candidates that lead to this answer.
+pub fn explanations(asked: Question, answer: Answer, suspected: Habit? = none) -> List<Habit> {
   habit.all.filter(theirs => {
-    is_believable(theirs, asked.stated) and theirs.answer_to(asked) == answer
+    is_candidate(theirs, asked.stated, suspected) and theirs.answer_to(asked) == answer
   })
 }
 
@@ -48,8 +54,8 @@ pub fn diagnose(asked: Question, answer: Answer, suspected: Habit? = none) -> Ve
   // A guess is never blamed. The suspected habit is, if it fits, and otherwise none that fits has
   // fewer mistakes.
   claim if result.blamed() is some(blamed) {
-    is_believable(blamed, asked.stated) and every other in habit.all {
-      if is_believable(other, asked.stated)
+    is_candidate(blamed, asked.stated, suspected) and every other in habit.all {
+      if is_candidate(other, asked.stated, suspected)
           and other.answer_to(asked) == answer
           and suspected != blamed {
         suspected != other
@@ -61,7 +67,9 @@ pub fn diagnose(asked: Question, answer: Answer, suspected: Habit? = none) -> Ve
   // At a tie, a convention comes first, and then the slips in their order.
   claim if result is :slipped(made) and suspected != Habit.slip(made) {
     every other in habit.all {
-      if other.answer_to(asked) == answer and other.mistake_count(asked.stated) == 1 {
+      if is_candidate(other, asked.stated, suspected)
+          and other.answer_to(asked) == answer
+          and other.mistake_count(asked.stated) == 1 {
         other is :slip(later) and Int(made) <= Int(later)
       }
     }
@@ -69,12 +77,12 @@ pub fn diagnose(asked: Question, answer: Answer, suspected: Habit? = none) -> Ve
 
   claim if result is :unexplained {
     every theirs in habit.all {
-      theirs.answer_to(asked) != answer or not is_believable(theirs, asked.stated)
+      theirs.answer_to(asked) != answer or not is_candidate(theirs, asked.stated, suspected)
     }
   }
 
   if answer == asked.right_answer() { return :right }
-  likeliest = explanations(asked, answer).min_by(
+  likeliest = explanations(asked, answer, suspected).min_by(
     theirs => (suspected != theirs, theirs.mistake_count(asked.stated), tie_break(asked, theirs))
   )
 
@@ -101,7 +109,7 @@ fn tie_break(asked: Question, theirs: Habit) -> (Int, Bool, Bool) {
 pub fn runners_up(asked: Question, answer: Answer, chosen: Habit) -> List<Habit> {
   claim every other in result { other != chosen and other.answer_to(asked) == answer }
   claim every other in habit.all {
-    if other != chosen and other.answer_to(asked) == answer and is_believable(other, asked.stated) {
+    if other != chosen and other.answer_to(asked) == answer and is_candidate(other, asked.stated) {
       result.has(other) == (other.mistake_count(asked.stated) <= chosen.mistake_count(asked.stated))
     }
   }
@@ -113,6 +121,18 @@ pub fn runners_up(asked: Question, answer: Answer, chosen: Habit) -> List<Habit>
 
   if not others.any(other => other is :slip(_)) { return others }
   others.sorted_by(other => other.mistake_count(asked.stated))
+}
+
+// Besides the slips, it tries the plain conventions, those with the question's own halo or padding,
+// and the one that's being followed up.
+pub proof fn what_is_tried(theirs: Habit, stated: Convention, suspected: Habit?) {
+  spec halos = [Sizing.with_halo, :reversed_with_halo]
+  spec pads = [Sizing.padded, :reversed_padded]
+  spec is_foreign = theirs is :convention(reading)
+    and ((halos.has(reading.sizing) and not halos.has(stated.sizing))
+      or (pads.has(reading.sizing) and not pads.has(stated.sizing)))
+  claim is_candidate(theirs, stated, suspected)
+    == (is_believable(theirs, stated) and (suspected == theirs or not is_foreign))
 }
 
 pub proof fn only_three_mistakes_are_too_many(reading: Convention, stated: Convention) {

@@ -1,4 +1,7 @@
-import ../fixtures { solid_in_c, solid_in_fortran }
+import ../fixtures {
+  element_in_halo, halo_in_c, halo_in_fortran, padded_element, padded_in_c, padded_in_fortran,
+  padded_slice, slice_in_halo, solid_in_c, solid_in_fortran,
+}
 import ./convention { Extents, c, fortran }
 import ./layout { Element }
 
@@ -86,4 +89,63 @@ test "where two slips give the same answer, the forgotten product is blamed befo
   asked = Question { ..solid_in_fortran, request: :locate(Element { i: 1, j: 1, k: 2 }) }
   expect diagnose(asked, :positions([3])) == :slipped(:forgotten_product)
   expect runners_up(asked, :positions([3]), :slip(:forgotten_product)) == [:slip(:j_swapped_with_k)]
+}
+
+fn verdict_in_halo(position: Int) -> Verdict { diagnose(element_in_halo, :positions([position])) }
+
+expect verdict_in_halo(15) == :right
+expect verdict_in_halo(11) == :right_under(column_major)
+expect verdict_in_halo(8) == :right_under(Convention { ..halo_in_fortran, first_index: 1 })
+expect verdict_in_halo(6) == :right_under(fortran)
+expect verdict_in_halo(17) == :right_under(halo_in_c)
+expect verdict_in_halo(20) == :right_under(Convention { ..c, sizing: :reversed_with_halo })
+
+fn verdict_if_padded(position: Int) -> Verdict { diagnose(padded_element, :positions([position])) }
+
+expect verdict_if_padded(11) == :right
+expect verdict_if_padded(8) == :right_under(fortran)
+expect verdict_if_padded(13) == :right_under(Convention { ..padded_in_fortran, order: :row_major })
+expect verdict_if_padded(23) == :unexplained
+
+fn verdict_on_slice(asked: Question, positions: List<Int>) -> Verdict {
+  diagnose(asked, :positions(positions))
+}
+
+expect verdict_on_slice(slice_in_halo, [10, 16, 22]) == :right
+expect verdict_on_slice(slice_in_halo, [8, 12, 16]) == :right_under(c)
+
+expect verdict_on_slice(slice_in_halo, [3, 9, 15])
+  == :right_under(Convention { ..halo_in_c, first_index: 1 })
+
+expect verdict_on_slice(slice_in_halo, [21, 22, 23]) == :right_under(halo_in_fortran)
+expect verdict_on_slice(padded_slice, [3, 11, 19]) == :right
+expect verdict_on_slice(padded_slice, [3, 8, 13]) == :right_under(c)
+
+expect verdict_on_slice(padded_slice, [2, 10, 18])
+  == :right_under(Convention { ..padded_in_c, first_index: 1 })
+
+test "a plain array is only taken for a padded one, or one with a halo, if that's being followed up" {
+  asked = Question { ..in_c, extents: Extents { first: 4, second: 5 } }
+  (theirs, position) = each((padded_in_c, 17), (halo_in_c, 15))
+  answer: Answer = :positions([position])
+  expect diagnose(asked, answer) == :unexplained
+  expect diagnose(asked, answer, suspected: Habit.convention(theirs)) == :right_under(theirs)
+}
+
+test "a halo is never taken for padding, nor padding for a halo" {
+  (asked, theirs) = each(
+    (element_in_halo, Convention { ..column_major, sizing: :padded }),
+    (padded_element, Convention { ..fortran, sizing: :with_halo }),
+  )
+  expect not explanations(asked, asked.answer_under(theirs)).has(:convention(theirs))
+}
+
+test "reading the indices backward keeps the halo or padding, and is one mistake" {
+  (stated, kept) = each(
+    (halo_in_c, convention.Sizing.reversed_with_halo),
+    (padded_in_c, convention.Sizing.reversed_padded),
+  )
+  expect stated.mix_ups(Convention { ..column_major, sizing: kept }) == [:swapped_axes]
+  expect stated.mix_ups(Convention { ..column_major, sizing: :reversed })
+    == [:swapped_axes, :miscounted_strides]
 }

@@ -16,6 +16,9 @@ pub type Packing = plain | halo | padded
 
 pub const pad_to = 4
 
+// A longer row of memory is too hard to read.
+pub const most_positions = 36
+
 // An array with two dimensions has no k, and neither do its elements.
 pub data Shape { i: Length, j: Length, k: Length? = none }
 

@@ -72,7 +72,8 @@ pub spec fn catches_likely_mix_ups(asked: Question) -> Bool {
     is_backward = reading.transposes(stated)
       and reading.first_index == stated.first_index
       and reading.first_position == stated.first_position
-    is_likely = is_other_language or is_backward or reading.differences(stated).size == 1
+    is_single = reading.is_tried_for(stated) and reading.differences(stated).size == 1
+    is_likely = is_other_language or is_backward or is_single
     if is_likely and (asked.request is not :loops or reading.order != stated.order) {
       asked.answer_under(reading) != asked.right_answer()
     }
@@ -238,7 +239,7 @@ fn common_habits(candidate: Question) -> List<Habit> {
 }
 
 fn single_mistakes(stated: Convention) -> List<Convention> {
-  convention.all.filter(other => other.mistakes(stated).size == 1)
+  convention.all.filter(other => other.is_tried_for(stated) and other.mistakes(stated).size == 1)
 }
 
 // C and Fortran differ in order and first index. Neither says how memory is numbered.

@@ -10,7 +10,7 @@ fn is_answerable(asked: Question) -> Bool {
 // search. So this test shows that it never gives up.
 test "any two conventions can be told apart" {
   stated = convention.all[each(0..32)]
-  for suspected in convention.all.filter(other => other != stated) {
+  for suspected in convention.plain.filter(other => other != stated) {
     asked =
       diagnostic(Topic { kind: :locate, dimensions: 2, stated }, :convention(suspected), [], 1)
     expect is_answerable(asked) and asked.accepts(asked.answer_under(suspected))
@@ -51,7 +51,7 @@ test "every lesson has a question for someone who has had every mix-up" {
     stated: each(c, fortran),
   }
 
-  expect is_answerable(lesson(topic, [], 1, blamed: convention.all))
+  expect is_answerable(lesson(topic, [], 1, blamed: convention.plain))
 }
 
 test "loops are used to follow up swapped axes, but not a wrong origin" {

@@ -1,10 +1,10 @@
 // A question, and the answer that each convention gives to it.
 import ./convention { Convention, Extents }
-import ./layout { Axis, Element, Layout }
+import ./layout { Axis, Element, Index, Layout, most_positions }
 
 pub type Kind = locate | slice | loops
 
-// A slice runs the whole length of one axis, through an element.
+// A slice runs the whole length of one axis, apart from any halo, through an element.
 pub type Request = locate(Element) | slice(through: Element, along: Axis) | loops
 
 // Positions are in rising order, and the outermost loop comes first.
@@ -26,6 +26,8 @@ pub fn Question.kind(self) -> Kind {
   }
 }
 
+pub fn Question.has_halo(self) -> Bool { @stated.packing() == :halo }
+
 pub fn Question.is_open_to_slips(self) -> Bool {
   @extents.third is not none and @request is not :loops
 }
@@ -36,11 +38,16 @@ pub fn Question.targets_under(self, reading: Convention) -> List<Element> {
   match @request {
     :locate(element) => [element]
     :slice(through, along) => List.filled_by(
-      @layout().shape.length(along),
-      step => through.moved(along, reading.first_index + step),
+      @layout().interior_length(along),
+      step => through.moved(along, @slice_start(reading) + step),
     )
     :loops => []
   }
+}
+
+// A colon starts at the reader's own first index. With a halo, the range is given in words.
+pub fn Question.slice_start(self, reading: Convention) -> Index {
+  if @has_halo() { @stated.first_index + 1 } else { reading.first_index }
 }
 
 pub fn Question.targets(self) -> List<Element> { @targets_under(@stated) }
@@ -59,10 +66,19 @@ pub fn Question.makes_sense_under(self, reading: Convention) -> Bool {
 }
 
 // Whether it stays inside its array, and has just one right answer. If an axis had only one
-// element, its loop could go anywhere.
+// element, its loop could go anywhere. Halos and padding are for small 2D arrays, and nothing is
+// asked about a halo.
 pub fn Question.is_well_posed(self) -> Bool {
-  shape = @layout().shape
-  @makes_sense_under(@stated) and shape.i > 1 and shape.j > 1 and shape.k != 1
+  stored = @layout()
+  shape = stored.shape
+  @makes_sense_under(@stated)
+    and shape.i > 1
+    and shape.j > 1
+    and shape.k != 1
+    and (stored.packing == :plain
+      or (shape.k is none
+        and stored.position_count() <= most_positions
+        and @targets().all(element => stored.is_interior(element))))
 }
 
 // What the page shows before anything has been picked or moved. The loops start in an order that

@@ -61,3 +61,25 @@ test "an element only takes the strides of the axes that it's some way along" {
   asked = Question { ..solid, request: :locate(Element { i, j, k }) }
   expect asked.takes_every_stride() == takes_all
 }
+
+test "a halo's question stays in the interior of a small 2D array" {
+  (i, j, extents, is_asked) = each(
+    (1, 1, three_by_five, true),
+    (3, 5, three_by_five, true),
+    (0, 1, three_by_five, false),
+    (4, 5, three_by_five, false),
+    (3, 6, three_by_five, false),
+    (1, 1, Extents { first: 4, second: 5 }, false),
+  )
+  asked = Question { ..locate(i, j), extents, stated: Convention { ..c, sizing: :with_halo } }
+  expect asked.is_well_posed() == is_asked
+}
+
+test "no 3D array is padded" {
+  extents = Extents { first: 2, second: 2, third: 3 }
+  expect not Question {
+    extents,
+    stated: Convention { ..c, sizing: :padded },
+    request: :loops,
+  }.is_well_posed()
+}

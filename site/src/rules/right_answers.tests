@@ -15,9 +15,10 @@ test "the feedback finds a jump in every order of loops but the right one" (
   }
 
   for loops in orders {
-    is_consecutive = route.of_loops(asked.layout(), loops) == asked.layout().positions()
-    expect asked.accepts(:loops(loops))
-      and is_consecutive == (asked.right_answer() == :loops(loops))
+    (reads, is_right) =
+      (route.of_loops(asked.layout(), loops), asked.right_answer() == :loops(loops))
+    expect asked.accepts(:loops(loops)) and (reads == reads.sorted()) == is_right
+    if stated.packing() == :plain { expect (reads == asked.layout().positions()) == is_right }
   }
 }
 
@@ -27,12 +28,14 @@ test "clicking a slice's elements, last first, gives the right answer" (
   offset: u16,
 ) {
   stored = stated.layout(extents)
-  through = stored.elements()[Int(offset) % stored.shape.count()]
+  interior = stored.interior()
+  through = interior[Int(offset) % interior.size]
   for along in stored.shape.axes() {
     asked = Question { extents, stated, request: :slice(through, along) }
     var answer = asked.blank_answer()
     for position in reverse stored.positions() {
-      if stored.element_at(position)?.moved(along, 0) == through.moved(along, 0) {
+      held = stored.element_at(position) else continue
+      if interior.has(held) and held.moved(along, 0) == through.moved(along, 0) {
         answer = asked.toggled(answer, position)
       }
     }

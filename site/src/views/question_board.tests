@@ -89,25 +89,34 @@ test "a question says what its storage order and its origins mean" {
   ]
 }
 
-table size_words(sizing: Sizing) -> (Str, Str) {
-  :as_written  => ("", "The length of i comes first.")
-  :reversed    => (", reversed", "The length of i comes last, as in an image's width × height.")
-  :one_shorter => (" mesh points", "A holds the cells between them, so each axis is one shorter.")
-  :one_longer  => (" mesh cells", "A holds their corners, so each axis is one longer.")
+fn size_words(sizing: Sizing, run: Str) -> (Text, Text) {
+  halo = "That's the interior, and each axis has one more element at each end."
+  padding = "Every {run} is followed by unused positions, up to a multiple of 4."
+  match sizing {
+    :as_written => ("", "The length of i comes first.")
+    :reversed => (", reversed", "The length of i comes last, as in an image's width × height.")
+    :one_shorter => (" mesh points", "A holds the cells between them, so each axis is one shorter.")
+    :one_longer => (" mesh cells", "A holds their corners, so each axis is one longer.")
+    :with_halo => (" with a halo", "The length of i comes first. {halo}")
+    :reversed_with_halo => (" with a halo, reversed", "The length of i comes last. {halo}")
+    :padded => (" padded", "The length of i comes first. {padding}")
+    :reversed_padded => (" padded, reversed", "The length of i comes last. {padding}")
+  }
 }
 
 // Each fact's label, value and meaning.
 fn words_for(stated: Convention, size: Str) -> List<Text> {
-  (unit, size_meaning) = size_words(stated.sizing)
-  (order, fastest) = if stated.order == :row_major {
-    ("Row-major", "last")
+  (order, fastest, run) = if stated.order == :row_major {
+    ("Row-major", "last", "row")
   } else {
-    ("Column-major", "first")
+    ("Column-major", "first", "column")
   }
 
+  (unit, size_meaning) = size_words(stated.sizing, run)
+  aside = if stated.sizing is :with_halo | :reversed_with_halo { ", which is in the halo" } else { "" }
   [
     "Storage order | {order} | The {fastest} index changes fastest.",
-    "First index | {stated.first_index} | Each axis counts from {stated.first_index}.",
+    "First index | {stated.first_index} | Each axis counts from {stated.first_index}{aside}.",
     "Size | {size}{unit} | {size_meaning}",
     "First position | {stated.first_position} | Memory is numbered from {stated.first_position}.",
   ]
