@@ -23,6 +23,11 @@ pub fn Habit.mix_ups(self, stated: Convention) -> List<MixUp> {
   }
 }
 
+// Whether its only miscount is to leave out the stated halo or padding.
+pub fn Habit.forgets(self, stated: Convention) -> Bool {
+  self is :convention(reading) and reading.forgets(stated)
+}
+
 pub fn Habit.arithmetic(self, asked: Question) -> Arithmetic {
   match self {
     :convention(reading) => Arithmetic { layout: reading.layout(asked.extents) }

@@ -3,14 +3,13 @@ import random
 import ./convention { Convention, Extents }
 import ./diagnosis
 import ./habit { Habit }
-import ./layout { Element, Layout }
+import ./layout { Element, Layout, most_positions }
 import ./question { Answer, Kind, Question, Request }
 import ./slip { Arithmetic, Slip }
 
-// A smaller array is too easy to guess in, and a larger one is too hard to read. The columns are
+// A smaller array is too easy to guess in, and a wider one is too hard to read. The columns are
 // counted across all the sheets of its picture.
 const fewest_elements = 12
-const most_elements = 36
 const most_columns = 12
 
 // The sharpest of this many questions is asked. A longer list would always give the same few.
@@ -30,10 +29,11 @@ pub spec fn fits(asked: Question, topic: Topic) -> Bool {
 pub fn lesson(topic: Topic, seen: [Question], seed: Int, blamed: [Convention] = []) -> Question {
   claim fits(result, topic) and catches_likely_mix_ups(result)
   claim catches_every_slip(result) and names_every_slip(result)
+  claim catches_forgetting(result) and names_every_single_mistake(result)
   claim exposes_each(result, blamed)
-  claim result.takes_every_stride()
+  claim result.takes_every_stride() and has_a_fair_size(result)
 
-  suspects = single_mistakes(topic.stated) + other_language(topic.stated)
+  suspects = likely_mix_ups(topic.stated)
   found = choose(topic, seen, seed, candidate => {
     suits_lesson(candidate, suspects)
       and exposes_each(candidate, blamed)
@@ -48,11 +48,14 @@ pub fn lesson(topic: Topic, seen: [Question], seed: Int, blamed: [Convention] = 
 
 // If two common habits led to the same answer, one of them would be blamed for the other.
 fn tells_mix_ups_apart(candidate: Question) -> Bool {
-  claim if result { names_every_slip(candidate) }
+  claim if result {
+    names_every_slip(candidate) and names_every_single_mistake(candidate)
+  }
 
   candidate.request is :loops or common_habits(candidate).all(theirs => {
     diagnosis.diagnose(candidate, theirs.answer_to(candidate)).blamed() is some(blamed)
       and blamed.mix_ups(candidate.stated) == theirs.mix_ups(candidate.stated)
+      and blamed.forgets(candidate.stated) == theirs.forgets(candidate.stated)
   })
 }
 
@@ -62,22 +65,61 @@ fn exposes_each(candidate: Question, blamed: [Convention]) -> Bool {
 }
 
 // Nobody gets it right with just one part wrong, or by reading the indices backward, or by reading
-// C as Fortran or Fortran as C, however they number memory. Loops can only show a wrong order.
+// C as Fortran or Fortran as C, or by taking a halo's interior for a plain array from 1, however
+// they number memory. Loops can only show a wrong order.
 pub spec fn catches_likely_mix_ups(asked: Question) -> Bool {
   stated = asked.stated
   every reading in convention.all {
     is_other_language = reading.order != stated.order
-      and reading.first_index != stated.first_index
+      and (reading.first_index != stated.first_index or asked.has_halo())
       and reading.sizing == stated.sizing
+    is_interior_alone = asked.has_halo()
+      and reading.forgets(stated)
+      and reading.order == stated.order
+      and reading.first_index == 1
     is_backward = reading.transposes(stated)
       and reading.first_index == stated.first_index
       and reading.first_position == stated.first_position
     is_single = reading.is_tried_for(stated) and reading.differences(stated).size == 1
-    is_likely = is_other_language or is_backward or is_single
+    is_likely = is_other_language or is_interior_alone or is_backward or is_single
     if is_likely and (asked.request is not :loops or reading.order != stated.order) {
       asked.answer_under(reading) != asked.right_answer()
     }
   }
+}
+
+// Nobody gets an element or a slice right with the stride of an array that has no halo or padding.
+pub spec fn catches_forgetting(asked: Question) -> Bool {
+  if asked.stated.packing() == :plain or asked.request is :loops { return true }
+  stored = asked.layout()
+  (slowest, run) = match (stored.order, asked.stated.sizing.is_reversed) {
+    (:row_major, false) => (layout.Axis.i, asked.extents.second)
+    (:row_major, true) => (layout.Axis.i, asked.extents.first)
+    (:column_major, false) => (layout.Axis.j, asked.extents.first)
+    (:column_major, true) => (layout.Axis.j, asked.extents.second)
+  }
+
+  stored.stride(slowest) != run and asked.targets().any(at => stored.steps(at, slowest) != 0)
+}
+
+// In an element or a slice, each single mistake is put down to its own mix-up, and the halo or the
+// padding is said to be forgotten just when it was.
+pub spec fn names_every_single_mistake(asked: Question) -> Bool {
+  stated = asked.stated
+  asked.request is :loops or every reading in convention.all {
+    if reading.is_tried_for(stated) and reading.mistakes(stated).size == 1 {
+      diagnosis.diagnose(asked, asked.answer_under(reading)).blamed() is some(blamed)
+        and blamed.mix_ups(stated) == stated.mix_ups(reading)
+        and blamed.forgets(stated) == reading.forgets(stated)
+    }
+  }
+}
+
+// Memory has 36 positions at most, and a padded array really has some padding.
+pub spec fn has_a_fair_size(asked: Question) -> Bool {
+  stored = asked.layout()
+  stored.position_count() <= 36
+    and (stored.packing != :padded or stored.position_count() > stored.shape.count())
 }
 
 // Nobody gets a 3D element or slice right by swapping i with j, or j with k, or by multiplying the
@@ -124,7 +166,7 @@ proof fn a_target_shows(asked: Question, made: Slip) {
 }
 
 proof fn the_suspects_are_the_likely_mix_ups(asked: Question) {
-  require suits_lesson(asked, single_mistakes(asked.stated) + other_language(asked.stated))
+  require suits_lesson(asked, likely_mix_ups(asked.stated))
   claim catches_likely_mix_ups(asked)
 }
 
@@ -142,7 +184,7 @@ pub fn diagnostic(topic: Topic, suspected: Habit, seen: [Question], seed: Int) -
   require suspected != :convention(topic.stated)
   claim result.stated == topic.stated and result.is_well_posed() and suspected.is_exposed_by(result)
   claim gives_nothing_away(result, suspected)
-  claim result.takes_every_stride()
+  claim result.takes_every_stride() and has_a_fair_size(result)
 
   for tried in [
     topic,
@@ -162,10 +204,15 @@ pub fn diagnostic(topic: Topic, suspected: Habit, seen: [Question], seed: Int) -
 // mistake before they had made it.
 pub spec fn gives_nothing_away(asked: Question, suspected: Habit) -> Bool {
   asked.accepts(suspected.answer_to(asked)) and match suspected {
-    :convention(reading) => asked.accepts(Question { ..asked, stated: reading }.right_answer())
-      and every element in asked.targets_under(reading) {
+    :convention(reading) => {
+      // A range in words is the same for everybody, but a colon depends on the array.
+      can_give_it_all = (asked.request is :slice(_, _) and asked.has_halo())
+        or ((asked.request is not :slice(_, _) or reading.packing() != :halo)
+          and asked.accepts(Question { ..asked, stated: reading }.right_answer()))
+      can_give_it_all and every element in asked.targets_under(reading) {
         reading.layout(asked.extents).has(element)
       }
+    }
     :slip(made) => {
       stored = asked.layout()
       keeps_its_length = asked.request is not :slice(_, along)
@@ -179,8 +226,19 @@ fn can_catch(candidate: Question, suspected: Habit) -> Bool {
   candidate.takes_every_stride()
     and suspected.stays_inside(candidate)
     and candidate.accepts(suspected.answer_to(candidate))
-    and candidate.accepts(suspected.restate(candidate).right_answer())
+    and has_room_for_their_whole_answer(candidate, suspected)
     and suspected.is_exposed_by(candidate)
+}
+
+// Someone who has a halo in mind could take a colon for the interior or for the whole axis.
+fn has_room_for_their_whole_answer(candidate: Question, suspected: Habit) -> Bool {
+  restated = suspected.restate(candidate)
+  if candidate.request is :slice(_, _) {
+    if candidate.has_halo() { return true }
+    if restated.has_halo() { return false }
+  }
+
+  candidate.accepts(restated.right_answer())
 }
 
 fn choose(
@@ -189,7 +247,9 @@ fn choose(
   seed: Int,
   is_suitable: pure fn(Question) -> Bool,
 ) -> Question? {
-  claim if result is some(chosen) { fits(chosen, topic) and is_suitable(chosen) }
+  claim if result is some(chosen) {
+    fits(chosen, topic) and has_a_fair_size(chosen) and is_suitable(chosen)
+  }
 
   // So whether it finds one doesn't depend on the seed, or on what has been seen.
   claim if result is none {
@@ -201,7 +261,10 @@ fn choose(
   var rng = random.new(seed), pool = shapes_and_requests(topic), shortlist = List<Question>()
   rng.shuffle(edit pool)
   for at, (extents, request) in pool {
-    invariant every listed in shortlist { fits(listed, topic) and is_suitable(listed) }
+    invariant every listed in shortlist {
+      fits(listed, topic) and has_a_fair_size(listed) and is_suitable(listed)
+    }
+
     invariant if shortlist.is_empty() {
       every tried in pool[..at] {
         not is_suitable(Question { extents: tried.0, stated: topic.stated, request: tried.1 })
@@ -226,10 +289,14 @@ fn sharpness(candidate: Question) -> (Int, Int) {
 }
 
 // Counting everything from 1 is left to elements, since it gets every column of a C array right.
+// Both languages count a halo from 0, so there the other one is a single mistake.
 fn common_habits(candidate: Question) -> List<Habit> {
   stated = candidate.stated
   var readings = single_mistakes(stated)
-    + other_language(stated).filter(other => other.agrees_on(stated, :first_position))
+  if not candidate.has_halo() {
+    readings += other_language(stated).filter(other => other.agrees_on(stated, :first_position))
+  }
+
   if candidate.request is :locate(_) and stated == convention.c {
     readings.push(Convention { ..stated, first_index: 1, first_position: 1 })
   }
@@ -238,22 +305,36 @@ fn common_habits(candidate: Question) -> List<Habit> {
   if candidate.is_open_to_slips() { conventions + habit.slips } else { conventions }
 }
 
+fn likely_mix_ups(stated: Convention) -> List<Convention> {
+  single_mistakes(stated) + other_language(stated) + interior_alone(stated)
+}
+
 fn single_mistakes(stated: Convention) -> List<Convention> {
   convention.all.filter(other => other.is_tried_for(stated) and other.mistakes(stated).size == 1)
 }
 
-// C and Fortran differ in order and first index. Neither says how memory is numbered.
+// C and Fortran differ in order and first index, though with a halo Fortran may count from 0 too.
+// Neither says how memory is numbered.
 fn other_language(stated: Convention) -> List<Convention> {
   convention.all.filter(other => {
     other.order != stated.order
-      and other.first_index != stated.first_index
+      and (other.first_index != stated.first_index or stated.packing() == :halo)
       and other.sizing == stated.sizing
+  })
+}
+
+// Taking a halo's interior for a plain array from 1.
+fn interior_alone(stated: Convention) -> List<Convention> {
+  if stated.packing() != :halo { return [] }
+  convention.all.filter(other => {
+    other.forgets(stated) and other.order == stated.order and other.first_index == 1
   })
 }
 
 fn shapes_and_requests(topic: Topic) -> List<(Extents, Request)> {
   claim every (extents, request) in result {
-    fits(Question { extents, stated: topic.stated, request }, topic)
+    asked = Question { extents, stated: topic.stated, request }
+    fits(asked, topic) and has_a_fair_size(asked)
   }
 
   all_extents(topic.dimensions)
@@ -283,25 +364,29 @@ fn all_extents(dimensions: Dimensions) -> List<Extents> {
 fn is_worth_drawing(stored: Layout) -> Bool {
   shape = stored.shape
   longest = if shape.k is none { 6 } else { 4 }
-  fewest_elements <= shape.count() <= most_elements
+  fewest_elements <= shape.count()
+    and stored.position_count() <= most_positions
     and shape.j * shape.length(:k) <= most_columns
-    and shape.axes().all(axis => 2 <= shape.length(axis) <= longest)
+    and shape.axes().all(axis => 2 <= stored.interior_length(axis) <= longest)
+    and (stored.packing == :plain or shape.k is none)
+    and (stored.packing != :padded or stored.position_count() > shape.count())
 }
 
 fn requests(kind: Kind, stored: Layout) -> List<Request> {
   claim every request in result {
     match request {
-      :locate(element) => kind == :locate and stored.has(element)
-      :slice(start, axis) => kind == :slice and stored.has(start) and stored.shape.axes().has(axis)
+      :locate(element) => kind == :locate and stored.is_interior(element)
+      :slice(start, axis) =>
+        kind == :slice and stored.is_interior(start) and stored.shape.axes().has(axis)
       :loops => kind == :loops
     }
   }
 
   match kind {
-    :locate => stored.elements().map(element => Request.locate(element))
-    :slice => stored.elements().flat_map(start => {
+    :locate => stored.interior().map(element => Request.locate(element))
+    :slice => stored.interior().flat_map(start => {
       stored.shape.axes()
-        .filter(axis => stored.steps(start, axis) == 0)
+        .filter(axis => stored.index(start, axis) == stored.interior_start(axis))
         .map(axis => Request.slice(start, axis))
     })
     :loops => [:loops]

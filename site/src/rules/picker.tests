@@ -1,3 +1,6 @@
+import ../fixtures {
+  halo_in_c, halo_in_fortran, padded_in_c, padded_in_fortran, padded_slice, slice_in_halo,
+}
 import ./by_hand
 import ./convention { c, fortran }
 import ./diagnosis
@@ -106,7 +109,7 @@ test "every question that could be chosen can be answered" {
   topic = Topic {
     kind: each(Kind.locate, Kind.slice, Kind.loops),
     dimensions: each(2, 3),
-    stated: convention.all[each(0..32)],
+    stated: convention.all[each(0..64)],
   }
 
   expect shapes_and_requests(topic)
@@ -270,4 +273,103 @@ test "a swap isn't followed up where it leaves the array, or changes a slice's l
   asked = Question { extents: Extents { first: 3, second: 3, third: 4 }, stated: c, request }
   expect asked.accepts(by_hand.swapping_j_and_k(asked))
   expect can_catch(asked, :slip(:j_swapped_with_k)) == is_asked
+}
+
+const halos_and_padding = [halo_in_c, halo_in_fortran, padded_in_c, padded_in_fortran]
+
+test "every lesson on halos or padding has a question when all 64 conventions have been blamed" {
+  topic = Topic { kind: Kind.all[each(0..3)], dimensions: 2, stated: halos_and_padding[each(0..4)] }
+  asked = lesson(topic, [], 1, blamed: convention.all)
+  expect is_answerable(asked) and asked.kind() == topic.kind
+  expect topic.kind == :loops
+    or convention.all.count(theirs => asked.answer_under(theirs) == asked.right_answer()) == 1
+}
+
+// A follow-up only ever sets a convention against one that was blamed in its place, in either turn.
+test "a halo or padding can be told from every convention that it can be followed up with" {
+  stated = convention.all[each(32..64)]
+  for theirs in convention.all {
+    if theirs == stated or not theirs.is_tried_for(stated) { continue }
+    if not diagnosis.is_believable(:convention(theirs), stated) { continue }
+    for (stating, rival) in [(stated, theirs), (theirs, stated)] {
+      asked = diagnostic(
+        Topic { kind: :locate, dimensions: 2, stated: stating },
+        :convention(rival),
+        [],
+        1,
+      )
+      expect is_answerable(asked) and asked.accepts(asked.answer_under(rival))
+      expect asked.answer_under(rival) != asked.right_answer()
+    }
+  }
+}
+
+test "in a lesson with a halo or padding, each single mistake is called by its own name" {
+  set_time_limit(120s)
+  (stated, reversed) = each(
+    (halo_in_c, convention.Sizing.reversed_with_halo),
+    (halo_in_fortran, convention.Sizing.reversed_with_halo),
+    (padded_in_c, convention.Sizing.reversed_padded),
+    (padded_in_fortran, convention.Sizing.reversed_padded),
+  )
+  order: layout.Order = if stated.order == :row_major { :column_major } else { :row_major }
+  mistakes: List<(Convention, convention.MixUp)> = [
+    (Convention { ..stated, order }, :swapped_axes),
+    (Convention { ..stated, order, sizing: reversed }, :swapped_axes),
+    (Convention { ..stated, first_index: 1 - stated.first_index }, :wrong_origin),
+    (Convention { ..stated, first_position: 1 }, :wrong_origin),
+    (Convention { ..stated, sizing: reversed }, :miscounted_strides),
+    (Convention { ..stated, sizing: :as_written }, :miscounted_strides),
+    (Convention { ..stated, sizing: :reversed }, :miscounted_strides),
+    (Convention { ..stated, sizing: :one_shorter }, :miscounted_strides),
+    (Convention { ..stated, sizing: :one_longer }, :miscounted_strides),
+  ]
+  topic = Topic { kind: each(Kind.locate, Kind.slice), dimensions: 2, stated }
+  for seed in 0..30 {
+    asked = lesson(topic, [], seed)
+    for (theirs, name) in mistakes {
+      expect diagnosis.diagnose(asked, asked.answer_under(theirs)) is :right_under(blamed)
+        and stated.mix_ups(blamed) == [name]
+        and (blamed.sizing == :as_written) == (theirs.sizing == :as_written)
+    }
+  }
+}
+
+test "neither the other language nor a plain array from 1 gets a lesson with a halo right" {
+  (stated, other) = each((halo_in_c, halo_in_fortran), (halo_in_fortran, halo_in_c))
+  topic = Topic { kind: each(Kind.locate, Kind.slice), dimensions: 2, stated }
+  interior = Convention { order: stated.order, first_index: 1 }
+  for seed in 0..30 {
+    asked = lesson(topic, [], seed)
+    for theirs in [other, Convention { ..other, first_index: 1 }, interior] {
+      expect asked.answer_under(theirs) != asked.right_answer()
+      expect asked.answer_under(Convention { ..theirs, first_position: 1 }) != asked.right_answer()
+    }
+  }
+}
+
+test "no padded lesson has rows or columns of 4, even one on loops" {
+  stated = each(padded_in_c, padded_in_fortran)
+  topic = Topic { kind: Kind.all[each(0..3)], dimensions: 2, stated }
+  for seed in 0..30 {
+    size = lesson(topic, [], seed).extents
+    expect (if stated == padded_in_c { size.second } else { size.first }) != 4
+  }
+}
+
+test "a colon isn't put to someone who has a halo in mind, though it is if they imagine padding" {
+  asked = Question { ..padded_slice, stated: c, extents: Extents { first: 4, second: 5 } }
+  expect asked.exposes(halo_in_c) and not can_catch(asked, :convention(halo_in_c))
+  row = Question { ..asked, request: :slice(layout.Element { i: 1, j: 0 }, :j) }
+  expect can_catch(row, :convention(padded_in_c)) and not can_catch(row, :convention(halo_in_c))
+}
+
+test "a halo's slice is only followed up where its range is inside the array that's imagined" {
+  expect can_catch(slice_in_halo, :convention(halo_in_fortran))
+  expect not can_catch(slice_in_halo, :convention(c))
+}
+
+test "a lesson on halos or padding isn't always the same question" {
+  topic = Topic { kind: Kind.all[each(0..3)], dimensions: 2, stated: halos_and_padding[each(0..4)] }
+  expect Set.of(List.filled_by(30, seed => lesson(topic, [], seed))).size >= 3
 }

@@ -113,7 +113,12 @@ fn words_for(stated: Convention, size: Str) -> List<Text> {
   }
 
   (unit, size_meaning) = size_words(stated.sizing, run)
-  aside = if stated.sizing is :with_halo | :reversed_with_halo { ", which is in the halo" } else { "" }
+  aside = if stated.sizing is :with_halo | :reversed_with_halo {
+    ", which is in the halo"
+  } else {
+    ""
+  }
+
   [
     "Storage order | {order} | The {fastest} index changes fastest.",
     "First index | {stated.first_index} | Each axis counts from {stated.first_index}{aside}.",

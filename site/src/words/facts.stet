@@ -16,7 +16,7 @@ pub table fastest_index(order: Order) -> Str {
 
 // The elements that are next to each other in memory.
 pub table run_name(order: Order) -> Str {
-  :row_major => "row"
+  :row_major    => "row"
   :column_major => "column"
 }
 
@@ -49,7 +49,8 @@ fn size_fact(extents: Extents, stated: Convention) -> Fact {
   var size = "{extents.first} × {extents.second}"
   if extents.third is some(third) { size.add(" × {third}") }
   halo = "That's the interior, and each axis has one more element at each end."
-  padding = "Every {run_name(stated.order)} is followed by unused positions, up to a multiple of {pad_to}."
+  padding =
+    "Every {run_name(stated.order)} is followed by unused positions, up to a multiple of {pad_to}."
   (unit, detail): (Text, Text) = match stated.sizing {
     :as_written => ("", "The length of i comes first.")
     :reversed => (", reversed", "The length of i comes last, as in an image's width × height.")
