@@ -84,6 +84,8 @@ h2 code {
   --tint: light-dark(oklch(0.88 0.065 var(--hue)), oklch(0.42 0.075 var(--hue)));
 }
 
+.tinted.halo { --tint: light-dark(#e4e1da, #2b2925); }
+
 .pip {
   display: block;
   width: 1.4rem;

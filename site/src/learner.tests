@@ -2,7 +2,7 @@
 // writing the array out in full, with none of the page's rules.
 import test_tabs { BrowserTab, css }
 
-pub type Habit = careful | swaps_axes | numbers_memory_from_one | forgets_product
+pub type Habit = careful | swaps_axes | numbers_memory_from_one | forgets_product | pads_anyway
 
 pub fn stated_facts(tab: BrowserTab) -> List<Text> { tab.texts(css(".facts strong")) }
 
@@ -23,11 +23,14 @@ pub fn answer(tab: BrowserTab, habit: Habit = :careful) {
   axis_lengths = lengths(size, tab.texts(css(".facts small"))[2])
   is_row_major = (order == "Row-major") != (habit == :swaps_axes)
   if tab.texts(css("h2 code")).first() is some(name) {
-    wanted = name.bytes.filter(byte => byte.is_digit() or byte == ':')
-    memory = written_out(axis_lengths, digits(first_index)[0], is_row_major)
+    wanted = name.bytes.filter(byte => byte.is_digit() or byte is ':' | 'i' | 'j')
+    range = digits(tab.texts(css("h2"))[0].cut_text(" from ").1 else "")
+    elements = written_out(axis_lengths, digits(first_index)[0], is_row_major)
+    run = axis_lengths[if is_row_major { axis_lengths.size - 1 } else { 0 }]
+    memory = if size.contains("padded") or habit == :pads_anyway { padded(elements, run) } else { elements }
     start = if habit == :numbers_memory_from_one { 1 } else { digits(first_position)[0] }
     for offset, indices in memory {
-      if not is_wanted(indices, wanted) { continue }
+      if indices.is_empty() or not is_wanted(indices, wanted, range) { continue }
       shortfall = if habit == :forgets_product {
         steps_lost(indices, memory[0], axis_lengths, is_row_major)
       } else {
@@ -59,7 +62,9 @@ fn lengths(size: Str, meaning: Str) -> List<Int> {
   expect size.ends_with("reversed") == meaning.contains("i comes last")
   expect size.ends_with("mesh points") == meaning.contains("one shorter")
   expect size.ends_with("mesh cells") == meaning.contains("one longer")
-  written = digits(size)
+  expect size.contains("with a halo") == meaning.contains("one more element at each end")
+  expect size.contains("padded") == meaning.contains("up to a multiple of 4")
+  written = digits(size).map(length => if size.contains("with a halo") { length + 2 } else { length })
   if size.ends_with("reversed") { return written.reversed() }
   if size.ends_with("mesh points") { return written.map(length => length - 1) }
   if size.ends_with("mesh cells") { return written.map(length => length + 1) }
@@ -75,8 +80,21 @@ fn written_out(axis_lengths: [Int], first: Int, is_row_major: Bool) -> List<List
   if is_row_major { memory } else { memory.sorted_by(indices => indices.reversed()) }
 }
 
-fn is_wanted(indices: [Int], wanted: [u8]) -> Bool {
+// Padding has no indices.
+fn padded(elements: [List<Int>], run: Int) -> List<List<Int>> {
+  var memory = List<List<Int>>()
+  for chunk in elements.chunks(run) {
+    memory.extend(chunk)
+    while memory.size % 4 != 0 { memory.push([]) }
+  }
+
+  memory
+}
+
+// The range is that of the index which is written as a letter, if there is one.
+fn is_wanted(indices: [Int], wanted: [u8], range: [Int]) -> Bool {
   for at, subscript in wanted {
+    if subscript is 'i' | 'j' and not (range[0] <= indices[at] <= range[1]) { return false }
     if subscript.to_digit(10) is some(digit) and Int(digit) != indices[at] { return false }
   }
 

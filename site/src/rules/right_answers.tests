@@ -1,3 +1,4 @@
+import ../fixtures { element_in_halo, padded_slice }
 import ./convention { Extents }
 import ./route
 
@@ -18,6 +19,7 @@ test "the feedback finds a jump in every order of loops but the right one" (
     (reads, is_right) =
       (route.of_loops(asked.layout(), loops), asked.right_answer() == :loops(loops))
     expect asked.accepts(:loops(loops)) and (reads == reads.sorted()) == is_right
+    expect (route.jumps(reads) == 0) == is_right
     if stated.packing() == :plain { expect (reads == asked.layout().positions()) == is_right }
   }
 }
@@ -42,4 +44,11 @@ test "clicking a slice's elements, last first, gives the right answer" (
 
     expect answer == asked.right_answer()
   }
+}
+
+test "the right loops read the interior, or a padded array's elements, and nothing else" {
+  expect route.of_loops(element_in_halo.layout(), [:j, :i])
+    == [7, 8, 9, 10, 13, 14, 15, 16, 19, 20, 21, 22]
+  expect route.of_loops(padded_slice.layout(), [:i, :j])
+    == [0, 1, 2, 3, 4, 8, 9, 10, 11, 12, 16, 17, 18, 19, 20]
 }

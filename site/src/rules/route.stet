@@ -24,6 +24,18 @@ pub fn of_loops(stored: Layout, loops: [Axis]) -> List<Int> {
   stored.visits(loops).map(element => stored.position_of(element))
 }
 
+// A step is a jump unless it lands on the next of the positions that are read. So passing over a
+// halo or padding isn't one.
+pub fn jumps(reads: [Int]) -> Int {
+  var count = 0
+  for at in 1..reads.size {
+    (from, to) = (reads[at - 1], reads[at])
+    if to < from or reads.any(other => from < other < to) { count += 1 }
+  }
+
+  count
+}
+
 pub fn under(asked: Question, followed: Habit) -> List<Int> {
   used = followed.arithmetic(asked)
   match asked.request {

@@ -10,6 +10,8 @@ text {
 .axis { font-size: 19px; font-weight: 700; fill: var(--foreground); }
 .backing { fill: var(--muted); stroke: var(--border); }
 .cell { fill: var(--tint); stroke: var(--mark, transparent); stroke-width: 3; }
+.cell.halo.is-unmarked { stroke: var(--muted-foreground); stroke-width: 1; stroke-dasharray: 4 3; }
+.halo-name { font-size: 14px; }
 
 .bead, .thread { pointer-events: none; }
 .bead { animation: appear 0.3s backwards; }

@@ -14,13 +14,14 @@ pub view ArrayPicture(
   on.pick: Int,
 ) {
   size = geometry.picture_size(stored.shape)
+  surround = if stored.packing == :halo { " with a halo" } else { "" }
 
   <svg
     class="array"
     viewBox="0 0 {size.x} {size.y}"
     style.max-width="{size.x * 5 / 4}px"
     role="img"
-    aria-label="The array A, which is {notation.shape_name(stored.shape)}"
+    aria-label="The array A, which is {notation.size_name(stored)}{surround}"
   >
     for sheet in 0..stored.shape.length(:k) { <Sheet stored={stored} sheet={sheet}/> }
     for position in stored.positions() {
@@ -30,6 +31,7 @@ pub view ArrayPicture(
       mark: Mark = if is_revealed { marks.at(position) } else { :unmarked }
       <rect
         class="cell tinted is-{mark.name}"
+        class.halo={not stored.is_interior(element)}
         style.--row="{stored.steps(element, :i)}"
         x={at.x - 21}
         y={at.y - 21}
@@ -39,6 +41,9 @@ pub view ArrayPicture(
         role="presentation"
         on.click={on.pick(position)}
       />
+    }
+    if stored.packing == :halo and not is_revealed {
+      <text class="halo-name" x={margin + middle(0)} y={margin + middle(0)}>"halo"</text>
     }
     <Thread stored={stored} thread={thread}/>
     if is_revealed {

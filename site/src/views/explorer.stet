@@ -72,7 +72,7 @@ pub view Explorer() {
         <p>"Click an element or a position, and see what moves when you change the conventions."</p>
       </hgroup>
       <Controls/>
-      <p class="muted">"This is the layout of {notation.language(@order, @first_index).title}."</p>
+      <p class="muted">"This is the layout of {notation.language_of(@stored).title}."</p>
     </div>
     <ArrayPicture
       stored={@stored}

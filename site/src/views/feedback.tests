@@ -1,6 +1,7 @@
 import test_tabs { BrowserTab, css }
 import ../fixtures {
-  element_in_c, loops_in_fortran, open_on, slice_in_fortran, solid_in_c, solid_in_fortran,
+  element_in_c, element_in_halo, loops_in_fortran, open_on, padded_element, padded_slice,
+  slice_in_halo, slice_in_fortran, solid_in_c, solid_in_fortran,
 }
 import ../learner
 import ../rules/convention { Extents }
@@ -184,4 +185,109 @@ test "loops are judged by how often they jump" {
   expect verdict(tab)[0] == "Not quite."
   expect verdict(tab)[1].starts_with("Your loops jump on 5 of their 11 steps.")
   expect tab.texts(css(".sum")) == ["outer to inner: k, j, i"]
+}
+
+test "a forgotten halo is named, and worked out beside the right answer" {
+  tab = after_picking(element_in_halo, [11])
+  expect verdict(tab) == [
+    "That looks like miscounted strides.",
+    "You picked A(5,1). It looks as if the halo was forgotten. "
+      + "You'd be right if the strides were those of a 4 × 3 array with no halo.",
+  ]
+  expect tab.texts(css(".sum")) == ["2 × 6 + 3 = 15", "2 × 4 + 3 = 11"]
+}
+
+test "the other mix-ups keep their names beside a halo" {
+  (position, name, condition, is_forgotten) = each(
+    (8, "a wrong origin", "the indices began at 1.", false),
+    (6, "a wrong origin and miscounted strides", "the indices began at 1 and the strides", true),
+    (13, "miscounted strides", "the strides were those of a 5 × 4 array with no halo.", false),
+    (17, "swapped axes", "the storage were row-major.", false),
+    (
+      20,
+      "swapped axes",
+      "the indices were read backward (as in a row-major 3 × 4 array with a halo).",
+      false,
+    ),
+  )
+  said = verdict(after_picking(element_in_halo, [position]))
+  expect said[0] == "That looks like {name}." and said[1].contains("You'd be right if {condition}")
+  expect said[1].contains("forgotten") == is_forgotten
+}
+
+test "a slice of the interior means the same indices, whatever the mix-up" {
+  cases: List<(List<Int>, Text, Text, Text)> = [
+    ([8, 12, 16], "miscounted strides", "no halo, with no check on the bounds.", "1 × 4 + 4 = 8"),
+    ([3, 9, 15], "a wrong origin", "the indices began at 1.", "(1 − 1) × 6 + (4 − 1) = 3"),
+    ([21, 22, 23], "swapped axes", "the storage were column-major.", "4 × 5 + 1 = 21"),
+  ]
+  (positions, name, ending, working) = cases[each(0..3)]
+  tab = after_picking(slice_in_halo, positions)
+  expect verdict(tab)[0] == "That looks like {name}." and verdict(tab)[1].ends_with(ending)
+  expect verdict(tab)[1].contains("the halo was forgotten") == (positions[0] == 8)
+  expect tab.texts(css(".sum"))[..3] == ["1 × 6 + 4 = 10", "in steps of 6: 10, 16, 22", working]
+}
+
+test "a padded array's feedback gives the leading dimension, and says when padding was picked" {
+  (position, headline, said) = each(
+    (11, "Right.", "You picked A(4,2)."),
+    (
+      8,
+      "That looks like miscounted strides.",
+      "You picked A(1,2). It looks as if the padding was forgotten. You'd be right if the strides were those of a 5 × 3 array with no padding.",
+    ),
+    (
+      13,
+      "That looks like swapped axes.",
+      "You picked padding. You'd be right if the storage were row-major.",
+    ),
+    (23, "Not quite.", "You picked padding. None of the usual mix-ups leads to that."),
+  )
+  expect verdict(after_picking(padded_element, [position]))
+    == [headline, "{said} Each column has 5 elements, and the leading dimension is 8."]
+}
+
+test "a padded slice can pick elements and padding together" {
+  cases: List<(List<Int>, Text, Text)> = [
+    ([3, 11, 19], "Right.", "A[0][3], A[1][3] and A[2][3]. Each row has 5 elements"),
+    (
+      [3, 8, 13],
+      "That looks like miscounted strides.",
+      "A[0][3], A[1][0] and padding. It looks as if the padding was forgotten.",
+    ),
+    ([2, 10, 18], "That looks like a wrong origin.", "A[0][2], A[1][2] and A[2][2]. You'd be"),
+    ([5, 8, 23], "Not quite.", "A[1][0] and 2 positions of padding."),
+  ]
+  (positions, headline, picked) = cases[each(0..4)]
+  said = verdict(after_picking(padded_slice, positions))
+  expect said[0] == headline and said[1].starts_with("You picked {picked}")
+}
+
+test "passing over a halo or padding isn't a jump, and isn't called consecutive" {
+  set_time_limit(120s)
+  passing = "Your loops make no jumps. They never step backward, and only pass over the"
+  (array, outer, inner, headline, said) = each(
+    (element_in_halo, "j", "i", "Right.", "{passing} halo."),
+    (
+      element_in_halo,
+      "i",
+      "j",
+      "That looks like swapped axes.",
+      "Your loops jump on 11 of their 11 steps.",
+    ),
+    (padded_slice, "i", "j", "Right.", "{passing} padding."),
+    (
+      padded_slice,
+      "j",
+      "i",
+      "That looks like swapped axes.",
+      "Your loops jump on 14 of their 14 steps.",
+    ),
+  )
+  tab = open_on(Question { ..array, request: :loops })
+  expect tab.is_visible("Drag the loops into the order that never steps backward in memory.")
+  learner.order_loops(tab, [outer, inner])
+  tab.click("Check")
+  expect verdict(tab)[0] == headline and verdict(tab)[1].starts_with(said)
+  expect not verdict(tab)[1].contains("next to the last")
 }

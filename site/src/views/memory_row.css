@@ -46,9 +46,12 @@
 }
 
 .padding {
-  display: block;
+  display: grid;
+  place-content: center;
+  width: 100%;
   height: 100%;
-  background: repeating-linear-gradient(135deg, var(--input) 0 2px, var(--card) 2px 7px);
+  background: repeating-linear-gradient(135deg, var(--border) 0 2px, var(--card) 2px 7px);
+  writing-mode: vertical-rl;
 }
 
 .position { padding-block: 0.1rem; border-radius: 1rem; text-align: center; }

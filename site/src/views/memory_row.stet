@@ -67,6 +67,7 @@ view Contents(stored: Layout, position: Int) {
   if stored.element_at(position) is some(element) {
     <span
       class="indices tinted"
+      class.halo={not stored.is_interior(element)}
       style.--row="{stored.steps(element, :i)}"
       style.--step="{position - stored.first_position}"
     >
@@ -75,6 +76,6 @@ view Contents(stored: Layout, position: Int) {
       }
     </span>
   } else {
-    <span class="padding"></span>
+    <span class="padding">"pad"</span>
   }
 }

@@ -32,7 +32,7 @@ pub view Progress(current: Drill) {
       for number, stage in current.course.stages() key number {
         <li>
           <span class="eyebrow">
-            "{notation.language(stage.stated.order, stage.stated.first_index).title}, {stage.dimensions}D"
+            "{notation.language(stage.stated.order, stage.stated.first_index, stage.stated.packing()).title}, {stage.dimensions}D"
           </span>
           for step in 0..Kind.all.size {
             <span class="pip is-{lesson_mark(current, number * Kind.all.size + step).name}"></span>

@@ -36,7 +36,13 @@ pub view QuestionBoard() {
   <article class="board">
     <div class="brief">
       <Prompt asked={@asked}/>
-      <p class="language">"It's written in " <strong>{notation.written_in(@stored)}</strong> "."</p>
+      <p class="language">
+        "It's written in " <strong>{notation.written_in(@stored)}</strong>
+        if @asked.has_halo() {
+          ", and declared as " <code>{notation.declaration(@stored)}</code>
+        }
+        "."
+      </p>
       <Facts asked={@asked} rival={session.current.follow_up?.rival()}/>
       if session.draft is :loops(loops) {
         <LoopNest
@@ -73,15 +79,23 @@ view Prompt(asked: Question) {
       }
       :slice(through, along) => {
         <h2>
-          "Where is the slice " <code>{notation.slice_name(stored, through, along)}</code> "?"
+          "Where is the slice " <code>{notation.slice_name(stored, through, along)}</code>
+          "{notation.slice_range(stored, along)}?"
         </h2>
         <p>
-          "The colon stands for every {along.name}. Click all {asked.targets().size} positions in memory."
+          if not asked.has_halo() { "The colon stands for every {along.name}. " }
+          "Click all {asked.targets().size} positions in memory."
         </p>
       }
       :loops => {
         <h2>"Which loop goes inside?"</h2>
-        <p>"Drag the loops into the order that reads memory consecutively."</p>
+        <p>
+          if stored.packing == :plain {
+            "Drag the loops into the order that reads memory consecutively."
+          } else {
+            "Drag the loops into the order that never steps backward in memory."
+          }
+        </p>
       }
     }
   </hgroup>

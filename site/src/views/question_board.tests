@@ -1,5 +1,8 @@
 import test_tabs { BrowserTab, css }
-import ../fixtures { element_in_c, loops_in_fortran, open_on, slice_in_fortran }
+import ../fixtures {
+  element_in_c, element_in_halo, loops_in_fortran, open_on, padded_element, slice_in_fortran,
+  slice_in_halo,
+}
 import ../learner
 import ../rules/convention { Convention, Extents, Sizing }
 import ../rules/layout { Element }
@@ -90,7 +93,7 @@ test "a question says what its storage order and its origins mean" {
 }
 
 fn size_words(sizing: Sizing, run: Str) -> (Text, Text) {
-  halo = "That's the interior, and each axis has one more element at each end."
+  halo = "The size is the interior's, and each axis has one more element at each end."
   padding = "Every {run} is followed by unused positions, up to a multiple of 4."
   match sizing {
     :as_written => ("", "The length of i comes first.")
@@ -170,4 +173,46 @@ test "every kind of question names its language" {
   })
 
   expect tab.texts(css(".language")) == ["It's written in {name}."]
+}
+
+test "every halo and padding is stated in full, and is the one that the answer is judged by" {
+  set_time_limit(120s)
+  stated = convention.all[each(32..64)]
+  tab = open_on(Question {
+    extents: Extents { first: 3, second: 5 },
+    stated,
+    request: :slice(Element { i: 2, j: 2 }, :j),
+  })
+
+  expect words_shown(tab) == words_for(stated, "3 × 5")
+  learner.answer(tab)
+  expect tab.is_visible("Right.") and words_shown(tab) == words_for(stated, "3 × 5")
+}
+
+test "a question with a halo shows its declaration, and sets the halo apart" {
+  tab = open_on(element_in_halo)
+  expect tab.texts(css("h2, .language"))
+    == ["Where is A(3,2)?", "It's written in Fortran, and declared as A(0:5,0:4)."]
+  expect tab.count(css(".slot")) == 30 and tab.count(css(".cell")) == 30
+  expect tab.count(css(".cell.halo")) == 18 and tab.count(css(".slot .halo")) == 0
+  learner.answer(tab)
+  expect tab.count(css(".slot .halo")) == 18 and tab.count(css(".slot.is-right .halo")) == 0
+}
+
+test "a slice of a halo's interior gives its range in words" {
+  expect open_on(slice_in_halo).texts(css("#prompt > *, .language")) == [
+    "Where is the slice A[i][4], for i from 1 to 3?",
+    "Click all 3 positions in memory.",
+    "It's written in C, and declared as A[5][6].",
+  ]
+}
+
+test "padding looks like any other position until Check, and is marked afterward" {
+  tab = open_on(padded_element)
+  expect tab.count(css(".slot.is-unmarked:enabled")) == 24 and tab.count(css(".box > *")) == 0
+  expect tab.count(css(".cell")) == 15 and not tab.screen().contains("leading dimension")
+  for position in 0..24 { tab.click("Position {position}") }
+  tab.click("Check")
+  expect tab.texts(css(".slot:has(.padding) .position")).join(" ") == "5 6 7 13 14 15 21 22 23"
+  expect tab.is_disabled("Position 23, padding") and tab.is_disabled("Position 8, A(1,2)")
 }

@@ -3,7 +3,7 @@ import ../rules/convention { Convention, MixUp }
 import ../rules/diagnosis
 import ../rules/drill { Attempt }
 import ../rules/habit { Habit }
-import ../rules/layout { Axis, Layout }
+import ../rules/layout { Axis, Layout, Packing }
 import ../rules/question { Answer, Question }
 import ../rules/route
 import ../rules/slip { Slip }
@@ -14,6 +14,12 @@ table mix_up_name(mix_up: MixUp) -> Str {
   :swapped_axes       => "swapped axes"
   :wrong_origin       => "a wrong origin"
   :miscounted_strides => "miscounted strides"
+}
+
+table packing_name(packing: Packing) -> Str {
+  :plain => "nothing"
+  :halo => "halo"
+  :padded => "padding"
 }
 
 // Joins items as a sentence does: "a, b and c".
@@ -40,10 +46,14 @@ pub fn headline(attempt: Attempt) -> Text {
 }
 
 pub fn sentences(attempt: Attempt) -> List<Text> {
-  (asked, answer) = (attempt.question, attempt.answer)
-  var said: List<Text> = [outcome(asked.layout(), answer)]
+  (asked, answer, stored) = (attempt.question, attempt.answer, attempt.question.layout())
+  var said: List<Text> = [outcome(stored, answer)]
   if attempt.verdict is :unexplained { said.push("None of the usual mix-ups leads to that.") }
   if attempt.verdict.blamed() is some(theirs) {
+    if theirs.forgets(asked.stated) {
+      said.push("It looks as if the {packing_name(stored.packing)} was forgotten.")
+    }
+
     opening = if theirs is :slip(_) { "You'd get that" } else { "You'd be right" }
     caveat = if theirs.stays_inside(asked) { "" } else { ", with no check on the bounds" }
     said.push("{opening} if {condition(asked, theirs)}{caveat}.")
@@ -52,7 +62,13 @@ pub fn sentences(attempt: Attempt) -> List<Text> {
     }
   }
 
+  if stored.packing == :padded { said.push(leading_dimension(stored)) }
   said
+}
+
+pub fn leading_dimension(stored: Layout) -> Text {
+  (run, length) = (facts.run_name(stored.order), stored.shape.length(stored.fastest()))
+  "Each {run} has {length} elements, and the leading dimension is {stored.leading_dimension()}."
 }
 
 fn condition(asked: Question, theirs: Habit) -> Text {
@@ -75,16 +91,26 @@ fn slip_condition(asked: Question, made: Slip) -> Text {
 
 // What would have to be different for their convention to be the true one.
 fn convention_condition(asked: Question, theirs: Convention) -> Text {
-  shape = notation.shape_name(theirs.layout(asked.extents).shape)
+  array = imagined_array(asked, theirs)
   order = facts.order_name(theirs.order).lower_ascii()
   listed(theirs.mistakes(asked.stated).map(part => match part {
     :order if theirs.transposes(asked.stated) =>
-      "the indices were read backward (as in a {order} {shape} array)"
+      "the indices were read backward (as in a {order} {array})"
     :order => "the storage were {order}"
     :first_index => "the indices began at {theirs.first_index}"
     :first_position => "memory were numbered from {theirs.first_position}"
-    :sizing => "the strides were those of a {shape} array"
+    :sizing => "the strides were those of a {array}"
   }))
+}
+
+fn imagined_array(asked: Question, theirs: Convention) -> Text {
+  imagined = theirs.layout(asked.extents)
+  "{notation.size_name(imagined)} array" + match (imagined.packing, asked.stated.packing()) {
+    (:halo, _) => " with a halo"
+    (:padded, _) => " padded to a leading dimension of {imagined.leading_dimension()}"
+    (:plain, :plain) => ""
+    (:plain, stated) => " with no {packing_name(stated)}"
+  }
 }
 
 // What an answer really reaches.
@@ -107,32 +133,37 @@ fn contents(stored: Layout, positions: [Int]) -> List<Text> {
 
 fn loop_outcome(stored: Layout, loops: [Axis]) -> Text {
   reads = route.of_loops(stored, loops)
-  var jumps = 0
-  for at in 1..reads.size {
-    if reads[at] != reads[at - 1] + 1 { jumps += 1 }
+  jumps = route.jumps(reads)
+  if jumps > 0 {
+    "Your loops jump on {jumps} of their {reads.size - 1} steps. In a large array, each jump can miss the cache."
+  } else if reads[reads.size - 1] - reads[0] == reads.size - 1 {
+    "Each read is next to the last, so every cache line is used in full."
+  } else {
+    "Your loops make no jumps. They never step backward, and only pass over the {packing_name(stored.packing)}."
   }
-
-  if jumps == 0 {
-    return "Each read is next to the last, so every cache line is used in full."
-  }
-
-  "Your loops jump on {jumps} of their {reads.size - 1} steps. In a large array, each jump can miss the cache."
 }
 
 pub fn layout_summary(stored: Layout) -> Text {
   order = facts.order_name(stored.order).lower_ascii()
   numbering = if stored.first_position == 0 { "" } else { ", memory from 1" }
-  "{notation.shape_name(stored.shape)}, {order}, from {stored.first_index}{numbering}"
+  packing = match stored.packing {
+    :plain => ""
+    :halo => " with a halo"
+    :padded => " padded"
+  }
+
+  "{notation.size_name(stored)}{packing}, {order}, from {stored.first_index}{numbering}"
 }
 
 // The lines of arithmetic by which a habit reaches its answer.
 pub fn worked_lines(asked: Question, followed: Habit) -> List<Text> {
   used = followed.arithmetic(asked)
   answer = answer_text(followed.answer_to(asked))
+  reading = if followed is :convention(theirs) { theirs } else { asked.stated }
   match asked.request {
     :locate(element) => [notation.working(used, element)]
     :slice(through, along) => [
-      notation.working(used, through.moved(along, used.layout.first_index)),
+      notation.working(used, through.moved(along, asked.slice_start(reading))),
       "in steps of {used.stride(along)}: {answer}",
     ]
     :loops => ["outer to inner: {answer}"]

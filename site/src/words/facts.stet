@@ -48,7 +48,7 @@ pub fn fact(stated: Convention, extents: Extents, part: Part) -> Fact {
 fn size_fact(extents: Extents, stated: Convention) -> Fact {
   var size = "{extents.first} × {extents.second}"
   if extents.third is some(third) { size.add(" × {third}") }
-  halo = "That's the interior, and each axis has one more element at each end."
+  halo = "The size is the interior's, and each axis has one more element at each end."
   padding =
     "Every {run_name(stated.order)} is followed by unused positions, up to a multiple of {pad_to}."
   (unit, detail): (Text, Text) = match stated.sizing {
