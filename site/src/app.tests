@@ -26,9 +26,43 @@ test "each question states enough to be answered from the screen alone" {
   expect tab.texts(css("h2")) == ["12 of 12 right the first time"]
 }
 
+test "the course on halos and padding can be finished from the screen alone" {
+  set_time_limit(120s)
+  tab = open_tab("/")
+  for button in ["Start over", "Halos and padding"] { tab.click(button) }
+  expect tab.texts(css(".progress li"))
+    == ["C with a halo", "Fortran with a halo", "C padded", "Fortran padded"]
+  for (language, order, first_index, packing) in [
+    ("C", "Row-major", "0", "with a halo"),
+    ("Fortran", "Column-major", "0", "with a halo"),
+    ("C", "Row-major", "0", "padded"),
+    ("Fortran", "Column-major", "1", "padded"),
+  ] {
+    for prompt in ["Where is A", "Where is the slice", "Which loop"] {
+      facts = learner.stated_facts(tab)
+      expect facts[0] == order and facts[1] == first_index and facts[3] == "0"
+      expect facts[2].ends_with(packing) and tab.texts(css(".language strong")) == [language]
+      expect tab.has_text(css("h2"), prompt) and tab.count(css(".banner, .box > *")) == 0
+      learner.answer(tab)
+      expect tab.is_visible("Right.")
+      tab.click("Continue")
+    }
+  }
+
+  expect tab.texts(css("h2")) == ["12 of 12 right the first time"]
+  for packing in ["with a halo", "padded"] {
+    expect tab.texts(css("td")).count(cell => cell.contains(packing)) == 6
+  }
+
+  tab.click("Halos and padding")
+  expect tab.is_visible("0 of 12 done")
+}
+
 test "the page fits a phone" {
   set_time_limit(120s)
-  tab = fixtures.open_on(each(fixtures.slice_in_fortran, fixtures.loops_in_fortran))
+  tab = fixtures.open_on(
+    each(fixtures.slice_in_fortran, fixtures.loops_in_fortran, fixtures.slice_in_halo)
+  )
   tab.resize(360, 740)
   learner.answer(tab, habit: :swaps_axes)
   expect not tab.overflows_horizontally(css("html"))

@@ -79,7 +79,8 @@ pub const padded_slice = Question {
 data Saved is json.Json { course: Course, question: Question }
 
 pub fn open_on(asked: Question) -> BrowserTab {
-  open_with(json.encode(Saved { course: :both, question: asked }))
+  course: Course = if asked.stated.packing() == :plain { :both } else { :halos_and_padding }
+  open_with(json.encode(Saved { course, question: asked }))
 }
 
 pub fn open_at(reached: Drill) -> BrowserTab { open_with(json.encode(reached)) }

@@ -3,7 +3,7 @@ import ./convention { Convention, c, fortran }
 import ./picker { Dimensions, Topic }
 import ./question { Kind }
 
-pub type Course = both | c_only | fortran_only
+pub type Course = both | c_only | fortran_only | halos_and_padding
 
 // A stage has one lesson of each kind.
 pub data Stage { stated: Convention, dimensions: Dimensions }
@@ -13,10 +13,17 @@ pub fn Course.stages(self) -> List<Stage> {
     :both => [c, fortran]
     :c_only => [c]
     :fortran_only => [fortran]
+    :halos_and_padding => [
+      Convention { ..c, sizing: :with_halo },
+      Convention { ..fortran, first_index: 0, sizing: :with_halo },
+      Convention { ..c, sizing: :padded },
+      Convention { ..fortran, sizing: :padded },
+    ]
   }
 
-  languages.map(stated => Stage { stated, dimensions: 2 })
-    + languages.map(stated => Stage { stated, dimensions: 3 })
+  flat = languages.map(stated => Stage { stated, dimensions: 2 })
+  if self == :halos_and_padding { return flat }
+  flat + languages.map(stated => Stage { stated, dimensions: 3 })
 }
 
 pub fn Course.lessons(self) -> List<Topic> {
@@ -25,4 +32,4 @@ pub fn Course.lessons(self) -> List<Topic> {
   })
 }
 
-expect Course.all.map(course => course.lessons().size) == [12, 6, 6]
+expect Course.all.map(course => course.lessons().size) == [12, 6, 6, 12]

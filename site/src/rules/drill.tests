@@ -265,3 +265,47 @@ test "a slip's saved follow-up has to ask something that the slip gets wrong" {
   expect loads(Saved { question: solid_in_c, attempts: [], phase: :asking, follow_up: current })
     == is_loaded
 }
+
+test "after any run of mix-ups about halos and padding, right answers reach the end" {
+  set_time_limit(120s)
+  seed = each(0..40)
+  var drill = Drill(:halos_and_padding, seed)
+  for step in 0..60 {
+    drill.submit(drill.question.answer_under(convention.all[(seed * 7 + step * 5) % 64]))
+    drill.submit(drill.question.right_answer())
+    if step % 3 == 2 { drill.skip_follow_up(step) }
+    drill.advance(step)
+  }
+
+  while drill.phase != :finished { answer_rightly(edit drill, 1) }
+  expect drill.lessons_answered().size == 12
+  expect drill.seen().all(asked => asked.layout().positions().size <= 36)
+  expect json.decode<Drill>(json.encode(drill)) == drill
+}
+
+test "someone who always forgets the halo or padding gets no element or slice with one right" {
+  seed = each(0..10)
+  var drill = Drill(:halos_and_padding, seed), caught = 0
+  while drill.phase != :finished {
+    if drill.question.kind() == :loops {
+      answer_rightly(edit drill, 1)
+      continue
+    }
+
+    stated = drill.question.stated
+    plain = Convention { ..stated, sizing: :as_written }
+    answer_with(edit drill, :convention(plain))
+    caught += 1
+    for _ in 0..4 {
+      expect drill.question.stated == plain
+      answer_rightly(edit drill, 1)
+      expect drill.question.stated == stated
+      answer_with(edit drill, :convention(plain))
+    }
+
+    expect drill.follow_up?.streak == 0 and drill.waiting.is_empty()
+    drill.skip_follow_up(seed)
+  }
+
+  expect caught == 8
+}

@@ -1,5 +1,7 @@
 import test_tabs { BrowserTab, css }
-import ../fixtures { element_in_c, open_on, solid_in_c, solid_in_fortran }
+import ../fixtures {
+  element_in_c, element_in_halo, open_on, padded_element, solid_in_c, solid_in_fortran,
+}
 import ../learner
 
 with test_tabs
@@ -113,4 +115,36 @@ test "the banner says which two indices were swapped, and its follow-up can be s
   expect learner.stated_facts(tab)[..2] == ["Column-major", "1"]
   tab.click("Skip these")
   expect tab.count(css(".banner")) == 0 and tab.is_visible("1 of 12 done")
+}
+
+test "forgotten padding leads to plain and padded arrays in turn, until there are four in a row" {
+  set_time_limit(120s)
+  tab = open_on(padded_element)
+  for button in ["Position 8", "Check"] { tab.click(button) }
+  for turn, streak in [0, 1, 2, 0, 1, 2, 3] {
+    tab.click("Continue")
+    before = tab.screen()
+    tab.reload()
+    expect tab.screen() == before and tab.is_visible("{streak} of 4 in a row")
+    expect tab.texts(css(".language, .alternates dt")) == ["It's written in Fortran.", "Size"]
+    size = learner.stated_facts(tab)[2]
+    expect size.ends_with("padded") == (turn % 2 == 1) and not size.starts_with("4")
+    learner.answer(tab, habit: if turn == 2 { :pads_anyway } else { :careful })
+    expect tab.is_visible(if turn == 2 { "That looks like miscounted strides." } else { "Right." })
+    expect tab.has_text(css("#verdict"), "array padded to a leading dimension of") == (turn == 2)
+  }
+
+  tab.click("Continue")
+  expect tab.count(css(".banner")) == 0 and tab.is_visible("1 of 12 done")
+}
+
+test "a forgotten halo's follow-up says when the language changes" {
+  tab = open_on(element_in_halo)
+  for button in ["Position 11", "Check", "Continue"] { tab.click(button) }
+  expect learner.stated_facts(tab)[..2] == ["Column-major", "0"] and tab.count(css(".halo")) == 0
+  expect tab.texts(css(".language")) == ["It's written in NumPy with order='F'."]
+  learner.answer(tab)
+  tab.click("Continue")
+  expect learner.stated_facts(tab)[2].ends_with("with a halo")
+  expect tab.has_text(css(".language"), "It's written in Fortran, and declared as A(0:")
 }

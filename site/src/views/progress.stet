@@ -1,7 +1,7 @@
 // How far the course has got, and the way to start another.
 import icons { Icon }
 import widgets/dialog
-import ../rules/course { Course }
+import ../rules/course { Course, Stage }
 import ../rules/drill { Drill }
 import ../rules/question { Kind }
 import ../session
@@ -9,9 +9,20 @@ import ../words/notation
 import ./marks { Mark }
 
 table course_title(choice: Course) -> Str {
-  :both         => "C and Fortran"
-  :c_only       => "Only C"
-  :fortran_only => "Only Fortran"
+  :both              => "C and Fortran"
+  :c_only            => "Only C"
+  :fortran_only      => "Only Fortran"
+  :halos_and_padding => "Halos and padding"
+}
+
+fn stage_title(stage: Stage) -> Text {
+  stated = stage.stated
+  name = notation.language(stated.order, stated.first_index, stated.packing()).title
+  match stated.packing() {
+    :plain => "{name}, {stage.dimensions}D"
+    :halo => "{name} with a halo"
+    :padded => "{name} padded"
+  }
 }
 
 fn lesson_mark(current: Drill, lesson: Int) -> Mark {
@@ -31,9 +42,7 @@ pub view Progress(current: Drill) {
     <ol aria-label="Stages">
       for number, stage in current.course.stages() key number {
         <li>
-          <span class="eyebrow">
-            "{notation.language(stage.stated.order, stage.stated.first_index, stage.stated.packing()).title}, {stage.dimensions}D"
-          </span>
+          <span class="eyebrow">{stage_title(stage)}</span>
           for step in 0..Kind.all.size {
             <span class="pip is-{lesson_mark(current, number * Kind.all.size + step).name}"></span>
           }
