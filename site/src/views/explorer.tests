@@ -72,3 +72,68 @@ test "an element that's clicked in the picture has its row's color in memory" {
     expect (tab.attribute(css(part), "style") else "").contains("--row: 1")
   }
 }
+
+test "padding moves the elements, and holds none itself" {
+  tab = open_explorer()
+  tab.click("Padded")
+  expect tab.texts(css("h2, .sum")) == ["A[2][1] is at position 17", "2 × 8 + 1 = 17"]
+  expect tab.has_text(css(".about"), "the leading dimension is 8.")
+  tab.click("Position 6, padding")
+  expect tab.texts(css("h2, .sum")) == ["Position 6 holds no element", "It's padding."]
+  expect tab.count(css(".bead.is-chosen, .hop")) == 0 and tab.count(css(".slot.is-chosen")) == 1
+  tab.click("Column-major")
+  expect tab.texts(css("h2")) == ["A[2,1] is at position 6"]
+}
+
+test "rows of 4 are the same padded or not" {
+  tab = open_explorer()
+  tab.type("Length of j", "4")
+  before = tab.texts(css("h2, .sum, .slot"))
+  tab.click("Padded")
+  expect tab.texts(css("h2, .sum, .slot")) == before and tab.count(css(".padding")) == 0
+}
+
+test "a walk passes over padding, and ends at the last element" {
+  tab = open_explorer()
+  for button in ["Padded", "Position 6, padding", "Walk through memory"] { tab.click(button) }
+  wait(10ms)
+  for position in [0, 1, 2, 3, 4, 8, 9, 10, 11, 12, 16, 17, 18, 19, 20, 20] {
+    expect tab.texts(css(".bead.is-chosen")) == ["{position}"]
+    wait(step_time)
+  }
+
+  expect tab.is_visible("Walk through memory")
+}
+
+fn size_shown(tab: BrowserTab) -> (Text, Int) {
+  (tab.texts(css(".lengths b")).join(" × "), tab.count(css(".slot")))
+}
+
+test "lengths that wouldn't fit are shortened, but not the one that's being set" {
+  tab = open_explorer()
+  for axis in ["i", "j"] { tab.type("Length of {axis}", "6") }
+  tab.click("Halo")
+  expect size_shown(tab) == ("4 × 4", 36) and tab.value("Length of i") == "4"
+  tab.type("Length of i", "6")
+  expect size_shown(tab) == ("6 × 2", 32)
+  tab.type("Length of j", "5")
+  expect size_shown(tab) == ("3 × 5", 35)
+  tab.click("Padded")
+  tab.type("Length of i", "6")
+  expect size_shown(tab) == ("6 × 4", 24)
+  tab.type("Length of j", "5")
+  expect size_shown(tab) == ("4 × 5", 32)
+}
+
+test "a column-major halo is Fortran's, and 3D has neither a halo nor padding" {
+  tab = open_explorer()
+  for button in ["Halo", "Column-major"] { tab.click(button) }
+  expect tab.texts(css("h2, .about")) == [
+    "A(2,1) is at position 7",
+    "This is the layout of Fortran. The lengths are the interior's, and it's declared as A(0:4,0:6).",
+  ]
+  tab.click("3D")
+  expect size_shown(tab) == ("2 × 4 × 3", 24) and not tab.is_visible("Halo")
+  tab.click("2D")
+  expect tab.count(css(".cell.halo")) == 20
+}
