@@ -27,7 +27,12 @@ pub fn answer(tab: BrowserTab, habit: Habit = :careful) {
     range = digits(tab.texts(css("h2"))[0].cut_text(" from ").1 else "")
     elements = written_out(axis_lengths, digits(first_index)[0], is_row_major)
     run = axis_lengths[if is_row_major { axis_lengths.size - 1 } else { 0 }]
-    memory = if size.contains("padded") or habit == :pads_anyway { padded(elements, run) } else { elements }
+    memory = if size.contains("padded") or habit == :pads_anyway {
+      padded(elements, run)
+    } else {
+      elements
+    }
+
     start = if habit == :numbers_memory_from_one { 1 } else { digits(first_position)[0] }
     for offset, indices in memory {
       if indices.is_empty() or not is_wanted(indices, wanted, range) { continue }
@@ -64,7 +69,8 @@ fn lengths(size: Str, meaning: Str) -> List<Int> {
   expect size.ends_with("mesh cells") == meaning.contains("one longer")
   expect size.contains("with a halo") == meaning.contains("one more element at each end")
   expect size.contains("padded") == meaning.contains("up to a multiple of 4")
-  written = digits(size).map(length => if size.contains("with a halo") { length + 2 } else { length })
+  written =
+    digits(size).map(length => if size.contains("with a halo") { length + 2 } else { length })
   if size.ends_with("reversed") { return written.reversed() }
   if size.ends_with("mesh points") { return written.map(length => length - 1) }
   if size.ends_with("mesh cells") { return written.map(length => length + 1) }

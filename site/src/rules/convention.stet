@@ -164,6 +164,31 @@ pub proof fn a_layout_is_as_stated(stated: Convention, extents: Extents) {
   claim (stored.packing == :padded) == (stated.sizing is :padded | :reversed_padded)
 }
 
+// The size is the interior's, and the halo has the first index. Any other array is all interior.
+pub proof fn the_interior_is_as_stated(
+  stated: Convention,
+  first: Extent,
+  second: Extent,
+  at: Element,
+) {
+  require at.k is none
+
+  spec stored = stated.layout(Extents { first, second })
+  spec (i, j) = (at.i - stated.first_index, at.j - stated.first_index)
+  claim stored.is_interior(at) == match stated.sizing {
+    :with_halo => 1 <= i <= first and 1 <= j <= second
+    :reversed_with_halo => 1 <= i <= second and 1 <= j <= first
+    else => stored.has(at)
+  }
+}
+
+// Forgetting keeps the lengths as they're written, and has neither a halo nor padding.
+pub proof fn forgetting_leaves_the_written_size(reading: Convention, stated: Convention) {
+  claim reading.forgets(stated)
+    == ((stated.sizing, reading.sizing) is (:with_halo | :padded, :as_written)
+      | (:reversed_with_halo | :reversed_padded, :reversed))
+}
+
 pub proof fn a_transpose_reads_the_indices_backward(
   reading: Convention,
   stated: Convention,

@@ -82,7 +82,10 @@ pub fn Habit.is_exposed_by(self, asked: Question) -> Bool {
 pub proof fn none_is_left_out(theirs: Habit) {
   claim all.has(theirs)
 
-  if theirs is :convention(reading) { convention.none_is_left_out(reading) }
+  match theirs {
+    :convention(reading) => convention.none_is_left_out(reading)
+    :slip(made) => prove all[convention.all.size + Int(made)] == theirs
+  }
 }
 
 // Other claims and the code both go through a Habit's methods, so these say what they come to.

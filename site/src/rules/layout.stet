@@ -220,6 +220,25 @@ pub proof fn every_position_has_an_element_or_padding(layout: Layout, position: 
   }
 }
 
+// Each row or column, even the last, takes up the least multiple of 4 that has room for it, and its
+// elements come first. No other array has a position to spare.
+pub proof fn padding_follows_each_run(layout: Layout, position: Int) {
+  require layout.shape.k is none and layout.has_position(position)
+
+  spec runs = if layout.order == :row_major { layout.shape.i } else { layout.shape.j }
+  spec length = if layout.order == :row_major { layout.shape.j } else { layout.shape.i }
+  spec leading = layout.leading_dimension()
+  claim if layout.packing == :padded {
+    leading % 4 == 0 and length <= leading < length + 4
+  } else {
+    leading == length
+  }
+
+  claim layout.position_count() == runs * leading
+  claim (layout.element_at(position) is none)
+    == ((position - layout.first_position) % leading >= length)
+}
+
 pub proof fn no_position_is_shared(layout: Layout, a: Element, b: Element) {
   require layout.has(a) and layout.has(b) and a != b
   claim layout.position_of(a) != layout.position_of(b)

@@ -291,6 +291,8 @@ fn sharpness(candidate: Question) -> (Int, Int) {
 // Counting everything from 1 is left to elements, since it gets every column of a C array right.
 // Both languages count a halo from 0, so there the other one is a single mistake.
 fn common_habits(candidate: Question) -> List<Habit> {
+  claim every reading in single_mistakes(candidate.stated) { result.has(:convention(reading)) }
+
   stated = candidate.stated
   var readings = single_mistakes(stated)
   if not candidate.has_halo() {
@@ -310,6 +312,10 @@ fn likely_mix_ups(stated: Convention) -> List<Convention> {
 }
 
 fn single_mistakes(stated: Convention) -> List<Convention> {
+  claim every other in convention.all {
+    if other.is_tried_for(stated) and other.mistakes(stated).size == 1 { result.has(other) }
+  }
+
   convention.all.filter(other => other.is_tried_for(stated) and other.mistakes(stated).size == 1)
 }
 

@@ -17,8 +17,8 @@ table mix_up_name(mix_up: MixUp) -> Str {
 }
 
 table packing_name(packing: Packing) -> Str {
-  :plain => "nothing"
-  :halo => "halo"
+  :plain  => "nothing"
+  :halo   => "halo"
   :padded => "padding"
 }
 
