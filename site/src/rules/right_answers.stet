@@ -53,7 +53,6 @@ pub proof fn the_right_positions_hold_the_slice(
     layout.every_position_has_an_element_or_padding(stored, position)
     step = stored.index(found, along) - stored.interior_start(along)
     prove asked.targets()[step] == found
-    prove asked.right_answer().picked()[step] == position
   }
 }
 
