@@ -16,7 +16,8 @@ li {
   gap: 0.2rem;
 }
 
-li .eyebrow { grid-column: 1 / -1; }
+li .eyebrow { grid-column: 1 / -1; white-space: nowrap; }
+li .eyebrow.long { white-space: normal; }
 li .pip { width: auto; height: 0.4rem; }
 
 @media (width < 30rem) {
