@@ -12,8 +12,11 @@ import ./slip { Arithmetic, Slip }
 const fewest_elements = 12
 const most_columns = 12
 
-// The sharpest of this many questions is asked. A longer list would always give the same few.
-const shortlist_size = 12
+// The sharpest of this many questions is asked. A longer list would always give the same few,
+// and sooner with a halo or padding, where few questions pass the checks.
+fn shortlist_size(stated: Convention) -> Int {
+  if stated.packing() == :plain { 12 } else { 5 }
+}
 
 pub type Dimensions = Int where 2 <= it <= 3
 pub data Topic { kind: Kind, dimensions: Dimensions, stated: Convention }
@@ -72,7 +75,7 @@ pub spec fn catches_likely_mix_ups(asked: Question) -> Bool {
   every reading in convention.all {
     is_other_language = reading.order != stated.order
       and (reading.first_index != stated.first_index or asked.has_halo())
-      and reading.sizing == stated.sizing
+      and (reading.sizing == stated.sizing or reading.forgets(stated))
     is_interior_alone = asked.has_halo()
       and reading.forgets(stated)
       and reading.order == stated.order
@@ -273,7 +276,7 @@ fn choose(
 
     candidate = Question { extents, stated: topic.stated, request }
     if is_suitable(candidate) { shortlist.push(candidate) }
-    if shortlist.size == shortlist_size { break }
+    if shortlist.size == shortlist_size(topic.stated) { break }
   }
 
   shortlist.max_by(candidate => (not seen.has(candidate), sharpness(candidate)))
@@ -296,7 +299,9 @@ fn common_habits(candidate: Question) -> List<Habit> {
   stated = candidate.stated
   var readings = single_mistakes(stated)
   if not candidate.has_halo() {
-    readings += other_language(stated).filter(other => other.agrees_on(stated, :first_position))
+    readings += other_language(stated).filter(other => {
+      other.agrees_on(stated, :first_position) and other.agrees_on(stated, :sizing)
+    })
   }
 
   if candidate.request is :locate(_) and stated == convention.c {
@@ -320,12 +325,12 @@ fn single_mistakes(stated: Convention) -> List<Convention> {
 }
 
 // C and Fortran differ in order and first index, though with a halo Fortran may count from 0 too.
-// Neither says how memory is numbered.
+// Neither says how memory is numbered, or that an array has a halo or padding.
 fn other_language(stated: Convention) -> List<Convention> {
   convention.all.filter(other => {
     other.order != stated.order
       and (other.first_index != stated.first_index or stated.packing() == :halo)
-      and other.sizing == stated.sizing
+      and (other.sizing == stated.sizing or other.forgets(stated))
   })
 }
 

@@ -373,3 +373,15 @@ test "a lesson on halos or padding isn't always the same question" {
   topic = Topic { kind: Kind.all[each(0..3)], dimensions: 2, stated: halos_and_padding[each(0..4)] }
   expect Set.of(List.filled_by(30, seed => lesson(topic, [], seed))).size >= 3
 }
+
+test "nobody gets a lesson on halos or padding right by reading it as the other language's plain array" {
+  stated = halos_and_padding[each(0..4)]
+  topic = Topic { kind: each(Kind.locate, Kind.slice), dimensions: 2, stated }
+  other = if stated.order == :row_major { fortran } else { c }
+  for (extents, request) in shapes_and_requests(topic) {
+    asked = Question { extents, stated, request }
+    if not suits_lesson(asked, likely_mix_ups(stated)) { continue }
+    expect asked.answer_under(other) != asked.right_answer()
+    expect asked.answer_under(Convention { ..other, first_position: 1 }) != asked.right_answer()
+  }
+}

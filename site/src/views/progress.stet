@@ -42,7 +42,9 @@ pub view Progress(current: Drill) {
     <ol aria-label="Stages">
       for number, stage in current.course.stages() key number {
         <li>
-          <span class="eyebrow" class.long={stage.stated.packing() != :plain}>{stage_title(stage)}</span>
+          <span class="eyebrow" class.long={stage.stated.packing() != :plain}>
+            {stage_title(stage)}
+          </span>
           for step in 0..Kind.all.size {
             <span class="pip is-{lesson_mark(current, number * Kind.all.size + step).name}"></span>
           }
