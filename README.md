@@ -60,21 +60,34 @@ The brief left these open.
 - A reload needn't keep an unchecked answer, or the very first question.
 - A saved answer keeps the verdict that it was given, even if a slip would explain it now.
 
+The ticket on halos and padding left these open.
+
+- "The other language" is ruled out with or without the halo or padding, and with a halo whether it counts from 0 or from 1.
+- In a lesson, a forgotten halo or padding is called just that, and no other single mistake is. Taking the interior for a plain array from 1 is two mistakes, so it's always wrong but is often put down to one that gives the same answer. No element could name it once all 64 conventions had been blamed.
+- The feedback also says that the halo or padding was forgotten when that comes with a second mistake.
+- A follow-up never puts a colon to someone who has a halo in mind, since it could mean the interior or the whole axis. Nor does it ask for a range that leaves the array that they imagine. It asks for an element instead, so a forgotten halo's follow-up from 0 is all elements.
+- A padded question never has rows or columns of 4, even for loops, since it would have no padding.
+- A row-major halo from 1, which only a follow-up states, is written in Pascal.
+- Explore's lengths are the interior's. When they don't fit, it keeps the one that's being set, and fills as much of memory as it can. The old lengths don't come back afterward.
+
 ## Its rules
 
 ### Proved
 
-The proofs cover two and three dimensions with lengths up to 7, which is all that the page can show. They're about the rules, and stop short of what's drawn and said.
+The proofs cover two and three dimensions with lengths up to 8, halo included, which is all that the page can show. They're about the rules, and stop short of what's drawn and said.
 
-- **Every element maps to exactly one memory position.** No two share one, none is empty, and they come in the order that row-major or column-major means.
-- **The answer that's called right is right.** Its position holds the element, or its positions hold all of the slice and nothing else. Its loops read memory consecutively, and no other order that can be given does. The array has the stated order, origins and size.
+- **Every element, halo included, maps to exactly one memory position.** No two share one, and they come in the order that row-major or column-major means. Only a padded array has other positions, which follow each row or column up to the next multiple of 4.
+- **The answer that's called right is right.** Its position holds the element, or its positions hold all of the slice that isn't halo, and nothing else. Its loops read a plain array consecutively, and no other order that can be given does. With a halo or padding they always go forward to the next element that they cover, and the other order steps backward. The array has the stated order, origins, size, and halo or padding.
+- **No right answer has padding or halo in it, and no loop reads either.** A range in words means the same indices under any convention.
+- **Memory has 36 positions at most** in every question that's picked, and in the lengths that Explore's 2D array is shortened to. Lengths that fit aren't shortened.
 - **A drill's questions stay inside their arrays,** and each has a right answer that Check accepts.
-- **A diagnosis is true.** An answer is called right exactly when it's the right answer. The arithmetic of a convention or a slip that's blamed gives exactly your answer, and a slip is only blamed in a 3D element or slice. It isn't held to the bounds of the array that you imagined, and a slice keeps the number of positions that the page asked for. It's the one being followed up if that fits, and otherwise none that fits has fewer mistakes, and a slip never wins a tie with a convention or an earlier slip. If none is blamed, none of the 32 conventions or the three slips fits. The guesses above never count as fitting.
+- **A diagnosis is true.** An answer is called right exactly when it's the right answer. The arithmetic of a convention or a slip that's blamed gives exactly your answer, and a slip is only blamed in a 3D element or slice. It isn't held to the bounds of the array that you imagined, and a slice keeps the number of positions that the page asked for. It's the one being followed up if that fits, and otherwise none that fits has fewer mistakes, and a slip never wins a tie with a convention or an earlier slip. If none is blamed, none fits of those that are tried: the 32 plain conventions, the 16 with the question's halo or padding, the three slips and the one being followed up. No other is ever blamed. The guesses above never count as fitting.
 - **Follow-ups on conventions alternate.** A mix-up that's found is being followed up or joins a queue, and Continue and Skip take follow-ups from that in order. A convention's follow-up begins in your convention, and the two conventions then change places at every question.
 - **A slip's follow-up keeps the convention of the missed question.** It only asks for 3D elements and slices where the slip's answer is wrong and can be clicked.
 - **A follow-up takes four in a row.** A right answer adds one, and any other starts the count again. Continue ends the follow-up at four and no sooner, which is two in each convention where they alternate. Skip closes it with the count that it had.
-- **A diagnostic question never lets the suspected mix-up give the right answer.** Nor can just some parts of that mix-up. Someone who has the mix-up finds the question inside the array that they imagine, and can give the whole answer that's right for that array.
-- **No single mistake that it recognizes gets a lesson's element or slice right, and nor does the other language,** with memory numbered from 0 or from 1. The other storage order never gets a lesson's loops right.
+- **A diagnostic question never lets the suspected mix-up give the right answer.** Nor can just some parts of that mix-up. Someone who has the mix-up finds the question inside the array that they imagine, and can give the whole answer that's right for that array. This covers a forgotten halo or padding.
+- **No single mistake that it recognizes gets a lesson's element or slice right, and nor does the other language,** with memory numbered from 0 or from 1. The other storage order never gets a lesson's loops right. Forgetting the halo or padding is such a mistake, and taking a halo's interior for a plain array from 1 is ruled out too.
+- **In a lesson's element or slice, each convention with a single mistake is put down to its own mix-up,** and to a forgotten halo or padding just when it is one.
 - **No slip gets a new lesson's 3D element or slice right,** and each slip's answer is put down to its own mix-up. What's blamed may be another mistake of that name, if it gives the same answer.
 - **A convention that has been blamed never gets a later lesson's element or slice right,** in whole or in part, unless it's the one that's stated.
 - **The picker only chooses an element or a slice that takes every stride,** apart from the stride of 1.
@@ -87,15 +100,16 @@ The proofs cover two and three dimensions with lengths up to 7, which is all tha
 
 ### Only tested
 
-- **Each question states its storage order and first index.** The words are read back for all 32 conventions. A test learner answers each of those, and whole drills, from the screen alone, using none of the page's rules.
-- In a lesson's element or slice, each convention with a single mistake and the other language are called by their own names, and so is counting everything from 1 to find an element in C. The picker checks this of each candidate, but no claim says so.
-- The picker always finds a question, which is tried for every lesson with all 32 conventions blamed, for all 992 ordered pairs of conventions, and for each slip's element and slice in every convention. Lessons always suspect all three slips.
+- **Each question states its storage order, its first index, any halo or padding, and its language.** The words for the conventions are read back for all 64. A test learner answers each of those, and whole drills, from the screen alone, using none of the page's rules.
+- In a lesson's element or slice, the other language with the stated size is called by its own name, and so is counting everything from 1 to find an element in plain C. The picker checks this of each candidate, but no claim says so.
+- The picker always finds a question, which is tried for the old courses' lessons with all 32 plain conventions blamed, and for those on halos and padding with all 64. It's also tried for all 992 ordered pairs of plain conventions, for every pair with a halo or padding that a diagnosis can lead to, and for each slip's element and slice in every plain convention. Lessons always suspect all three slips.
 - Which lessons each course has, which kinds of question a follow-up asks, which of two equally likely conventions is blamed, and which runner-up is mentioned.
 - That clicks and drags become the answer that's checked, that a double click goes no further than a click, and that a tab which has fallen behind never saves over another's drill.
-- All that's drawn and said, the summary's counts, saving, opening drills that were saved before there were slips, and fitting a phone.
+- That the three old courses ask and diagnose as they did before halos and padding, over thirty whole drills.
+- All that's drawn and said, including that padding doesn't show before Check, the count of a loop's jumps, the summary's counts, Explore's controls and walk, saving, opening drills that were saved before there were slips or halos, and fitting a phone.
 
 ## The code
 
-In site/src, rules/ has the rules and their claims, with no vars or views, and its right_answers.stet has the proofs about right answers. A wrong answer is put down to a Habit, which is a convention or a slip. words/ turns the rules into sentences and notation, session.stet has the drill's state, and views/ draws it.
+In site/src, rules/ has the rules and their claims, with no vars or views, and its right_answers.stet has the proofs about right answers. A halo or padding is one of the sizes in convention.stet, and layout.stet calls it the array's packing. A wrong answer is put down to a Habit, which is a convention or a slip. words/ turns the rules into sentences and notation, session.stet has the drill's state, and views/ draws it.
 
 It uses Stet's look, icons, tabs, dialog, list_keys, sortable and data_table. It leaves out code_view, which draws a block of code, because each line of a loop nest has to be a row that can be dragged. It has no tooltips or toasts, since the conventions and the feedback have to stay in view, and no shortcuts, since the focus already moves to the next thing to do.
