@@ -101,7 +101,7 @@ The proofs cover two and three dimensions with lengths up to 8, halo included, w
 ### Only tested
 
 - **Each question states its storage order, its first index, any halo or padding, and its language.** The words for the conventions are read back for all 64. A test learner answers each of those, and whole drills, from the screen alone, using none of the page's rules.
-- In a lesson's element or slice, the other language with the stated size is called by its own name, and so is counting everything from 1 to find an element in plain C. The picker checks this of each candidate, but no claim says so.
+- In a lesson's element or slice, the other language, with the stated size and any halo counted from 0, is called by its own name, and so is counting everything from 1 to find an element in plain C. The picker checks this of each candidate, but no claim says so.
 - The picker always finds a question, which is tried for the old courses' lessons with all 32 plain conventions blamed, and for those on halos and padding with all 64. It's also tried for all 992 ordered pairs of plain conventions, for every pair with a halo or padding that a diagnosis can lead to, and for each slip's element and slice in every plain convention. Lessons always suspect all three slips.
 - Which lessons each course has, which kinds of question a follow-up asks, which of two equally likely conventions is blamed, and which runner-up is mentioned.
 - That clicks and drags become the answer that's checked, that a double click goes no further than a click, and that a tab which has fallen behind never saves over another's drill.
