@@ -5,7 +5,7 @@ A drill for new supercomputer users on where the elements of an array sit in mem
 When you're wrong, it looks for the convention under which you'd have been right, and draws your walk through memory beside the true one. The next questions alternate between your convention and the stated one, until you get four in a row or skip them. In three dimensions it also knows three slips, whose questions keep the stated convention.
 
 - **Drill** has twelve lessons, in C and Fortran and in two and three dimensions, and ends with a summary. "Start over" and the summary also offer six lessons in one language, or twelve on halos and padding. Every question names its language. Your place is saved in the browser.
-- **Explore** is a sandbox. Change the shape, the order or the first index, add a halo or padding in 2D, and watch the elements move.
+- **Explore** is a sandbox. Change the shape, the order or the first index, add a halo or padding in 2D, and watch the elements move. "Quiz me on this" starts three lessons on that array.
 - With a keyboard, the arrows move along memory and Space picks a position. On a loop's handle, Space lifts it, the arrows move it, and Space drops it.
 
 It's written in Stet, whose pages are experimental, and has only been tried in Chromium. There's no server. These commands need Node 22.15 or later, and the tests need Chromium.
@@ -42,6 +42,15 @@ A 2D array can have a halo or be padded, but not both, and either size can be re
 - **Loops** run over the interior, or over a padded array's elements, and the right order never steps backward. Passing over halo or padding to the next element isn't a jump.
 - **A diagnosis** tries the 32 plain conventions, the 16 with the question's own halo or padding, and whatever is being followed up. A wrong size is miscounted strides, and the feedback says when it's just a forgotten halo or forgotten padding. Reading the indices backward keeps the halo or padding.
 - **In a lesson's element or slice,** each single mistake is called by its own name. Forgetting the halo or padding never gets it right, and nor does the other language, a convention that has been blamed, or treating the interior as a plain array from 1.
+- **The summary's advice on strides** adds that the lengths include the halo or padding, if any question in the drill had one.
+
+## A quiz on Explore's array
+
+"Quiz me on this" goes to Drill, and starts a course of one stage: an element, a slice and loops. Start over and the summary don't offer it.
+
+- **Its lessons have the order, first index, number of dimensions, and halo or padding that Explore had** when it began, with memory numbered from 0. Changing Explore afterward doesn't change them.
+- **They keep every rule about lessons, and come as close to Explore's lengths as those allow.** A square array, for one, would reward reversing the size, so its element and slice get another. Follow-ups choose their own sizes.
+- **The button never clears an unfinished drill's answers without asking.** Cancel stays in Explore. If the drill is finished or has no answers, the quiz starts at once.
 
 ## Decisions
 
@@ -67,8 +76,16 @@ The ticket on halos and padding left these open.
 - The feedback also says that the halo or padding was forgotten when that comes with a second mistake.
 - A follow-up never puts a colon to someone who has a halo in mind, since it could mean the interior or the whole axis. Nor does it ask for a range that leaves the array that they imagine. It asks for an element instead, so a forgotten halo's follow-up from 0 is all elements.
 - A padded question never has rows or columns of 4, even for loops, since it would have no padding.
-- A row-major halo from 1, which only a follow-up states, is written in Pascal.
+- A row-major halo from 1, which only a follow-up or a quiz states, is written in Pascal.
 - Explore's lengths are the interior's. When they don't fit, it keeps the one that's being set, and fills as much of memory as it can. The old lengths don't come back afterward.
+
+The ticket on quizzes left these open.
+
+- The closest size is the one whose lengths differ least from Explore's, added up over the axes. At a tie, the picker chooses as it does among any questions.
+- Each lesson finds its own closest size, so the three can differ. A convention that has been blamed can move the slice. Loops always have Explore's lengths, unless its padded rows or columns are 4 long.
+- The courses keep to arrays of 12 elements or more, but a quiz's slice and loops can be as small as Explore's array.
+- For NumPy and Pascal, as for C and Fortran, "the other language" has the other order and the other first index.
+- An answer counts once it has been checked, and a drill is unfinished until its summary shows.
 
 ## Its rules
 
