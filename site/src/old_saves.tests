@@ -88,3 +88,20 @@ test "a drill that was saved in the middle of a follow-up opens where it was" {
   tab.click("Continue")
   expect tab.is_visible("2 of 4 in a row") and learner.stated_facts(tab)[2].ends_with("mesh cells")
 }
+
+// The page saved this before it knew of quizzes.
+test "a saved drill on halos and padding goes on to its next lesson" {
+  with_halo = in_c.replace("as_written", "with_halo")
+  asked = """
+    \{"extents":\{"first":2,"second":6},"stated":{with_halo},"request":\{"locate":\{"i":1,"j":3}}}
+    """
+  tab = open_with("""
+    \{"course":"halos_and_padding","question":{asked},"phase":"answered","attempts":[
+    \{"question":{asked},"answer":\{"positions":[11]},"verdict":"right","is_lesson":true}],
+    "waiting":[],"closed":[]}
+    """)
+  expect tab.is_visible("Right.") and tab.is_visible("1 of 12 done")
+  tab.click("Continue")
+  expect tab.has_text(css("h2"), "Where is the slice")
+  expect learner.stated_facts(tab)[2].ends_with("with a halo")
+}

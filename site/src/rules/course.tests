@@ -7,9 +7,10 @@ import ./habit { Habit }
 // A drill with a mistake at about every third question, and a follow-up skipped now and then.
 fn stumbled_through(choice: Course, seed: Int) -> Drill {
   var run = Drill(choice, seed)
+  conventions = if choice == :halos_and_padding { 64 } else { 32 }
   for step in 0..40 {
     theirs: Habit = if step % 3 == 0 {
-      :convention(convention.all[(seed * 7 + step * 5) % 32])
+      :convention(convention.all[(seed * 7 + step * 5) % conventions])
     } else if step % 7 == 1 {
       habit.slips[step % 3]
     } else {
@@ -39,3 +40,6 @@ test fingerprint {
   :c_only       => "a0cd7015f881"
   :fortran_only => "ca071d1ca858"
 }
+
+// This was taken before there were quizzes.
+expect fingerprint(:halos_and_padding) == "077398764895"
