@@ -20,3 +20,7 @@ pub fn standing(finished: Drill, mix_up: MixUp) -> Standing {
   if about_it.is_empty() { return :never_seen }
   if about_it.all(ended => ended.is_cleared()) { :cleared } else { :skipped }
 }
+
+pub fn had_halo_or_padding(finished: Drill) -> Bool {
+  finished.attempts.any(attempt => attempt.question.stated.packing() != :plain)
+}

@@ -49,6 +49,11 @@ view Finding(finished: Drill, mix_up: MixUp) {
       :cleared => <span class="badge success">"In {seen}, then cleared"</span>
       :skipped => <span class="badge warning">"In {seen}, follow-up skipped"</span>
     }
-    <p>{advice(mix_up)}</p>
+    <p>
+      {advice(mix_up)}
+      if mix_up == :miscounted_strides and findings.had_halo_or_padding(finished) {
+        " The faster axes' lengths include the halo or padding."
+      }
+    </p>
   </li>
 }

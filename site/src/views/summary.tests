@@ -1,6 +1,8 @@
 import test_tabs { css }
 import ../fixtures { element_in_c, open_on }
 import ../learner
+import ../rules/course { Course }
+import ../rules/drill { Drill }
 
 with test_tabs
 
@@ -35,4 +37,18 @@ test "the summary counts lessons, and tells a cleared mix-up from a skipped one"
 
   tab.click("Only C")
   expect tab.is_visible("0 of 6 done") and tab.is_focused(css("#prompt"))
+}
+
+test "the advice on strides only speaks of a halo or padding after a drill that had one" {
+  (choice, addition) = each(
+    (Course.c_only, ""),
+    (Course.halos_and_padding, " The faster axes' lengths include the halo or padding."),
+  )
+  var run = Drill(choice, 1)
+  while run.phase != :finished { fixtures.answer_as(edit run, run.question.stated) }
+  given = fixtures.open_at(run).texts(css(".findings p"))
+  expect not given[..2].any(text => text.contains("padding"))
+  expect given[2]
+    == "An axis's stride is the product of the lengths of all the faster axes. "
+      + "Its own length plays no part.{addition}"
 }
