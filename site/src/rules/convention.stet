@@ -55,6 +55,11 @@ fn every_convention() -> List<Convention> {
   found
 }
 
+// How much the lengths differ, added up over the axes.
+pub fn Extents.distance(self, other: Extents) -> Int {
+  (@first - other.first).abs() + (@second - other.second).abs() + ((@third else 0) - (other.third else 0)).abs()
+}
+
 fn Extents.shape(self, sizing: Sizing) -> Shape {
   more = match sizing {
     :one_shorter => -1

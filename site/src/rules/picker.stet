@@ -12,6 +12,9 @@ import ./slip { Arithmetic, Slip }
 const fewest_elements = 12
 const most_columns = 12
 
+// Each of three lengths can differ from another by 4.
+const farthest = 12
+
 // The sharpest of this many questions is asked. A longer list would always give the same few,
 // and sooner with a halo or padding, where few questions pass the checks.
 fn shortlist_size(stated: Convention) -> Int {
@@ -29,7 +32,14 @@ pub spec fn fits(asked: Question, topic: Topic) -> Bool {
 }
 
 // A question that looks out for the likeliest mix-ups, and for those that this person has had.
-pub fn lesson(topic: Topic, seen: [Question], seed: Int, blamed: [Convention] = []) -> Question {
+// Its lengths are as close to `near` as that allows.
+pub fn lesson(
+  topic: Topic,
+  seen: [Question],
+  seed: Int,
+  blamed: [Convention] = [],
+  near: Extents? = none,
+) -> Question {
   claim fits(result, topic) and catches_likely_mix_ups(result)
   claim catches_every_slip(result) and names_every_slip(result)
   claim catches_forgetting(result) and names_every_single_mistake(result)
@@ -37,7 +47,7 @@ pub fn lesson(topic: Topic, seen: [Question], seed: Int, blamed: [Convention] = 
   claim result.takes_every_stride() and has_a_fair_size(result)
 
   suspects = likely_mix_ups(topic.stated)
-  found = choose(topic, seen, seed, candidate => {
+  found = choose_near(near, topic, seen, seed, candidate => {
     suits_lesson(candidate, suspects)
       and exposes_each(candidate, blamed)
       and tells_mix_ups_apart(candidate)
@@ -244,11 +254,35 @@ fn has_room_for_their_whole_answer(candidate: Question, suspected: Habit) -> Boo
   candidate.accepts(restated.right_answer())
 }
 
+// Someone's own array is never too small to ask about.
+fn choose_near(
+  near: Extents?,
+  topic: Topic,
+  seen: [Question],
+  seed: Int,
+  is_suitable: pure fn(Question) -> Bool,
+) -> Question? {
+  wanted = near else return choose(topic, seen, seed, is_suitable)
+  for distance in 0..=farthest {
+    found = choose(
+      topic,
+      seen,
+      seed,
+      candidate => candidate.extents.distance(wanted) == distance and is_suitable(candidate),
+      fewest: 0,
+    )
+    if found is not none { return found }
+  }
+
+  none
+}
+
 fn choose(
   topic: Topic,
   seen: [Question],
   seed: Int,
   is_suitable: pure fn(Question) -> Bool,
+  fewest: Int = fewest_elements,
 ) -> Question? {
   claim if result is some(chosen) {
     fits(chosen, topic) and has_a_fair_size(chosen) and is_suitable(chosen)
@@ -256,12 +290,14 @@ fn choose(
 
   // So whether it finds one doesn't depend on the seed, or on what has been seen.
   claim if result is none {
-    every (extents, request) in shapes_and_requests(topic) {
+    every (extents, request) in shapes_and_requests(topic, fewest) {
       not is_suitable(Question { extents, stated: topic.stated, request })
     }
   }
 
-  var rng = random.new(seed), pool = shapes_and_requests(topic), shortlist = List<Question>()
+  var rng = random.new(seed)
+  var pool = shapes_and_requests(topic, fewest)
+  var shortlist = List<Question>()
   rng.shuffle(edit pool)
   for at, (extents, request) in pool {
     invariant every listed in shortlist {
@@ -342,14 +378,14 @@ fn interior_alone(stated: Convention) -> List<Convention> {
   })
 }
 
-fn shapes_and_requests(topic: Topic) -> List<(Extents, Request)> {
+fn shapes_and_requests(topic: Topic, fewest: Int = fewest_elements) -> List<(Extents, Request)> {
   claim every (extents, request) in result {
     asked = Question { extents, stated: topic.stated, request }
     fits(asked, topic) and has_a_fair_size(asked)
   }
 
   all_extents(topic.dimensions)
-    .filter(extents => is_worth_drawing(topic.stated.layout(extents)))
+    .filter(extents => is_worth_drawing(topic.stated.layout(extents), fewest))
     .flat_map(extents => {
       requests(topic.kind, topic.stated.layout(extents)).map(request => (extents, request))
     })
@@ -372,10 +408,10 @@ fn all_extents(dimensions: Dimensions) -> List<Extents> {
   found
 }
 
-fn is_worth_drawing(stored: Layout) -> Bool {
+fn is_worth_drawing(stored: Layout, fewest: Int) -> Bool {
   shape = stored.shape
   longest = if shape.k is none { 6 } else { 4 }
-  fewest_elements <= shape.count()
+  fewest <= shape.count()
     and stored.position_count() <= most_positions
     and shape.j * shape.length(:k) <= most_columns
     and shape.axes().all(axis => 2 <= stored.interior_length(axis) <= longest)

@@ -385,3 +385,130 @@ test "nobody gets a lesson on halos or padding right by reading it as the other 
     expect asked.answer_under(Convention { ..other, first_position: 1 }) != asked.right_answer()
   }
 }
+
+fn flat(first: convention.Extent, second: convention.Extent) -> Extents {
+  Extents { first, second }
+}
+
+// The sizes of the element, the slice and the loops, whatever the seed.
+fn sizes_near(stated: Convention, wanted: Extents) -> List<Text> {
+  Kind.all.map(kind => {
+    topic = Topic { kind, dimensions: 2, stated }
+    sizes = List.filled_by(20, seed => lesson(topic, [], seed, near: wanted).extents)
+    all_extents(2)
+      .filter(size => sizes.has(size))
+      .map(size => "{size.first}×{size.second}")
+      .join(" ")
+  })
+}
+
+test sizes_near {
+  c, flat(3, 5)           => ["3×5", "3×5", "3×5"]
+  // Reversing a square's size changes nothing, but its loops still show the order.
+  c, flat(6, 6)           => ["5×6 6×5", "5×6 6×5", "6×6"]
+  // No element of so small an array tells the mistakes apart.
+  c, flat(2, 3)           => ["3×4", "2×3", "2×3"]
+  // Rows of 4 would have no padding.
+  padded_in_c, flat(6, 4) => ["4×5", "6×2", "6×3"]
+}
+
+// Each way to set Explore's order, first index, dimensions, and halo or padding.
+fn explorable() -> List<(Convention, Dimensions)> {
+  from_zero = convention.all.filter(stated => stated.first_position == 0)
+  from_zero
+      .filter(stated => stated.sizing is :as_written | :with_halo | :padded)
+      .map(stated => (stated, Dimensions(2)))
+    + from_zero
+      .filter(stated => stated.sizing == :as_written)
+      .map(stated => (stated, Dimensions(3)))
+}
+
+// The search goes through every size before it gives up, and fewer suspects only let more questions
+// through. So this shows that a quiz always has its lessons.
+test "every layout in Explore has its lessons when all 64 conventions have been blamed" {
+  (stated, dimensions) = explorable()[each(0..16)]
+  topic = Topic { kind: Kind.all[each(0..3)], dimensions, stated }
+  near = Extents { first: 2, second: 2, third: if dimensions == 3 { 2 } else { none } }
+  asked = lesson(topic, [], 1, blamed: convention.all, near: near)
+  expect is_answerable(asked) and asked.kind() == topic.kind and asked.stated == stated
+  expect topic.kind == :loops
+    or convention.all.count(theirs => asked.answer_under(theirs) == asked.right_answer()) == 1
+}
+
+fn written(size: Extents) -> List<Int> {
+  if size.third is some(third) {
+    [size.first, size.second, third]
+  } else {
+    [size.first, size.second]
+  }
+}
+
+fn steps_between(a: Extents, b: Extents) -> Int {
+  var steps = 0
+  for axis, length in written(a) {
+    steps += max(length, written(b)[axis]) - min(length, written(b)[axis])
+  }
+
+  steps
+}
+
+// Every size whose memory and picture can be read, however few its elements or long its axes.
+fn sizes_that_fit(stated: Convention, dimensions: Dimensions) -> List<Extents> {
+  var sizes = List<Extents>()
+  for first in 2..=6 {
+    for second in 2..=6 {
+      if dimensions == 2 {
+        sizes.push(Extents { first, second })
+      } else {
+        for third in 2..=6 { sizes.push(Extents { first, second, third }) }
+      }
+    }
+  }
+
+  sizes.filter(
+    size => stated.layout(size).positions().size <= 36 and size.second * (size.third else 1) <= 12
+  )
+}
+
+fn has_a_lesson(extents: Extents, topic: Topic, blamed: [Convention]) -> Bool {
+  (stated, stored) = (topic.stated, topic.stated.layout(extents))
+  if stored.packing == :padded and stored.shape.length(stored.fastest()) == 4 { return false }
+  requests(topic.kind, stored).any(request => {
+    asked = Question { extents, stated, request }
+    suits_lesson(asked, likely_mix_ups(stated))
+      and exposes_each(asked, blamed)
+      and tells_mix_ups_apart(asked)
+  })
+}
+
+test "for every array in Explore, no size that has a lesson is closer than the one that's asked" {
+  set_time_limit(120s)
+  (stated, dimensions) = explorable()[each(0..16)]
+  sizes = sizes_that_fit(stated, dimensions)
+  cases: List<(Kind, List<Convention>)> = [
+    (:locate, []),
+    (:slice, []),
+    (:slice, convention.all),
+    (:loops, convention.all),
+  ]
+  for (kind, blamed) in cases {
+    topic = Topic { kind, dimensions, stated }
+    usable = sizes.filter(size => has_a_lesson(size, topic, blamed))
+    for seed, wanted in sizes {
+      if wanted.third is some(third) and (wanted.first > 3 or wanted.second > 4 or third > 3) {
+        continue
+      }
+
+      asked = lesson(topic, [], seed, blamed: blamed, near: wanted)
+      expect usable.has(asked.extents) and is_answerable(asked)
+      expect usable.map(size => steps_between(size, wanted)).min()
+        == steps_between(asked.extents, wanted)
+    }
+  }
+}
+
+test "a question that has been seen is asked again sooner than one of another size" {
+  topic = Topic { kind: :locate, dimensions: 2, stated: c }
+  first = lesson(topic, [], 1, near: flat(3, 5))
+  expect lesson(topic, [first], 2, near: flat(3, 5)) == first
+}
