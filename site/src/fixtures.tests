@@ -2,9 +2,10 @@
 import json
 import test_tabs { BrowserTab, open_tab }
 import ./rules/convention { Convention, Extents, c, fortran }
-import ./rules/course { Course }
+import ./rules/course { Course, OwnArray }
 import ./rules/drill { Drill }
 import ./rules/layout { Element }
+import ./rules/picker { Dimensions }
 import ./rules/question { Question }
 
 pub const column_major = Convention { ..c, order: :column_major }
@@ -74,6 +75,16 @@ pub const padded_slice = Question {
   extents: Extents { first: 3, second: 5 },
   stated: padded_in_c,
   request: :slice(Element { i: 0, j: 3 }, :i),
+}
+
+pub fn quiz_on(stated: Convention, extents: Extents) -> Course { :quiz(OwnArray { stated, extents }) }
+
+// Each way to set Explore's order, first index, dimensions, and halo or padding.
+pub fn explorable() -> List<(Convention, Dimensions)> {
+  from_zero = convention.all.filter(stated => stated.first_position == 0)
+  flat = from_zero.filter(stated => stated.sizing is :as_written | :with_halo | :padded)
+  solid = from_zero.filter(stated => stated.sizing == :as_written)
+  flat.map(stated => (stated, Dimensions(2))) + solid.map(stated => (stated, Dimensions(3)))
 }
 
 data Saved is json.Json { course: Course, question: Question }

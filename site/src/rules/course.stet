@@ -1,9 +1,15 @@
 // The lessons that a drill goes through when nothing goes wrong.
-import ./convention { Convention, c, fortran }
+import ./convention { Convention, Extents, c, fortran }
 import ./picker { Dimensions, Topic }
 import ./question { Kind }
 
-pub type Course = both | c_only | fortran_only | halos_and_padding
+// An array as it's set up in Explore.
+pub data OwnArray { stated: Convention, extents: Extents }
+  where stated.first_position == 0
+    and (stated.sizing == :as_written
+      or (stated.sizing is :with_halo | :padded and extents.third is none))
+
+pub type Course = both | c_only | fortran_only | halos_and_padding | quiz(OwnArray)
 
 // A stage has one lesson of each kind.
 pub data Stage { stated: Convention, dimensions: Dimensions }
@@ -19,6 +25,9 @@ pub fn Course.stages(self) -> List<Stage> {
       Convention { ..c, sizing: :padded },
       Convention { ..fortran, sizing: :padded },
     ]
+    :quiz(array) => return [
+      Stage { stated: array.stated, dimensions: if array.extents.third is none { 2 } else { 3 } },
+    ]
   }
 
   flat = languages.map(stated => Stage { stated, dimensions: 2 })
@@ -32,4 +41,9 @@ pub fn Course.lessons(self) -> List<Topic> {
   })
 }
 
-expect Course.all.map(course => course.lessons().size) == [12, 6, 6, 12]
+// The lengths that its lessons keep close to.
+pub fn Course.lengths(self) -> Extents? {
+  if self is :quiz(array) { array.extents } else { none }
+}
+
+expect [Course.both, :c_only, :fortran_only, :halos_and_padding].map(course => course.lessons().size) == [12, 6, 6, 12]

@@ -1,7 +1,7 @@
 // One person's way through a course, with a follow-up after each mix-up.
 import json { Json }
 import ./convention { Convention }
-import ./course { Course }
+import ./course { Course, OwnArray }
 import ./diagnosis { Verdict }
 import ./follow_up { FollowUp }
 import ./habit { Habit }
@@ -51,8 +51,19 @@ pub type Drill {
   claim every next in @waiting { next.turn == 0 and next.streak == 0 }
   // The feedback is about the question that's on the screen.
   claim if @phase == :answered { @attempts.last()?.question == @question }
+  // A quiz's lessons, answered or not, are laid out as the array that it began with.
+  claim if @course is :quiz(array) {
+    (@phase == :finished or @follow_up is not none or is_laid_out_as(@question, array))
+      and every attempt in @attempts {
+        not attempt.is_lesson or is_laid_out_as(attempt.question, array)
+      }
+  }
 
 pub Drill is Json
+
+fn is_laid_out_as(asked: Question, array: OwnArray) -> Bool {
+  asked.stated == array.stated and (asked.extents.third is none) == (array.extents.third is none)
+}
 
 // Whether a streak stands for the latest answers, which were all right, all given in this
 // follow-up, and each in the convention whose turn it was.
@@ -68,7 +79,7 @@ fn is_earned(current: FollowUp, attempts: [Attempt], phase: Phase) -> Bool {
 pub fn Drill.new(course: Course, seed: Int) -> Drill {
   claim result.course == course and result.attempts.is_empty() and result.is_on_next_lesson()
 
-  Drill { course, question: picker.lesson(course.lessons()[0], [], seed) }
+  Drill { course, question: picker.lesson(course.lessons()[0], [], seed, near: course.lengths()) }
 }
 
 // The attempt whose feedback is being read.
@@ -290,7 +301,7 @@ fn Drill.move_on(edit self, seed: Int) {
     next = @waiting.remove(0)
     @follow(next, seed)
   } else if @course.lessons().get(@lessons_answered().size) is some(topic) {
-    @question = picker.lesson(topic, @seen(), seed, blamed: @blamed())
+    @question = picker.lesson(topic, @seen(), seed, blamed: @blamed(), near: @course.lengths())
     @phase = :asking
   } else {
     @phase = :finished

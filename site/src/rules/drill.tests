@@ -1,4 +1,4 @@
-import ../fixtures { answer_as, column_major, solid_in_c }
+import ../fixtures { answer_as, column_major, explorable, quiz_on, solid_in_c }
 import ./convention { Extents, c }
 import ./layout { Element }
 import ./slip { Slip }
@@ -168,7 +168,7 @@ test "answering or going on twice does no more than doing it once" {
 
 test "after any run of guesses, right answers reach the end" {
   seed = each(0..40)
-  var drill = Drill(Course.all[seed % 3], seed)
+  var drill = Drill([Course.both, :c_only, :fortran_only][seed % 3], seed)
   for step in 0..40 {
     drill.submit(drill.question.answer_under(convention.all[(seed * 7 + step * 5) % 32]))
     drill.advance(step)
@@ -308,4 +308,68 @@ test "someone who always forgets the halo or padding gets no element or slice wi
   }
 
   expect caught == 8
+}
+
+test "after any run of mix-ups, a quiz has asked three lessons in its own layout" {
+  set_time_limit(120s)
+  (stated, dimensions) = explorable()[each(0..16)]
+  seed = each(0..25)
+  extents = Extents {
+    first: 2 + seed % 5,
+    second: 2 + seed / 5,
+    third: if dimensions == 3 { 3 } else { none },
+  }
+
+  var drill = Drill(quiz_on(stated, extents), seed)
+  for step in 0..20 {
+    drill.submit(drill.question.answer_under(convention.all[(seed * 7 + step * 5) % 64]))
+    drill.submit(drill.question.right_answer())
+    if step % 3 == 2 { drill.skip_follow_up(step) }
+    drill.advance(step)
+    expect json.decode<Drill>(json.encode(drill)) == drill
+  }
+
+  while drill.phase != :finished { answer_rightly(edit drill, 1) }
+  lessons = drill.lessons_answered().map(attempt => attempt.question)
+  expect lessons.map(asked => asked.kind()) == [:locate, :slice, :loops]
+  expect lessons.all(
+    asked => asked.stated == stated and asked.layout().shape.axes().size == dimensions
+  )
+}
+
+test "a quiz's follow-ups choose their own sizes, and its lessons go back to its own" {
+  extents = Extents { first: 2, second: 3 }
+  var drill = Drill(quiz_on(c, extents), each(0..10))
+  answer_as(edit drill, column_major)
+  answer_rightly(edit drill, 6)
+  expect drill.seen().map(asked => asked.extents == extents)
+    == [false, false, false, false, false, true, true]
+}
+
+data SavedCourse is Json { course: Course }
+
+fn loads_quiz(sizing: Str, first_position: Int, third: Str) -> Bool {
+  json.try_decode<SavedCourse>("""
+    \{"course":\{"quiz":\{"extents":\{"first":3,"second":4,"third":{third}},
+    "stated":\{"order":"row_major","first_index":0,"first_position":{first_position},"sizing":"{sizing}"}}}}
+    """)
+    is not none
+}
+
+// Some other layouts have no lessons.
+test loads_quiz {
+  "as_written", 0, "3"     => true
+  "padded", 0, "null"      => true
+  "padded", 0, "3"         => false
+  "with_halo", 0, "3"      => false
+  "one_shorter", 0, "null" => false
+  "as_written", 1, "null"  => false
+}
+
+test "a saved quiz's lessons have to be laid out as its array is" {
+  (stated, is_loaded) = each((c, true), (column_major, false))
+  quiz = quiz_on(stated, at_eleven.extents)
+  expect loads(Saved { course: quiz, attempts: [], phase: :asking }) == is_loaded
+  expect loads(Saved { course: quiz, attempts: [picking(11, :right)], phase: :finished })
+    == is_loaded
 }

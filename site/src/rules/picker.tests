@@ -1,5 +1,6 @@
 import ../fixtures {
-  halo_in_c, halo_in_fortran, padded_in_c, padded_in_fortran, padded_slice, slice_in_halo,
+  explorable, halo_in_c, halo_in_fortran, padded_in_c, padded_in_fortran, padded_slice,
+  slice_in_halo,
 }
 import ./by_hand
 import ./convention { c, fortran }
@@ -410,17 +411,6 @@ test sizes_near {
   c, flat(2, 3)           => ["3×4", "2×3", "2×3"]
   // Rows of 4 would have no padding.
   padded_in_c, flat(6, 4) => ["4×5", "6×2", "6×3"]
-}
-
-// Each way to set Explore's order, first index, dimensions, and halo or padding.
-fn explorable() -> List<(Convention, Dimensions)> {
-  from_zero = convention.all.filter(stated => stated.first_position == 0)
-  from_zero
-      .filter(stated => stated.sizing is :as_written | :with_halo | :padded)
-      .map(stated => (stated, Dimensions(2)))
-    + from_zero
-      .filter(stated => stated.sizing == :as_written)
-      .map(stated => (stated, Dimensions(3)))
 }
 
 // The search goes through every size before it gives up, and fewer suspects only let more questions

@@ -8,16 +8,17 @@ import ../session
 import ../words/notation
 import ./marks { Mark }
 
-table course_title(choice: Course) -> Str {
-  :both              => "C and Fortran"
-  :c_only            => "Only C"
-  :fortran_only      => "Only Fortran"
-  :halos_and_padding => "Halos and padding"
-}
+// A quiz can only be started from Explore.
+const offered: List<(Course, Text)> = [
+  (:both, "C and Fortran"),
+  (:c_only, "Only C"),
+  (:fortran_only, "Only Fortran"),
+  (:halos_and_padding, "Halos and padding"),
+]
 
 fn stage_title(stage: Stage) -> Text {
   stated = stage.stated
-  name = notation.language(stated.order, stated.first_index, stated.packing()).title
+  name = notation.language(stated.order, stated.first_index, stated.packing()).short_title
   match stated.packing() {
     :plain => "{name}, {stage.dimensions}D"
     :halo => "{name} with a halo"
@@ -75,14 +76,14 @@ pub view Progress(current: Drill) {
 }
 
 pub view CourseButtons(on.start) {
-  for choice in Course.all {
+  for (choice, title) in offered key title {
     <button
       on.click={
         session.start(choice)
         on.start()
       }
     >
-      {course_title(choice)}
+      {title}
     </button>
   }
 }

@@ -1,6 +1,8 @@
 import test_tabs { BrowserTab, css }
 import ../fixtures { element_in_c, open_on }
 import ../learner
+import ../rules/convention { Convention, Extents, c }
+import ../rules/drill { Drill }
 
 with test_tabs
 
@@ -35,4 +37,17 @@ test "starting over asks first, and then leaves nothing of the old drill" {
   tab.click("Only Fortran")
   expect tab.is_visible("0 of 6 done") and tab.count(css("dialog, .banner, .slot.is-chosen")) == 0
   expect learner.stated_facts(tab)[0] == "Column-major"
+}
+
+test "a quiz has one stage, and starting over offers the four courses" {
+  (stated, title) = each(
+    (c, "C, 2D"),
+    (fixtures.column_major, "NumPy, 2D"),
+    (Convention { ..fixtures.halo_in_c, first_index: 1 }, "Pascal with a halo"),
+  )
+  tab = fixtures.open_at(Drill(fixtures.quiz_on(stated, Extents { first: 3, second: 4 }), 1))
+  expect tab.texts(css(".progress li")) == [title] and pips(tab) == [0, 0, 1, 2]
+  tab.click("Start over")
+  expect tab.texts(css("dialog button"))
+    == ["C and Fortran", "Only C", "Only Fortran", "Halos and padding", "Cancel"]
 }
