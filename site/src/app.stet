@@ -1,5 +1,7 @@
 // A drill on where the elements of an array sit in memory.
+import widgets/dialog
 import widgets/tabs
+import ./rules/course { OwnArray }
 import ./session
 import ./views/explorer { Explorer }
 import ./views/progress { Progress }
@@ -12,6 +14,27 @@ table Mode | title: Str {
 }
 
 var mode = Mode.drill
+
+action start_quiz(array: OwnArray) {
+  skip if running
+
+  // A tab that had fallen behind goes around again, with the drill that it has caught up with.
+  loop {
+    if session.current.has_answers_to_lose() {
+      is_agreed = await dialog.confirm(
+        "Replace your drill?",
+        detail: "You haven't finished it. Starting a quiz on this array will clear your answers so far.",
+        accept: "Start the quiz",
+        is_destructive: true,
+      )
+      if not is_agreed { return }
+    }
+
+    if session.start(:quiz(array)) { break }
+  }
+
+  @mode = :drill
+}
 
 view Page() {
   <main>
@@ -40,8 +63,9 @@ view Page() {
             <QuestionBoard/>
           }
         }
-        :explore => <Explorer/>
+        :explore => <Explorer on.quiz={start_quiz(value)}/>
       }
     </tabs.Panel>
+    <dialog.ConfirmDialog/>
   </main>
 }

@@ -17,33 +17,40 @@ fn new_seed() -> Int { Random.below(1_000_000_000) }
 
 pub fn enter(answer: Answer) { @entered = answer }
 
-// Every save goes through this. A tab can miss another's saves, and then it only catches up.
-fn change_shown(make_change: pure fn(edit Drill)) {
+// Every save goes through this. A tab can miss another's saves, and then it only catches up, and
+// this returns false.
+fn change_shown(make_change: pure fn(edit Drill)) -> Bool {
   shown = @current
-  @saved.change(it => if it == shown { make_change(edit it) })
+  @saved.change(it => {
+    if it != shown { return false }
+    make_change(edit it)
+    true
+  })
 }
 
 pub fn check() {
   answer = @draft
-  change_shown(it => it.submit(answer))
+  _ = change_shown(it => it.submit(answer))
 }
 
 pub fn next() {
   seed = new_seed()
-  change_shown(it => it.advance(seed))
+  _ = change_shown(it => it.advance(seed))
   show_question()
 }
 
 pub fn skip_follow_up() {
   seed = new_seed()
-  change_shown(it => it.skip_follow_up(seed))
+  _ = change_shown(it => it.skip_follow_up(seed))
   show_question()
 }
 
-pub fn start(choice: Course) {
+// Returns false if the tab only caught up.
+pub fn start(choice: Course) -> Bool {
   seed = new_seed()
-  change_shown(it => it = Drill(choice, seed))
+  has_started = change_shown(it => it = Drill(choice, seed))
   show_question()
+  has_started
 }
 
 fn show_question() {

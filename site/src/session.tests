@@ -138,6 +138,25 @@ test "a tab that was left on the summary doesn't erase a drill that began in ano
   expect tab.is_visible("1 of 12 done")
 }
 
+test "a tab that has fallen behind asks before a quiz replaces answers that it never showed" {
+  tab = open_on(element_in_c)
+  other = open_copy(tab)
+  learner.answer(other)
+  tab.click("Explore")
+  fall_behind(tab, other)
+  tab.click("Quiz me on this")
+  expect tab.is_visible("Replace your drill?")
+  expect tab.stored(:local, "drill") == other.stored(:local, "drill")
+
+  // It falls behind again while it's asking, so a yes only brings the question back.
+  other.click("Continue")
+  fall_behind(tab, other)
+  tab.click("Start the quiz")
+  expect tab.stored(:local, "drill") == other.stored(:local, "drill")
+  tab.click("Start the quiz")
+  expect tab.is_visible("0 of 3 done")
+}
+
 // Each kind of screen, with the presses that save something from it.
 fn screens() -> List<(Drill, List<Text>)> {
   var run = Drill(:c_only, 1), found = List<(Drill, List<Text>)>()

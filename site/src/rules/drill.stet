@@ -91,6 +91,10 @@ pub fn Drill.lessons_answered(self) -> List<Attempt> {
   @attempts.filter(attempt => attempt.is_lesson)
 }
 
+pub fn Drill.has_answers_to_lose(self) -> Bool {
+  @phase != :finished and not @attempts.is_empty()
+}
+
 // A second answer to the same question is ignored, and so is one that's incomplete.
 pub fn Drill.submit(edit self, answer: Answer) {
   spec is_taken = old @phase == :asking and old @question.accepts(answer)

@@ -1,6 +1,7 @@
 // A sandbox, where nothing is hidden and the shape and the conventions can be changed.
 import icons { Icon }
 import ../rules/convention { Convention, Extent, Extents, Sizing }
+import ../rules/course { OwnArray }
 import ../rules/layout { Axis, Element, Layout, Order, Origin }
 import ../rules/route
 import ../rules/sandbox
@@ -31,16 +32,20 @@ var picked_padding: Int? = none
 
 live flat = Convention { order: @order, first_index: @first_index, sizing: @flat_sizing }
 
-live stored = if @is_3d {
-  Convention { ..@flat, sizing: :as_written }.layout(Extents {
-    first: @solid_lengths[0],
-    second: @solid_lengths[1],
-    third: @solid_lengths[2],
-  })
+live array = if @is_3d {
+  OwnArray {
+    stated: Convention { ..@flat, sizing: :as_written },
+    extents: Extents {
+      first: @solid_lengths[0],
+      second: @solid_lengths[1],
+      third: @solid_lengths[2],
+    },
+  }
 } else {
-  @flat.layout(Extents { first: @flat_lengths[0], second: @flat_lengths[1] })
+  OwnArray { stated: @flat, extents: Extents { first: @flat_lengths[0], second: @flat_lengths[1] } }
 }
 
+live stored = @array.stated.layout(@array.extents)
 live shape = @stored.shape
 live from_zero = Layout { ..@stored, first_index: 0 }
 
@@ -86,7 +91,7 @@ action walk() {
   }
 }
 
-pub view Explorer() {
+pub view Explorer(on.quiz: OwnArray) {
   live marks = Marks { chosen: [@position] }
   live element = @stored.element_at(@position)
   live arithmetic = Arithmetic { layout: @stored }
@@ -132,6 +137,9 @@ pub view Explorer() {
         } else {
           <Icon name={icons.footprints}/>"Walk through memory"
         }
+      </button>
+      <button on.click={on.quiz(@array)}>
+        <Icon name={icons.graduation_cap}/>"Quiz me on this"
       </button>
       <p class="end muted">"Strides: {notation.strides(@arithmetic)}"</p>
       <p class="sum">

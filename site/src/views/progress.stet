@@ -79,7 +79,7 @@ pub view CourseButtons(on.start) {
   for (choice, title) in offered key title {
     <button
       on.click={
-        session.start(choice)
+        _ = session.start(choice)
         on.start()
       }
     >
