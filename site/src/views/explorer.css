@@ -7,3 +7,5 @@
 .lengths input { min-width: 0; width: 100%; }
 .explorer :global(.cell) { cursor: pointer; }
 footer { --gap: 0.75rem 1.25rem; }
+/* The quiz's button stays put when the walk's becomes "Stop". */
+footer .primary { min-width: 13rem; }
