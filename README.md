@@ -82,7 +82,7 @@ The ticket on halos and padding left these open.
 The ticket on quizzes left these open.
 
 - The closest size is the one whose lengths differ least from Explore's, added up over the axes. At a tie, the picker chooses as it does among any questions.
-- Each lesson finds its own closest size, so the three can differ. A convention that has been blamed can move the slice. Loops always have Explore's lengths, unless its padded rows or columns are 4 long.
+- Each lesson finds its own closest size, so the three can differ, and one that isn't Explore's size says so. A convention that has been blamed can move the slice. Loops always have Explore's lengths, unless its padded rows or columns are 4 long.
 - The courses keep to arrays of 12 elements or more, but a quiz's slice and loops can be as small as Explore's array. No lesson is wider than a course's, whose picture has 12 columns at most across its sheets.
 - For NumPy and Pascal, as for C and Fortran, "the other language" has the other order and the other first index.
 - An answer counts once it has been checked, and a drill is unfinished until its summary shows.

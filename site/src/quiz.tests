@@ -152,6 +152,21 @@ test "a quiz has whichever order, first index and halo or padding were chosen" {
   expect tab.is_visible("Right.")
 }
 
+test "a lesson says so if it couldn't keep a square's lengths, and a follow-up doesn't" {
+  set_time_limit(120s)
+  tab = open_quiz([], [6, 6])
+  note = "This is the closest size to yours that makes a good question."
+  expect learner.stated_facts(tab)[2] is "5 × 6" | "6 × 5" and tab.is_visible(note)
+  learner.answer(tab, habit: :swaps_axes)
+  tab.click("Continue")
+  expect not tab.is_visible(note)
+  tab.click("Skip these")
+  expect learner.stated_facts(tab)[2] is "5 × 6" | "6 × 5" and tab.is_visible(note)
+  learner.answer(tab)
+  tab.click("Continue")
+  expect learner.stated_facts(tab)[2] == "6 × 6" and not tab.is_visible(note)
+}
+
 test "changing Explore afterward doesn't change the quiz, even after a reload" {
   set_time_limit(120s)
   tab = open_quiz(["Column-major"], [5, 4])

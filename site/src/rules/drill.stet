@@ -91,6 +91,11 @@ pub fn Drill.lessons_answered(self) -> List<Attempt> {
   @attempts.filter(attempt => attempt.is_lesson)
 }
 
+// Whether it's on a quiz's lesson that couldn't keep the array's own lengths.
+pub fn Drill.has_changed_lengths(self) -> Bool {
+  @follow_up is none and @course.lengths() is some(own) and @question.extents != own
+}
+
 pub fn Drill.has_answers_to_lose(self) -> Bool {
   @phase != :finished and not @attempts.is_empty()
 }

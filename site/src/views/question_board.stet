@@ -44,6 +44,9 @@ pub view QuestionBoard() {
         "."
       </p>
       <Facts asked={@asked} rival={session.current.follow_up?.rival()}/>
+      if session.current.has_changed_lengths() {
+        <p class="muted">"This is the closest size to yours that makes a good question."</p>
+      }
       if session.draft is :loops(loops) {
         <LoopNest
           stored={@stored}
