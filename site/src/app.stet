@@ -15,6 +15,13 @@ table Mode | title: Str {
 
 var mode = Mode.drill
 
+// A quiz only starts if there's nothing to lose, or after a yes.
+claim before session.start(choice) {
+  choice is not :quiz(_)
+    or not session.current.has_answers_to_lose()
+    or dialog.confirm returned true
+}
+
 action start_quiz(array: OwnArray) {
   skip if running
 

@@ -77,7 +77,9 @@ pub const padded_slice = Question {
   request: :slice(Element { i: 0, j: 3 }, :i),
 }
 
-pub fn quiz_on(stated: Convention, extents: Extents) -> Course { :quiz(OwnArray { stated, extents }) }
+pub fn quiz_on(stated: Convention, extents: Extents) -> Course {
+  :quiz(OwnArray { stated, extents })
+}
 
 // Each way to set Explore's order, first index, dimensions, and halo or padding.
 pub fn explorable() -> List<(Convention, Dimensions)> {

@@ -57,7 +57,11 @@ fn every_convention() -> List<Convention> {
 
 // How much the lengths differ, added up over the axes.
 pub fn Extents.distance(self, other: Extents) -> Int {
-  (@first - other.first).abs() + (@second - other.second).abs() + ((@third else 0) - (other.third else 0)).abs()
+  claim result >= 0 and (result == 0) == (self == other)
+
+  (@first - other.first).abs()
+    + (@second - other.second).abs()
+    + ((@third else 0) - (other.third else 0)).abs()
 }
 
 fn Extents.shape(self, sizing: Sizing) -> Shape {

@@ -36,6 +36,12 @@ pub fn Course.stages(self) -> List<Stage> {
 }
 
 pub fn Course.lessons(self) -> List<Topic> {
+  claim if self is :quiz(array) {
+    result.map(topic => topic.kind) == [:locate, :slice, :loops] and every topic in result {
+      topic.stated == array.stated and (topic.dimensions == 2) == (array.extents.third is none)
+    }
+  }
+
   @stages().flat_map(stage => {
     Kind.all.map(kind => Topic { kind, dimensions: stage.dimensions, stated: stage.stated })
   })
@@ -46,4 +52,6 @@ pub fn Course.lengths(self) -> Extents? {
   if self is :quiz(array) { array.extents } else { none }
 }
 
-expect [Course.both, :c_only, :fortran_only, :halos_and_padding].map(course => course.lessons().size) == [12, 6, 6, 12]
+expect [Course.both, :c_only, :fortran_only, :halos_and_padding].map(
+  course => course.lessons().size
+) == [12, 6, 6, 12]

@@ -97,6 +97,8 @@ pub fn Drill.has_changed_lengths(self) -> Bool {
 }
 
 pub fn Drill.has_answers_to_lose(self) -> Bool {
+  claim result == (@phase is :asking | :answered and @attempts.size >= 1)
+
   @phase != :finished and not @attempts.is_empty()
 }
 
@@ -287,6 +289,8 @@ spec fn Drill.is_on_next_lesson(self) -> Bool {
       and picker.catches_likely_mix_ups(@question)
       and picker.catches_every_slip(@question)
       and @catches_every_relapse()
+      and (@course is not :quiz(array)
+        or picker.is_closest(@question, array.extents, topic, @blamed()))
     none => @phase == :finished
   }
 }
@@ -305,14 +309,16 @@ spec fn Drill.catches_every_relapse(self) -> Bool {
 fn Drill.move_on(edit self, seed: Int) {
   claim @has_moved_on_from(old self)
 
-  if @follow_up.take() is some(ended) { @closed.push(ended) }
+  if @follow_up is some(ended) { @closed.push(ended) }
   if not @waiting.is_empty() {
     next = @waiting.remove(0)
     @follow(next, seed)
   } else if @course.lessons().get(@lessons_answered().size) is some(topic) {
     @question = picker.lesson(topic, @seen(), seed, blamed: @blamed(), near: @course.lengths())
+    @follow_up = none
     @phase = :asking
   } else {
+    @follow_up = none
     @phase = :finished
   }
 }

@@ -12,8 +12,8 @@ import ./slip { Arithmetic, Slip }
 const fewest_elements = 12
 const most_columns = 12
 
-// Each of three lengths can differ from another by 4.
-const farthest = 12
+// No two sizes are farther apart than this.
+const farthest = 14
 
 // The sharpest of this many questions is asked. A longer list would always give the same few,
 // and sooner with a halo or padding, where few questions pass the checks.
@@ -45,6 +45,7 @@ pub fn lesson(
   claim catches_forgetting(result) and names_every_single_mistake(result)
   claim exposes_each(result, blamed)
   claim result.takes_every_stride() and has_a_fair_size(result)
+  claim if near is some(wanted) { is_closest(result, wanted, topic, blamed) }
 
   suspects = likely_mix_ups(topic.stated)
   found = choose_near(near, topic, seen, seed, candidate => {
@@ -57,6 +58,22 @@ pub fn lesson(
   proof the_suspects_are_the_likely_mix_ups(chosen)
   proof a_slip_that_is_named_is_wrong(chosen)
   chosen
+}
+
+// Each question that could be drawn with closer lengths, however small, fails a lesson's checks.
+pub spec fn is_closest(
+  asked: Question,
+  wanted: Extents,
+  topic: Topic,
+  blamed: [Convention],
+) -> Bool {
+  every (extents, request) in shapes_and_requests(topic, 0) {
+    other = Question { extents, stated: topic.stated, request }
+    extents.distance(wanted) >= asked.extents.distance(wanted)
+      or not (suits_lesson(other, likely_mix_ups(topic.stated))
+        and exposes_each(other, blamed)
+        and tells_mix_ups_apart(other))
+  }
 }
 
 // If two common habits led to the same answer, one of them would be blamed for the other.
@@ -262,8 +279,31 @@ fn choose_near(
   seed: Int,
   is_suitable: pure fn(Question) -> Bool,
 ) -> Question? {
+  claim if result is some(chosen) {
+    fits(chosen, topic) and has_a_fair_size(chosen) and is_suitable(chosen)
+  }
+
+  // It passes over nothing closer, and only gives up once every size has failed.
+  claim if near is some(target) {
+    every (extents, request) in shapes_and_requests(topic, 0) {
+      (result is some(chosen) and chosen.extents.distance(target) <= extents.distance(target))
+        or not is_suitable(Question { extents, stated: topic.stated, request })
+    }
+  }
+
+  claim if near is none and result is none {
+    every (extents, request) in shapes_and_requests(topic) {
+      not is_suitable(Question { extents, stated: topic.stated, request })
+    }
+  }
+
   wanted = near else return choose(topic, seen, seed, is_suitable)
   for distance in 0..=farthest {
+    invariant every (extents, request) in shapes_and_requests(topic, 0) {
+      extents.distance(wanted) >= distance
+        or not is_suitable(Question { extents, stated: topic.stated, request })
+    }
+
     found = choose(
       topic,
       seen,

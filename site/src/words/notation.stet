@@ -3,11 +3,11 @@ import ../rules/layout { Axis, Element, Layout, Order, Origin, Packing }
 import ../rules/question { Question }
 import ../rules/slip { Arithmetic }
 
-pub table Language | short_title: Str | title: Str | opening: Str | separator: Str | closing: Str {
-  c | "C" | "C"                    | "A["         | "]["           | "]"
-  fortran | "Fortran" | "Fortran"              | "A("         | ","            | ")"
-  numpy | "NumPy" | "NumPy with order='F'" | "A["         | ","            | "]"
-  pascal | "Pascal" | "Pascal's array[1..n]" | "A["         | ","            | "]"
+pub table Language | short_title: Str | title: Str             | opening: Str | separator: Str | closing: Str {
+  c                | "C"              | "C"                    | "A["         | "]["           | "]"
+  fortran          | "Fortran"        | "Fortran"              | "A("         | ","            | ")"
+  numpy            | "NumPy"          | "NumPy with order='F'" | "A["         | ","            | "]"
+  pascal           | "Pascal"         | "Pascal's array[1..n]" | "A["         | ","            | "]"
 }
 
 // Fortran can declare an axis to start anywhere, and a halo is where it usually does.
