@@ -91,7 +91,7 @@ The ticket on quizzes left these open.
 
 ### Proved
 
-The proofs cover two and three dimensions with lengths up to 8, halo included, which is all that the page can show. They're about the rules, and stop short of what's drawn and said.
+The proofs cover two and three dimensions with lengths up to 8, halo included, which is all that the page can show. All but one are about the rules, and they stop short of what's drawn and said.
 
 - **Every element, halo included, maps to exactly one memory position.** No two share one, and they come in the order that row-major or column-major means. Only a padded array has other positions, which follow each row or column up to the next multiple of 4.
 - **The answer that's called right is right.** Its position holds the element, or its positions hold all of the slice that isn't halo, and nothing else. Its loops read a plain array consecutively, and no other order that can be given does. With a halo or padding they always go forward to the next element that they cover, and the other order steps backward. The array has the stated order, origins, size, and halo or padding.
@@ -108,25 +108,29 @@ The proofs cover two and three dimensions with lengths up to 8, halo included, w
 - **No slip gets a new lesson's 3D element or slice right,** and each slip's answer is put down to its own mix-up. What's blamed may be another mistake of that name, if it gives the same answer.
 - **A convention that has been blamed never gets a later lesson's element or slice right,** in whole or in part, unless it's the one that's stated.
 - **The picker only chooses an element or a slice that takes every stride,** apart from the stride of 1.
+- **A quiz has an element, a slice and loops, and they keep the order, first index, number of dimensions, and halo or padding of the array that it began with,** with memory numbered from 0. All that's proved of lessons holds for them. That this array is the one in Explore is only tested.
+- **Of the questions that the picker lists for a quiz's lesson, none with closer lengths passes a lesson's checks.** That it lists every size that can be drawn is only tested.
+- **A quiz only starts after a yes, unless the drill that this tab has is finished or has no answers.** This is the one proof about the page's handlers, and rests on Stet's experimental model of them. Catching up with other tabs first is only tested.
 - **No lesson is passed over.** When no follow-up is left, the drill asks the course's next lesson, and only ends if there's none.
 
 ### Checked as the page runs
 
 - The picker keeps the rules about diagnostic questions and lessons by checking each candidate on every call, and would panic if none passed. What's proved is that its checks mean what those rules say, that every new question has passed them, and that the search only gives up once every candidate has failed.
-- A saved drill is checked as it's loaded, and a new drill starts if it fails. Its questions and answers have to be inside their arrays, answers called right or wrong have to be so, and a blamed convention or slip has to fit. The follow-up under way has to have earned its count, and its question has to expose its mix-up. The picker's other checks aren't repeated, so a lesson that an earlier version saved is still asked.
+- A saved drill is checked as it's loaded, and a new drill starts if it fails. Its questions and answers have to be inside their arrays, answers called right or wrong have to be so, and a blamed convention or slip has to fit. The follow-up under way has to have earned its count, and its question has to expose its mix-up. A quiz's lessons have to be laid out as its array is. The picker's other checks aren't repeated, so a lesson that an earlier version saved is still asked.
 
 ### Only tested
 
 - **Each question states its storage order, its first index, any halo or padding, and its language.** The words for the conventions are read back for all 64. A test learner answers each of those, and whole drills, from the screen alone, using none of the page's rules.
 - In a lesson's element or slice, the other language, with the stated size and any halo counted from 0, is called by its own name, and so is counting everything from 1 to find an element in plain C. The picker checks this of each candidate, but no claim says so.
-- The picker always finds a question, which is tried for the old courses' lessons with all 32 plain conventions blamed, and for those on halos and padding with all 64. It's also tried for all 992 ordered pairs of plain conventions, for every pair with a halo or padding that a diagnosis can lead to, and for each slip's element and slice in every plain convention. Lessons always suspect all three slips.
-- Which lessons each course has, which kinds of question a follow-up asks, which of two equally likely conventions is blamed, and which runner-up is mentioned.
+- The picker always finds a question, which is tried for the old courses' lessons with all 32 plain conventions blamed, and for those on halos and padding, and a quiz's in each of Explore's 16 layouts, with all 64. It's also tried for all 992 ordered pairs of plain conventions, for every pair with a halo or padding that a diagnosis can lead to, and for each slip's element and slice in every plain convention. Lessons always suspect all three slips.
+- For every array that Explore can show, a search of all the sizes that can be drawn finds none closer than the quiz's. That's tried for the element and the slice with nothing blamed, and for the slice and the loops with all 64 conventions blamed.
+- Which lessons each of the four courses has, which kinds of question a follow-up asks, which of two equally likely conventions is blamed, and which runner-up is mentioned.
 - That clicks and drags become the answer that's checked, that a double click goes no further than a click, and that a tab which has fallen behind never saves over another's drill.
-- That the three old courses ask and diagnose as they did before halos and padding, over thirty whole drills.
-- All that's drawn and said, including that padding doesn't show before Check, the count of a loop's jumps, the summary's counts, Explore's controls and walk, saving, opening drills that were saved before there were slips or halos, and fitting a phone.
+- That the four courses ask and diagnose as they did before quizzes, and the first three as they did before halos and padding, over forty whole drills.
+- All that's drawn and said, including that padding doesn't show before Check, the count of a loop's jumps, the summary's counts and advice, Explore's controls and walk, saving, opening drills that were saved before there were slips, halos or quizzes, and fitting a phone.
 
 ## The code
 
-In site/src, rules/ has the rules and their claims, with no vars or views, and its right_answers.stet has the proofs about right answers. A halo or padding is one of the sizes in convention.stet, and layout.stet calls it the array's packing. A wrong answer is put down to a Habit, which is a convention or a slip. words/ turns the rules into sentences and notation, session.stet has the drill's state, and views/ draws it.
+In site/src, rules/ has the rules and their claims, with no vars or views, and its right_answers.stet has the proofs about right answers. A halo or padding is one of the sizes in convention.stet, and layout.stet calls it the array's packing. A wrong answer is put down to a Habit, which is a convention or a slip. A quiz is a Course that holds its array. words/ turns the rules into sentences and notation, session.stet has the drill's state, and views/ draws it.
 
 It uses Stet's look, icons, tabs, dialog, list_keys, sortable and data_table. It leaves out code_view, which draws a block of code, because each line of a loop nest has to be a row that can be dragged. It has no tooltips or toasts, since the conventions and the feedback have to stay in view, and no shortcuts, since the focus already moves to the next thing to do.
