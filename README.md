@@ -91,31 +91,59 @@ The ticket on quizzes left these open.
 
 ### Proved
 
-The proofs cover two and three dimensions with lengths up to 8, halo included, which is all that the page can show. All but one are about the rules, and they stop short of what's drawn and said.
+The proofs cover every array that the page can show: two or three dimensions, with lengths up to 8, halo included. They're about the rules behind the page, and what's drawn and said is only tested.
 
-- **Every element, halo included, maps to exactly one memory position.** No two share one, and they come in the order that row-major or column-major means. Only a padded array has other positions, which follow each row or column up to the next multiple of 4.
-- **The answer that's called right is right.** Its position holds the element, or its positions hold all of the slice that isn't halo, and nothing else. Its loops read a plain array consecutively, and no other order that can be given does. With a halo or padding they always go forward to the next element that they cover, and the other order steps backward. The array has the stated order, origins, size, and halo or padding.
-- **No right answer has padding or halo in it, and no loop reads either.** A range in words means the same indices under any convention.
-- **Memory has 36 positions at most** in every question that's picked, and in the lengths that Explore's 2D array is shortened to. Lengths that fit aren't shortened.
-- **A drill's questions stay inside their arrays,** and each has a right answer that Check accepts.
-- **A diagnosis is true.** An answer is called right exactly when it's the right answer. The arithmetic of a convention or a slip that's blamed gives exactly your answer, and a slip is only blamed in a 3D element or slice. It isn't held to the bounds of the array that you imagined, and a slice keeps the number of positions that the page asked for. It's the one being followed up if that fits, and otherwise none that fits has fewer mistakes, and a slip never wins a tie with a convention or an earlier slip. If none is blamed, none fits of those that are tried: the 32 plain conventions, the 16 with the question's halo or padding, the three slips and the one being followed up. No other is ever blamed. The guesses above never count as fitting.
-- **Follow-ups on conventions alternate.** A mix-up that's found is being followed up or joins a queue, and Continue and Skip take follow-ups from that in order. A convention's follow-up begins in your convention, and the two conventions then change places at every question.
-- **A slip's follow-up keeps the convention of the missed question.** It only asks for 3D elements and slices where the slip's answer is wrong and can be clicked.
-- **A follow-up takes four in a row.** A right answer adds one, and any other starts the count again. Continue ends the follow-up at four and no sooner, which is two in each convention where they alternate. Skip closes it with the count that it had.
-- **A diagnostic question never lets the suspected mix-up give the right answer.** Nor can just some parts of that mix-up. Someone who has the mix-up finds the question inside the array that they imagine, and can give the whole answer that's right for that array. This covers a forgotten halo or padding.
-- **No single mistake that it recognizes gets a lesson's element or slice right, and nor does the other language,** with memory numbered from 0 or from 1. The other storage order never gets a lesson's loops right. Forgetting the halo or padding is such a mistake, and taking a halo's interior for a plain array from 1 is ruled out too.
-- **In a lesson's element or slice, each convention with a single mistake is put down to its own mix-up,** and to a forgotten halo or padding just when it is one.
-- **No slip gets a new lesson's 3D element or slice right,** and each slip's answer is put down to its own mix-up. What's blamed may be another mistake of that name, if it gives the same answer.
-- **A convention that has been blamed never gets a later lesson's element or slice right,** in whole or in part, unless it's the one that's stated.
-- **The picker only chooses an element or a slice that takes every stride,** apart from the stride of 1.
-- **A quiz has an element, a slice and loops, and they keep the order, first index, number of dimensions, and halo or padding of the array that it began with,** with memory numbered from 0. All that's proved of lessons holds for them. That this array is the one in Explore is only tested.
-- **Of the questions that the picker lists for a quiz's lesson, none with closer lengths passes a lesson's checks.** That it lists every size that can be drawn is only tested.
-- **A quiz only starts after a yes, unless the drill that this tab has is finished or has no answers.** This is the one proof about the page's handlers, and rests on Stet's experimental model of them. Catching up with other tabs first is only tested.
-- **No lesson is passed over.** When no follow-up is left, the drill asks the course's next lesson, and only ends if there's none.
+A *lesson* is one of a course's or a quiz's own questions. A *follow-up* is the run of diagnostic questions after a mix-up. The rules about choosing both are [checked on every call](#checked-as-the-page-runs), and it's only tested that some question always passes.
+
+#### Arrays and right answers
+
+- **Every element, halo included, maps to exactly one memory position.** No two share one, and they come in row-major or column-major order, as stated. Only a padded array has unused positions, which fill each row or column up to a multiple of 4.
+- **A question's array is as stated,** in its order, origins, size, and halo or padding. The question stays inside that array, and Check accepts its right answer.
+- **The right positions hold the element or the slice, and nothing else.** They never include halo or padding.
+- **Only the right order of loops reads a plain array consecutively.** With a halo or padding, the right order always goes forward to the next element that it covers, and the other order steps backward. No loop reads halo or padding.
+- **A slice's range in words means the same indices under any convention.**
+- **Memory has 36 positions at most,** in every question that's picked and in the lengths that Explore's 2D array is shortened to. Lengths that fit aren't shortened.
+
+#### Diagnosis
+
+- **An answer is called right exactly when it's the right answer.**
+- **A convention or a slip that's blamed gives exactly your answer.** It may not be the mistake that you made, since several can give the same answer. It may also read past the bounds of the array that you imagined, and a slice keeps the number of positions that the page asked for.
+- **The mix-up being followed up is blamed if it fits, and otherwise one with the fewest mistakes.** At a tie, a convention comes before a slip, and the slips go in the order above. One that was blamed earlier gets no preference, so a relapse in a later lesson can get another name.
+- **Something is blamed whenever something that's tried fits.** It tries the 32 plain conventions, the 16 with the question's halo or padding, the one being followed up, and in a 3D element or slice the three slips. It never blames anything else, or a combination that counts as a guess (see Decisions).
+
+#### Follow-ups
+
+- **Every mix-up that's found is followed up, or joins a queue.** Continue and Skip take follow-ups from the queue in order.
+- **A convention's follow-up alternates.** It begins in your convention, and then switches between that and the stated one at every question.
+- **A slip's follow-up keeps the convention of the missed question,** and only asks for 3D elements and slices.
+- **A follow-up takes four right answers in a row.** Any other answer starts the count again. Continue ends the follow-up at four and no sooner, and Skip closes it with the count that it had.
+- **The mix-up being followed up never gets a follow-up's question right,** and nor does any part of it. This covers slips, and a forgotten halo or padding. Any other mix-up may get it right, even one that's waiting in the queue.
+- **A follow-up leaves room to make that mistake.** What it asks for is inside the array that you imagine, and you can give the whole answer that's right for that array.
+
+#### Lessons
+
+- **No lesson is passed over.** When no follow-up is left, the drill asks the next lesson, and only ends if there's none.
+- **The wrong storage order never gets a lesson's loops right.**
+- **None of these gets a lesson's element or slice right:**
+  - A single mistake that it recognizes: one wrong part of a convention, backward indices, a forgotten halo or padding, or a slip in 3D.
+  - The other language, which has the other order and the other first index, with memory numbered from 0 or from 1.
+  - Taking a halo's interior for a plain array from 1.
+  - A convention that was blamed earlier in the drill, or any part of it, unless it's now the stated one.
+- **In a lesson's element or slice, each of those single mistakes is given its own name:** swapped axes, a wrong origin or miscounted strides. What's blamed may be another mistake of that name, but a forgotten halo or padding is always told from the other miscounts.
+- **An element or a slice always needs every stride,** apart from the stride of 1. That holds in follow-ups too.
+
+Other pairs of mistakes can be misnamed, or marked right. Counting both the indices and memory from 1 is such a pair, and gets a column of a C array right until it has been blamed. A mistake's answer can also fall outside memory, where it can't be clicked.
+
+#### Quizzes
+
+- **A quiz has an element, a slice and loops, and all that's proved of lessons holds for them.**
+- **They keep the order, first index, number of dimensions, and halo or padding of the array that the quiz began with,** with memory numbered from 0. That this is the array in Explore is only tested.
+- **The page never passes over a closer size that has a question which passes a lesson's checks.** That it considers every size that can be drawn, and measures closeness rightly, is only tested.
+- **A quiz only starts after a yes, unless this tab's drill is finished or has no answers.** This is the one proof about the page's buttons, and rests on Stet's experimental model of pages. Catching up with other tabs first is only tested.
 
 ### Checked as the page runs
 
-- The picker keeps the rules about diagnostic questions and lessons by checking each candidate on every call, and would panic if none passed. What's proved is that its checks mean what those rules say, that every new question has passed them, and that the search only gives up once every candidate has failed.
+- The picker, which chooses each question, keeps the rules about follow-ups and lessons by checking each candidate on every call, and would panic if none passed. What's proved is that its checks mean what those rules say, that every new question has passed them, and that the search only gives up once every candidate has failed.
 - A saved drill is checked as it's loaded, and a new drill starts if it fails. Its questions and answers have to be inside their arrays, answers called right or wrong have to be so, and a blamed convention or slip has to fit. The follow-up under way has to have earned its count, and its question has to expose its mix-up. A quiz's lessons have to be laid out as its array is. The picker's other checks aren't repeated, so a lesson that an earlier version saved is still asked.
 
 ### Only tested
