@@ -32,3 +32,32 @@ README.md or a test allows each of these, but each could mislead a learner. The 
 7. **A saved drill that can't be read is replaced without a word.** With the save cut short, the page opens at "0 of 12 done".
 
 I left out taking a halo's interior for a plain array from 1, since the owner has already decided what's blamed for that.
+
+## 2027-01-08, a second look (1d97334)
+
+I looked where the review above didn't, and found one cosmetic bug, on phones. I found no wrong verdict, no false explanation, no lost answer and no panic. The repeated runner-up above is still there.
+
+### What I tried
+
+All of it was on the built page in Chromium, with scripts that aren't committed.
+
+- **Whether what's said and drawn is true.** I gave 5,330 answers in 120 drills and quizzes, with mix-ups, guesses and skips. A script with its own arithmetic read each "You'd be right if…" and each runner-up, 1,351 in all, and every one gave the answer. The verdicts, the working, the walks to elements and slices, the labels in memory and in the picture, and the summary's counts all agreed with it.
+- **Explore.** I clicked all 5,696 positions of its 292 arrays, and checked the element, the strides and the sum.
+- **Real old saves.** I built five earlier versions (2dbd008, 80b075c, 9f8ed5a, b3551b6 and e09607f) and played each. All 150 saves that I opened in today's page came back where they were, and I took 15 of them on to the summary.
+- **Learners with one steady habit,** including some who only go wrong in loops or only in slices.
+- **The rest of the screen:** sorting the summary's table, scrolling one of 348 rows, dark mode, high contrast, where the focus goes, and Check straight after dropping a loop.
+
+### Bug: on a phone, the labels of a walk's short hops run into each other
+
+- **Input:** On a screen 360 pixels wide, open Explore, choose 3D, set the length of i to 3, and pick position 17.
+- **Right answer:** The hops read +12, +3, +1, +1, as they do on a wide screen. They're there to show how the strides add up to 17.
+- **What it did:** The second "+" is printed over the first "1", so the last two labels look like a smudged "+11". The sum below the row is right.
+- **How often:** The drill's feedback does it too. Labels overlapped in 15 of 64 right answers to the elements and slices of "C and Fortran" at 390 pixels, in 6 of 64 at 430, and in none at 768 or 1280.
+
+### For the owner to decide
+
+The numbers go on from the list above, and the likeliest to matter comes first.
+
+8. **Someone who gets every nest of loops backward is told that they've cleared it.** In "Only Fortran", answer the elements and slices rightly, and reverse the loops each time. Each follow-up asks for loops twice, and then for two elements and two slices, which make the four in a row. It ends with "You've told the two conventions apart", and the summary says "In 6 answers, then cleared", though none of the six nests was right. Someone who only swaps axes in slices is cleared in the same way. Should the four include the kind of question that was missed?
+9. **The wrong innermost loop in 3D can go unnamed.** Only the fully reversed order counts as swapped axes. In Fortran, check the order that the page starts with, j, i, k, which has k innermost as in C. The loops "jump on 35 of their 35 steps", but "None of the usual mix-ups leads to that". There's no follow-up, and the summary says "Not seen" of swapped axes, just above "Give the fastest index the innermost loop".
+10. **The queue of follow-ups can't be seen, so Skip can seem to do nothing.** In "Only C", answer the first lesson as column-major, and then read the indices backward in the follow-up. After "Skip these", the banner is word for word the same, since a second follow-up on swapped axes has begun. Its next question is "back to the original convention", which here means NumPy's and not the course's C. Twenty guesses left from one to seven follow-ups waiting, each with its own Skip.
