@@ -1,6 +1,7 @@
 import ../fixtures { answer_as, column_major, explorable, quiz_on, solid_in_c }
 import ./convention { Extents, c }
-import ./layout { Element }
+import ./layout { Element, Order }
+import ./question { Kind }
 import ./slip { Slip }
 
 fn answer_rightly(edit drill: Drill, times: Int) {
@@ -66,6 +67,30 @@ test "any wrong answer starts the four in a row again" {
   for streak in 0..4 {
     expect drill.follow_up?.streak == streak and drill.closed.is_empty()
     answer_rightly(edit drill, 1)
+  }
+
+  expect drill.closed.map(ended => ended.is_cleared()) == [true]
+}
+
+test "a miss after two right loops goes back to loops, and then on to elements" {
+  var drill = Drill(:fortran_only, each(0..5))
+  answer_rightly(edit drill, 2)
+  answer_as(edit drill, c)
+  var orders = [Order.row_major, :column_major]
+  if each(true, false) {
+    answer_rightly(edit drill, 2)
+    expect drill.question.kind() == :locate
+    drill.submit(guess(drill.question))
+    drill.advance(1)
+    orders.reverse()
+  }
+
+  for kind in [Kind.loops, :locate] {
+    for order in orders {
+      expect drill.question.kind() == kind and drill.question.stated.order == order
+      expect drill.closed.is_empty()
+      answer_rightly(edit drill, 1)
+    }
   }
 
   expect drill.closed.map(ended => ended.is_cleared()) == [true]

@@ -1,4 +1,4 @@
-import test_tabs { BrowserTab, css }
+import test_tabs { BrowserTab, css, open_tab }
 import ../fixtures {
   element_in_c, element_in_halo, open_on, padded_element, solid_in_c, solid_in_fortran,
 }
@@ -50,6 +50,32 @@ test "a relapse starts the count again, and the questions go on alternating" {
   expect learner.stated_facts(tab)[0] == "Column-major"
 }
 
+test "someone who reverses every nest of loops is only asked for loops, and never clears them" {
+  set_time_limit(120s)
+  tab = open_tab("/")
+  for button in ["Start over", "Only Fortran"] { tab.click(button) }
+  for lesson in 0..3 {
+    learner.answer(tab, habit: if lesson == 2 { :swaps_axes } else { :careful })
+    tab.click("Continue")
+  }
+
+  for turn in 0..10 {
+    expect tab.texts(css("h2")) == ["Which loop goes inside?"]
+    expect learner.stated_facts(tab)[0] == if turn % 2 == 0 { "Row-major" } else { "Column-major" }
+    learner.answer(tab, habit: :swaps_axes)
+    tab.click("Continue")
+  }
+
+  expect tab.is_visible("0 of 4 in a row")
+  tab.click("Skip these")
+  for _ in 0..3 {
+    learner.answer(tab)
+    tab.click("Continue")
+  }
+
+  expect tab.texts(css(".findings .badge"))[0] == "In 11 answers, follow-up skipped"
+}
+
 test "skipping drops a half-made answer, and goes to the next lesson" {
   tab = after_missing(5)
   tab.click("Position 2")
@@ -84,7 +110,7 @@ test "a slip is followed up in the missed question's convention, until there are
     tab.reload()
     expect tab.screen() == before and tab.is_visible("{streak} of 4 in a row")
     expect tab.texts(css(".banner strong")) == ["Following up on a forgotten product."]
-    expect tab.has_text(css("h2"), if turn / 2 % 2 == 0 { "Where is A[" } else { "the slice A[" })
+    expect tab.has_text(css("h2"), if streak < 2 { "Where is A[" } else { "the slice A[" })
     [order, first_index, size, first_position] = learner.stated_facts(tab) else panic("no facts")
     expect order == "Row-major" and first_index == "0" and first_position == "0"
     expect size.char_count() == "3 × 3 × 4".char_count() and tab.count(css(".alternates")) == 0
