@@ -231,6 +231,7 @@ pub fn Drill.advance(edit self, seed: Int) {
     @phase == :asking and picker.gives_nothing_away(@question, current.rival())
   }
 
+  claim if old @phase == :answered { @keeps_to_the_missed_kind() }
   claim @attempts == old @attempts and @course == old @course
 
   // No follow-up loses its place in the queue.
@@ -249,10 +250,23 @@ pub fn Drill.skip_follow_up(edit self, seed: Int) {
   claim if old @follow_up is none {
     identical(self, old self)
   } else {
-    @has_moved_on_from(old self)
+    @has_moved_on_from(old self) and @keeps_to_the_missed_kind()
   }
 
   if @follow_up is not none { @move_on(seed) }
+}
+
+// A follow-up asks for the kind that was missed until its count is two, and has a right answer of
+// that kind in the convention whose turn it is. An element stands in if that kind can't be asked.
+spec fn Drill.keeps_to_the_missed_kind(self) -> Bool {
+  current = @follow_up else return true
+  wanted = Topic { ..current.missed, stated: @question.stated }
+  @question.kind() == wanted.kind
+    or (@question.kind() == :locate and not picker.can_be_asked(wanted, current.rival()))
+    or (current.streak >= 2 and any back in 1..=current.streak {
+      counted = @attempts[@attempts.size - back].question
+      counted.kind() == wanted.kind and counted.stated == wanted.stated
+    })
 }
 
 // Any follow-up was closed as it stood, so one that's skipped doesn't count as cleared. The first

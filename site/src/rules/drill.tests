@@ -96,6 +96,76 @@ test "a miss after two right loops goes back to loops, and then on to elements" 
   expect drill.closed.map(ended => ended.is_cleared()) == [true]
 }
 
+// Any answer that's wrong and can be given.
+fn wrong_answer(asked: Question) -> Answer {
+  if asked.right_answer() is :loops(axes) { return :loops(axes.reversed()) }
+  asked.layout()
+      .positions()
+      .map(start => Answer.positions(List.filled_by(asked.targets().size, step => start + step)))
+      .first_where(answer => answer != asked.right_answer())
+    else panic("memory has room for two runs")
+}
+
+// Each number is how many right answers come before a miss.
+type Streak = Int where 0 <= it <= 3
+type Stumbles = List<Streak> where it.size <= 4
+
+test "the four that clear a follow-up are two of the missed kind, and two of the next" (
+  missed: Topic,
+  theirs: Habit,
+  stumbles: Stumbles,
+) {
+  set_time_limit(120s)
+  if missed.dimensions == 3 and missed.stated.packing() != :plain { return }
+  current = match theirs {
+    :convention(reading)
+      if reading != missed.stated
+        and reading.is_tried_for(missed.stated)
+        and diagnosis.is_believable(theirs, missed.stated) => FollowUp {
+          missed,
+          suspected: reading,
+        }
+    :slip(made) if missed.dimensions == 3 and missed.kind != :loops => FollowUp {
+      missed,
+      suspected: missed.stated,
+      slip: made,
+    }
+    else => return
+  }
+
+  var drill = json.decode<Drill>(json.encode(Saved {
+    question: current.question([], 1),
+    phase: :asking,
+    attempts: [],
+    follow_up: current,
+  }))
+
+  for streak in stumbles {
+    answer_rightly(edit drill, streak)
+    drill.submit(wrong_answer(drill.question))
+    drill.advance(streak)
+  }
+
+  next: Kind = match missed.kind {
+    :locate => :slice
+    :slice if theirs is :convention(_) => :loops
+    :slice | :loops => :locate
+  }
+
+  for kind in [missed.kind, missed.kind, next, next] {
+    expect drill.closed.is_empty()
+
+    // Left to itself, the picker gives this kind, or an element if the kind can't be asked.
+    (topic, rival) =
+      (Topic { ..missed, kind, stated: drill.question.stated }, drill.follow_up?.rival())
+    expect drill.question.kind()
+      == picker.diagnostic(topic, rival else panic("there's no follow-up"), [], 1).kind()
+    answer_rightly(edit drill, 1)
+  }
+
+  expect drill.closed.map(ended => ended.is_cleared()) == [true]
+}
+
 test "a second mix-up waits until the first follow-up is over" {
   var drill = Drill(:both, 1)
   answer_as(edit drill, column_major)

@@ -229,6 +229,13 @@ pub fn diagnostic(topic: Topic, suspected: Habit, seen: [Question], seed: Int) -
   panic("no question exposes this habit")
 }
 
+// Whether some question on a topic passes a follow-up's checks.
+pub spec fn can_be_asked(topic: Topic, suspected: Habit) -> Bool {
+  any (extents, request) in shapes_and_requests(topic) {
+    can_catch(Question { extents, stated: topic.stated, request }, suspected)
+  }
+}
+
 // Someone who has the mix-up finds all that's asked for inside the array that they imagine, and can
 // give the whole answer that's right for that array. Otherwise the page would tell them of their
 // mistake before they had made it.
