@@ -2,7 +2,7 @@
 
 A drill for new supercomputer users on where the elements of an array sit in memory. It shows a small array with its conventions, and asks you to locate an element, click a slice, or order loops so that memory is read consecutively.
 
-When you're wrong, it looks for the convention under which you'd have been right, and draws your walk through memory beside the true one. The next questions alternate between your convention and the stated one, until you get four in a row or skip them. In three dimensions it also knows three slips, whose questions keep the stated convention.
+When you're wrong, it looks for the convention under which you'd have been right, and draws your walk through memory beside the true one. The next questions alternate between your convention and the stated one, until you get four in a row or skip them. Two are of the kind that you missed and two of the next kind, going from elements to slices to loops and around again, and a miss starts both the count and the kinds again. An element stands in for a kind that can't be asked. In three dimensions it also knows three slips, whose questions keep the stated convention.
 
 - **Drill** has twelve lessons, in C and Fortran and in two and three dimensions, and ends with a summary. "Start over" and the summary also offer six lessons in one language, or twelve on halos and padding. Every question names its language. Your place is saved in the browser.
 - **Explore** is a sandbox. Change the shape, the order or the first index, add a halo or padding in 2D, and watch the elements move. "Quiz me on this" starts three lessons on that array.
@@ -28,7 +28,7 @@ In a 3D element or slice it also recognizes three slips. Each follows the stated
 - **A forgotten product** is miscounted strides: the slowest index is multiplied by the length of j alone.
 - **i swapped with j,** and **j swapped with k,** are swapped axes: the two indices change places, and the array keeps its size.
 
-No question states a slip, since a forgotten product puts two elements in one place. So a slip's follow-up keeps the convention of the missed question. It asks for 3D elements and slices, two of each in turn, starting with the kind that was missed.
+No question states a slip, since a forgotten product puts two elements in one place. So a slip's follow-up keeps the convention of the missed question. It asks for 3D elements and slices, two of each, starting with the kind that was missed, and starting there again after any miss.
 
 Any mistake beyond the conventions and these slips may be called a guess, or misnamed.
 
@@ -87,6 +87,10 @@ The ticket on quizzes left these open.
 - For NumPy and Pascal, as for C and Fortran, "the other language" has the other order and the other first index.
 - An answer counts once it has been checked, and a drill is unfinished until its summary shows.
 
+## Limits
+
+- A follow-up that an earlier version saved keeps its count and the question on the screen, even if the count was earned on other kinds. The rest of its four make up the kind that was missed, but if fewer than two are left to ask, it can be cleared without that kind in both conventions.
+
 ## Its rules
 
 ### Proved
@@ -117,6 +121,7 @@ A *lesson* is one of a course's or a quiz's own questions. A *follow-up* is the 
 - **A convention's follow-up alternates.** It begins in your convention, and then switches between that and the stated one at every question.
 - **A slip's follow-up keeps the convention of the missed question,** and only asks for 3D elements and slices.
 - **A follow-up takes four right answers in a row.** Any other answer starts the count again. Continue ends the follow-up at four and no sooner, and Skip closes it with the count that it had.
+- **A follow-up keeps asking for the kind that was missed,** until its count is at least two and includes that kind in the convention whose turn it is. It only asks for an element instead if no question of that kind passes its checks. So four in a row include that kind in each convention where it can be asked, unless [an earlier version began the count](#limits).
 - **The mix-up being followed up never gets a follow-up's question right,** and nor does any part of it. This covers slips, and a forgotten halo or padding. Any other mix-up may get it right, even one that's waiting in the queue.
 - **A follow-up leaves room to make that mistake.** What it asks for is inside the array that you imagine, and you can give the whole answer that's right for that array.
 
@@ -152,9 +157,9 @@ Other pairs of mistakes can be misnamed, or marked right. Counting both the indi
 - In a lesson's element or slice, the other language, with the stated size and any halo counted from 0, is called by its own name, and so is counting everything from 1 to find an element in plain C. The picker checks this of each candidate, but no claim says so.
 - The picker always finds a question, which is tried for the old courses' lessons with all 32 plain conventions blamed, and for those on halos and padding, and a quiz's in each of Explore's 16 layouts, with all 64. It's also tried for all 992 ordered pairs of plain conventions, for every pair with a halo or padding that a diagnosis can lead to, and for each slip's element and slice in every plain convention. Lessons always suspect all three slips.
 - For every array that Explore can show, a search of all the sizes that can be drawn finds none closer than the quiz's. That's tried for the element and the slice with nothing blamed, and for the slice and the loops with all 64 conventions blamed.
-- Which lessons each of the four courses has, which kinds of question a follow-up asks, which of two equally likely conventions is blamed, and which runner-up is mentioned.
+- Which lessons each of the four courses has, which kind a follow-up goes on to after the one that was missed, which of two equally likely conventions is blamed, and which runner-up is mentioned.
 - That clicks and drags become the answer that's checked, that a double click goes no further than a click, and that a tab which has fallen behind never saves over another's drill.
-- That the four courses ask and diagnose as they did before quizzes, and the first three as they did before halos and padding, over forty whole drills.
+- That the four courses' questions and verdicts don't change unnoticed, over forty whole drills.
 - All that's drawn and said, including that padding doesn't show before Check, the count of a loop's jumps, the summary's counts and advice, Explore's controls and walk, saving, opening drills that were saved before there were slips, halos or quizzes, and fitting a phone.
 
 ## The code

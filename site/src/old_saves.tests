@@ -105,3 +105,25 @@ test "a saved drill on halos and padding goes on to its next lesson" {
   expect tab.has_text(css("h2"), "Where is the slice")
   expect learner.stated_facts(tab)[2].ends_with("with a halo")
 }
+
+// The page saved this when a follow-up's kinds went by its turn, so two elements have counted.
+test "a saved count is kept, and the rest of its four are of the kind that was missed" {
+  set_time_limit(120s)
+  by_columns = in_c.replace("row_major", "column_major")
+  (first, second) = (element(by_columns, 1, 1, 2), element(in_c, 1, 1, 2))
+  tab = open_with("""
+    \{"course":"c_only","question":{second},"phase":"answered","attempts":[
+    \{"question":{first},"answer":\{"positions":[22]},"verdict":"right","is_lesson":false},
+    \{"question":{second},"answer":\{"positions":[18]},"verdict":"right","is_lesson":false}],
+    "follow_up":\{"missed":\{"kind":"loops","dimensions":3,"stated":{in_c}},
+    "suspected":{by_columns},"turn":3,"streak":2},"waiting":[],"closed":[]}
+    """)
+  for streak, order in ["Column-major", "Row-major"] {
+    tab.click("Continue")
+    expect tab.is_visible("{streak + 2} of 4 in a row") and learner.stated_facts(tab)[0] == order
+    expect tab.texts(css("h2")) == ["Which loop goes inside?"]
+    learner.answer(tab)
+  }
+
+  expect tab.is_visible("You've told the two conventions apart.")
+}

@@ -34,12 +34,10 @@ fn fingerprint(choice: Course) -> Text {
   codec.hex(hash.digest()[..6])
 }
 
-// These were taken before there were halos or padding.
+// These should only be taken again when a rule about questions or verdicts is meant to change.
 test fingerprint {
-  :both         => "bfdb160e9241"
-  :c_only       => "a0cd7015f881"
-  :fortran_only => "ca071d1ca858"
+  :both              => "a7125a28c6c0"
+  :c_only            => "45389fd09c4e"
+  :fortran_only      => "8f9bc2d90e58"
+  :halos_and_padding => "8f9c54670895"
 }
-
-// This was taken before there were quizzes.
-expect fingerprint(:halos_and_padding) == "077398764895"

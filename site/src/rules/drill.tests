@@ -222,7 +222,15 @@ test "other mix-ups in a slip's follow-up wait their turn, once each" {
   swap = Habit.slip(:j_swapped_with_k)
   var drill = starting_on(solid_in_c)
   answer_with(edit drill, :slip(:forgotten_product))
-  for theirs in [from_one, swap, from_one, swap] { answer_with(edit drill, theirs) }
+  for theirs in [from_one, swap, from_one, swap] {
+    // The follow-up may ask something that another mix-up gets right, such as A[1][1][1].
+    while not theirs.is_exposed_by(drill.question) {
+      answer_with(edit drill, :slip(:forgotten_product))
+    }
+
+    answer_with(edit drill, theirs)
+  }
+
   expect drill.waiting.map(next => next.subject()) == [from_one, swap]
 }
 

@@ -53,13 +53,25 @@ pub fn FollowUp.is_between(self, stated: Convention, theirs: Habit) -> Bool {
     or (theirs == :convention(@missed.stated) and @subject() == :convention(stated))
 }
 
-// The first two questions are of the kind that was missed, and each later pair tries the next kind.
-// Loops can't show a slip.
+// The first two questions of each count are of the kind that was missed, and the other two are of
+// the next kind. Loops can't show a slip. The count stands for the last questions in `seen`.
 pub fn FollowUp.question(self, seen: [Question], seed: Int) -> Question {
+  require @streak <= seen.size
   claim result.stated == @stating() and @rival().is_exposed_by(result)
   claim result.is_well_posed() and picker.gives_nothing_away(result, @rival())
 
   kinds: List<Kind> = if @slip is none { Kind.all } else { [:locate, :slice] }
-  kind = kinds[(Int(@missed.kind) + @turn / 2) % kinds.size]
+
+  // A count that an earlier version saved may have been earned on other kinds.
+  has_shown_missed_kind = @streak >= 2
+    and seen[seen.size - @streak..].any(
+      asked => asked.kind() == @missed.kind and asked.stated == @stating()
+    )
+  kind = if has_shown_missed_kind {
+    kinds[(Int(@missed.kind) + 1) % kinds.size]
+  } else {
+    @missed.kind
+  }
+
   picker.diagnostic(Topic { ..@missed, kind, stated: @stating() }, @rival(), seen, seed)
 }

@@ -213,6 +213,8 @@ fn suits_lesson(candidate: Question, suspects: [Convention]) -> Bool {
 pub fn diagnostic(topic: Topic, suspected: Habit, seen: [Question], seed: Int) -> Question {
   require suspected != :convention(topic.stated)
   claim result.stated == topic.stated and result.is_well_posed() and suspected.is_exposed_by(result)
+  claim result.kind() == topic.kind
+    or (result.kind() == :locate and not can_be_asked(topic, suspected))
   claim gives_nothing_away(result, suspected)
   claim result.takes_every_stride() and has_a_fair_size(result)
 
