@@ -1,6 +1,6 @@
 import ../fixtures { answer_as, column_major, explorable, quiz_on, solid_in_c }
-import ./convention { Extents, c }
-import ./layout { Element, Order }
+import ./convention { Extents, MixUp, c }
+import ./layout { Axis, Element, Order }
 import ./question { Kind }
 import ./slip { Slip }
 
@@ -185,6 +185,49 @@ test "someone who's known to count everything from 1 doesn't get the next lesson
   expect drill.follow_up?.suspected == from_one
   drill.skip_follow_up(each(0..10))
   expect drill.question.answer_under(from_one) != drill.question.right_answer()
+}
+
+// Counts the indices and memory from 1, and gives the names that the answer is called by.
+fn count_from_one(edit drill: Drill) -> List<MixUp> {
+  stated = drill.question.stated
+  answer_as(edit drill, Convention { ..stated, first_index: 1, first_position: 1 })
+  drill.attempts.last()?.verdict.blamed()?.mix_ups(stated) else []
+}
+
+test "counting everything from 1 is a wrong origin in the first lesson, and again in the slice" {
+  set_time_limit(120s)
+  seed = each(0..50)
+  var drill = Drill(each(Course.both, Course.halos_and_padding), seed)
+  expect count_from_one(edit drill) == [:wrong_origin]
+  answer_rightly(edit drill, 3)
+  drill.submit(drill.question.right_answer())
+  drill.advance(seed)
+  expect drill.follow_up is none and drill.question.kind() == :slice
+  expect count_from_one(edit drill) == [:wrong_origin]
+}
+
+test "after a right answer to the first lesson, the slice can be a column or a row" {
+  var axes = Set<Axis>()
+  for seed in 0..20 {
+    var drill = Drill(:both, seed)
+    drill.submit(drill.question.right_answer())
+    drill.advance(seed)
+    if drill.question.request is :slice(_, along) { axes.add(along) }
+  }
+
+  expect axes.has(:i) and axes.has(:j)
+}
+
+test "a quiz on column-major 5 × 4 calls counting everything from 1 a wrong origin" {
+  extents = Extents { first: 5, second: 4 }
+  var drill = Drill(quiz_on(column_major, extents), each(0..20))
+  expect drill.question.request != :locate(Element { i: 1, j: 2 })
+  expect count_from_one(edit drill) == [:wrong_origin]
+  first = drill.attempts[0]
+  expect first.answer.picked() == first.question.right_answer().picked().map(right => right - 5)
+  answer_rightly(edit drill, 6)
+  expect drill.lessons_answered().map(attempt => attempt.question.extents)
+    == [extents, extents, extents]
 }
 
 fn starting_on(asked: Question) -> Drill {
