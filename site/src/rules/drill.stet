@@ -303,6 +303,7 @@ spec fn Drill.is_on_next_lesson(self) -> Bool {
       and picker.catches_likely_mix_ups(@question)
       and picker.catches_every_slip(@question)
       and @catches_every_relapse()
+      and picker.names_counting_from_one_if_any_does(@question, @course.lengths(), topic, @blamed())
       and (@course is not :quiz(array)
         or picker.is_closest(@question, array.extents, topic, @blamed()))
     none => @phase == :finished

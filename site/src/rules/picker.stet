@@ -46,6 +46,7 @@ pub fn lesson(
   claim exposes_each(result, blamed)
   claim result.takes_every_stride() and has_a_fair_size(result)
   claim if near is some(wanted) { is_closest(result, wanted, topic, blamed) }
+  claim names_counting_from_one_if_any_does(result, near, topic, blamed)
 
   suspects = likely_mix_ups(topic.stated)
   found = choose_near(near, topic, seen, seed, candidate => {
@@ -70,10 +71,41 @@ pub spec fn is_closest(
   every (extents, request) in shapes_and_requests(topic, 0) {
     other = Question { extents, stated: topic.stated, request }
     extents.distance(wanted) >= asked.extents.distance(wanted)
-      or not (suits_lesson(other, likely_mix_ups(topic.stated))
-        and exposes_each(other, blamed)
-        and tells_mix_ups_apart(other))
+      or not passes_lesson_checks(other, blamed)
   }
+}
+
+// Counting both the indices and memory from 1 gets it right, or is called just a wrong origin.
+spec fn names_counting_from_one(asked: Question) -> Bool {
+  answer = asked.answer_under(Convention { ..asked.stated, first_index: 1, first_position: 1 })
+  answer == asked.right_answer()
+    or (diagnosis.diagnose(asked, answer).blamed() is some(blamed)
+      and blamed.mix_ups(asked.stated) == [:wrong_origin])
+}
+
+// It only misnames that habit if every question that passes a lesson's checks would, apart from
+// those whose lengths are farther from `near`.
+pub spec fn names_counting_from_one_if_any_does(
+  asked: Question,
+  near: Extents?,
+  topic: Topic,
+  blamed: [Convention],
+) -> Bool {
+  names_counting_from_one(asked)
+    or every (extents, request) in shapes_and_requests(
+      topic,
+      if near is none { fewest_elements } else { 0 },
+    ) {
+      other = Question { extents, stated: topic.stated, request }
+      (near is some(wanted) and extents.distance(wanted) > asked.extents.distance(wanted))
+        or not (passes_lesson_checks(other, blamed) and names_counting_from_one(other))
+    }
+}
+
+spec fn passes_lesson_checks(asked: Question, blamed: [Convention]) -> Bool {
+  suits_lesson(asked, likely_mix_ups(asked.stated))
+    and exposes_each(asked, blamed)
+    and tells_mix_ups_apart(asked)
 }
 
 // If two common habits led to the same answer, one of them would be blamed for the other.
