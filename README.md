@@ -89,6 +89,8 @@ The ticket on quizzes left these open.
 
 ## Limits
 
+- Counting both the indices and memory from 1 gets some slices right, such as C's A[:][2], until it has been blamed.
+- That habit gets another name where no question that keeps the rules about lessons, and a quiz's closeness, would call it a wrong origin. That happens in the element of a quiz on 13 of Explore's 146 arrays from 0, such as column-major 3 × 5. Once the habit has been blamed, it happens in the slice of 14, such as row-major 3 × 5, and in the padded C element of "Halos and padding". Other conventions that have been blamed can leave fewer questions still.
 - A follow-up that an earlier version saved keeps its count and the question on the screen, even if the count was earned on other kinds. The rest of its four make up the kind that was missed, but if fewer than two are left to ask, it can be cleared without that kind in both conventions.
 
 ## Its rules
@@ -135,9 +137,10 @@ A *lesson* is one of a course's or a quiz's own questions. A *follow-up* is the 
   - Taking a halo's interior for a plain array from 1.
   - A convention that was blamed earlier in the drill, or any part of it, unless it's now the stated one.
 - **In a lesson's element or slice, each of those single mistakes is given its own name:** swapped axes, a wrong origin or miscounted strides. What's blamed may be another mistake of that name, but a forgotten halo or padding is always told from the other miscounts.
+- **Counting both the indices and memory from 1 is called a wrong origin in a lesson, or gets it right.** It's only misnamed if it would be in every question that passes a lesson's other checks and, in a quiz, is as close in size.
 - **An element or a slice always needs every stride,** apart from the stride of 1. That holds in follow-ups too.
 
-Other pairs of mistakes can be misnamed, or marked right. Counting both the indices and memory from 1 is such a pair, and gets a column of a C array right until it has been blamed. A mistake's answer can also fall outside memory, where it can't be clicked.
+Other pairs of mistakes can be misnamed, or marked right. A mistake's answer can also fall outside memory, where it can't be clicked.
 
 #### Quizzes
 
@@ -154,7 +157,7 @@ Other pairs of mistakes can be misnamed, or marked right. Counting both the indi
 ### Only tested
 
 - **Each question states its storage order, its first index, any halo or padding, and its language.** The words for the conventions are read back for all 64. A test learner answers each of those, and whole drills, from the screen alone, using none of the page's rules.
-- In a lesson's element or slice, the other language, with the stated size and any halo counted from 0, is called by its own name, and so is counting everything from 1 to find an element in plain C. The picker checks this of each candidate, but no claim says so.
+- In a lesson's element or slice, the other language, with the stated size and any halo counted from 0, is called by its own name, and counting everything from 1 always is in a plain C element. The picker checks this of each candidate, but no claim says so. Someone whose only mistake is that habit has it named in every element and slice of "C and Fortran", and in all but one of "Halos and padding".
 - The picker always finds a question, which is tried for the old courses' lessons with all 32 plain conventions blamed, and for those on halos and padding, and a quiz's in each of Explore's 16 layouts, with all 64. It's also tried for all 992 ordered pairs of plain conventions, for every pair with a halo or padding that a diagnosis can lead to, and for each slip's element and slice in every plain convention. Lessons always suspect all three slips.
 - For every array that Explore can show, a search of all the sizes that can be drawn finds none closer than the quiz's. That's tried for the element and the slice with nothing blamed, and for the slice and the loops with all 64 conventions blamed.
 - Which lessons each of the four courses has, which kind a follow-up goes on to after the one that was missed, which of two equally likely conventions is blamed, and which runner-up is mentioned.

@@ -36,8 +36,8 @@ fn fingerprint(choice: Course) -> Text {
 
 // These should only be taken again when a rule about questions or verdicts is meant to change.
 test fingerprint {
-  :both              => "a7125a28c6c0"
-  :c_only            => "45389fd09c4e"
+  :both              => "bb9a4a3dfc84"
+  :c_only            => "a6ab715b71ad"
   :fortran_only      => "8f9bc2d90e58"
-  :halos_and_padding => "8f9c54670895"
+  :halos_and_padding => "cbd62ecb5fdc"
 }

@@ -230,6 +230,36 @@ test "a quiz on column-major 5 × 4 calls counting everything from 1 a wrong ori
     == [extents, extents, extents]
 }
 
+// The seventh lesson on halos and padding is a padded C element. Each one that would name the habit
+// is got right by a part of what has been blamed: a halo's stride, with memory numbered from 1.
+test "someone who always counts everything from 1 is told so wherever a course's rules allow" {
+  set_time_limit(120s)
+  (choice, expected): (Course, List<Int>) =
+    each((Course.both, List<Int>()), (Course.halos_and_padding, [7]))
+  seed = each(0..10)
+  var drill = Drill(choice, seed), misnamed = List<Int>()
+  while drill.phase != :finished {
+    if drill.question.kind() == :loops {
+      answer_rightly(edit drill, 1)
+      continue
+    }
+
+    if count_from_one(edit drill) != [:wrong_origin] {
+      misnamed.push(drill.lessons_answered().size)
+    }
+
+    drill.skip_follow_up(seed)
+  }
+
+  expect misnamed == expected
+}
+
+test "a quiz keeps its lengths where no question of that size names counting everything from 1" {
+  extents = Extents { first: 3, second: 5 }
+  var drill = Drill(quiz_on(column_major, extents), each(0..5))
+  expect drill.question.extents == extents and count_from_one(edit drill) != [:wrong_origin]
+}
+
 fn starting_on(asked: Question) -> Drill {
   json.decode<Drill>(json.encode(Saved { question: asked, phase: :asking, attempts: [] }))
 }

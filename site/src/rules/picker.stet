@@ -49,16 +49,42 @@ pub fn lesson(
   claim names_counting_from_one_if_any_does(result, near, topic, blamed)
 
   suspects = likely_mix_ups(topic.stated)
-  found = choose_near(near, topic, seen, seed, candidate => {
-    suits_lesson(candidate, suspects)
-      and exposes_each(candidate, blamed)
-      and tells_mix_ups_apart(candidate)
-  })
+  found = choose_near(near, topic, seen, seed, candidate => can_teach(candidate, suspects, blamed))
+    else panic("no question suits this lesson")
 
-  chosen = found else panic("no question suits this lesson")
+  // Some arrays have no question that names counting from 1, so that comes after the other rules.
+  chosen = if misnames_counting_from_one(found) {
+    choose(
+      topic,
+      seen,
+      seed,
+      candidate => {
+        (near is not some(wanted)
+            or candidate.extents.distance(wanted) <= found.extents.distance(wanted))
+          and not misnames_counting_from_one(candidate)
+          and can_teach(candidate, suspects, blamed)
+      },
+      fewest: if near is none { fewest_elements } else { 0 },
+    ) else found
+  } else {
+    found
+  }
+
   proof the_suspects_are_the_likely_mix_ups(chosen)
   proof a_slip_that_is_named_is_wrong(chosen)
   chosen
+}
+
+fn can_teach(candidate: Question, suspects: [Convention], blamed: [Convention]) -> Bool {
+  suits_lesson(candidate, suspects)
+    and exposes_each(candidate, blamed)
+    and tells_mix_ups_apart(candidate)
+}
+
+// A slice that the habit gets right, such as a column of a C array, isn't misnamed.
+fn misnames_counting_from_one(candidate: Question) -> Bool {
+  verdict = diagnosis.diagnose(candidate, candidate.answer_under(all_from_one(candidate.stated)))
+  verdict is not :right and verdict.blamed()?.mix_ups(candidate.stated) != [:wrong_origin]
 }
 
 // Each question that could be drawn with closer lengths, however small, fails a lesson's checks.
@@ -408,8 +434,8 @@ fn sharpness(candidate: Question) -> (Int, Int) {
   (distinct, mistakes.count(mistake => mistake.stays_inside(candidate)))
 }
 
-// Counting everything from 1 is left to elements, since it gets every column of a C array right.
-// Both languages count a halo from 0, so there the other one is a single mistake.
+// Counting everything from 1 always has to be named in a plain C element, and elsewhere if it can
+// be. Both languages count a halo from 0, so there the other one is a single mistake.
 fn common_habits(candidate: Question) -> List<Habit> {
   claim every reading in single_mistakes(candidate.stated) { result.has(:convention(reading)) }
 
@@ -422,7 +448,7 @@ fn common_habits(candidate: Question) -> List<Habit> {
   }
 
   if candidate.request is :locate(_) and stated == convention.c {
-    readings.push(Convention { ..stated, first_index: 1, first_position: 1 })
+    readings.push(all_from_one(stated))
   }
 
   conventions = readings.map(reading => Habit.convention(reading))
@@ -449,6 +475,11 @@ fn other_language(stated: Convention) -> List<Convention> {
       and (other.first_index != stated.first_index or stated.packing() == :halo)
       and (other.sizing == stated.sizing or other.forgets(stated))
   })
+}
+
+// Counting both the indices and memory from 1.
+fn all_from_one(stated: Convention) -> Convention {
+  Convention { ..stated, first_index: 1, first_position: 1 }
 }
 
 // Taking a halo's interior for a plain array from 1.
