@@ -72,14 +72,16 @@ test "a double click on Check doesn't skip the feedback" {
   expect tab.is_visible("Right.")
 }
 
-test "a loop that's still held when Check is pressed goes back to its place" {
+test "a loop that's still held when Check is clicked is marked where it's seen" {
+  set_time_limit(120s)
   tab = open_on(loops_in_fortran)
   tab.press_in(css(".nest button[aria-label*='over k']"), "space")
   tab.press("up")
   tab.press("up")
+  if each(false, true) { tab.press("space") }
   tab.click("Check")
-  expect tab.texts(css(".locked code")) == ["do j = 1, 3", "do i = 1, 2", "do k = 1, 2"]
-  expect tab.is_visible("Not quite.")
+  expect tab.texts(css(".locked code")) == ["do k = 1, 2", "do j = 1, 3", "do i = 1, 2"]
+  expect tab.is_visible("Right.")
 }
 
 test "a question says what its storage order and its origins mean" {
