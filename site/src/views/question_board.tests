@@ -1,11 +1,11 @@
-import test_tabs { BrowserTab, css }
+import test_tabs { BrowserTab, css, wait }
 import ../fixtures {
   element_in_c, element_in_halo, loops_in_fortran, open_on, padded_element, slice_in_fortran,
   slice_in_halo,
 }
 import ../learner
 import ../rules/convention { Convention, Extents, Sizing }
-import ../rules/layout { Element }
+import ../rules/layout { Axis, Element }
 
 with test_tabs
 
@@ -82,6 +82,74 @@ test "a loop that's still held when Check is clicked is marked where it's seen" 
   tab.click("Check")
   expect tab.texts(css(".locked code")) == ["do k = 1, 2", "do j = 1, 3", "do i = 1, 2"]
   expect tab.is_visible("Right.")
+}
+
+// Space lifts a loop or drops it, and so does a click on its handle. A finger drags one to the top,
+// and stays down.
+type Gesture = space(Axis) | click_handle(Axis) | up | down | escape | hold_at_top(Axis)
+type Gestures = List<Gesture> where it.size <= 5
+
+// Voice control can send a click with no press before it.
+type Press = mouse | finger | keys | click_alone
+
+fn loop_row(axis: Axis) -> Text {
+  css(".nest li:has(button[aria-label*='over {axis.name}']) code")
+}
+
+// A held loop is drawn away from its place in the document, so this goes by height on the screen.
+fn loops_seen(tab: BrowserTab) -> List<Text> {
+  wait(1s)
+  (headers, boxes) = (tab.texts(css(".nest li code")), tab.bounding_boxes(css(".nest li code")))
+  List
+    .filled_by(headers.size, at => at)
+    .sorted_by(at => boxes[at].y.to_int() else panic("it's on the screen"))
+    .map(at => headers[at])
+}
+
+fn expect_check_to_mark_what_is_seen(gestures: [Gesture], press: Press) {
+  tab = open_on(loops_in_fortran)
+  tab.resize(1280, 1000)
+  for gesture in gestures {
+    match gesture {
+      :space(axis) => tab.press_in(css(".nest button[aria-label*='over {axis.name}']"), "space")
+      :click_handle(axis) => tab.click(css(".nest button[aria-label*='over {axis.name}']"))
+      :up => tab.press("up")
+      :down => tab.press("down")
+      :escape => tab.press("escape")
+      :hold_at_top(axis) => {
+        tab.finger_down(loop_row(axis), 20.0, 8.0, finger: 2)
+        wait(1s)
+        tab.finger_move(css(".nest"), 100.0, 10.0, finger: 2)
+        break
+      }
+    }
+
+    wait(1s)
+  }
+
+  if press == :keys { tab.focus("Check") }
+  seen = loops_seen(tab)
+  match press {
+    :mouse => tab.click("Check")
+    :finger => tab.tap("Check")
+    :keys => tab.press("enter")
+    :click_alone => tab.fire_event("Check", "click")
+  }
+
+  expect tab.texts(css(".locked code")) == seen
+  expect tab.is_visible("Right.") == (seen == ["do k = 1, 2", "do j = 1, 3", "do i = 1, 2"])
+}
+
+test "Check marks the loops that are seen, however they were moved and it's pressed" (
+  lifted: Axis,
+  gestures: Gestures,
+  press: Press,
+) {
+  set_time_limit(120s)
+  expect_check_to_mark_what_is_seen(
+    [Gesture.space(lifted), if lifted == :j { :down } else { :up }] + gestures,
+    press,
+  )
 }
 
 test "a question says what its storage order and its origins mean" {
