@@ -1,4 +1,5 @@
 // One question, with its conventions, its array and its memory.
+import browser
 import ../rules/convention { Part }
 import ../rules/drill { Attempt }
 import ../rules/habit { Habit }
@@ -11,7 +12,7 @@ import ./array_picture { ArrayPicture }
 import ./feedback { Feedback }
 import ./follow_up_banner { FollowUpBanner }
 import ./hops { Hops }
-import ./loop_nest { LoopNest }
+import ./loop_nest { LoopNest, loop_sorter }
 import ./marks { Marks }
 import ./memory_row { MemoryRow }
 
@@ -23,6 +24,11 @@ pub view QuestionBoard() {
     chosen: session.draft.picked(),
     right: if @is_answered { @asked.right_answer().picked() } else { [] },
   }
+
+  live sorter = loop_sorter(
+    if session.draft is :loops(loops) { loops } else { [] },
+    on.reorder: session.enter(:loops(value)),
+  )
 
   if session.current.follow_up is some(current) {
     // With a key, each follow-up has a new Skip button, which the rest of a double click can't
@@ -48,12 +54,7 @@ pub view QuestionBoard() {
         <p class="muted">"This is the closest size to yours that makes a good question."</p>
       }
       if session.draft is :loops(loops) {
-        <LoopNest
-          stored={@stored}
-          loops={loops}
-          is_locked={@is_answered}
-          on.reorder={session.enter(:loops(value))}
-        />
+        <LoopNest stored={@stored} loops={loops} is_locked={@is_answered} sorter={@sorter}/>
       }
     </div>
     <ArrayPicture
@@ -66,7 +67,7 @@ pub view QuestionBoard() {
     if session.current.reviewed() is some(attempt) {
       <Feedback attempt={attempt} on.next={session.next()}/>
     } else {
-      <CheckBar asked={@asked}/>
+      <CheckBar asked={@asked} sorter={@sorter}/>
     }
   </article>
 }
@@ -142,11 +143,29 @@ view Memory(asked: Question, marks: Marks, reviewed: Attempt?) {
   </section>
 }
 
-view CheckBar(asked: Question) {
+view CheckBar(asked: Question, sorter: loop_sorter) {
+  // A click or a key outside the loops sends a held one back, before the button would hear of it.
+  // The window hears first, while the order that's on the screen can still be kept.
+  fn listen(check: HTMLElement) {
+    window.on_click(press => keep_held_order(check, press), capture: true)
+    window.on_keydown(press => keep_held_order(check, press), capture: true)
+  }
+
+  fn keep_held_order(check: HTMLElement, press: browser.Event) {
+    if sorter.held_order is some(loops) and check.contains(press.target?.as<Node>()) {
+      session.enter(:loops(loops))
+    }
+  }
+
   (picked, wanted) = (session.draft.picked().size, asked.targets().size)
 
   <footer class="whole row">
-    <button class="primary" disabled={not asked.accepts(session.draft)} on.click={session.check()}>
+    <button
+      class="primary"
+      disabled={not asked.accepts(session.draft)}
+      on.mount={listen(element)}
+      on.click={session.check()}
+    >
       "Check"
     </button>
     <p class="muted tally" role="status">

@@ -84,9 +84,36 @@ test "a loop that's still held when Check is clicked is marked where it's seen" 
   expect tab.is_visible("Right.")
 }
 
+test "a loop that was held at Check isn't held in the next question, and Escape still sends one back" {
+  set_time_limit(120s)
+  tab = open_on(loops_in_fortran)
+  tab.press_in(css(".nest button[aria-label*='over i']"), "space")
+  tab.press("up")
+  if each(true, false) { tab.click("Check") } else { tab.fire_event("Check", "click") }
+  expect tab.is_visible("That looks like swapped axes.")
+  tab.click("Continue")
+  blank = loops_seen(tab)
+  expect blank.map(header => header.words().list()[1]) == ["j", "i", "k"]
+
+  tab.press_in(css(".nest button[aria-label*='over k']"), "space")
+  tab.press("up")
+  expect loops_seen(tab) != blank
+  tab.press("escape")
+  tab.click("Check")
+  expect tab.texts(css(".locked code")) == blank
+}
+
 // Space lifts a loop or drops it, and so does a click on its handle. A finger drags one to the top,
 // and stays down.
-type Gesture = space(Axis) | click_handle(Axis) | up | down | escape | hold_at_top(Axis)
+type Gesture =
+  | space(Axis)
+  | click_handle(Axis)
+  | up
+  | down
+  | escape
+  | focus_check
+  | hold_at_top(Axis)
+
 type Gestures = List<Gesture> where it.size <= 5
 
 // Voice control can send a click with no press before it.
@@ -116,6 +143,7 @@ fn expect_check_to_mark_what_is_seen(gestures: [Gesture], press: Press) {
       :up => tab.press("up")
       :down => tab.press("down")
       :escape => tab.press("escape")
+      :focus_check => tab.focus("Check")
       :hold_at_top(axis) => {
         tab.finger_down(loop_row(axis), 20.0, 8.0, finger: 2)
         wait(1s)
@@ -136,8 +164,21 @@ fn expect_check_to_mark_what_is_seen(gestures: [Gesture], press: Press) {
     :click_alone => tab.fire_event("Check", "click")
   }
 
+  // The browser makes no click of a tap while another finger is down.
+  if press == :finger and gestures.any(gesture => gesture is :hold_at_top(_)) {
+    expect tab.is_visible("0 of 12 done") and loops_seen(tab) == seen
+    return
+  }
+
   expect tab.texts(css(".locked code")) == seen
   expect tab.is_visible("Right.") == (seen == ["do k = 1, 2", "do j = 1, 3", "do i = 1, 2"])
+}
+
+test "Check marks a loop that's held, even if it was moved while Check had the focus" {
+  set_time_limit(120s)
+  press = Press.all[each(0..Press.all.size)]
+  expect_check_to_mark_what_is_seen([:space(:k), :up, :focus_check, :up], press)
+  expect_check_to_mark_what_is_seen([:focus_check, :hold_at_top(:k)], press)
 }
 
 test "Check marks the loops that are seen, however they were moved and it's pressed" (
