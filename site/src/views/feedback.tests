@@ -4,7 +4,7 @@ import ../fixtures {
   slice_in_halo, slice_in_fortran, solid_in_c, solid_in_fortran,
 }
 import ../learner
-import ../rules/convention { Extents }
+import ../rules/convention { Convention, Extents, Sizing, c }
 import ../rules/layout { Element }
 
 with test_tabs
@@ -151,6 +151,21 @@ test "a convention wins a tie with a slip, which is the runner-up" {
       + "so that k's stride were the length of j alone (a forgotten product).",
   ]
   expect verdict(after_picking(asked, [12]))[0] == "Right."
+}
+
+test "reversing a square's size reads the same, so it's no runner-up" {
+  (length, sizing, position, ending) = each(
+    (4, Sizing.with_halo, 9, "the strides were those of a 4 × 4 array with no halo."),
+    (6, Sizing.one_shorter, 13, "the strides were those of a 6 × 6 array."),
+  )
+  asked = Question {
+    ..element_in_c,
+    extents: Extents { first: length, second: length },
+    stated: Convention { ..c, sizing },
+  }
+
+  said = verdict(after_picking(asked, [position]))[1]
+  expect said.ends_with("You'd be right if {ending}") and not said.contains("the same answer")
 }
 
 test "a guess isn't given an explanation" {
