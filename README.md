@@ -57,7 +57,7 @@ A 2D array can have a halo or be padded, but not both, and either size can be re
 The brief left these open.
 
 - Miscounted strides or backward indices along with two other mistakes count as a guess, since that many would explain nearly any click.
-- If several explanations fit, the one that's being followed up wins, and then the one with the fewest mistakes. At a tie a convention comes first, and then the slips in the order above. One runner-up is mentioned, which can be a slip.
+- If several explanations fit, the one that's being followed up wins, and then the one with the fewest mistakes. At a tie a convention comes first, and then the slips in the order above. The first runner-up that reads differently is mentioned, if there is one, and it can be a slip.
 - A convention under which the element doesn't exist may be blamed, since real code reads out of bounds in just that way. So may a swap that leaves the array. The feedback says "with no check on the bounds".
 - A slice keeps the number of positions that the page asked for, even if a swap moves its colon to an axis of another length. A swap's follow-up never asks for such a slice.
 - A new mix-up that shows during a follow-up gets its own follow-up afterward. The same slip in another convention counts as a new one.

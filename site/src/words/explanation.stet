@@ -56,9 +56,13 @@ pub fn sentences(attempt: Attempt) -> List<Text> {
 
     opening = if theirs is :slip(_) { "You'd get that" } else { "You'd be right" }
     caveat = if theirs.stays_inside(asked) { "" } else { ", with no check on the bounds" }
-    said.push("{opening} if {condition(asked, theirs)}{caveat}.")
-    if diagnosis.runners_up(asked, answer, theirs).first() is some(other) {
-      said.push("You'd get the same answer if {condition(asked, other)}.")
+    reason = condition(asked, theirs)
+    said.push("{opening} if {reason}{caveat}.")
+
+    // Two habits can read the same, as a square's size and its reverse do.
+    others = diagnosis.runners_up(asked, answer, theirs).map(other => condition(asked, other))
+    if others.first_where(other => other != reason) is some(runner_up) {
+      said.push("You'd get the same answer if {runner_up}.")
     }
   }
 

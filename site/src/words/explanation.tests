@@ -1,5 +1,4 @@
 import ../rules/convention { Extents }
-import ../rules/layout { Element }
 import ../rules/question { Request }
 
 // The conditions that the feedback gives for an answer, in order.
