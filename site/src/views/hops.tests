@@ -1,4 +1,4 @@
-import test_tabs { BrowserTab, css }
+import test_tabs { BrowserTab, css, open_tab }
 import ../fixtures {
   element_in_c, loops_in_fortran, open_on, slice_in_fortran, solid_in_c, solid_in_fortran,
 }
@@ -63,4 +63,39 @@ test "loops that no mix-up explains are drawn as they were ordered" {
   tab.click("Check")
   expect tab.count(css(".is-wrong .back")) == 2
   expect tab.count(css(".is-wrong .back:is(:nth-child(4), :nth-child(8))")) == 2
+}
+
+fn open_explorer(buttons: [Str], lengths: [Int]) -> BrowserTab {
+  tab = open_tab("/")
+  tab.click("Explore")
+  for button in buttons { tab.click(button) }
+  for axis, length in lengths { tab.type("Length of {["i", "j", "k"][axis]}", "{length}") }
+  tab
+}
+
+// The hops that a walk's labels tell of, from left to right. "+1×2" is two hops of 1.
+fn hops_read(tab: BrowserTab, mark: Mark) -> List<Text> {
+  tab.texts(css(".hops.is-{mark.name} span")).flat_map(label => {
+    (hop, times) = label.cut_text("×")
+    List.filled((times else "1").to_int() else panic("it isn't a number"), "{hop}")
+  })
+}
+
+fn expect_labels_apart(tab: BrowserTab) {
+  if tab.texts(css(".hops span")).is_empty() { return }
+  boxes = tab.bounding_boxes(css(".hops span"))
+  for at, box in boxes { expect not boxes[..at].any(other => other.overlaps(box)) }
+}
+
+test "the two short hops to position 17 of a 3 × 4 × 3 array can be read on a phone" {
+  set_time_limit(120s)
+  tab = open_explorer(["3D"], [3])
+  tab.click("Position 17, A[1][1][2]")
+  for width in [320, 360, 430, 1280] {
+    tab.resize(width, 800)
+    expect_labels_apart(tab)
+    expect hops_read(tab, :chosen) == ["+12", "+3", "+1", "+1"]
+  }
+
+  expect labels(tab, :chosen) == "+12 +3 +1 +1"
 }
