@@ -1,10 +1,17 @@
+import json
 import test_tabs { BrowserTab, css, open_tab }
 import ../fixtures {
-  element_in_c, loops_in_fortran, open_on, slice_in_fortran, solid_in_c, solid_in_fortran,
+  element_in_c, halo_in_c, loops_in_fortran, padded_in_c, open_on, slice_in_fortran, solid_in_c,
+  solid_in_fortran,
 }
 import ../learner
-import ../rules/convention { Convention, c }
-import ../rules/question { Question }
+import ../rules/convention { Convention, Extents, c }
+import ../rules/diagnosis
+import ../rules/drill { Attempt }
+import ../rules/layout { Element }
+import ../rules/question { Answer, Question }
+import ../rules/route
+import ../rules/slip
 
 with test_tabs
 
@@ -98,4 +105,105 @@ test "the two short hops to position 17 of a 3 × 4 × 3 array can be read on a 
   }
 
   expect labels(tab, :chosen) == "+12 +3 +1 +1"
+}
+
+// Each hop that stays in memory has to be told of once, by a label that's inside the board.
+fn expect_walk_labeled(tab: BrowserTab, mark: Mark, stored: Layout, stops: [Int]) {
+  var expected = List<Text>()
+  for step in 1..stops.size {
+    (from, to) = (stops[step - 1], stops[step])
+    if stored.has_position(from) and stored.has_position(to) {
+      expected.push(if to < from { "−{from - to}" } else { "+{to - from}" })
+    }
+  }
+
+  expect hops_read(tab, mark).sorted() == expected.sorted()
+  if expected.is_empty() { return }
+  board = tab.bounding_box(css(".board"))
+  for box in tab.bounding_boxes(css(".hops.is-{mark.name} span")) {
+    expect board.x <= box.x and box.x + box.width <= board.x + board.width
+  }
+}
+
+// These have the longest memories, and so the shortest hops.
+test "no two labels overlap, whichever position of a large array is picked in Explore" {
+  set_time_limit(120s)
+  (order, first, second, third) = each<(
+    layout.Order,
+    convention.Extent,
+    convention.Extent,
+    convention.Extent?,
+  )>(
+    (layout.Order.row_major, 6, 6, none),
+    (layout.Order.row_major, 3, 4, some(3)),
+    (layout.Order.column_major, 2, 4, some(3)),
+  )
+  stored = Convention { ..c, order }.layout(Extents { first, second, third })
+  tab = open_explorer(
+    [
+      if third is none { "2D" } else { "3D" },
+      if order == :row_major { "Row-major" } else { "Column-major" },
+    ],
+    [first, second],
+  )
+  tab.resize(each(320, 600), 1400)
+  for position, element in stored.elements() {
+    tab.click(css("#slot-{position}"))
+    expect_labels_apart(tab)
+    expect_walk_labeled(
+      tab,
+      :chosen,
+      stored,
+      route.to_element(slip.Arithmetic { layout: stored }, element),
+    )
+  }
+}
+
+fn loops_of(stated: Convention, extents: Extents) -> Question {
+  Question { extents, stated, request: :loops }
+}
+
+// Wrong loops go back and forth over the same positions, a wrong origin can step backward, and a
+// guess at a slice can make any hops.
+fn awkward_answers() -> List<(Question, Answer)> {
+  cube = loops_of(c, Extents { first: 2, second: 2, third: 2 })
+  six_by_six = Question { ..element_in_c, extents: Extents { first: 6, second: 6 } }
+  column = Question { ..six_by_six, request: :slice(Element { i: 0, j: 1 }, :i) }
+  [
+    (cube, :loops([:k, :j, :i])),
+    (cube, :loops([:j, :k, :i])),
+    (cube, :loops([:k, :i, :j])),
+    (loops_of(halo_in_c, Extents { first: 2, second: 5 }), :loops([:j, :i])),
+    (loops_of(halo_in_c, Extents { first: 5, second: 2 }), :loops([:j, :i])),
+    (loops_of(padded_in_c, Extents { first: 2, second: 5 }), :loops([:j, :i])),
+    (Question { ..six_by_six, request: :locate(Element { i: 5, j: 0 }) }, :positions([23])),
+    (Question { ..six_by_six, request: :locate(Element { i: 5, j: 5 }) }, :positions([30])),
+    (column, :positions([0, 1, 3, 4, 6, 7])),
+    (column, :positions([28, 29, 31, 32, 34, 35])),
+  ]
+}
+
+test "no two labels overlap in the feedback, at any width" {
+  set_time_limit(120s)
+  (asked, answer) = awkward_answers()[each(0..10)]
+  tab = open_on(asked)
+  match answer {
+    :loops(axes) => learner.order_loops(tab, axes.map(axis => axis.name))
+    :positions(picked) => learner.click_positions(tab, picked)
+  }
+
+  tab.click("Check")
+  attempt = Attempt {
+    question: asked,
+    answer,
+    verdict: diagnosis.diagnose(asked, answer),
+    is_lesson: true,
+  }
+
+  for width in [320, 360, 430, 600, 768, 895, 896, 1280] {
+    tab.resize(width, 800)
+    expect_labels_apart(tab)
+    expect_walk_labeled(tab, :right, asked.layout(), route.under(asked, :convention(asked.stated)))
+    expect_walk_labeled(tab, :wrong, asked.layout(), route.mistaken(attempt))
+  }
 }
