@@ -6,6 +6,7 @@ When you're wrong, it looks for the convention under which you'd have been right
 
 - **Drill** has twelve lessons, in C and Fortran and in two and three dimensions, and ends with a summary. "Start over" and the summary also offer six lessons in one language, or twelve on halos and padding. Every question names its language. Your place is saved in the browser.
 - **Explore** is a sandbox. Change the shape, the order or the first index, add a halo or padding in 2D, and watch the elements move. "Quiz me on this" starts three lessons on that array.
+- A walk's labels never overlap at 320 pixels or wider. Where memory's slots are too narrow, a run of hops of 1 shares a label, such as "+1×2". A walk of more than ten hops has no labels.
 - With a keyboard, the arrows move along memory and Space picks a position. On a loop's handle, Space lifts it, the arrows move it, and Space drops it. Check marks the order that's on the screen, even if a loop is still held.
 
 It's written in Stet, whose pages are experimental, and has only been tried in Chromium. There's no server. These commands need Node 22.15 or later, and the tests need Chromium.
@@ -163,7 +164,7 @@ Other pairs of mistakes can be misnamed, or marked right. A mistake's answer can
 - Which lessons each of the four courses has, which kind a follow-up goes on to after the one that was missed, which of two equally likely conventions is blamed, and which runner-up is mentioned.
 - That clicks and drags become the answer that's checked, that Check marks the loops as they're seen however it's pressed, that a double click goes no further than a click, and that a tab which has fallen behind never saves over another's drill.
 - That the four courses' questions and verdicts don't change unnoticed, over forty whole drills.
-- All that's drawn and said, including that padding doesn't show before Check, the count of a loop's jumps, the summary's counts and advice, Explore's controls and walk, saving, opening drills that were saved before there were slips, halos or quizzes, and fitting a phone.
+- All that's drawn and said, including that padding doesn't show before Check, the count of a loop's jumps, the summary's counts and advice, Explore's controls and walk, that labels don't overlap, saving, opening drills that were saved before there were slips, halos or quizzes, and fitting a phone.
 
 ## The code
 

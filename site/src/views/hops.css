@@ -6,8 +6,9 @@
   border: 2px solid;
   border-bottom: 0;
   border-radius: 50% 50% 0 0 / 100% 100% 0 0;
-  animation: appear 0.2s calc(var(--step) * var(--pace)) backwards;
 }
+
+.hop, span { animation: appear 0.2s calc(var(--step) * var(--pace)) backwards; }
 
 /* The arrowhead is at the end where the hop lands. */
 .hop::after {
@@ -25,12 +26,24 @@
 .hop.back { border-width: 1px 1px 0; border-style: dashed; }
 .hop.back::after { right: auto; left: -5px; }
 
-span {
-  position: absolute;
-  top: -0.95rem;
-  left: 50%;
-  translate: -50%;
+/* This is as wide as a slot, so that a query can ask whether a label fits in one. */
+.one-slot {
+  container-type: inline-size;
+  width: var(--slot);
+  height: 100%;
   font: 700 0.78rem/1 var(--font-mono);
+}
+
+.labels { display: flex; width: calc(var(--slots) * 100%); height: 100%; }
+.labels div { display: flex; align-items: end; justify-content: end; }
+.joined { display: none; }
+
+/* A label that has given way may cross an arc, so it has a background. */
+span { position: relative; margin: 0 0 1px 0.5ch; background: var(--card); white-space: nowrap; }
+
+@container (width < 1.2rem) {
+  .apart { display: none; }
+  .joined { display: flex; }
 }
 
 /* A mistaken walk hangs below the row, so it's turned over, and its labels are turned back. */

@@ -1,4 +1,3 @@
-import json
 import test_tabs { BrowserTab, css, open_tab }
 import ../fixtures {
   element_in_c, halo_in_c, loops_in_fortran, padded_in_c, open_on, slice_in_fortran, solid_in_c,
@@ -102,9 +101,14 @@ test "the two short hops to position 17 of a 3 × 4 × 3 array can be read on a 
     tab.resize(width, 800)
     expect_labels_apart(tab)
     expect hops_read(tab, :chosen) == ["+12", "+3", "+1", "+1"]
+    expect labels(tab, :chosen) == if width == 1280 { "+12 +3 +1 +1" } else { "+12 +3 +1×2" }
   }
 
-  expect labels(tab, :chosen) == "+12 +3 +1 +1"
+  // With room enough, each label is over the middle of its hop.
+  arcs = tab.bounding_boxes(css(".hop"))
+  for at, box in tab.bounding_boxes(css(".hops span")) {
+    expect (box.x + box.width / 2.0 - arcs[at].x - arcs[at].width / 2.0).abs() < 1.0
+  }
 }
 
 // Each hop that stays in memory has to be told of once, by a label that's inside the board.
