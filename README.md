@@ -93,6 +93,12 @@ The ticket on quizzes left these open.
 - Counting both the indices and memory from 1 gets some slices right, such as C's A[:][2], until it has been blamed.
 - That habit gets another name where no question that keeps the rules about lessons, and a quiz's closeness, would call it a wrong origin. That happens in the element of a quiz on 13 of Explore's 146 arrays from 0, such as column-major 3 × 5. Once the habit has been blamed, it happens in the slice of 14, such as row-major 3 × 5, and in the padded C element of "Halos and padding". Other conventions that have been blamed can leave fewer questions still.
 - A follow-up that an earlier version saved keeps its count and the question on the screen, even if the count was earned on other kinds. The rest of its four make up the kind that was missed, but if fewer than two are left to ask, it can be cleared without that kind in both conventions.
+- A follow-up's question can reward a mix-up that's waiting its turn, such as a reversed size on a 6 × 6 array. A waiting mix-up isn't "suspected" until its turn.
+- The queue of follow-ups isn't shown, and Skip only ends the one that's under way. The next can have the same banner, so Skip can seem to do nothing. Its "original convention" is that of the question that was missed, which may not be the course's.
+- In 3D, only loops that are fully reversed count as swapped axes. Any other wrong order is marked wrong with no name and no follow-up, even with the wrong loop innermost, so the summary can say "Not seen" of swapped axes.
+- Some quizzes leave no way to make a mistake, since its answer would be outside memory. Counting the indices from 0 puts A[2,4,1] of a row-major 2 × 4 × 3 from 1 at 37, and memory has 24 positions.
+- A quiz's element can be far from the array's size, as 4 × 5 is from a padded row-major 6 × 2, and can be the same every time.
+- A saved drill that can't be read is replaced by a new one without a word.
 
 ## Its rules
 
