@@ -130,7 +130,7 @@ A *lesson* is one of a course's or a quiz's own questions. A *follow-up* is the 
 - **A convention's follow-up alternates.** It begins in your convention, and then switches between that and the stated one at every question.
 - **A slip's follow-up keeps the convention of the missed question,** and only asks for 3D elements and slices.
 - **A follow-up takes four right answers in a row.** Any other answer starts the count again. Continue ends the follow-up at four and no sooner, and Skip closes it with the count that it had.
-- **A follow-up keeps asking for the kind that was missed,** until its count is at least two and includes that kind in the convention whose turn it is. It only asks for an element instead if no question of that kind passes its checks. So four in a row include that kind in each convention where it can be asked, unless [an earlier version began the count](#limits).
+- **A follow-up keeps asking for the kind that was missed,** until its count is at least two and includes that kind in the convention whose turn it is. It only asks for an element instead if no question of that kind, in the missed question's dimensions, passes its checks. That's proved of each question. It follows that four in a row include that kind in each convention where it can be asked, unless [an earlier version began the count](#limits), and whole follow-ups are tested for that.
 - **The mix-up being followed up never gets a follow-up's question right,** and nor does any part of it. This covers slips, and a forgotten halo or padding. Any other mix-up may get it right, even one that's waiting in the queue.
 - **A follow-up leaves room to make that mistake.** What it asks for is inside the array that you imagine, and you can give the whole answer that's right for that array.
 
@@ -144,7 +144,7 @@ A *lesson* is one of a course's or a quiz's own questions. A *follow-up* is the 
   - Taking a halo's interior for a plain array from 1.
   - A convention that was blamed earlier in the drill, or any part of it, unless it's now the stated one.
 - **In a lesson's element or slice, each of those single mistakes is given its own name:** swapped axes, a wrong origin or miscounted strides. What's blamed may be another mistake of that name, but a forgotten halo or padding is always told from the other miscounts.
-- **Counting both the indices and memory from 1 is called a wrong origin in a lesson, or gets it right.** It's only misnamed if it would be in every question that passes a lesson's other checks and, in a quiz, is as close in size.
+- **In a lesson, a wrong answer from counting both the indices and memory from 1 is called a wrong origin wherever the other rules allow.** It's only misnamed if it would be in every question that passes a lesson's other checks and, in a quiz, is as close in size.
 - **An element or a slice always needs every stride,** apart from the stride of 1. That holds in follow-ups too.
 
 Other pairs of mistakes can be misnamed, or marked right. A mistake's answer can also fall outside memory, where it can't be clicked.
