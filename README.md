@@ -92,6 +92,7 @@ The ticket on quizzes left these open.
 
 - Counting both the indices and memory from 1 gets some slices right, such as C's A[:][2], until it has been blamed.
 - That habit gets another name where no question that keeps the rules about lessons, and a quiz's closeness, would call it a wrong origin. That happens in the element of a quiz on 13 of Explore's 146 arrays from 0, such as column-major 3 × 5. Once the habit has been blamed, it happens in the slice of 14, such as row-major 3 × 5, and in the padded C element of "Halos and padding". Other conventions that have been blamed can leave fewer questions still.
+- With a halo, the other language counted from 1 is misnamed in about half of the course's elements and slices: in nearly every element, and in few slices.
 - A follow-up that an earlier version saved keeps its count and the question on the screen, even if the count was earned on other kinds. The rest of its four make up the kind that was missed, but if fewer than two are left to ask, it can be cleared without that kind in both conventions.
 - A follow-up's question can reward a mix-up that's waiting its turn, such as a reversed size on a 6 × 6 array. A waiting mix-up isn't "suspected" until its turn.
 - The queue of follow-ups isn't shown, and Skip only ends the one that's under way. The next can have the same banner, so Skip can seem to do nothing. Its "original convention" is that of the question that was missed, which may not be the course's.
