@@ -137,3 +137,19 @@ test "a column-major halo is Fortran's, and 3D has neither a halo nor padding" {
   tab.click("2D")
   expect tab.count(css(".cell.halo")) == 20
 }
+
+test "2D and 3D each keep their own lengths" {
+  tab = open_explorer()
+  tab.type("Length of i", "4")
+  tab.type("Length of j", "6")
+  tab.click("3D")
+  expect size_shown(tab) == ("2 × 4 × 3", 24)
+  tab.type("Length of i", "3")
+  tab.click("2D")
+  expect size_shown(tab) == ("4 × 6", 24)
+  tab.click("From 1")
+  expect tab.texts(css("h2, .about"))
+    == ["A[3,2] is at position 13", "This is the layout of Pascal's array[1..n]."]
+  tab.click("3D")
+  expect size_shown(tab) == ("3 × 4 × 3", 36)
+}

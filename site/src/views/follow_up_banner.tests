@@ -3,6 +3,9 @@ import ../fixtures {
   element_in_c, element_in_halo, open_on, padded_element, solid_in_c, solid_in_fortran,
 }
 import ../learner
+import ../rules/convention { Extents }
+import ../rules/layout { Element }
+import ../rules/question { Question }
 
 with test_tabs
 
@@ -37,6 +40,29 @@ test "after each mix-up, questions alternate between its convention and the stat
   }
 
   expect tab.count(css(".banner, .alternates")) == 0
+}
+
+test "a wrong origin in a slice is followed up with slices and then elements, and not loops" {
+  set_time_limit(120s)
+  tab = open_on(Question {
+    ..element_in_c,
+    extents: Extents { first: 5, second: 3 },
+    request: :slice(Element { i: 2, j: 0 }, :j),
+  })
+
+  learner.click_positions(tab, [7, 8, 9])
+  tab.click("Check")
+  expect tab.is_visible("That looks like a wrong origin.")
+  expect tab.has_text(css("#verdict"), "You'd be right if memory were numbered from 1.")
+  for prompt in ["Where is the slice", "Where is A["] {
+    for first_position in ["1", "0"] {
+      tab.click("Continue")
+      expect tab.has_text(css("h2"), prompt) and learner.stated_facts(tab)[3] == first_position
+      learner.answer(tab)
+    }
+  }
+
+  expect tab.is_visible("You've told the two conventions apart.")
 }
 
 test "a relapse starts the count again, and the questions go on alternating" {
@@ -141,6 +167,26 @@ test "the banner says which two indices were swapped, and its follow-up can be s
   expect learner.stated_facts(tab)[..2] == ["Column-major", "1"]
   tab.click("Skip these")
   expect tab.count(css(".banner")) == 0 and tab.is_visible("1 of 12 done")
+}
+
+test "the banner says how to keep clear of a slip" {
+  (asked, position, name, remark) = each(
+    (
+      solid_in_c,
+      9,
+      "a forgotten product",
+      "The slowest index's stride is two lengths multiplied together.",
+    ),
+    (
+      solid_in_fortran,
+      19,
+      "i swapped with j",
+      "The indices are written i, j, k, and each takes its own axis's stride.",
+    ),
+  )
+  tab = open_on(asked)
+  for button in ["Position {position}", "Check", "Continue"] { tab.click(button) }
+  expect tab.texts(css(".banner p")) == ["Following up on {name}. {remark}"]
 }
 
 test "forgotten padding leads to plain and padded arrays in turn, until there are four in a row" {

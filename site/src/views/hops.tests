@@ -167,6 +167,16 @@ fn loops_of(stated: Convention, extents: Extents) -> Question {
   Question { extents, stated, request: :loops }
 }
 
+test "a walk of nine hops has labels, and one of eleven has none" {
+  set_time_limit(120s)
+  (first, second, hops, labeled) = each((2, 5, 9, 9), (3, 4, 11, 0))
+  tab = open_on(loops_of(c, Extents { first, second }))
+  tab.resize(1280, 800)
+  learner.answer(tab)
+  expect tab.count(css(".is-right .hop")) == hops
+  expect labels(tab, :right) == List.filled(labeled, "+1").join(" ")
+}
+
 // Wrong loops go back and forth over the same positions, a wrong origin can step backward, and a
 // guess at a slice can make any hops.
 fn awkward_answers() -> List<(Question, Answer)> {

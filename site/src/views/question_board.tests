@@ -4,7 +4,7 @@ import ../fixtures {
   slice_in_halo,
 }
 import ../learner
-import ../rules/convention { Convention, Extents, Sizing }
+import ../rules/convention { Convention, Extents, Sizing, c, fortran }
 import ../rules/layout { Axis, Element }
 
 with test_tabs
@@ -41,6 +41,18 @@ test "a slice and a nest of loops each say how they're to be read" {
   expect open_on(slice_in_fortran)
     .is_visible("The colon stands for every j. Click all 3 positions in memory.")
   expect open_on(loops_in_fortran).is_visible("The top loop is the outermost.")
+}
+
+test "the order that 2D loops start in is no hint" {
+  (first, second, stated, outermost) = each(
+    (3, 5, c, "i"),
+    (3, 5, fortran, "i"),
+    (5, 3, c, "j"),
+    (5, 3, fortran, "j"),
+    (4, 4, c, "j"),
+  )
+  tab = open_on(Question { extents: Extents { first, second }, stated, request: :loops })
+  expect tab.texts(css(".nest li code"))[0].contains("{outermost} = ")
 }
 
 test "the loops can be dragged into order" {
@@ -316,6 +328,24 @@ test "a slice of a halo's interior gives its range in words" {
     "Click all 3 positions in memory.",
     "It's written in C, and declared as A[5][6].",
   ]
+}
+
+test "a row-major halo from 1 is declared in Pascal, and worked out from 1" {
+  tab = open_on(Question {
+    extents: Extents { first: 3, second: 4 },
+    stated: Convention { ..fixtures.halo_in_c, first_index: 1 },
+    request: :slice(Element { i: 3, j: 2 }, :j),
+  })
+
+  expect tab.texts(css("h2, .language")) == [
+    "Where is the slice A[3,j], for j from 2 to 5?",
+    "It's written in Pascal, and declared as A[1..5,1..6].",
+  ]
+  expect tab.count(css(".slot")) == 30
+  learner.click_positions(tab, [13, 14, 15, 16])
+  tab.click("Check")
+  expect tab.is_visible("Right.")
+  expect tab.texts(css(".sum")) == ["(3 − 1) × 6 + (2 − 1) = 13", "in steps of 1: 13, 14, 15, 16"]
 }
 
 test "padding looks like any other position until Check, and is marked afterward" {
