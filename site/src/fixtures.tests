@@ -1,11 +1,10 @@
 // Pages that open on a chosen question, so that a test's answers can be worked out by hand.
 import json
 import test_tabs { BrowserTab, open_tab }
-import ./rules/convention { Convention, Extents, c, fortran }
+import ./rules/convention { Convention, Dimensions, Extents, c, fortran }
 import ./rules/course { Course, OwnArray }
 import ./rules/drill { Drill }
 import ./rules/layout { Element }
-import ./rules/picker { Dimensions }
 import ./rules/question { Question }
 
 pub const column_major = Convention { ..c, order: :column_major }

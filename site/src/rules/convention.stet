@@ -4,6 +4,7 @@ import ./layout { Element, Layout, Order, Origin, Packing, Shape }
 // There's room for an axis to be one shorter than it's written, or to have a halo.
 pub type Extent = Int where 2 <= it <= 6
 pub data Extents { first: Extent, second: Extent, third: Extent? = none }
+pub type Dimensions = Int where 2 <= it <= 3
 
 // How the written size gives the lengths of the axes. A miscounted stride is the true stride of an
 // array with other lengths, so each miscount is a convention that a question can state.
@@ -53,6 +54,10 @@ fn every_convention() -> List<Convention> {
   }
 
   found
+}
+
+pub fn Extents.dimensions(self) -> Dimensions {
+  if @third is none { 2 } else { 3 }
 }
 
 // How much the lengths differ, added up over the axes.

@@ -1,7 +1,6 @@
 // The lessons that a drill goes through when nothing goes wrong.
-import ./convention { Convention, Extents, c, fortran }
-import ./picker { Dimensions, Topic }
-import ./question { Kind }
+import ./convention { Convention, Dimensions, Extents, c, fortran }
+import ./question { Kind, Topic }
 
 // An array as it's set up in Explore.
 pub data OwnArray { stated: Convention, extents: Extents }
@@ -25,9 +24,7 @@ pub fn Course.stages(self) -> List<Stage> {
       Convention { ..c, sizing: :padded },
       Convention { ..fortran, sizing: :padded },
     ]
-    :quiz(array) => return [
-      Stage { stated: array.stated, dimensions: if array.extents.third is none { 2 } else { 3 } },
-    ]
+    :quiz(array) => return [Stage { stated: array.stated, dimensions: array.extents.dimensions() }]
   }
 
   flat = languages.map(stated => Stage { stated, dimensions: 2 })

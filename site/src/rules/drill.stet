@@ -5,8 +5,8 @@ import ./course { Course, OwnArray }
 import ./diagnosis { Verdict }
 import ./follow_up { FollowUp }
 import ./habit { Habit }
-import ./picker { Topic }
-import ./question { Answer, Question }
+import ./picker
+import ./question { Answer, Question, Topic }
 
 pub type Phase = asking | answered | finished
 pub data Attempt { question: Question, answer: Answer, verdict: Verdict, is_lesson: Bool }
@@ -141,7 +141,7 @@ pub fn Drill.submit(edit self, answer: Answer) {
   claim if @waiting != old @waiting {
     @waiting.last() is some(added)
       and @waiting == old @waiting + [added]
-      and picker.fits(@question, added.missed)
+      and @question.fits(added.missed)
       and @attempts.last()?.verdict.blamed() == added.subject()
   }
 
@@ -179,8 +179,7 @@ fn Drill.plan_follow_up(edit self, suspected: Habit) {
   require suspected != :convention(@question.stated)
 
   if @is_following(@question.stated, suspected) { return }
-  dimensions = if @question.extents.third is none { 2 } else { 3 }
-  missed = Topic { kind: @question.kind(), dimensions, stated: @question.stated }
+  missed = @question.topic()
   @waiting.push(match suspected {
     :convention(theirs) => FollowUp { missed, suspected: theirs }
     :slip(made) => FollowUp { missed, suspected: missed.stated, slip: made }
@@ -299,7 +298,7 @@ spec fn Drill.is_on_next_lesson(self) -> Bool {
   done = @attempts.count(attempt => attempt.is_lesson)
   @follow_up is none and @waiting.is_empty() and match @course.lessons().get(done) {
     some(topic) => @phase == :asking
-      and picker.fits(@question, topic)
+      and @question.fits(topic)
       and picker.catches_likely_mix_ups(@question)
       and picker.catches_every_slip(@question)
       and @catches_every_relapse()

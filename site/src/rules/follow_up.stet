@@ -2,8 +2,8 @@
 // to follow and the one that was stated. After a slip, they all keep the one that was stated.
 import ./convention { Convention }
 import ./habit { Habit }
-import ./picker { Topic }
-import ./question { Kind, Question }
+import ./picker
+import ./question { Kind, Question, Topic }
 import ./slip { Slip }
 
 // Where conventions take turns, that's two right answers in each.

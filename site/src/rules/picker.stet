@@ -1,10 +1,10 @@
 // Choosing questions that a mix-up can't get right by luck.
 import random
-import ./convention { Convention, Extents }
+import ./convention { Convention, Dimensions, Extents }
 import ./diagnosis
 import ./habit { Habit }
 import ./layout { Element, Layout, most_positions }
-import ./question { Answer, Kind, Question, Request }
+import ./question { Answer, Kind, Question, Request, Topic }
 import ./slip { Arithmetic, Slip }
 
 // A smaller array is too easy to guess in, and a wider one is too hard to read. The columns are
@@ -21,16 +21,6 @@ fn shortlist_size(stated: Convention) -> Int {
   if stated.packing() == :plain { 12 } else { 5 }
 }
 
-pub type Dimensions = Int where 2 <= it <= 3
-pub data Topic { kind: Kind, dimensions: Dimensions, stated: Convention }
-
-pub spec fn fits(asked: Question, topic: Topic) -> Bool {
-  asked.is_well_posed()
-    and asked.stated == topic.stated
-    and asked.kind() == topic.kind
-    and (asked.extents.third is none) == (topic.dimensions == 2)
-}
-
 // A question that looks out for the likeliest mix-ups, and for those that this person has had.
 // Its lengths are as close to `near` as that allows.
 pub fn lesson(
@@ -40,7 +30,7 @@ pub fn lesson(
   blamed: [Convention] = [],
   near: Extents? = none,
 ) -> Question {
-  claim fits(result, topic) and catches_likely_mix_ups(result)
+  claim result.fits(topic) and catches_likely_mix_ups(result)
   claim catches_every_slip(result) and names_every_slip(result)
   claim catches_forgetting(result) and names_every_single_mistake(result)
   claim exposes_each(result, blamed)
@@ -347,7 +337,7 @@ fn choose_near(
   is_suitable: pure fn(Question) -> Bool,
 ) -> Question? {
   claim if result is some(chosen) {
-    fits(chosen, topic) and has_a_fair_size(chosen) and is_suitable(chosen)
+    chosen.fits(topic) and has_a_fair_size(chosen) and is_suitable(chosen)
   }
 
   // It passes over nothing closer, and only gives up once every size has failed.
@@ -392,7 +382,7 @@ fn choose(
   fewest: Int = fewest_elements,
 ) -> Question? {
   claim if result is some(chosen) {
-    fits(chosen, topic) and has_a_fair_size(chosen) and is_suitable(chosen)
+    chosen.fits(topic) and has_a_fair_size(chosen) and is_suitable(chosen)
   }
 
   // So whether it finds one doesn't depend on the seed, or on what has been seen.
@@ -408,7 +398,7 @@ fn choose(
   rng.shuffle(edit pool)
   for at, (extents, request) in pool {
     invariant every listed in shortlist {
-      fits(listed, topic) and has_a_fair_size(listed) and is_suitable(listed)
+      listed.fits(topic) and has_a_fair_size(listed) and is_suitable(listed)
     }
 
     invariant if shortlist.is_empty() {
@@ -493,7 +483,7 @@ fn interior_alone(stated: Convention) -> List<Convention> {
 fn shapes_and_requests(topic: Topic, fewest: Int = fewest_elements) -> List<(Extents, Request)> {
   claim every (extents, request) in result {
     asked = Question { extents, stated: topic.stated, request }
-    fits(asked, topic) and has_a_fair_size(asked)
+    asked.fits(topic) and has_a_fair_size(asked)
   }
 
   all_extents(topic.dimensions)

@@ -1,5 +1,5 @@
 // A question, and the answer that each convention gives to it.
-import ./convention { Convention, Extents }
+import ./convention { Convention, Dimensions, Extents }
 import ./layout { Axis, Element, Index, Layout, most_positions }
 
 pub type Kind = locate | slice | loops
@@ -11,6 +11,9 @@ pub type Request = locate(Element) | slice(through: Element, along: Axis) | loop
 pub type Answer = positions(List<Int>) | loops(List<Axis>)
 
 pub data Question { extents: Extents, stated: Convention, request: Request }
+
+// What a question is about, before its lengths and indices have been chosen.
+pub data Topic { kind: Kind, dimensions: Dimensions, stated: Convention }
 
 pub fn Answer.picked(self) -> List<Int> {
   if self is :positions(positions) { positions } else { [] }
@@ -24,6 +27,17 @@ pub fn Question.kind(self) -> Kind {
     :slice(_, _) => :slice
     :loops => :loops
   }
+}
+
+pub fn Question.topic(self) -> Topic {
+  Topic { kind: @kind(), dimensions: @extents.dimensions(), stated: @stated }
+}
+
+pub spec fn Question.fits(self, topic: Topic) -> Bool {
+  @is_well_posed()
+    and @stated == topic.stated
+    and @kind() == topic.kind
+    and (@extents.third is none) == (topic.dimensions == 2)
 }
 
 pub fn Question.has_halo(self) -> Bool { @stated.packing() == :halo }

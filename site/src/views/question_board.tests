@@ -44,13 +44,8 @@ test "a slice and a nest of loops each say how they're to be read" {
 }
 
 test "the order that 2D loops start in is no hint" {
-  (first, second, stated, outermost) = each(
-    (3, 5, c, "i"),
-    (3, 5, fortran, "i"),
-    (5, 3, c, "j"),
-    (5, 3, fortran, "j"),
-    (4, 4, c, "j"),
-  )
+  (first, second, stated, outermost) =
+    each((3, 5, c, "i"), (3, 5, fortran, "i"), (5, 3, c, "j"), (5, 3, fortran, "j"), (4, 4, c, "j"))
   tab = open_on(Question { extents: Extents { first, second }, stated, request: :loops })
   expect tab.texts(css(".nest li code"))[0].contains("{outermost} = ")
 }
