@@ -110,3 +110,7 @@ pub fn answer_as(edit run: Drill, reading: Convention) {
   expect run.phase == :answered
   run.advance(run.attempts.size)
 }
+
+pub fn is_answerable(asked: Question) -> Bool {
+  asked.makes_sense_under(asked.stated) and asked.accepts(asked.right_answer())
+}

@@ -1,16 +1,12 @@
 // Choosing questions that a mix-up can't get right by luck.
 import random
-import ./convention { Convention, Dimensions, Extents }
+import ./candidates { Sizes, has_a_fair_size }
+import ./convention { Convention, Extents }
 import ./diagnosis
 import ./habit { Habit }
-import ./layout { Element, Layout, most_positions }
-import ./question { Answer, Kind, Question, Request, Topic }
+import ./layout { Element }
+import ./question { Question, Topic }
 import ./slip { Arithmetic, Slip }
-
-// A smaller array is too easy to guess in, and a wider one is too hard to read. The columns are
-// counted across all the sheets of its picture.
-const fewest_elements = 12
-const most_columns = 12
 
 // No two sizes are farther apart than this.
 const farthest = 14
@@ -54,7 +50,7 @@ pub fn lesson(
           and not misnames_counting_from_one(candidate)
           and can_teach(candidate, suspects, blamed)
       },
-      fewest: if near is none { fewest_elements } else { 0 },
+      sizes: if near is none { :large_enough } else { :however_small },
     ) else found
   } else {
     found
@@ -84,9 +80,8 @@ pub spec fn is_closest(
   topic: Topic,
   blamed: [Convention],
 ) -> Bool {
-  every (extents, request) in shapes_and_requests(topic, 0) {
-    other = Question { extents, stated: topic.stated, request }
-    extents.distance(wanted) >= asked.extents.distance(wanted)
+  every other in candidates.on_topic(topic, :however_small) {
+    other.extents.distance(wanted) >= asked.extents.distance(wanted)
       or not passes_lesson_checks(other, blamed)
   }
 }
@@ -107,15 +102,11 @@ pub spec fn names_counting_from_one_if_any_does(
   topic: Topic,
   blamed: [Convention],
 ) -> Bool {
-  names_counting_from_one(asked)
-    or every (extents, request) in shapes_and_requests(
-      topic,
-      if near is none { fewest_elements } else { 0 },
-    ) {
-      other = Question { extents, stated: topic.stated, request }
-      (near is some(wanted) and extents.distance(wanted) > asked.extents.distance(wanted))
-        or not (passes_lesson_checks(other, blamed) and names_counting_from_one(other))
-    }
+  sizes: Sizes = if near is none { :large_enough } else { :however_small }
+  names_counting_from_one(asked) or every other in candidates.on_topic(topic, sizes) {
+    (near is some(wanted) and other.extents.distance(wanted) > asked.extents.distance(wanted))
+      or not (passes_lesson_checks(other, blamed) and names_counting_from_one(other))
+  }
 }
 
 spec fn passes_lesson_checks(asked: Question, blamed: [Convention]) -> Bool {
@@ -191,13 +182,6 @@ pub spec fn names_every_single_mistake(asked: Question) -> Bool {
         and blamed.forgets(stated) == reading.forgets(stated)
     }
   }
-}
-
-// Memory has 36 positions at most, and a padded array really has some padding.
-pub spec fn has_a_fair_size(asked: Question) -> Bool {
-  stored = asked.layout()
-  stored.position_count() <= 36
-    and (stored.packing != :padded or stored.position_count() > stored.shape.count())
 }
 
 // Nobody gets a 3D element or slice right by swapping i with j, or j with k, or by multiplying the
@@ -281,9 +265,7 @@ pub fn diagnostic(topic: Topic, suspected: Habit, seen: [Question], seed: Int) -
 
 // Whether some question on a topic passes a follow-up's checks.
 pub spec fn can_be_asked(topic: Topic, suspected: Habit) -> Bool {
-  any (extents, request) in shapes_and_requests(topic) {
-    can_catch(Question { extents, stated: topic.stated, request }, suspected)
-  }
+  any candidate in candidates.on_topic(topic, :large_enough) { can_catch(candidate, suspected) }
 }
 
 // Someone who has the mix-up finds all that's asked for inside the array that they imagine, and can
@@ -328,7 +310,6 @@ fn has_room_for_their_whole_answer(candidate: Question, suspected: Habit) -> Boo
   candidate.accepts(restated.right_answer())
 }
 
-// Someone's own array is never too small to ask about.
 fn choose_near(
   near: Extents?,
   topic: Topic,
@@ -342,23 +323,20 @@ fn choose_near(
 
   // It passes over nothing closer, and only gives up once every size has failed.
   claim if near is some(target) {
-    every (extents, request) in shapes_and_requests(topic, 0) {
-      (result is some(chosen) and chosen.extents.distance(target) <= extents.distance(target))
-        or not is_suitable(Question { extents, stated: topic.stated, request })
+    every other in candidates.on_topic(topic, :however_small) {
+      (result is some(chosen) and chosen.extents.distance(target) <= other.extents.distance(target))
+        or not is_suitable(other)
     }
   }
 
   claim if near is none and result is none {
-    every (extents, request) in shapes_and_requests(topic) {
-      not is_suitable(Question { extents, stated: topic.stated, request })
-    }
+    every other in candidates.on_topic(topic, :large_enough) { not is_suitable(other) }
   }
 
   wanted = near else return choose(topic, seen, seed, is_suitable)
   for distance in 0..=farthest {
-    invariant every (extents, request) in shapes_and_requests(topic, 0) {
-      extents.distance(wanted) >= distance
-        or not is_suitable(Question { extents, stated: topic.stated, request })
+    invariant every other in candidates.on_topic(topic, :however_small) {
+      other.extents.distance(wanted) >= distance or not is_suitable(other)
     }
 
     found = choose(
@@ -366,7 +344,7 @@ fn choose_near(
       seen,
       seed,
       candidate => candidate.extents.distance(wanted) == distance and is_suitable(candidate),
-      fewest: 0,
+      sizes: :however_small,
     )
     if found is not none { return found }
   }
@@ -379,7 +357,7 @@ fn choose(
   seen: [Question],
   seed: Int,
   is_suitable: pure fn(Question) -> Bool,
-  fewest: Int = fewest_elements,
+  sizes: Sizes = :large_enough,
 ) -> Question? {
   claim if result is some(chosen) {
     chosen.fits(topic) and has_a_fair_size(chosen) and is_suitable(chosen)
@@ -387,27 +365,22 @@ fn choose(
 
   // So whether it finds one doesn't depend on the seed, or on what has been seen.
   claim if result is none {
-    every (extents, request) in shapes_and_requests(topic, fewest) {
-      not is_suitable(Question { extents, stated: topic.stated, request })
-    }
+    every other in candidates.on_topic(topic, sizes) { not is_suitable(other) }
   }
 
   var rng = random.new(seed)
-  var pool = shapes_and_requests(topic, fewest)
+  var pool = candidates.on_topic(topic, sizes)
   var shortlist = List<Question>()
   rng.shuffle(edit pool)
-  for at, (extents, request) in pool {
+  for at, candidate in pool {
     invariant every listed in shortlist {
       listed.fits(topic) and has_a_fair_size(listed) and is_suitable(listed)
     }
 
     invariant if shortlist.is_empty() {
-      every tried in pool[..at] {
-        not is_suitable(Question { extents: tried.0, stated: topic.stated, request: tried.1 })
-      }
+      every tried in pool[..at] { not is_suitable(tried) }
     }
 
-    candidate = Question { extents, stated: topic.stated, request }
     if is_suitable(candidate) { shortlist.push(candidate) }
     if shortlist.size == shortlist_size(topic.stated) { break }
   }
@@ -478,66 +451,4 @@ fn interior_alone(stated: Convention) -> List<Convention> {
   convention.all.filter(other => {
     other.forgets(stated) and other.order == stated.order and other.first_index == 1
   })
-}
-
-fn shapes_and_requests(topic: Topic, fewest: Int = fewest_elements) -> List<(Extents, Request)> {
-  claim every (extents, request) in result {
-    asked = Question { extents, stated: topic.stated, request }
-    asked.fits(topic) and has_a_fair_size(asked)
-  }
-
-  all_extents(topic.dimensions)
-    .filter(extents => is_worth_drawing(topic.stated.layout(extents), fewest))
-    .flat_map(extents => {
-      requests(topic.kind, topic.stated.layout(extents)).map(request => (extents, request))
-    })
-}
-
-fn all_extents(dimensions: Dimensions) -> List<Extents> {
-  claim every extents in result { (extents.third is none) == (dimensions == 2) }
-
-  var found = List<Extents>()
-  for first in 2..=6 {
-    for second in 2..=6 {
-      if dimensions == 2 {
-        found.push(Extents { first, second })
-      } else {
-        for third in 2..=4 { found.push(Extents { first, second, third }) }
-      }
-    }
-  }
-
-  found
-}
-
-fn is_worth_drawing(stored: Layout, fewest: Int) -> Bool {
-  shape = stored.shape
-  longest = if shape.k is none { 6 } else { 4 }
-  fewest <= shape.count()
-    and stored.position_count() <= most_positions
-    and shape.j * shape.length(:k) <= most_columns
-    and shape.axes().all(axis => 2 <= stored.interior_length(axis) <= longest)
-    and (stored.packing == :plain or shape.k is none)
-    and (stored.packing != :padded or stored.position_count() > shape.count())
-}
-
-fn requests(kind: Kind, stored: Layout) -> List<Request> {
-  claim every request in result {
-    match request {
-      :locate(element) => kind == :locate and stored.is_interior(element)
-      :slice(start, axis) =>
-        kind == :slice and stored.is_interior(start) and stored.shape.axes().has(axis)
-      :loops => kind == :loops
-    }
-  }
-
-  match kind {
-    :locate => stored.interior().map(element => Request.locate(element))
-    :slice => stored.interior().flat_map(start => {
-      stored.shape.axes()
-        .filter(axis => stored.index(start, axis) == stored.interior_start(axis))
-        .map(axis => Request.slice(start, axis))
-    })
-    :loops => [:loops]
-  }
 }

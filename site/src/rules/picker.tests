@@ -1,14 +1,10 @@
 import ../fixtures {
-  explorable, halo_in_c, halo_in_fortran, padded_in_c, padded_in_fortran, padded_slice,
-  slice_in_halo,
+  explorable, halo_in_c, halo_in_fortran, is_answerable, padded_in_c, padded_in_fortran,
+  padded_slice, slice_in_halo,
 }
 import ./by_hand
-import ./convention { c, fortran }
-import ./diagnosis
-
-fn is_answerable(asked: Question) -> Bool {
-  asked.makes_sense_under(asked.stated) and asked.accepts(asked.right_answer())
-}
+import ./convention { Dimensions, c, fortran }
+import ./question { Answer, Kind, Request }
 
 // This is the topic that `diagnostic` falls back on, and the seed only changes the order of its
 // search. So this test shows that it never gives up.
@@ -103,18 +99,6 @@ test "A[2][5] of a 4 × 6 array is no lesson, since Fortran also puts it at 17" 
   expect asked.right_answer() == :positions([17])
     and asked.answer_under(fortran) == :positions([17])
   expect suits_lesson(asked, single_mistakes(c)) and not suits_lesson(asked, other_language(c))
-}
-
-// A diagnostic question is one of these, whatever its seed.
-test "every question that could be chosen can be answered" {
-  topic = Topic {
-    kind: each(Kind.locate, Kind.slice, Kind.loops),
-    dimensions: each(2, 3),
-    stated: convention.all[each(0..64)],
-  }
-
-  expect shapes_and_requests(topic)
-    .all(((extents, request)) => is_answerable(Question { extents, stated: topic.stated, request }))
 }
 
 test "a row of five isn't put to someone who thinks that each row has six" {
@@ -229,8 +213,7 @@ test "in any 3D element or slice, a slip that shows is put down to just one mist
   set_time_limit(120s)
   stated = convention.all[each(0..32)]
   topic = Topic { kind: each(Kind.locate, Kind.slice), dimensions: 3, stated }
-  for (extents, request) in shapes_and_requests(topic) {
-    asked = Question { extents, stated, request }
+  for asked in candidates.on_topic(topic, :large_enough) {
     for (answer, _) in named_slips(asked) {
       expect answer == asked.right_answer()
         or (diagnosis.diagnose(asked, answer).blamed() is some(blamed)
@@ -379,8 +362,7 @@ test "nobody gets a lesson on halos or padding right by reading it as the other 
   stated = halos_and_padding[each(0..4)]
   topic = Topic { kind: each(Kind.locate, Kind.slice), dimensions: 2, stated }
   other = if stated.order == :row_major { fortran } else { c }
-  for (extents, request) in shapes_and_requests(topic) {
-    asked = Question { extents, stated, request }
+  for asked in candidates.on_topic(topic, :large_enough) {
     if not suits_lesson(asked, likely_mix_ups(stated)) { continue }
     expect asked.answer_under(other) != asked.right_answer()
     expect asked.answer_under(Convention { ..other, first_position: 1 }) != asked.right_answer()
@@ -396,7 +378,7 @@ fn sizes_near(stated: Convention, wanted: Extents) -> List<Text> {
   Kind.all.map(kind => {
     topic = Topic { kind, dimensions: 2, stated }
     sizes = List.filled_by(20, seed => lesson(topic, [], seed, near: wanted).extents)
-    all_extents(2)
+    candidates.all_extents(2)
       .filter(size => sizes.has(size))
       .map(size => "{size.first}×{size.second}")
       .join(" ")
@@ -463,7 +445,7 @@ fn sizes_that_fit(stated: Convention, dimensions: Dimensions) -> List<Extents> {
 fn has_a_lesson(extents: Extents, topic: Topic, blamed: [Convention]) -> Bool {
   (stated, stored) = (topic.stated, topic.stated.layout(extents))
   if stored.packing == :padded and stored.shape.length(stored.fastest()) == 4 { return false }
-  requests(topic.kind, stored).any(request => {
+  candidates.requests(topic.kind, stored).any(request => {
     asked = Question { extents, stated, request }
     suits_lesson(asked, likely_mix_ups(stated))
       and exposes_each(asked, blamed)
