@@ -299,7 +299,7 @@ spec fn Drill.is_on_next_lesson(self) -> Bool {
   @follow_up is none and @waiting.is_empty() and match @course.lessons().get(done) {
     some(topic) => @phase == :asking
       and @question.fits(topic)
-      and picker.catches_likely_mix_ups(@question)
+      and picker.catches_likely_misreadings(@question)
       and picker.catches_every_slip(@question)
       and @catches_every_relapse()
       and picker.names_counting_from_one_if_any_does(@question, @course.lengths(), topic, @blamed())

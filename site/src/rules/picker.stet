@@ -2,11 +2,13 @@
 import random
 import ./candidates { Sizes, has_a_fair_size }
 import ./convention { Convention, Extents }
+import ./counting_from_one
 import ./diagnosis
 import ./habit { Habit }
 import ./layout { Element }
 import ./question { Question, Topic }
 import ./slip { Arithmetic, Slip }
+import ./watch_list
 
 // No two sizes are farther apart than this.
 const farthest = 14
@@ -26,7 +28,7 @@ pub fn lesson(
   blamed: [Convention] = [],
   near: Extents? = none,
 ) -> Question {
-  claim result.fits(topic) and catches_likely_mix_ups(result)
+  claim result.fits(topic) and catches_likely_misreadings(result)
   claim catches_every_slip(result) and names_every_slip(result)
   claim catches_forgetting(result) and names_every_single_mistake(result)
   claim exposes_each(result, blamed)
@@ -34,12 +36,12 @@ pub fn lesson(
   claim if near is some(wanted) { is_closest(result, wanted, topic, blamed) }
   claim names_counting_from_one_if_any_does(result, near, topic, blamed)
 
-  suspects = likely_mix_ups(topic.stated)
+  suspects = watch_list.conventions_to_catch(topic.stated)
   found = choose_near(near, topic, seen, seed, candidate => can_teach(candidate, suspects, blamed))
     else panic("no question suits this lesson")
 
   // Some arrays have no question that names counting from 1, so that comes after the other rules.
-  chosen = if misnames_counting_from_one(found) {
+  chosen = if counting_from_one.is_misnamed_by(found) {
     choose(
       topic,
       seen,
@@ -47,7 +49,7 @@ pub fn lesson(
       candidate => {
         (near is not some(wanted)
             or candidate.extents.distance(wanted) <= found.extents.distance(wanted))
-          and not misnames_counting_from_one(candidate)
+          and not counting_from_one.is_misnamed_by(candidate)
           and can_teach(candidate, suspects, blamed)
       },
       sizes: if near is none { :large_enough } else { :however_small },
@@ -56,7 +58,7 @@ pub fn lesson(
     found
   }
 
-  proof the_suspects_are_the_likely_mix_ups(chosen)
+  proof the_watch_list_has_the_likely_misreadings(chosen)
   proof a_slip_that_is_named_is_wrong(chosen)
   chosen
 }
@@ -65,12 +67,6 @@ fn can_teach(candidate: Question, suspects: [Convention], blamed: [Convention]) 
   suits_lesson(candidate, suspects)
     and exposes_each(candidate, blamed)
     and tells_mix_ups_apart(candidate)
-}
-
-// A slice that the habit gets right, such as a column of a C array, isn't misnamed.
-fn misnames_counting_from_one(candidate: Question) -> Bool {
-  verdict = diagnosis.diagnose(candidate, candidate.answer_under(all_from_one(candidate.stated)))
-  verdict is not :right and verdict.blamed()?.mix_ups(candidate.stated) != [:wrong_origin]
 }
 
 // Each question that could be drawn with closer lengths, however small, fails a lesson's checks.
@@ -110,7 +106,7 @@ pub spec fn names_counting_from_one_if_any_does(
 }
 
 spec fn passes_lesson_checks(asked: Question, blamed: [Convention]) -> Bool {
-  suits_lesson(asked, likely_mix_ups(asked.stated))
+  suits_lesson(asked, watch_list.conventions_to_catch(asked.stated))
     and exposes_each(asked, blamed)
     and tells_mix_ups_apart(asked)
 }
@@ -121,7 +117,7 @@ fn tells_mix_ups_apart(candidate: Question) -> Bool {
     names_every_slip(candidate) and names_every_single_mistake(candidate)
   }
 
-  candidate.request is :loops or common_habits(candidate).all(theirs => {
+  candidate.request is :loops or watch_list.habits_to_name(candidate).all(theirs => {
     diagnosis.diagnose(candidate, theirs.answer_to(candidate)).blamed() is some(blamed)
       and blamed.mix_ups(candidate.stated) == theirs.mix_ups(candidate.stated)
       and blamed.forgets(candidate.stated) == theirs.forgets(candidate.stated)
@@ -136,7 +132,7 @@ fn exposes_each(candidate: Question, blamed: [Convention]) -> Bool {
 // Nobody gets it right with just one part wrong, or by reading the indices backward, or by reading
 // C as Fortran or Fortran as C, or by taking a halo's interior for a plain array from 1, however
 // they number memory. Loops can only show a wrong order.
-pub spec fn catches_likely_mix_ups(asked: Question) -> Bool {
+pub spec fn catches_likely_misreadings(asked: Question) -> Bool {
   stated = asked.stated
   every reading in convention.all {
     is_other_language = reading.order != stated.order
@@ -227,9 +223,9 @@ proof fn a_target_shows(asked: Question, made: Slip) {
   claim asked.targets().any(at => used.position_of(at) != asked.layout().position_of(at))
 }
 
-proof fn the_suspects_are_the_likely_mix_ups(asked: Question) {
-  require suits_lesson(asked, likely_mix_ups(asked.stated))
-  claim catches_likely_mix_ups(asked)
+proof fn the_watch_list_has_the_likely_misreadings(asked: Question) {
+  require suits_lesson(asked, watch_list.conventions_to_catch(asked.stated))
+  claim catches_likely_misreadings(asked)
 }
 
 fn suits_lesson(candidate: Question, suspects: [Convention]) -> Bool {
@@ -391,64 +387,8 @@ fn choose(
 // A question is sharper if the common habits lead to more different answers, and then if more of
 // them stay inside the array, which makes them easier to explain.
 fn sharpness(candidate: Question) -> (Int, Int) {
-  mistakes = common_habits(candidate)
+  mistakes = watch_list.habits_to_name(candidate)
   answers = mistakes.map(mistake => mistake.answer_to(candidate))
   distinct = Set.of(answers.filter(answer => candidate.accepts(answer))).size
   (distinct, mistakes.count(mistake => mistake.stays_inside(candidate)))
-}
-
-// Counting everything from 1 always has to be named in a plain C element, and elsewhere if it can
-// be. Both languages count a halo from 0, so there the other one is a single mistake.
-fn common_habits(candidate: Question) -> List<Habit> {
-  claim every reading in single_mistakes(candidate.stated) { result.has(:convention(reading)) }
-
-  stated = candidate.stated
-  var readings = single_mistakes(stated)
-  if not candidate.has_halo() {
-    readings += other_language(stated).filter(other => {
-      other.agrees_on(stated, :first_position) and other.agrees_on(stated, :sizing)
-    })
-  }
-
-  if candidate.request is :locate(_) and stated == convention.c {
-    readings.push(all_from_one(stated))
-  }
-
-  conventions = readings.map(reading => Habit.convention(reading))
-  if candidate.is_open_to_slips() { conventions + habit.slips } else { conventions }
-}
-
-fn likely_mix_ups(stated: Convention) -> List<Convention> {
-  single_mistakes(stated) + other_language(stated) + interior_alone(stated)
-}
-
-fn single_mistakes(stated: Convention) -> List<Convention> {
-  claim every other in convention.all {
-    if other.is_tried_for(stated) and other.mistakes(stated).size == 1 { result.has(other) }
-  }
-
-  convention.all.filter(other => other.is_tried_for(stated) and other.mistakes(stated).size == 1)
-}
-
-// C and Fortran differ in order and first index, though with a halo Fortran may count from 0 too.
-// Neither says how memory is numbered, or that an array has a halo or padding.
-fn other_language(stated: Convention) -> List<Convention> {
-  convention.all.filter(other => {
-    other.order != stated.order
-      and (other.first_index != stated.first_index or stated.packing() == :halo)
-      and (other.sizing == stated.sizing or other.forgets(stated))
-  })
-}
-
-// Counting both the indices and memory from 1.
-fn all_from_one(stated: Convention) -> Convention {
-  Convention { ..stated, first_index: 1, first_position: 1 }
-}
-
-// Taking a halo's interior for a plain array from 1.
-fn interior_alone(stated: Convention) -> List<Convention> {
-  if stated.packing() != :halo { return [] }
-  convention.all.filter(other => {
-    other.forgets(stated) and other.order == stated.order and other.first_index == 1
-  })
 }

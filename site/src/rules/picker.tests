@@ -75,7 +75,7 @@ test "no single mistake gets a lesson's element or slice right" {
   }
 
   asked = lesson(topic, [], each(0..20))
-  mistakes = single_mistakes(topic.stated)
+  mistakes = watch_list.single_mistakes(topic.stated)
   expect mistakes.count(mistake => asked.answer_under(mistake) != asked.right_answer()) == 7
 }
 
@@ -98,7 +98,8 @@ test "A[2][5] of a 4 × 6 array is no lesson, since Fortran also puts it at 17" 
 
   expect asked.right_answer() == :positions([17])
     and asked.answer_under(fortran) == :positions([17])
-  expect suits_lesson(asked, single_mistakes(c)) and not suits_lesson(asked, other_language(c))
+  expect suits_lesson(asked, watch_list.single_mistakes(c))
+    and not suits_lesson(asked, watch_list.other_language(c))
 }
 
 test "a row of five isn't put to someone who thinks that each row has six" {
@@ -363,7 +364,7 @@ test "nobody gets a lesson on halos or padding right by reading it as the other 
   topic = Topic { kind: each(Kind.locate, Kind.slice), dimensions: 2, stated }
   other = if stated.order == :row_major { fortran } else { c }
   for asked in candidates.on_topic(topic, :large_enough) {
-    if not suits_lesson(asked, likely_mix_ups(stated)) { continue }
+    if not suits_lesson(asked, watch_list.conventions_to_catch(stated)) { continue }
     expect asked.answer_under(other) != asked.right_answer()
     expect asked.answer_under(Convention { ..other, first_position: 1 }) != asked.right_answer()
   }
@@ -447,7 +448,7 @@ fn has_a_lesson(extents: Extents, topic: Topic, blamed: [Convention]) -> Bool {
   if stored.packing == :padded and stored.shape.length(stored.fastest()) == 4 { return false }
   candidates.requests(topic.kind, stored).any(request => {
     asked = Question { extents, stated, request }
-    suits_lesson(asked, likely_mix_ups(stated))
+    suits_lesson(asked, watch_list.conventions_to_catch(stated))
       and exposes_each(asked, blamed)
       and tells_mix_ups_apart(asked)
   })
