@@ -1,4 +1,5 @@
 // The answers that slips lead to, worked out as a person would, with none of the rules' strides.
+import ./convention { MixUp }
 import ./question { Answer, Question }
 
 // Each element that's asked for, with its indices counted from 0.
@@ -38,4 +39,13 @@ fn position(asked: Question, i: Int, j: Int, k: Int) -> Int {
     :row_major => (i * ny + j) * nz + k
     :column_major => i + nx * (j + ny * k)
   }
+}
+
+// Each slip's answer, and what it's called.
+pub fn named_slips(asked: Question) -> List<(Answer, MixUp)> {
+  [
+    (forgetting_the_product(asked), :miscounted_strides),
+    (swapping_i_and_j(asked), :swapped_axes),
+    (swapping_j_and_k(asked), :swapped_axes),
+  ]
 }

@@ -3,6 +3,7 @@ import json { Json }
 import ./convention { Convention }
 import ./course { Course, OwnArray }
 import ./diagnosis { Verdict }
+import ./diagnostic
 import ./follow_up { FollowUp }
 import ./habit { Habit }
 import ./picker
@@ -227,7 +228,7 @@ pub fn Drill.advance(edit self, seed: Int) {
 
   // Each of a follow-up's questions leaves room to make the mistake.
   claim if old @phase == :answered and @follow_up is some(current) {
-    @phase == :asking and picker.gives_nothing_away(@question, current.rival())
+    @phase == :asking and diagnostic.gives_nothing_away(@question, current.rival())
   }
 
   claim if old @phase == :answered { @keeps_to_the_missed_kind() }
@@ -261,7 +262,7 @@ spec fn Drill.keeps_to_the_missed_kind(self) -> Bool {
   current = @follow_up else return true
   wanted = Topic { ..current.missed, stated: @question.stated }
   @question.kind() == wanted.kind
-    or (@question.kind() == :locate and not picker.can_be_asked(wanted, current.rival()))
+    or (@question.kind() == :locate and not diagnostic.can_be_asked(wanted, current.rival()))
     or (current.streak >= 2 and any back in 1..=current.streak {
       counted = @attempts[@attempts.size - back].question
       counted.kind() == wanted.kind and counted.stated == wanted.stated
@@ -287,9 +288,9 @@ spec fn Drill.has_moved_on_from(self, before: Drill) -> Bool {
 spec fn Drill.has_begun(self, next: FollowUp) -> Bool {
   @follow_up == next and @phase == :asking and match next.slip {
     none => @question.stated == next.suspected
-      and picker.gives_nothing_away(@question, :convention(next.missed.stated))
-    some(made) =>
-      @question.stated == next.missed.stated and picker.gives_nothing_away(@question, :slip(made))
+      and diagnostic.gives_nothing_away(@question, :convention(next.missed.stated))
+    some(made) => @question.stated == next.missed.stated
+      and diagnostic.gives_nothing_away(@question, :slip(made))
   }
 }
 

@@ -159,7 +159,7 @@ test "the four that clear a follow-up are two of the missed kind, and two of the
     (topic, rival) =
       (Topic { ..missed, kind, stated: drill.question.stated }, drill.follow_up?.rival())
     expect drill.question.kind()
-      == picker.diagnostic(topic, rival else panic("there's no follow-up"), [], 1).kind()
+      == diagnostic.pick(topic, rival else panic("there's no follow-up"), [], 1).kind()
     answer_rightly(edit drill, 1)
   }
 

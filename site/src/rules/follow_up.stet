@@ -1,8 +1,8 @@
 // The questions that follow a mix-up. They take turns between the convention that the person seemed
 // to follow and the one that was stated. After a slip, they all keep the one that was stated.
 import ./convention { Convention }
+import ./diagnostic
 import ./habit { Habit }
-import ./picker
 import ./question { Kind, Question, Topic }
 import ./slip { Slip }
 
@@ -58,7 +58,7 @@ pub fn FollowUp.is_between(self, stated: Convention, theirs: Habit) -> Bool {
 pub fn FollowUp.question(self, seen: [Question], seed: Int) -> Question {
   require @streak <= seen.size
   claim result.stated == @stating() and @rival().is_exposed_by(result)
-  claim result.is_well_posed() and picker.gives_nothing_away(result, @rival())
+  claim result.is_well_posed() and diagnostic.gives_nothing_away(result, @rival())
 
   kinds: List<Kind> = if @slip is none { Kind.all } else { [:locate, :slice] }
 
@@ -73,5 +73,5 @@ pub fn FollowUp.question(self, seen: [Question], seed: Int) -> Question {
     @missed.kind
   }
 
-  picker.diagnostic(Topic { ..@missed, kind, stated: @stating() }, @rival(), seen, seed)
+  diagnostic.pick(Topic { ..@missed, kind, stated: @stating() }, @rival(), seen, seed)
 }

@@ -1,34 +1,10 @@
 import ../fixtures {
   explorable, halo_in_c, halo_in_fortran, is_answerable, padded_in_c, padded_in_fortran,
-  padded_slice, slice_in_halo,
 }
 import ./by_hand
 import ./convention { Dimensions, c, fortran }
-import ./question { Answer, Kind, Request }
-
-// This is the topic that `diagnostic` falls back on, and the seed only changes the order of its
-// search. So this test shows that it never gives up.
-test "any two conventions can be told apart" {
-  stated = convention.all[each(0..32)]
-  for suspected in convention.plain.filter(other => other != stated) {
-    asked =
-      diagnostic(Topic { kind: :locate, dimensions: 2, stated }, :convention(suspected), [], 1)
-    expect is_answerable(asked) and asked.accepts(asked.answer_under(suspected))
-    expect asked.makes_sense_under(suspected)
-  }
-}
-
-test "A[2][1] of a 3 × 5 array isn't put to someone who thinks that it has only two rows" {
-  one_shorter = Convention { ..c, sizing: :one_shorter }
-  asked = Question {
-    extents: Extents { first: 3, second: 5 },
-    stated: c,
-    request: :locate(layout.Element { i: 2, j: 1 }),
-  }
-
-  expect asked.exposes(one_shorter) and asked.accepts(asked.answer_under(one_shorter))
-  expect not can_catch(asked, :convention(one_shorter))
-}
+import ./diagnostic
+import ./question { Kind }
 
 test "every lesson has a question on its own topic" {
   topic = Topic {
@@ -52,13 +28,6 @@ test "every lesson has a question for someone who has had every mix-up" {
   }
 
   expect is_answerable(lesson(topic, [], 1, blamed: convention.plain))
-}
-
-test "loops are used to follow up swapped axes, but not a wrong origin" {
-  topic = Topic { kind: :loops, dimensions: 3, stated: c }
-  expect diagnostic(topic, :convention(Convention { ..c, order: :column_major }), [], 1).kind()
-    == :loops
-  expect diagnostic(topic, :convention(Convention { ..c, first_index: 1 }), [], 1).kind() == :locate
 }
 
 test "a question that has been seen gives way to a new one" {
@@ -102,23 +71,11 @@ test "A[2][5] of a 4 × 6 array is no lesson, since Fortran also puts it at 17" 
     and not suits_lesson(asked, watch_list.other_language(c))
 }
 
-test "a row of five isn't put to someone who thinks that each row has six" {
-  one_longer = Convention { ..c, sizing: :one_longer }
-  asked = Question {
-    extents: Extents { first: 3, second: 5 },
-    stated: c,
-    request: :slice(layout.Element { i: 1, j: 0 }, :j),
-  }
-
-  expect not asked.accepts(:positions([6, 7, 8, 9, 10, 11]))
-  expect not can_catch(asked, :convention(one_longer))
-}
-
 test "someone who forgets to multiply two lengths doesn't get a question in three dimensions right" {
   topic = Topic { kind: each(Kind.locate, Kind.slice), dimensions: 3, stated: fortran }
   for seed in 0..20 {
     follow_up =
-      diagnostic(topic, :convention(Convention { ..fortran, sizing: :one_shorter }), [], seed)
+      diagnostic.pick(topic, :convention(Convention { ..fortran, sizing: :one_shorter }), [], seed)
     for asked in [lesson(topic, [], seed), follow_up] {
       (rows, columns) = (asked.extents.first, asked.extents.second)
       picked = asked.targets().map(at => {
@@ -188,22 +145,13 @@ test "counting everything from 1 to find an element in C is called a wrong origi
   }
 }
 
-// Each slip's answer, and what it's called.
-fn named_slips(asked: Question) -> List<(Answer, convention.MixUp)> {
-  [
-    (by_hand.forgetting_the_product(asked), :miscounted_strides),
-    (by_hand.swapping_i_and_j(asked), :swapped_axes),
-    (by_hand.swapping_j_and_k(asked), :swapped_axes),
-  ]
-}
-
 test "a slip in a lesson's 3D element or slice is called by its own name" {
   set_time_limit(120s)
   stated = each(c, fortran)
   topic = Topic { kind: each(Kind.locate, Kind.slice), dimensions: 3, stated }
   for seed in 0..20 {
     asked = lesson(topic, [], seed)
-    for (answer, name) in named_slips(asked) {
+    for (answer, name) in by_hand.named_slips(asked) {
       expect diagnosis.diagnose(asked, answer).blamed() is some(blamed)
         and blamed.mix_ups(stated) == [name]
     }
@@ -215,25 +163,10 @@ test "in any 3D element or slice, a slip that shows is put down to just one mist
   stated = convention.all[each(0..32)]
   topic = Topic { kind: each(Kind.locate, Kind.slice), dimensions: 3, stated }
   for asked in candidates.on_topic(topic, :large_enough) {
-    for (answer, _) in named_slips(asked) {
+    for (answer, _) in by_hand.named_slips(asked) {
       expect answer == asked.right_answer()
         or (diagnosis.diagnose(asked, answer).blamed() is some(blamed)
           and blamed.mistake_count(stated) == 1)
-    }
-  }
-}
-
-// The seed only changes the order of the search, so this shows that it never falls back or gives
-// up.
-test "each slip has an element and a slice to follow it up, in every convention" {
-  set_time_limit(120s)
-  stated = convention.all[each(0..32)]
-  for kind in [Kind.locate, Kind.slice] {
-    for at, suspected in habit.slips {
-      asked = diagnostic(Topic { kind, dimensions: 3, stated }, suspected, [], 1)
-      (answer, _) = named_slips(asked)[at]
-      expect asked.kind() == kind and asked.stated == stated and is_answerable(asked)
-      expect asked.accepts(answer) and answer != asked.right_answer()
     }
   }
 }
@@ -248,18 +181,6 @@ test "no lesson asks for A[1][1][2] or A(1,2,2), since swapping two indices gets
   }
 }
 
-test "a swap isn't followed up where it leaves the array, or changes a slice's length" {
-  (request, is_asked) = each(
-    (Request.locate(layout.Element { i: 1, j: 1, k: 2 }), true),
-    (Request.locate(layout.Element { i: 1, j: 1, k: 3 }), false),
-    (Request.slice(layout.Element { i: 0, j: 1, k: 2 }, :i), true),
-    (Request.slice(layout.Element { i: 1, j: 0, k: 2 }, :j), false),
-  )
-  asked = Question { extents: Extents { first: 3, second: 3, third: 4 }, stated: c, request }
-  expect asked.accepts(by_hand.swapping_j_and_k(asked))
-  expect can_catch(asked, :slip(:j_swapped_with_k)) == is_asked
-}
-
 const halos_and_padding = [halo_in_c, halo_in_fortran, padded_in_c, padded_in_fortran]
 
 test "every lesson on halos or padding has a question when all 64 conventions have been blamed" {
@@ -268,25 +189,6 @@ test "every lesson on halos or padding has a question when all 64 conventions ha
   expect is_answerable(asked) and asked.kind() == topic.kind
   expect topic.kind == :loops
     or convention.all.count(theirs => asked.answer_under(theirs) == asked.right_answer()) == 1
-}
-
-// A follow-up only ever sets a convention against one that was blamed in its place, in either turn.
-test "a halo or padding can be told from every convention that it can be followed up with" {
-  stated = convention.all[each(32..64)]
-  for theirs in convention.all {
-    if theirs == stated or not theirs.is_tried_for(stated) { continue }
-    if not diagnosis.is_believable(:convention(theirs), stated) { continue }
-    for (stating, rival) in [(stated, theirs), (theirs, stated)] {
-      asked = diagnostic(
-        Topic { kind: :locate, dimensions: 2, stated: stating },
-        :convention(rival),
-        [],
-        1,
-      )
-      expect is_answerable(asked) and asked.accepts(asked.answer_under(rival))
-      expect asked.answer_under(rival) != asked.right_answer()
-    }
-  }
 }
 
 test "in a lesson with a halo or padding, each single mistake is called by its own name" {
@@ -340,18 +242,6 @@ test "no padded lesson has rows or columns of 4, even one on loops" {
     size = lesson(topic, [], seed).extents
     expect (if stated == padded_in_c { size.second } else { size.first }) != 4
   }
-}
-
-test "a colon isn't put to someone who has a halo in mind, though it is if they imagine padding" {
-  asked = Question { ..padded_slice, stated: c, extents: Extents { first: 4, second: 5 } }
-  expect asked.exposes(halo_in_c) and not can_catch(asked, :convention(halo_in_c))
-  row = Question { ..asked, request: :slice(layout.Element { i: 1, j: 0 }, :j) }
-  expect can_catch(row, :convention(padded_in_c)) and not can_catch(row, :convention(halo_in_c))
-}
-
-test "a halo's slice is only followed up where its range is inside the array that's imagined" {
-  expect can_catch(slice_in_halo, :convention(halo_in_fortran))
-  expect not can_catch(slice_in_halo, :convention(c))
 }
 
 test "a lesson on halos or padding isn't always the same question" {
