@@ -2,8 +2,11 @@ import ../fixtures {
   element_in_halo, halo_in_c, halo_in_fortran, padded_element, padded_in_c, padded_in_fortran,
   padded_slice, slice_in_halo, solid_in_c, solid_in_fortran,
 }
+import ./by_hand
+import ./candidates
 import ./convention { Extents, c, fortran }
 import ./layout { Element }
+import ./question { Kind, Topic }
 
 // In C, A[2][1] of a 3 × 5 array is at 2 × 5 + 1 = 11.
 const in_c = Question {
@@ -148,4 +151,16 @@ test "reading the indices backward keeps the halo or padding, and is one mistake
   expect stated.mix_ups(Convention { ..column_major, sizing: kept }) == [:swapped_axes]
   expect stated.mix_ups(Convention { ..column_major, sizing: :reversed })
     == [:swapped_axes, :miscounted_strides]
+}
+
+test "in any 3D element or slice, a slip that shows is put down to just one mistake" {
+  set_time_limit(120s)
+  stated = convention.all[each(0..32)]
+  topic = Topic { kind: each(Kind.locate, Kind.slice), dimensions: 3, stated }
+  for asked in candidates.on_topic(topic, :large_enough) {
+    for (answer, _) in by_hand.named_slips(asked) {
+      expect answer == asked.right_answer()
+        or (diagnose(asked, answer).blamed() is some(blamed) and blamed.mistake_count(stated) == 1)
+    }
+  }
 }

@@ -6,7 +6,8 @@ import ./diagnosis { Verdict }
 import ./diagnostic
 import ./follow_up { FollowUp }
 import ./habit { Habit }
-import ./picker
+import ./lesson
+import ./lesson_claims
 import ./question { Answer, Question, Topic }
 
 pub type Phase = asking | answered | finished
@@ -80,7 +81,7 @@ fn is_earned(current: FollowUp, attempts: [Attempt], phase: Phase) -> Bool {
 pub fn Drill.new(course: Course, seed: Int) -> Drill {
   claim result.course == course and result.attempts.is_empty() and result.is_on_next_lesson()
 
-  Drill { course, question: picker.lesson(course.lessons()[0], [], seed, near: course.lengths()) }
+  Drill { course, question: lesson.pick(course.lessons()[0], [], seed, near: course.lengths()) }
 }
 
 // The attempt whose feedback is being read.
@@ -300,12 +301,12 @@ spec fn Drill.is_on_next_lesson(self) -> Bool {
   @follow_up is none and @waiting.is_empty() and match @course.lessons().get(done) {
     some(topic) => @phase == :asking
       and @question.fits(topic)
-      and picker.catches_likely_misreadings(@question)
-      and picker.catches_every_slip(@question)
+      and lesson_claims.catches_likely_misreadings(@question)
+      and lesson_claims.catches_every_slip(@question)
       and @catches_every_relapse()
-      and picker.names_counting_from_one_if_any_does(@question, @course.lengths(), topic, @blamed())
+      and lesson_claims.names_counting_from_one_if_any_does(@question, @course.lengths(), topic, @blamed())
       and (@course is not :quiz(array)
-        or picker.is_closest(@question, array.extents, topic, @blamed()))
+        or lesson_claims.is_closest(@question, array.extents, topic, @blamed()))
     none => @phase == :finished
   }
 }
@@ -329,7 +330,7 @@ fn Drill.move_on(edit self, seed: Int) {
     next = @waiting.remove(0)
     @follow(next, seed)
   } else if @course.lessons().get(@lessons_answered().size) is some(topic) {
-    @question = picker.lesson(topic, @seen(), seed, blamed: @blamed(), near: @course.lengths())
+    @question = lesson.pick(topic, @seen(), seed, blamed: @blamed(), near: @course.lengths())
     @follow_up = none
     @phase = :asking
   } else {

@@ -1,0 +1,93 @@
+// Picking a course's or a quiz's own question, and the checks that it has to pass.
+import ./candidates { has_a_fair_size }
+import ./convention { Convention, Extents }
+import ./counting_from_one
+import ./diagnosis
+import ./lesson_claims {
+  catches_every_slip, catches_forgetting, catches_likely_misreadings, is_closest,
+  names_counting_from_one_if_any_does, names_every_single_mistake, names_every_slip,
+}
+import ./picker
+import ./question { Question, Topic }
+import ./watch_list
+
+// A question that looks out for the likeliest mix-ups, and for those that this person has had.
+// Its lengths are as close to `near` as that allows.
+pub fn pick(
+  topic: Topic,
+  seen: [Question],
+  seed: Int,
+  blamed: [Convention] = [],
+  near: Extents? = none,
+) -> Question {
+  claim result.fits(topic) and catches_likely_misreadings(result)
+  claim catches_every_slip(result) and names_every_slip(result)
+  claim catches_forgetting(result) and names_every_single_mistake(result)
+  claim exposes_each(result, blamed)
+  claim result.takes_every_stride() and has_a_fair_size(result)
+  claim if near is some(wanted) { is_closest(result, wanted, topic, blamed) }
+  claim names_counting_from_one_if_any_does(result, near, topic, blamed)
+
+  suspects = watch_list.conventions_to_catch(topic.stated)
+  found = picker.choose_near(
+    near,
+    topic,
+    seen,
+    seed,
+    candidate => can_teach(candidate, suspects, blamed),
+  ) else panic("no question suits this lesson")
+
+  // Some arrays have no question that names counting from 1, so that comes after the other rules.
+  chosen = if counting_from_one.is_misnamed_by(found) {
+    picker.choose(
+      topic,
+      seen,
+      seed,
+      candidate => {
+        (near is not some(wanted)
+            or candidate.extents.distance(wanted) <= found.extents.distance(wanted))
+          and not counting_from_one.is_misnamed_by(candidate)
+          and can_teach(candidate, suspects, blamed)
+      },
+      sizes: if near is none { :large_enough } else { :however_small },
+    ) else found
+  } else {
+    found
+  }
+
+  proof lesson_claims.the_watch_list_has_the_likely_misreadings(chosen)
+  proof lesson_claims.a_slip_that_is_named_is_wrong(chosen)
+  chosen
+}
+
+fn can_teach(candidate: Question, suspects: [Convention], blamed: [Convention]) -> Bool {
+  suits_lesson(candidate, suspects)
+    and exposes_each(candidate, blamed)
+    and tells_mix_ups_apart(candidate)
+}
+
+pub fn suits_lesson(candidate: Question, suspects: [Convention]) -> Bool {
+  right = candidate.right_answer()
+  candidate.takes_every_stride() and suspects.all(suspect => {
+    candidate.answer_under(suspect) != right
+      or (candidate.request is :loops and suspect.order == candidate.stated.order)
+  })
+}
+
+pub fn exposes_each(candidate: Question, blamed: [Convention]) -> Bool {
+  candidate.request is :loops
+    or blamed.all(theirs => theirs == candidate.stated or candidate.exposes(theirs))
+}
+
+// If two common habits led to the same answer, one of them would be blamed for the other.
+pub fn tells_mix_ups_apart(candidate: Question) -> Bool {
+  claim if result {
+    names_every_slip(candidate) and names_every_single_mistake(candidate)
+  }
+
+  candidate.request is :loops or watch_list.habits_to_name(candidate).all(theirs => {
+    diagnosis.diagnose(candidate, theirs.answer_to(candidate)).blamed() is some(blamed)
+      and blamed.mix_ups(candidate.stated) == theirs.mix_ups(candidate.stated)
+      and blamed.forgets(candidate.stated) == theirs.forgets(candidate.stated)
+  })
+}
