@@ -19,7 +19,13 @@ pub fn pick(topic: Topic, suspected: Habit, seen: [Question], seed: Int) -> Ques
     Topic { ..topic, kind: :locate },
     Topic { ..topic, kind: :locate, dimensions: 2 },
   ] {
-    found = picker.choose(tried, seen, seed, candidate => can_catch(candidate, suspected))
+    found = picker.choose(
+      tried,
+      seen,
+      seed,
+      candidate => can_catch(candidate, suspected),
+      is_preferred: _ => true,
+    )
     if found is some(chosen) { return chosen }
   }
 

@@ -12,7 +12,7 @@ import ./question { Question, Topic }
 import ./watch_list
 
 // A question that looks out for the likeliest mix-ups, and for those that this person has had.
-// Its lengths are as close to `near` as that allows.
+// Its lengths are as close to `near` as that allows, and then it names counting from 1 if it can.
 pub fn pick(
   topic: Topic,
   seen: [Question],
@@ -29,51 +29,37 @@ pub fn pick(
   claim names_counting_from_one_if_any_does(result, near, topic, blamed)
 
   suspects = watch_list.conventions_to_catch(topic.stated)
-  found = picker.choose_near(
-    near,
+  chosen = picker.choose(
     topic,
     seen,
     seed,
-    candidate => can_teach(candidate, suspects, blamed),
+    is_suitable: candidate => passes_every_check(candidate, suspects, blamed),
+    is_preferred: candidate => not counting_from_one.is_misnamed_by(candidate),
+    near: near,
   ) else panic("no question suits this lesson")
-
-  // Some arrays have no question that names counting from 1, so that comes after the other rules.
-  chosen = if counting_from_one.is_misnamed_by(found) {
-    picker.choose(
-      topic,
-      seen,
-      seed,
-      candidate => {
-        (near is not some(wanted)
-            or candidate.extents.distance(wanted) <= found.extents.distance(wanted))
-          and not counting_from_one.is_misnamed_by(candidate)
-          and can_teach(candidate, suspects, blamed)
-      },
-      sizes: if near is none { :large_enough } else { :however_small },
-    ) else found
-  } else {
-    found
-  }
 
   proof lesson_claims.the_watch_list_has_the_likely_misreadings(chosen)
   proof lesson_claims.a_slip_that_is_named_is_wrong(chosen)
   chosen
 }
 
-fn can_teach(candidate: Question, suspects: [Convention], blamed: [Convention]) -> Bool {
-  suits_lesson(candidate, suspects)
+fn passes_every_check(candidate: Question, suspects: [Convention], blamed: [Convention]) -> Bool {
+  candidate.takes_every_stride()
+    and marks_each_wrong(candidate, suspects)
     and exposes_each(candidate, blamed)
     and tells_mix_ups_apart(candidate)
 }
 
-pub fn suits_lesson(candidate: Question, suspects: [Convention]) -> Bool {
+// Loops can only show a wrong order.
+pub fn marks_each_wrong(candidate: Question, suspects: [Convention]) -> Bool {
   right = candidate.right_answer()
-  candidate.takes_every_stride() and suspects.all(suspect => {
+  suspects.all(suspect => {
     candidate.answer_under(suspect) != right
       or (candidate.request is :loops and suspect.order == candidate.stated.order)
   })
 }
 
+// What has been blamed is held to more: no part of it gets an element or a slice right either.
 pub fn exposes_each(candidate: Question, blamed: [Convention]) -> Bool {
   candidate.request is :loops
     or blamed.all(theirs => theirs == candidate.stated or candidate.exposes(theirs))

@@ -62,8 +62,9 @@ test "A[2][5] of a 4 × 6 array is no lesson, since Fortran also puts it at 17" 
 
   expect asked.right_answer() == :positions([17])
     and asked.answer_under(fortran) == :positions([17])
-  expect suits_lesson(asked, watch_list.single_mistakes(c))
-    and not suits_lesson(asked, watch_list.other_language(c))
+  expect asked.takes_every_stride()
+    and marks_each_wrong(asked, watch_list.single_mistakes(c))
+    and not marks_each_wrong(asked, watch_list.other_language(c))
 }
 
 test "someone who forgets to multiply two lengths doesn't get a question in three dimensions right" {
@@ -236,7 +237,7 @@ test "nobody gets a lesson on halos or padding right by reading it as the other 
   topic = Topic { kind: each(Kind.locate, Kind.slice), dimensions: 2, stated }
   other = if stated.order == :row_major { fortran } else { c }
   for asked in candidates.on_topic(topic, :large_enough) {
-    if not suits_lesson(asked, watch_list.conventions_to_catch(stated)) { continue }
+    if not marks_each_wrong(asked, watch_list.conventions_to_catch(stated)) { continue }
     expect asked.answer_under(other) != asked.right_answer()
     expect asked.answer_under(Convention { ..other, first_position: 1 }) != asked.right_answer()
   }

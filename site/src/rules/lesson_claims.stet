@@ -124,13 +124,14 @@ spec fn names_counting_from_one(asked: Question) -> Bool {
 
 // This says again what lesson.stet checks, so that a check which is added there or lost shows.
 spec fn passes_lesson_checks(asked: Question, blamed: [Convention]) -> Bool {
-  lesson.suits_lesson(asked, watch_list.conventions_to_catch(asked.stated))
+  asked.takes_every_stride()
+    and lesson.marks_each_wrong(asked, watch_list.conventions_to_catch(asked.stated))
     and lesson.exposes_each(asked, blamed)
     and lesson.tells_mix_ups_apart(asked)
 }
 
 pub proof fn the_watch_list_has_the_likely_misreadings(asked: Question) {
-  require lesson.suits_lesson(asked, watch_list.conventions_to_catch(asked.stated))
+  require lesson.marks_each_wrong(asked, watch_list.conventions_to_catch(asked.stated))
   claim catches_likely_misreadings(asked)
 }
 

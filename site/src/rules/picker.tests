@@ -79,7 +79,8 @@ fn has_a_lesson(extents: Extents, topic: Topic, blamed: [Convention]) -> Bool {
   if stored.packing == :padded and stored.shape.length(stored.fastest()) == 4 { return false }
   candidates.requests(topic.kind, stored).any(request => {
     asked = Question { extents, stated, request }
-    lesson.suits_lesson(asked, watch_list.conventions_to_catch(stated))
+    asked.takes_every_stride()
+      and lesson.marks_each_wrong(asked, watch_list.conventions_to_catch(stated))
       and lesson.exposes_each(asked, blamed)
       and lesson.tells_mix_ups_apart(asked)
   })
