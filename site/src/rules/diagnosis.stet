@@ -2,16 +2,19 @@
 import ./convention { Convention, Sizing }
 import ./habit { Habit }
 import ./question { Answer, Question }
-import ./slip { Slip }
+import ./saved_form { SavedVerdict }
 
-pub type Verdict = right | right_under(Convention) | slipped(Slip) | unexplained
+pub type Verdict = right | explained(Habit) | unexplained
+
+pub Verdict is StandIn {
+  is_lossless = true
+
+  fn stand_in(self) -> SavedVerdict { saved_form.of_verdict(self) }
+  fn from_stand_in(take saved: SavedVerdict) -> Verdict? { saved.opened() }
+}
 
 pub fn Verdict.blamed(self) -> Habit? {
-  match self {
-    :right_under(reading) => Habit.convention(reading)
-    :slipped(made) => Habit.slip(made)
-    :right | :unexplained => none
-  }
+  if self is :explained(theirs) { theirs } else { none }
 }
 
 // In so small an array, enough mistakes at once would explain any guess. So the drill only believes
@@ -38,13 +41,13 @@ pub fn explanations(asked: Question, answer: Answer, suspected: Habit? = none) -
 // mistakes.
 pub fn diagnose(asked: Question, answer: Answer, suspected: Habit? = none) -> Verdict {
   claim (result is :right) == (answer == asked.right_answer())
-  claim if result is :right_under(reading) {
+  claim if result is :explained(:convention(reading)) {
     reading != asked.stated
       and asked.answer_under(reading) == answer
       and result.blamed() == Habit.convention(reading)
   }
 
-  claim if result is :slipped(made) {
+  claim if result is :explained(:slip(made)) {
     asked.extents.third is not none
       and asked.request is not :loops
       and Habit.slip(made).answer_to(asked) == answer
@@ -65,7 +68,7 @@ pub fn diagnose(asked: Question, answer: Answer, suspected: Habit? = none) -> Ve
   }
 
   // At a tie, a convention comes first, and then the slips in their order.
-  claim if result is :slipped(made) and suspected != Habit.slip(made) {
+  claim if result is :explained(:slip(made)) and suspected != Habit.slip(made) {
     every other in habit.all {
       if is_candidate(other, asked.stated, suspected)
           and other.answer_to(asked) == answer
@@ -86,11 +89,7 @@ pub fn diagnose(asked: Question, answer: Answer, suspected: Habit? = none) -> Ve
     theirs => (suspected != theirs, theirs.mistake_count(asked.stated), tie_break(asked, theirs))
   )
 
-  match likeliest {
-    some(:convention(reading)) => :right_under(reading)
-    some(:slip(made)) => :slipped(made)
-    none => :unexplained
-  }
+  if likeliest is some(theirs) { :explained(theirs) } else { :unexplained }
 }
 
 // Conventions come before slips, and first those under which the question stays inside the array.

@@ -21,18 +21,19 @@ const from_one = Convention { ..c, first_index: 1 }
 fn verdict_on(position: Int) -> Verdict { diagnose(in_c, :positions([position])) }
 
 expect verdict_on(11) == :right
-expect verdict_on(12) == :right_under(Convention { ..c, first_position: 1 })
-expect verdict_on(7) == :right_under(Convention { ..c, sizing: :reversed })
-expect verdict_on(9) == :right_under(Convention { ..c, sizing: :one_shorter })
-expect verdict_on(13) == :right_under(Convention { ..c, sizing: :one_longer })
-expect verdict_on(1) == :right_under(fortran)
+expect verdict_on(12) == :explained(:convention(Convention { ..c, first_position: 1 }))
+expect verdict_on(7) == :explained(:convention(Convention { ..c, sizing: :reversed }))
+expect verdict_on(9) == :explained(:convention(Convention { ..c, sizing: :one_shorter }))
+expect verdict_on(13) == :explained(:convention(Convention { ..c, sizing: :one_longer }))
+expect verdict_on(1) == :explained(:convention(fortran))
 expect verdict_on(0) == :unexplained
 
 test "if two mistakes give the same answer, the suspected one is chosen and the other is kept" {
   // Position 5 is 2 + 1 × 3 by columns, and (2 − 1) × 5 + (1 − 1) when counting from 1.
   answer: Answer = :positions([5])
-  expect diagnose(in_c, answer) == :right_under(column_major)
-  expect diagnose(in_c, answer, suspected: Habit.convention(from_one)) == :right_under(from_one)
+  expect diagnose(in_c, answer) == :explained(:convention(column_major))
+  expect diagnose(in_c, answer, suspected: Habit.convention(from_one))
+    == :explained(:convention(from_one))
   expect runners_up(in_c, answer, :convention(column_major)) == [:convention(from_one)]
 }
 
@@ -43,7 +44,7 @@ test "only loops that are exactly backwards suit the other order" {
     request: :loops,
   }
 
-  expect diagnose(asked, :loops([:k, :j, :i])) == :right_under(column_major)
+  expect diagnose(asked, :loops([:k, :j, :i])) == :explained(:convention(column_major))
   expect diagnose(asked, :loops([:j, :i, :k])) == :unexplained
   expect runners_up(asked, :loops([:k, :j, :i]), :convention(column_major))
     == [:convention(Convention { ..column_major, sizing: :reversed })]
@@ -56,16 +57,16 @@ test "backward loops are put down to the order alone, however the size is stated
   }
 
   expect diagnose(Question { ..in_c, stated, request: :loops }, :loops([:j, :i]))
-    == :right_under(Convention { ..stated, order: :column_major })
+    == :explained(:convention(Convention { ..stated, order: :column_major }))
 }
 
 fn verdict_in_3d(position: Int) -> Verdict { diagnose(solid_in_fortran, :positions([position])) }
 
 test verdict_in_3d {
   21 => :right
-  9  => :slipped(:forgotten_product)
-  19 => :slipped(:i_swapped_with_j)
-  15 => :slipped(:j_swapped_with_k)
+  9  => :explained(:slip(:forgotten_product))
+  19 => :explained(:slip(:i_swapped_with_j))
+  15 => :explained(:slip(:j_swapped_with_k))
 }
 
 test "a slip comes before a convention with two mistakes, unless that's being followed up" {
@@ -82,32 +83,40 @@ test "a slip comes before a convention with two mistakes, unless that's being fo
 test "a slip that's being followed up comes before a convention that fits as well" {
   asked = Question { ..solid_in_fortran, request: :locate(Element { i: 1, j: 2, k: 2 }) }
   expect diagnose(asked, :positions([6]))
-    == :right_under(Convention { ..fortran, sizing: :one_shorter })
+    == :explained(:convention(Convention { ..fortran, sizing: :one_shorter }))
   expect diagnose(asked, :positions([6]), suspected: Habit.slip(:forgotten_product))
-    == :slipped(:forgotten_product)
+    == :explained(:slip(:forgotten_product))
 }
 
 test "where two slips give the same answer, the forgotten product is blamed before a swap" {
   // A(1,1,2) is at 3 if k's stride is 3, and so is A(1,2,1).
   asked = Question { ..solid_in_fortran, request: :locate(Element { i: 1, j: 1, k: 2 }) }
-  expect diagnose(asked, :positions([3])) == :slipped(:forgotten_product)
+  expect diagnose(asked, :positions([3])) == :explained(:slip(:forgotten_product))
   expect runners_up(asked, :positions([3]), :slip(:forgotten_product)) == [:slip(:j_swapped_with_k)]
 }
 
 fn verdict_in_halo(position: Int) -> Verdict { diagnose(element_in_halo, :positions([position])) }
 
 expect verdict_in_halo(15) == :right
-expect verdict_in_halo(11) == :right_under(column_major)
-expect verdict_in_halo(8) == :right_under(Convention { ..halo_in_fortran, first_index: 1 })
-expect verdict_in_halo(6) == :right_under(fortran)
-expect verdict_in_halo(17) == :right_under(halo_in_c)
-expect verdict_in_halo(20) == :right_under(Convention { ..c, sizing: :reversed_with_halo })
+expect verdict_in_halo(11) == :explained(:convention(column_major))
+
+expect verdict_in_halo(8)
+  == :explained(:convention(Convention { ..halo_in_fortran, first_index: 1 }))
+
+expect verdict_in_halo(6) == :explained(:convention(fortran))
+expect verdict_in_halo(17) == :explained(:convention(halo_in_c))
+
+expect verdict_in_halo(20)
+  == :explained(:convention(Convention { ..c, sizing: :reversed_with_halo }))
 
 fn verdict_if_padded(position: Int) -> Verdict { diagnose(padded_element, :positions([position])) }
 
 expect verdict_if_padded(11) == :right
-expect verdict_if_padded(8) == :right_under(fortran)
-expect verdict_if_padded(13) == :right_under(Convention { ..padded_in_fortran, order: :row_major })
+expect verdict_if_padded(8) == :explained(:convention(fortran))
+
+expect verdict_if_padded(13)
+  == :explained(:convention(Convention { ..padded_in_fortran, order: :row_major }))
+
 expect verdict_if_padded(23) == :unexplained
 
 fn verdict_on_slice(asked: Question, positions: List<Int>) -> Verdict {
@@ -115,24 +124,25 @@ fn verdict_on_slice(asked: Question, positions: List<Int>) -> Verdict {
 }
 
 expect verdict_on_slice(slice_in_halo, [10, 16, 22]) == :right
-expect verdict_on_slice(slice_in_halo, [8, 12, 16]) == :right_under(c)
+expect verdict_on_slice(slice_in_halo, [8, 12, 16]) == :explained(:convention(c))
 
 expect verdict_on_slice(slice_in_halo, [3, 9, 15])
-  == :right_under(Convention { ..halo_in_c, first_index: 1 })
+  == :explained(:convention(Convention { ..halo_in_c, first_index: 1 }))
 
-expect verdict_on_slice(slice_in_halo, [21, 22, 23]) == :right_under(halo_in_fortran)
+expect verdict_on_slice(slice_in_halo, [21, 22, 23]) == :explained(:convention(halo_in_fortran))
 expect verdict_on_slice(padded_slice, [3, 11, 19]) == :right
-expect verdict_on_slice(padded_slice, [3, 8, 13]) == :right_under(c)
+expect verdict_on_slice(padded_slice, [3, 8, 13]) == :explained(:convention(c))
 
 expect verdict_on_slice(padded_slice, [2, 10, 18])
-  == :right_under(Convention { ..padded_in_c, first_index: 1 })
+  == :explained(:convention(Convention { ..padded_in_c, first_index: 1 }))
 
 test "a plain array is only taken for a padded one, or one with a halo, if that's being followed up" {
   asked = Question { ..in_c, extents: Extents { first: 4, second: 5 } }
   (theirs, position) = each((padded_in_c, 17), (halo_in_c, 15))
   answer: Answer = :positions([position])
   expect diagnose(asked, answer) == :unexplained
-  expect diagnose(asked, answer, suspected: Habit.convention(theirs)) == :right_under(theirs)
+  expect diagnose(asked, answer, suspected: Habit.convention(theirs))
+    == :explained(:convention(theirs))
 }
 
 test "a halo is never taken for padding, nor padding for a halo" {

@@ -17,10 +17,8 @@ pub data Attempt { question: Question, answer: Answer, verdict: Verdict, is_less
 fn Attempt.is_sound(self) -> Bool {
   @question.is_well_posed() and @question.accepts(@answer) and match @verdict {
     :right => @answer == @question.right_answer()
-    :right_under(theirs) =>
-      @answer != @question.right_answer() and @answer == @question.answer_under(theirs)
-    :slipped(made) =>
-      @answer != @question.right_answer() and @answer == Habit.slip(made).answer_to(@question)
+    :explained(theirs) =>
+      @answer != @question.right_answer() and @answer == theirs.answer_to(@question)
     :unexplained => @answer != @question.right_answer()
   }
 }
@@ -304,7 +302,12 @@ spec fn Drill.is_on_next_lesson(self) -> Bool {
       and lesson_claims.catches_likely_misreadings(@question)
       and lesson_claims.catches_every_slip(@question)
       and @catches_every_relapse()
-      and lesson_claims.names_counting_from_one_if_any_does(@question, @course.lengths(), topic, @blamed())
+      and lesson_claims.names_counting_from_one_if_any_does(
+        @question,
+        @course.lengths(),
+        topic,
+        @blamed(),
+      )
       and (@course is not :quiz(array)
         or lesson_claims.is_closest(@question, array.extents, topic, @blamed()))
     none => @phase == :finished
@@ -315,7 +318,7 @@ spec fn Drill.is_on_next_lesson(self) -> Bool {
 // or in part, unless it's the one that's stated.
 spec fn Drill.catches_every_relapse(self) -> Bool {
   @question.request is :loops or every attempt in @attempts {
-    if attempt.verdict is :right_under(theirs) and theirs != @question.stated {
+    if attempt.verdict is :explained(:convention(theirs)) and theirs != @question.stated {
       @question.exposes(theirs)
     }
   }
@@ -350,7 +353,7 @@ fn Drill.follow(edit self, next: FollowUp, seed: Int) {
 fn Drill.seen(self) -> List<Question> { @attempts.map(attempt => attempt.question) }
 
 fn Drill.blamed(self) -> List<Convention> {
-  @attempts.filter_map(attempt => if attempt.verdict is :right_under(theirs) {
+  @attempts.filter_map(attempt => if attempt.verdict is :explained(:convention(theirs)) {
     theirs
   } else {
     none

@@ -384,14 +384,14 @@ fn loads_answer(position: Int, verdict: Verdict) -> Bool {
 }
 
 test loads_answer {
-  11, :right                    => true
-  5, :right                     => false
-  5, :right_under(column_major) => true
-  6, :right_under(column_major) => false
-  11, :right_under(c)           => false
-  0, :unexplained               => true
-  11, :unexplained              => false
-  42, :unexplained              => false
+  11, :right                               => true
+  5, :right                                => false
+  5, :explained(:convention(column_major)) => true
+  6, :explained(:convention(column_major)) => false
+  11, :explained(:convention(c))           => false
+  0, :unexplained                          => true
+  11, :unexplained                         => false
+  42, :unexplained                         => false
 }
 
 test "saved feedback has to be about the question that's shown" {
@@ -415,7 +415,7 @@ test "a saved streak has to have its right answers" {
     (0, Verdict.unexplained, 1, false),
   )
   attempts: List<Attempt> = [
-    picking(5, :right_under(column_major)),
+    picking(5, :explained(:convention(column_major))),
     Attempt { ..picking(position, verdict), question: theirs },
   ]
   missed = Topic { kind: :locate, dimensions: 2, stated: c }
@@ -426,7 +426,7 @@ test "a saved streak has to have its right answers" {
 test "a saved slip has to give the answer, in three dimensions" {
   (asked, position, is_loaded) =
     each((solid_in_c, 9, true), (solid_in_c, 10, false), (at_eleven, 11, false))
-  attempt = Attempt { ..picking(position, :slipped(:forgotten_product)), question: asked }
+  attempt = Attempt { ..picking(position, :explained(:slip(:forgotten_product))), question: asked }
   expect loads(Saved { question: asked, attempts: [attempt] }) == is_loaded
 }
 

@@ -89,7 +89,7 @@ test "someone who only numbers memory from 1 isn't told of swapped axes in the f
     asked = pick(Topic { kind: :locate, dimensions: 2, stated: c }, [], seed)
     answer = asked.answer_under(Convention { ..c, first_position: 1 })
     expect diagnosis.diagnose(asked, answer)
-      != :right_under(Convention { ..c, order: :column_major })
+      != :explained(:convention(Convention { ..c, order: :column_major }))
   }
 }
 
@@ -114,7 +114,7 @@ test "a single mistake in a lesson's element or slice is called by its own name"
   for seed in 0..50 {
     asked = pick(topic, [], seed)
     for (habit, name) in named_mistakes(stated) {
-      expect diagnosis.diagnose(asked, asked.answer_under(habit)) is :right_under(blamed)
+      expect diagnosis.diagnose(asked, asked.answer_under(habit)) is :explained(:convention(blamed))
         and stated.mix_ups(blamed) == [name]
     }
   }
@@ -126,7 +126,7 @@ test "reading a lesson's element or slice as the other language is called just t
   topic = Topic { kind: each(Kind.locate, Kind.slice), dimensions: each(2, 3), stated }
   for seed in 0..50 {
     asked = pick(topic, [], seed)
-    expect diagnosis.diagnose(asked, asked.answer_under(other)) is :right_under(blamed)
+    expect diagnosis.diagnose(asked, asked.answer_under(other)) is :explained(:convention(blamed))
       and stated.mix_ups(blamed) == [:swapped_axes, :wrong_origin]
   }
 }
@@ -136,7 +136,8 @@ test "counting everything from 1 to find an element in C is called a wrong origi
   topic = Topic { kind: :locate, dimensions: each(2, 3), stated: c }
   for seed in 0..50 {
     asked = pick(topic, [], seed)
-    expect diagnosis.diagnose(asked, asked.answer_under(from_one)) is :right_under(blamed)
+    expect diagnosis.diagnose(asked, asked.answer_under(from_one))
+        is :explained(:convention(blamed))
       and c.mix_ups(blamed) == [:wrong_origin]
   }
 }
@@ -198,7 +199,8 @@ test "in a lesson with a halo or padding, each single mistake is called by its o
   for seed in 0..30 {
     asked = pick(topic, [], seed)
     for (theirs, name) in mistakes {
-      expect diagnosis.diagnose(asked, asked.answer_under(theirs)) is :right_under(blamed)
+      expect diagnosis.diagnose(asked, asked.answer_under(theirs))
+          is :explained(:convention(blamed))
         and stated.mix_ups(blamed) == [name]
         and (blamed.sizing == :as_written) == (theirs.sizing == :as_written)
     }

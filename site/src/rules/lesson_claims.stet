@@ -1,5 +1,5 @@
-// What's claimed of a lesson. These are worded apart from the checks in lesson.stet and the lists in
-// watch_list.stet, however alike they look, so that one mistake can't change both.
+// What's claimed of a lesson. These are worded apart from the checks in lesson.stet and the lists
+// in watch_list.stet, however alike they look, so that one mistake can't change both.
 import ./candidates { Sizes }
 import ./convention { Convention, Extents }
 import ./diagnosis

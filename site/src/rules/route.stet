@@ -49,8 +49,7 @@ pub fn under(asked: Question, followed: Habit) -> List<Int> {
 pub fn mistaken(attempt: Attempt) -> List<Int> {
   match (attempt.verdict, attempt.answer) {
     (:right, _) => []
-    (:right_under(theirs), _) => under(attempt.question, :convention(theirs))
-    (:slipped(made), _) => under(attempt.question, :slip(made))
+    (:explained(theirs), _) => under(attempt.question, theirs)
     (:unexplained, :positions(picked)) => picked
     (:unexplained, :loops(loops)) => of_loops(attempt.question.layout(), loops)
   }
