@@ -41,7 +41,7 @@ pub type Drill {
     @question.stated == current.stating() and current.rival().is_exposed_by(@question)
   }
   // A slip's follow-up keeps one convention, and only asks what the slip gets wrong.
-  claim if @follow_up is some(current) and current.slip is some(made) {
+  claim if @follow_up is some(current) and current.subject is :slip(made) {
     @question.stated == current.missed.stated
       and @question.extents.third is not none
       and @question.request is not :loops
@@ -131,7 +131,7 @@ pub fn Drill.submit(edit self, answer: Answer) {
   // The code calls is_following too, so this says the same without it.
   claim if is_taken and @attempts.last()?.verdict.blamed() is some(theirs) {
     @follow_up?.rival() == theirs or any next in @waiting {
-      pair = [Habit.convention(next.missed.stated), next.subject()]
+      pair = [Habit.convention(next.missed.stated), next.subject]
       pair.has(:convention(@question.stated)) and pair.has(theirs)
     }
   }
@@ -142,7 +142,7 @@ pub fn Drill.submit(edit self, answer: Answer) {
     @waiting.last() is some(added)
       and @waiting == old @waiting + [added]
       and @question.fits(added.missed)
-      and @attempts.last()?.verdict.blamed() == added.subject()
+      and @attempts.last()?.verdict.blamed() == added.subject
   }
 
   // A right answer adds one to the streak, and any other starts it again.
@@ -175,15 +175,11 @@ fn Drill.is_following(self, stated: Convention, theirs: Habit) -> Bool {
     or @waiting.any(next => next.is_between(stated, theirs))
 }
 
-fn Drill.plan_follow_up(edit self, suspected: Habit) {
-  require suspected != :convention(@question.stated)
+fn Drill.plan_follow_up(edit self, subject: Habit) {
+  require subject != :convention(@question.stated)
 
-  if @is_following(@question.stated, suspected) { return }
-  missed = @question.topic()
-  @waiting.push(match suspected {
-    :convention(theirs) => FollowUp { missed, suspected: theirs }
-    :slip(made) => FollowUp { missed, suspected: missed.stated, slip: made }
-  })
+  if @is_following(@question.stated, subject) { return }
+  @waiting.push(FollowUp { missed: @question.topic(), subject })
 }
 
 // Goes on from the feedback to the next question.
@@ -200,7 +196,7 @@ pub fn Drill.advance(edit self, seed: Int) {
   // From then on, the two conventions change places at each question. After a slip, neither the
   // convention nor the suspect changes.
   claim if old @phase == :answered and old @follow_up is some(before) and not before.is_cleared() {
-    if before.slip is some(made) {
+    if before.subject is :slip(made) {
       @question.stated == old @question.stated and @follow_up?.rival() == Habit.slip(made)
     } else {
       before.rival() == :convention(@question.stated)
@@ -285,10 +281,10 @@ spec fn Drill.has_moved_on_from(self, before: Drill) -> Bool {
 // A follow-up begins in the person's own convention, or after a slip in that of the missed
 // question.
 spec fn Drill.has_begun(self, next: FollowUp) -> Bool {
-  @follow_up == next and @phase == :asking and match next.slip {
-    none => @question.stated == next.suspected
+  @follow_up == next and @phase == :asking and match next.subject {
+    :convention(theirs) => @question.stated == theirs
       and diagnostic.gives_nothing_away(@question, :convention(next.missed.stated))
-    some(made) => @question.stated == next.missed.stated
+    :slip(made) => @question.stated == next.missed.stated
       and diagnostic.gives_nothing_away(@question, :slip(made))
   }
 }

@@ -117,22 +117,15 @@ test "the four that clear a follow-up are two of the missed kind, and two of the
 ) {
   set_time_limit(120s)
   if missed.dimensions == 3 and missed.stated.packing() != :plain { return }
-  current = match theirs {
-    :convention(reading)
-      if reading != missed.stated
-        and reading.is_tried_for(missed.stated)
-        and diagnosis.is_believable(theirs, missed.stated) => FollowUp {
-          missed,
-          suspected: reading,
-        }
-    :slip(made) if missed.dimensions == 3 and missed.kind != :loops => FollowUp {
-      missed,
-      suspected: missed.stated,
-      slip: made,
-    }
-    else => return
+  can_be_blamed = match theirs {
+    :convention(reading) => reading != missed.stated
+      and reading.is_tried_for(missed.stated)
+      and diagnosis.is_believable(theirs, missed.stated)
+    :slip(_) => missed.dimensions == 3 and missed.kind != :loops
   }
 
+  if not can_be_blamed { return }
+  current = FollowUp { missed, subject: theirs }
   var drill = json.decode<Drill>(json.encode(Saved {
     question: current.question([], 1),
     phase: :asking,
@@ -182,7 +175,7 @@ test "someone who's known to count everything from 1 doesn't get the next lesson
   asked = Question { ..at_eleven, extents: Extents { first: 6, second: 4 } }
   var drill = starting_on(asked)
   answer_as(edit drill, from_one)
-  expect drill.follow_up?.suspected == from_one
+  expect drill.follow_up?.subject == Habit.convention(from_one)
   drill.skip_follow_up(each(0..10))
   expect drill.question.answer_under(from_one) != drill.question.right_answer()
 }
@@ -287,7 +280,8 @@ test "a slip in a convention's follow-up waits, and keeps the convention that it
   answer_rightly(edit drill, 8)
   expect conventions_stated(drill)[2..]
     == [c, column_major, c, column_major, column_major, column_major, column_major, column_major]
-  expect drill.closed.map(ended => ended.slip) == [none, Slip.forgotten_product]
+  expect drill.closed.map(ended => ended.subject)
+    == [:convention(column_major), :slip(:forgotten_product)]
 }
 
 test "other mix-ups in a slip's follow-up wait their turn, once each" {
@@ -304,7 +298,7 @@ test "other mix-ups in a slip's follow-up wait their turn, once each" {
     answer_with(edit drill, theirs)
   }
 
-  expect drill.waiting.map(next => next.subject()) == [from_one, swap]
+  expect drill.waiting.map(next => next.subject) == [from_one, swap]
 }
 
 test "someone who keeps to a slip gets no 3D element or slice right, and none of its follow-up" {
@@ -320,7 +314,7 @@ test "someone who keeps to a slip gets no 3D element or slice right, and none of
     drill.submit(theirs.answer_to(drill.question))
     drill.advance(seed)
     caught += 1
-    rival = drill.follow_up?.subject() else panic("there's no follow-up")
+    rival = drill.follow_up?.subject else panic("there's no follow-up")
     expect rival.mix_ups(drill.question.stated) == theirs.mix_ups(drill.question.stated)
     if rival == theirs {
       for _ in 0..6 { answer_with(edit drill, theirs) }
@@ -419,7 +413,7 @@ test "a saved streak has to have its right answers" {
     Attempt { ..picking(position, verdict), question: theirs },
   ]
   missed = Topic { kind: :locate, dimensions: 2, stated: c }
-  current = FollowUp { missed, suspected: column_major, turn: 1, streak }
+  current = FollowUp { missed, subject: :convention(column_major), turn: 1, streak }
   expect loads(Saved { attempts, phase: :asking, follow_up: current }) == is_loaded
 }
 
@@ -434,8 +428,7 @@ test "a slip's saved follow-up has to ask something that the slip gets wrong" {
   (made, is_loaded) = each((Slip.j_swapped_with_k, true), (Slip.i_swapped_with_j, false))
   current = FollowUp {
     missed: Topic { kind: :locate, dimensions: 3, stated: c },
-    suspected: c,
-    slip: made,
+    subject: :slip(made),
   }
 
   expect loads(Saved { question: solid_in_c, attempts: [], phase: :asking, follow_up: current })

@@ -15,8 +15,7 @@ pub fn times_seen(finished: Drill, mix_up: MixUp) -> Int {
 }
 
 pub fn standing(finished: Drill, mix_up: MixUp) -> Standing {
-  about_it =
-    finished.closed.filter(ended => ended.subject().mix_ups(ended.missed.stated).has(mix_up))
+  about_it = finished.closed.filter(ended => ended.subject.mix_ups(ended.missed.stated).has(mix_up))
   if about_it.is_empty() { return :never_seen }
   if about_it.all(ended => ended.is_cleared()) { :cleared } else { :skipped }
 }

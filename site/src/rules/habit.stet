@@ -9,6 +9,11 @@ pub type Habit = convention(Convention) | slip(Slip)
 pub const slips: List<Habit> = Slip.all.map(made => Habit.slip(made))
 pub const all: List<Habit> = convention.all.map(reading => Habit.convention(reading)) + slips
 
+// The convention that someone with this habit follows.
+pub fn Habit.reading_of(self, stated: Convention) -> Convention {
+  if self is :convention(reading) { reading } else { stated }
+}
+
 pub fn Habit.mistake_count(self, stated: Convention) -> Int {
   match self {
     :convention(reading) => reading.mistakes(stated).size

@@ -1,10 +1,14 @@
 import json { Json }
-import ./convention { c }
+import ./convention { c, fortran }
+import ./habit { Habit }
 
 const in_c = `{"order":"row_major","first_index":0,"first_position":0,"sizing":"as_written"}`
 
+const in_fortran =
+  `{"order":"column_major","first_index":1,"first_position":0,"sizing":"as_written"}`
+
 // Only the whole drill is written as JSON, so a part needs something to hold it.
-data Holder is Json { verdict: Verdict? = none }
+data Holder is Json { verdict: Verdict? = none, follow_up: FollowUp? = none }
 
 test "each kind of verdict is written and read in its saved form" {
   cases: List<(Verdict, Text)> = [
@@ -17,4 +21,39 @@ test "each kind of verdict is written and read in its saved form" {
     text = "\{\"verdict\":{spelled}}"
     expect json.encode(Holder { verdict }) == text and json.decode<Holder>(text).verdict == verdict
   }
+}
+
+fn follow_up_text(kind: Str, dimensions: Int, suspected: Str, slip: Str) -> Text {
+  missed = "\{\"kind\":\"{kind}\",\"dimensions\":{dimensions},\"stated\":{in_c}}"
+  slipped = if slip.is_empty() { "" } else { ",\"slip\":\"{slip}\"" }
+  "\{\"follow_up\":\{\"missed\":{missed},\"suspected\":{suspected}{slipped},\"turn\":3,\"streak\":2}}"
+}
+
+test "each kind of follow-up is written and read in its saved form" {
+  (subject, text) = each(
+    (Habit.convention(fortran), follow_up_text("slice", 3, in_fortran, "")),
+    (Habit.slip(:i_swapped_with_j), follow_up_text("slice", 3, in_c, "i_swapped_with_j")),
+  )
+  current = FollowUp {
+    missed: Topic { kind: :slice, dimensions: 3, stated: c },
+    subject,
+    turn: 3,
+    streak: 2,
+  }
+
+  expect json.encode(Holder { follow_up: current }) == text
+  expect json.decode<Holder>(text).follow_up == current
+}
+
+fn opens_follow_up(kind: Str, dimensions: Int, suspected: Str, slip: Str) -> Bool {
+  json.try_decode<Holder>(follow_up_text(kind, dimensions, suspected, slip)) is not none
+}
+
+test opens_follow_up {
+  "loops", 2, in_fortran, ""                   => true
+  "loops", 2, in_c, ""                         => false
+  "locate", 3, in_c, "forgotten_product"       => true
+  "locate", 3, in_fortran, "forgotten_product" => false
+  "locate", 2, in_c, "forgotten_product"       => false
+  "loops", 3, in_c, "forgotten_product"        => false
 }

@@ -6,7 +6,7 @@ import ../words/explanation
 
 pub view FollowUpBanner(current: FollowUp, on.skip) {
   <aside class="banner" aria-label="Follow-up">
-    <Icon name={if current.slip is none { icons.arrow_left_right } else { icons.repeat }}/>
+    <Icon name={if current.subject is :slip(_) { icons.repeat } else { icons.arrow_left_right }}/>
     <p>
       <strong>"Following up on {title(current)}. "</strong>
       <span class="turn">{remark(current)}</span>
@@ -30,19 +30,19 @@ table slip_name(made: Slip) -> Str {
 }
 
 fn title(current: FollowUp) -> Text {
-  if current.slip is some(made) { return slip_name(made) }
-  explanation.mix_up_names(current.missed.stated, current.subject())
+  if current.subject is :slip(made) { return slip_name(made) }
+  explanation.mix_up_names(current.missed.stated, current.subject)
 }
 
 fn remark(current: FollowUp) -> Text {
-  match current.slip {
-    some(_) if current.is_cleared() => "You've kept clear of that slip."
-    some(:forgotten_product) => "The slowest index's stride is two lengths multiplied together."
-    some(:i_swapped_with_j | :j_swapped_with_k) =>
+  match current.subject {
+    :slip(_) if current.is_cleared() => "You've kept clear of that slip."
+    :slip(:forgotten_product) => "The slowest index's stride is two lengths multiplied together."
+    :slip(:i_swapped_with_j | :j_swapped_with_k) =>
       "The indices are written i, j, k, and each takes its own axis's stride."
-    none if current.is_cleared() => "You've told the two conventions apart."
-    none if current.stating() == current.suspected =>
+    :convention(_) if current.is_cleared() => "You've told the two conventions apart."
+    :convention(theirs) if current.stating() == theirs =>
       "This array really follows the convention that you used."
-    none => "This one is back to the original convention."
+    :convention(_) => "This one is back to the original convention."
   }
 }

@@ -163,7 +163,7 @@ pub fn layout_summary(stored: Layout) -> Text {
 pub fn worked_lines(asked: Question, followed: Habit) -> List<Text> {
   used = followed.arithmetic(asked)
   answer = answer_text(followed.answer_to(asked))
-  reading = if followed is :convention(theirs) { theirs } else { asked.stated }
+  reading = followed.reading_of(asked.stated)
   match asked.request {
     :locate(element) => [notation.working(used, element)]
     :slice(through, along) => [
