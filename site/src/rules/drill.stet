@@ -348,10 +348,4 @@ fn Drill.follow(edit self, next: FollowUp, seed: Int) {
 
 fn Drill.seen(self) -> List<Question> { @attempts.map(attempt => attempt.question) }
 
-fn Drill.blamed(self) -> List<Convention> {
-  @attempts.filter_map(attempt => if attempt.verdict is :explained(:convention(theirs)) {
-    theirs
-  } else {
-    none
-  })
-}
+fn Drill.blamed(self) -> List<Habit> { @attempts.filter_map(attempt => attempt.verdict.blamed()) }

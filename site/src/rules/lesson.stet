@@ -3,6 +3,7 @@ import ./candidates { has_a_fair_size }
 import ./convention { Convention, Extents }
 import ./counting_from_one
 import ./diagnosis
+import ./habit { Habit }
 import ./lesson_claims {
   catches_every_slip, catches_forgetting, catches_likely_misreadings, is_closest,
   names_counting_from_one_if_any_does, names_every_single_mistake, names_every_slip,
@@ -17,7 +18,7 @@ pub fn pick(
   topic: Topic,
   seen: [Question],
   seed: Int,
-  blamed: [Convention] = [],
+  blamed: [Habit] = [],
   near: Extents? = none,
 ) -> Question {
   claim result.fits(topic) and catches_likely_misreadings(result)
@@ -43,7 +44,7 @@ pub fn pick(
   chosen
 }
 
-fn passes_every_check(candidate: Question, suspects: [Convention], blamed: [Convention]) -> Bool {
+fn passes_every_check(candidate: Question, suspects: [Convention], blamed: [Habit]) -> Bool {
   candidate.takes_every_stride()
     and marks_each_wrong(candidate, suspects)
     and exposes_each(candidate, blamed)
@@ -59,10 +60,13 @@ pub fn marks_each_wrong(candidate: Question, suspects: [Convention]) -> Bool {
   })
 }
 
-// What has been blamed is held to more: no part of it gets an element or a slice right either.
-pub fn exposes_each(candidate: Question, blamed: [Convention]) -> Bool {
-  candidate.request is :loops
-    or blamed.all(theirs => theirs == candidate.stated or candidate.exposes(theirs))
+// No part of a convention that has been blamed gets an element or a slice right, unless it's the
+// stated one. A slip keeps the stated one, and is on the watch list anyway.
+pub fn exposes_each(candidate: Question, blamed: [Habit]) -> Bool {
+  candidate.request is :loops or blamed.all(theirs => {
+    reading = theirs.reading_of(candidate.stated)
+    reading == candidate.stated or candidate.exposes(reading)
+  })
 }
 
 // If two common habits led to the same answer, one of them would be blamed for the other.

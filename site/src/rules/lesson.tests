@@ -28,7 +28,8 @@ test "every lesson has a question for someone who has had every mix-up" {
     stated: each(c, fortran),
   }
 
-  expect is_answerable(pick(topic, [], 1, blamed: convention.plain))
+  blamed = convention.plain.map(reading => Habit.convention(reading))
+  expect is_answerable(pick(topic, [], 1, blamed: blamed))
 }
 
 test "no single mistake gets a lesson's element or slice right" {
@@ -169,7 +170,7 @@ const halos_and_padding = [halo_in_c, halo_in_fortran, padded_in_c, padded_in_fo
 
 test "every lesson on halos or padding has a question when all 64 conventions have been blamed" {
   topic = Topic { kind: Kind.all[each(0..3)], dimensions: 2, stated: halos_and_padding[each(0..4)] }
-  asked = pick(topic, [], 1, blamed: convention.all)
+  asked = pick(topic, [], 1, blamed: habit.all)
   expect is_answerable(asked) and asked.kind() == topic.kind
   expect topic.kind == :loops
     or convention.all.count(theirs => asked.answer_under(theirs) == asked.right_answer()) == 1
@@ -251,7 +252,7 @@ test "every layout in Explore has its lessons when all 64 conventions have been 
   (stated, dimensions) = explorable()[each(0..16)]
   topic = Topic { kind: Kind.all[each(0..3)], dimensions, stated }
   near = Extents { first: 2, second: 2, third: if dimensions == 3 { 2 } else { none } }
-  asked = pick(topic, [], 1, blamed: convention.all, near: near)
+  asked = pick(topic, [], 1, blamed: habit.all, near: near)
   expect is_answerable(asked) and asked.kind() == topic.kind and asked.stated == stated
   expect topic.kind == :loops
     or convention.all.count(theirs => asked.answer_under(theirs) == asked.right_answer()) == 1

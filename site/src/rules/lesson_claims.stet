@@ -91,7 +91,7 @@ pub spec fn is_closest(
   asked: Question,
   wanted: Extents,
   topic: Topic,
-  blamed: [Convention],
+  blamed: [Habit],
 ) -> Bool {
   every other in candidates.on_topic(topic, :however_small) {
     other.extents.distance(wanted) >= asked.extents.distance(wanted)
@@ -105,7 +105,7 @@ pub spec fn names_counting_from_one_if_any_does(
   asked: Question,
   near: Extents?,
   topic: Topic,
-  blamed: [Convention],
+  blamed: [Habit],
 ) -> Bool {
   sizes: Sizes = if near is none { :large_enough } else { :however_small }
   names_counting_from_one(asked) or every other in candidates.on_topic(topic, sizes) {
@@ -123,7 +123,7 @@ spec fn names_counting_from_one(asked: Question) -> Bool {
 }
 
 // This says again what lesson.stet checks, so that a check which is added there or lost shows.
-spec fn passes_lesson_checks(asked: Question, blamed: [Convention]) -> Bool {
+spec fn passes_lesson_checks(asked: Question, blamed: [Habit]) -> Bool {
   asked.takes_every_stride()
     and lesson.marks_each_wrong(asked, watch_list.conventions_to_catch(asked.stated))
     and lesson.exposes_each(asked, blamed)

@@ -1,5 +1,6 @@
 import ../fixtures { explorable, is_answerable, padded_in_c }
 import ./convention { Dimensions, Extent, c }
+import ./habit { Habit }
 import ./lesson
 import ./question { Kind }
 
@@ -74,7 +75,7 @@ fn sizes_that_fit(stated: Convention, dimensions: Dimensions) -> List<Extents> {
   )
 }
 
-fn has_a_lesson(extents: Extents, topic: Topic, blamed: [Convention]) -> Bool {
+fn has_a_lesson(extents: Extents, topic: Topic, blamed: [Habit]) -> Bool {
   (stated, stored) = (topic.stated, topic.stated.layout(extents))
   if stored.packing == :padded and stored.shape.length(stored.fastest()) == 4 { return false }
   candidates.requests(topic.kind, stored).any(request => {
@@ -90,11 +91,11 @@ test "for every array in Explore, no size that has a lesson is closer than the o
   set_time_limit(120s)
   (stated, dimensions) = explorable()[each(0..16)]
   sizes = sizes_that_fit(stated, dimensions)
-  cases: List<(Kind, List<Convention>)> = [
+  cases: List<(Kind, List<Habit>)> = [
     (:locate, []),
     (:slice, []),
-    (:slice, convention.all),
-    (:loops, convention.all),
+    (:slice, habit.all),
+    (:loops, habit.all),
   ]
   for (kind, blamed) in cases {
     topic = Topic { kind, dimensions, stated }
