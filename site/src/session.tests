@@ -16,7 +16,7 @@ test "a reload keeps the question and its answer" {
   expect tab.screen() == before and tab.count(css(".slot.is-wrong")) == 1
 }
 
-test "a half-made answer lasts through a visit to the sandbox" {
+test "a half-made answer lasts through a visit to Explore" {
   tab = open_tab("/")
   tab.click("Position 3")
   tab.click("Explore")

@@ -1,5 +1,5 @@
 // The conventions that turn an array's written size into a layout, and the ways to mix them up.
-import ./layout { Element, Layout, Order, Origin, Packing, Shape }
+import ./layout { Axis, Element, Layout, Order, Origin, Packing, Shape }
 
 // There's room for an axis to be one shorter than it's written, or to have a halo.
 pub type Extent = Int where 2 <= it <= 6
@@ -58,6 +58,23 @@ fn every_convention() -> List<Convention> {
 
 pub fn Extents.dimensions(self) -> Dimensions {
   if @third is none { 2 } else { 3 }
+}
+
+// These two take the lengths in the order that they're written, with i's first.
+pub fn Extents.length(self, axis: Axis) -> Extent? {
+  match axis {
+    :i => @first
+    :j => @second
+    :k => @third
+  }
+}
+
+pub fn Extents.with_length(self, axis: Axis, length: Extent) -> Extents {
+  match axis {
+    :i => Extents { ..self, first: length }
+    :j => Extents { ..self, second: length }
+    :k => Extents { ..self, third: length }
+  }
 }
 
 // How much the lengths differ, added up over the axes.

@@ -1,10 +1,10 @@
-// A sandbox, where nothing is hidden and the shape and the conventions can be changed.
+// Explore, where nothing is hidden and the shape and the conventions can be changed.
 import icons { Icon }
-import ../rules/convention { Convention, Extent, Extents, Sizing }
+import ../rules/convention { Dimensions, Extent, Extents }
 import ../rules/course { OwnArray }
-import ../rules/layout { Axis, Element, Layout, Order, Origin }
+import ../rules/explore { Change, Setup }
+import ../rules/layout { Axis, Element, Layout }
 import ../rules/route
-import ../rules/sandbox
 import ../rules/slip { Arithmetic }
 import ../words/explanation
 import ../words/notation
@@ -15,14 +15,7 @@ import ./memory_row { MemoryRow }
 
 const step_time = 450ms
 
-var is_3d = false
-var order = Order.row_major
-var first_index: Origin = 0
-var flat_sizing = Sizing.as_written
-
-// Each number of dimensions keeps its own lengths, since three axes have to be shorter to fit.
-var flat_lengths: List<Extent> = [3, 5]
-var solid_lengths: List<Extent> = [2, 4, 3]
+var setup = Setup()
 
 // The cursor counts from 0, so that it stays on its element when the conventions change.
 var cursor = Element { i: 2, j: 1, k: 1 }
@@ -30,21 +23,7 @@ var cursor = Element { i: 2, j: 1, k: 1 }
 // Padding that has been clicked is shown in place of the cursor, until anything else changes.
 var picked_padding: Int? = none
 
-live flat = Convention { order: @order, first_index: @first_index, sizing: @flat_sizing }
-
-live array = if @is_3d {
-  OwnArray {
-    stated: Convention { ..@flat, sizing: :as_written },
-    extents: Extents {
-      first: @solid_lengths[0],
-      second: @solid_lengths[1],
-      third: @solid_lengths[2],
-    },
-  }
-} else {
-  OwnArray { stated: @flat, extents: Extents { first: @flat_lengths[0], second: @flat_lengths[1] } }
-}
-
+live array = @setup.array()
 live stored = @array.stated.layout(@array.extents)
 live shape = @stored.shape
 live from_zero = Layout { ..@stored, first_index: 0 }
@@ -62,16 +41,9 @@ fn go_to(target: Int) {
   if held is some(element) { @cursor = element }
 }
 
-// Every control ends with this.
-fn rearrange(kept: Axis? = none) {
+fn apply(change: Change) {
   @picked_padding = none
-  fitting = sandbox.shortened(@flat_lengths[0], @flat_lengths[1], @flat, kept)
-  @flat_lengths = [fitting.first, fitting.second]
-}
-
-fn set_length(axis: Axis, length: Extent) {
-  if @is_3d { @solid_lengths[Int(axis)] = length } else { @flat_lengths[Int(axis)] = length }
-  rearrange(kept: axis)
+  @setup.apply(change)
 }
 
 fn pick(target: Int) {
@@ -155,92 +127,68 @@ pub view Explorer(on.quiz: OwnArray) {
 
 view Controls() {
   <div class="row controls">
-    <Toggle
+    <Choices
       label="Storage order"
-      off_label="Row-major"
-      on_label="Column-major"
-      is_on={@order == :column_major}
-      on.set={
-        @order = if value { :column_major } else { :row_major }
-        rearrange()
-      }
+      options={[(:order(:row_major), "Row-major"), (:order(:column_major), "Column-major")]}
+      chosen={:order(@setup.order)}
     />
-    <Toggle
+    <Choices
       label="First index"
-      off_label="From 0"
-      on_label="From 1"
-      is_on={@first_index == 1}
-      on.set={
-        @first_index = if value { 1 } else { 0 }
-        rearrange()
-      }
+      options={[(:first_index(0), "From 0"), (:first_index(1), "From 1")]}
+      chosen={:first_index(@setup.first_index)}
     />
-    <Toggle
+    <Choices
       label="Dimensions"
-      off_label="2D"
-      on_label="3D"
-      is_on={@is_3d}
-      on.set={
-        @is_3d = value
-        rearrange()
-      }
+      options={[(:dimensions(2), "2D"), (:dimensions(3), "3D")]}
+      chosen={:dimensions(@setup.dimensions)}
     />
-    if not @is_3d { <Packings/> }
+    if @setup.dimensions == 2 {
+      <Choices
+        label="Halo or padding"
+        options={[
+          (:flat_sizing(:as_written), "Plain"),
+          (:flat_sizing(:with_halo), "Halo"),
+          (:flat_sizing(:padded), "Padded"),
+        ]}
+        chosen={:flat_sizing(@setup.flat_sizing)}
+      />
+    }
   </div>
-  if @is_3d {
-    <Lengths lengths={@solid_lengths} limits={[3, 4, 3]}/>
-  } else {
-    <Lengths lengths={@flat_lengths} limits={[6, 6]}/>
-  }
+
+  // The sliders start over with their new limits, so that an old one can't clamp a length.
+  <Lengths key={@setup.dimensions} extents={@array.extents}/>
 }
 
-view Toggle(label: Str, off_label: Str, on_label: Str, is_on: Bool, on.set: Bool) {
+view Choices(label: Str, options: List<(Change, Text)>, chosen: Change) {
   <div>
     <p class="eyebrow">{label}</p>
     <div class="segmented" role="group" aria-label={label}>
-      <button aria-pressed={not is_on} on.click={on.set(false)}>{off_label}</button>
-      <button aria-pressed={is_on} on.click={on.set(true)}>{on_label}</button>
-    </div>
-  </div>
-}
-
-view Packings() {
-  <div>
-    <p class="eyebrow">"Halo or padding"</p>
-    <div class="segmented" role="group" aria-label="Halo or padding">
-      for (sizing, label) in [
-        (Sizing.as_written, "Plain"),
-        (:with_halo, "Halo"),
-        (:padded, "Padded"),
-      ]
-          key sizing {
-        <button
-          aria-pressed={sizing == @flat_sizing}
-          on.click={
-            @flat_sizing = sizing
-            rearrange()
-          }
-        >
-          {label}
-        </button>
+      for (change, name) in options key name {
+        <button aria-pressed={change == chosen} on.click={apply(change)}>{name}</button>
       }
     </div>
   </div>
 }
 
-view Lengths(lengths: List<Extent>, limits: [Int]) {
+table longest(dimensions: Dimensions, axis: Axis) -> Extent {
+  2 | _  => 6
+  _ | :j => 4
+  _ | _  => 3
+}
+
+view Lengths(extents: Extents) {
   <div class="lengths">
-    for at, limit in limits key at {
-      axis = Axis.all[at]
+    for axis in Axis.all {
+      length = extents.length(axis) else continue
       <label>
-        <span>"Length of {axis.name}: " <b>"{lengths[at]}"</b></span>
+        <span>"Length of {axis.name}: " <b>"{length}"</b></span>
         <input
           type="range"
           aria-label="Length of {axis.name}"
           min="2"
-          max={limit}
-          value={lengths[at]}
-          on.input={set_length(axis, value)}
+          max={longest(extents.dimensions(), axis)}
+          value={length}
+          on.input={apply(:length(axis, value))}
         />
       </label>
     }
