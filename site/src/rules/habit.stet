@@ -1,7 +1,8 @@
 // All that a wrong answer can be put down to.
+import ./arithmetic { Arithmetic }
 import ./convention { Convention, MixUp }
 import ./question { Answer, Question }
-import ./slip { Arithmetic, Slip }
+import ./slip { Slip }
 
 // A slip follows the stated convention in everything else, so it never comes with another mistake.
 pub type Habit = convention(Convention) | slip(Slip)

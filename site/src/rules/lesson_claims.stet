@@ -1,5 +1,6 @@
 // What's claimed of a lesson. These are worded apart from the checks in lesson.stet and the lists
 // in watch_list.stet, however alike they look, so that one mistake can't change both.
+import ./arithmetic { Arithmetic }
 import ./candidates { Sizes }
 import ./convention { Convention, Extents }
 import ./diagnosis
@@ -7,7 +8,7 @@ import ./habit { Habit }
 import ./layout { Axis, Element }
 import ./lesson
 import ./question { Question, Topic }
-import ./slip { Arithmetic, Slip }
+import ./slip { Slip }
 import ./watch_list
 
 // Nobody gets it right with just one part wrong, or by reading the indices backward, or by reading
@@ -87,12 +88,7 @@ pub spec fn names_every_slip(asked: Question) -> Bool {
 }
 
 // Each question that could be drawn with closer lengths, however small, fails a lesson's checks.
-pub spec fn is_closest(
-  asked: Question,
-  wanted: Extents,
-  topic: Topic,
-  blamed: [Habit],
-) -> Bool {
+pub spec fn is_closest(asked: Question, wanted: Extents, topic: Topic, blamed: [Habit]) -> Bool {
   every other in candidates.on_topic(topic, :however_small) {
     other.extents.distance(wanted) >= asked.extents.distance(wanted)
       or not passes_lesson_checks(other, blamed)

@@ -1,9 +1,9 @@
 // The walk through memory that's behind an answer, as the positions that it lands on.
+import ./arithmetic { Arithmetic }
 import ./drill { Attempt }
 import ./habit { Habit }
 import ./layout { Axis, Element, Layout }
 import ./question { Question }
-import ./slip { Arithmetic }
 
 // From the start of memory, this takes a stride for each step along each axis, longest first.
 pub fn to_element(used: Arithmetic, element: Element) -> List<Int> {

@@ -1,11 +1,11 @@
 // Explore, where nothing is hidden and the shape and the conventions can be changed.
 import icons { Icon }
+import ../rules/arithmetic { Arithmetic }
 import ../rules/convention { Dimensions, Extent, Extents }
 import ../rules/course { OwnArray }
 import ../rules/explore { Change, Setup }
 import ../rules/layout { Axis, Element, Layout }
 import ../rules/route
-import ../rules/slip { Arithmetic }
 import ../words/explanation
 import ../words/notation
 import ./array_picture { ArrayPicture }

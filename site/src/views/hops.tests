@@ -4,13 +4,13 @@ import ../fixtures {
   solid_in_fortran,
 }
 import ../learner
+import ../rules/arithmetic { Arithmetic }
 import ../rules/convention { Convention, Extents, c }
 import ../rules/diagnosis
 import ../rules/drill { Attempt }
 import ../rules/layout { Element }
 import ../rules/question { Answer, Question }
 import ../rules/route
-import ../rules/slip
 
 with test_tabs
 
@@ -158,7 +158,7 @@ test "no two labels overlap, whichever position of a large array is picked in Ex
       tab,
       :chosen,
       stored,
-      route.to_element(slip.Arithmetic { layout: stored }, element),
+      route.to_element(Arithmetic { layout: stored }, element),
     )
   }
 }

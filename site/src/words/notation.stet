@@ -1,7 +1,7 @@
 // Writing arrays as programmers do. Each order and first index has a language that really uses it.
+import ../rules/arithmetic { Arithmetic }
 import ../rules/layout { Axis, Element, Layout, Order, Origin, Packing }
 import ../rules/question { Question }
-import ../rules/slip { Arithmetic }
 
 pub table Language | short_title: Str | title: Str             | opening: Str | separator: Str | closing: Str {
   c                | "C"              | "C"                    | "A["         | "]["           | "]"
