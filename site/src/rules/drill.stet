@@ -125,11 +125,6 @@ pub fn Drill.submit(edit self, answer: Answer) {
 
   // A mix-up that's found is always followed up, now or later.
   claim if is_taken and @attempts.last()?.verdict.blamed() is some(theirs) {
-    @is_following(@question.stated, theirs)
-  }
-
-  // The code calls is_following too, so this says the same without it.
-  claim if is_taken and @attempts.last()?.verdict.blamed() is some(theirs) {
     @follow_up?.rival() == theirs or any next in @waiting {
       pair = [Habit.convention(next.missed.stated), next.subject]
       pair.has(:convention(@question.stated)) and pair.has(theirs)
