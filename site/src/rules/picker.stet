@@ -66,6 +66,8 @@ pub fn choose(
 }
 
 fn shuffled(topic: Topic, sizes: Sizes, seed: Int) -> List<Question> {
+  claim is_permutation(result, candidates.on_topic(topic, sizes))
+
   var rng = random.new(seed)
   var pool = candidates.on_topic(topic, sizes)
   rng.shuffle(edit pool)
@@ -79,6 +81,15 @@ fn best(
   is_suitable: pure fn(Question) -> Bool,
   is_preferred: pure fn(Question) -> Bool,
 ) -> Question? {
+  claim if result is some(chosen) { pool.has(chosen) and is_suitable(chosen) }
+  claim if result is none {
+    every other in pool { not is_suitable(other) }
+  }
+
+  claim if result is some(chosen) and not is_preferred(chosen) {
+    every other in pool { not (is_preferred(other) and is_suitable(other)) }
+  }
+
   found = try sharpest(pool, seen, is_suitable)
   if is_preferred(found) { return found }
   sharpest(pool, seen, candidate => is_preferred(candidate) and is_suitable(candidate)) else found
