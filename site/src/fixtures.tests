@@ -3,7 +3,8 @@ import json
 import test_tabs { BrowserTab, open_tab }
 import ./rules/convention { Convention, Dimensions, Extents, c, fortran }
 import ./rules/course { Course, OwnArray }
-import ./rules/drill { Drill }
+import ./rules/drill { Attempt, Drill, Phase }
+import ./rules/follow_up { FollowUp }
 import ./rules/layout { Element }
 import ./rules/question { Question }
 
@@ -88,7 +89,23 @@ pub fn explorable() -> List<(Convention, Dimensions)> {
   flat.map(stated => (stated, Dimensions(2))) + solid.map(stated => (stated, Dimensions(3)))
 }
 
-data Saved is json.Json { course: Course, question: Question }
+// A drill as it might be written by hand, with nothing to keep it true.
+pub data Saved {
+  course: Course = :both,
+  question: Question = element_in_c,
+  phase: Phase = :asking,
+  attempts: List<Attempt> = [],
+  follow_up: FollowUp? = none,
+}
+
+pub Saved is json.Json
+
+// These are written out, so that they stay as they were saved when the types change.
+pub const c_as_saved =
+  `{"order":"row_major","first_index":0,"first_position":0,"sizing":"as_written"}`
+
+pub const fortran_as_saved =
+  `{"order":"column_major","first_index":1,"first_position":0,"sizing":"as_written"}`
 
 pub fn open_on(asked: Question) -> BrowserTab {
   course: Course = if asked.stated.packing() == :plain { :both } else { :halos_and_padding }
@@ -102,6 +119,19 @@ pub fn open_with(saved: Str) -> BrowserTab {
   tab.store(:local, "drill", saved)
   tab.reload()
   tab
+}
+
+pub fn open_explorer(buttons: [Str] = [], lengths: [Int] = []) -> BrowserTab {
+  tab = open_tab("/")
+  set_up_explorer(tab, buttons, lengths)
+  tab
+}
+
+// Goes to Explore, presses the buttons, and sets the lengths from i onward.
+pub fn set_up_explorer(tab: BrowserTab, buttons: [Str], lengths: [Int] = []) {
+  tab.click("Explore")
+  for button in buttons { tab.click(button) }
+  for axis, length in lengths { tab.type("Length of {["i", "j", "k"][axis]}", "{length}") }
 }
 
 // Answers in a convention, and goes on to the next question.

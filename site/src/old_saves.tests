@@ -1,15 +1,10 @@
 // Drills as they were saved before the page knew of slips. They're written out, so that they stay
 // as they were when the types change.
 import test_tabs { css }
-import ./fixtures { open_with }
+import ./fixtures { c_as_saved, fortran_as_saved, open_with }
 import ./learner
 
 with test_tabs
-
-const in_c = `{"order":"row_major","first_index":0,"first_position":0,"sizing":"as_written"}`
-
-const in_fortran =
-  `{"order":"column_major","first_index":1,"first_position":0,"sizing":"as_written"}`
 
 fn element(stated: Str, i: Int, j: Int, k: Int) -> Text {
   """
@@ -29,13 +24,13 @@ fn on_feedback(asked: Str, position: Int, verdict: Str, waiting: Str = "") -> Te
 
 fn c_read_as_fortran(turn: Int) -> Text {
   """
-    \{"missed":\{"kind":"locate","dimensions":3,"stated":{in_c}},
-    "suspected":{in_fortran},"turn":{turn},"streak":0}
+    \{"missed":\{"kind":"locate","dimensions":3,"stated":{c_as_saved}},
+    "suspected":{fortran_as_saved},"turn":{turn},"streak":0}
     """
 }
 
 test "an answer that was saved as unexplained stays so, and gets no follow-up" {
-  tab = open_with(on_feedback(element(in_fortran, 1, 2, 3), 15, `"unexplained"`))
+  tab = open_with(on_feedback(element(fortran_as_saved, 1, 2, 3), 15, `"unexplained"`))
   expect tab.texts(css("#verdict > *"))
     == ["Not quite.", "You picked A(1,3,2). None of the usual mix-ups leads to that."]
   tab.click("Continue")
@@ -44,8 +39,10 @@ test "an answer that was saved as unexplained stays so, and gets no follow-up" {
 }
 
 test "a convention that was blamed is still blamed, and still followed up" {
-  verdict = "\{\"right_under\":{in_fortran}}"
-  tab = open_with(on_feedback(element(in_c, 1, 1, 2), 9, verdict, waiting: c_read_as_fortran(0)))
+  verdict = "\{\"right_under\":{fortran_as_saved}}"
+  tab = open_with(
+    on_feedback(element(c_as_saved, 1, 1, 2), 9, verdict, waiting: c_read_as_fortran(0))
+  )
   expect tab.is_visible("That looks like swapped axes and a wrong origin.")
   expect tab.has_text(css("#verdict"), "the same answer if two lengths weren't multiplied")
   for order in ["Column-major", "Row-major"] {
@@ -59,7 +56,7 @@ test "a convention that was blamed is still blamed, and still followed up" {
 
 test "a follow-up that was under way goes on alternating, and one that was closed is kept" {
   tab = open_with("""
-    \{"course":"both","question":{element(in_c, 2, 1, 1)},"phase":"asking","attempts":[],
+    \{"course":"both","question":{element(c_as_saved, 2, 1, 1)},"phase":"asking","attempts":[],
     "follow_up":{c_read_as_fortran(1)},"waiting":[],"closed":[{c_read_as_fortran(2)}]}
     """)
   expect tab.is_visible("This one is back to the original convention.")
@@ -71,14 +68,14 @@ test "a follow-up that was under way goes on alternating, and one that was close
 
 // The page saved this after it knew of slips, and before it knew of halos or padding.
 test "a drill that was saved in the middle of a follow-up opens where it was" {
-  longer = in_c.replace("as_written", "one_longer")
-  (missed, first) = (element(in_c, 1, 1, 2), element(longer, 1, 1, 1))
+  longer = c_as_saved.replace("as_written", "one_longer")
+  (missed, first) = (element(c_as_saved, 1, 1, 2), element(longer, 1, 1, 1))
   tab = open_with("""
-    \{"course":"c_only","question":{element(in_c, 1, 2, 1)},"phase":"asking","attempts":[
+    \{"course":"c_only","question":{element(c_as_saved, 1, 2, 1)},"phase":"asking","attempts":[
     \{"question":{missed},"answer":\{"positions":[27]},
     "verdict":\{"right_under":{longer}},"is_lesson":true},
     \{"question":{first},"answer":\{"positions":[26]},"verdict":"right","is_lesson":false}],
-    "follow_up":\{"missed":\{"kind":"locate","dimensions":3,"stated":{in_c}},
+    "follow_up":\{"missed":\{"kind":"locate","dimensions":3,"stated":{c_as_saved}},
     "suspected":{longer},"turn":1,"streak":1},"waiting":[],"closed":[]}
     """)
   expect tab.texts(css("h2, .banner strong"))
@@ -91,7 +88,7 @@ test "a drill that was saved in the middle of a follow-up opens where it was" {
 
 // The page saved this before it knew of quizzes.
 test "a saved drill on halos and padding goes on to its next lesson" {
-  with_halo = in_c.replace("as_written", "with_halo")
+  with_halo = c_as_saved.replace("as_written", "with_halo")
   asked = """
     \{"extents":\{"first":2,"second":6},"stated":{with_halo},"request":\{"locate":\{"i":1,"j":3}}}
     """
@@ -109,13 +106,13 @@ test "a saved drill on halos and padding goes on to its next lesson" {
 // The page saved this when a follow-up's kinds went by its turn, so two elements have counted.
 test "a saved count is kept, and the rest of its four are of the kind that was missed" {
   set_time_limit(120s)
-  by_columns = in_c.replace("row_major", "column_major")
-  (first, second) = (element(by_columns, 1, 1, 2), element(in_c, 1, 1, 2))
+  by_columns = c_as_saved.replace("row_major", "column_major")
+  (first, second) = (element(by_columns, 1, 1, 2), element(c_as_saved, 1, 1, 2))
   tab = open_with("""
     \{"course":"c_only","question":{second},"phase":"answered","attempts":[
     \{"question":{first},"answer":\{"positions":[22]},"verdict":"right","is_lesson":false},
     \{"question":{second},"answer":\{"positions":[18]},"verdict":"right","is_lesson":false}],
-    "follow_up":\{"missed":\{"kind":"loops","dimensions":3,"stated":{in_c}},
+    "follow_up":\{"missed":\{"kind":"loops","dimensions":3,"stated":{c_as_saved}},
     "suspected":{by_columns},"turn":3,"streak":2},"waiting":[],"closed":[]}
     """)
   for streak, order in ["Column-major", "Row-major"] {

@@ -1,6 +1,6 @@
 // "Quiz me on this", from Explore's controls to the summary.
 import test_tabs { BrowserTab, css, open_tab }
-import ./fixtures { element_in_c, open_on }
+import ./fixtures { element_in_c, open_explorer, open_on, set_up_explorer }
 import ./learner
 import ./rules/convention { c }
 import ./rules/drill { Drill }
@@ -10,15 +10,8 @@ with test_tabs
 const plain_advice = "An axis's stride is the product of the lengths of all the faster axes. "
   + "Its own length plays no part."
 
-fn set_up(tab: BrowserTab, buttons: [Str], lengths: [Int] = []) {
-  tab.click("Explore")
-  for button in buttons { tab.click(button) }
-  for axis, length in lengths { tab.type("Length of {["i", "j", "k"][axis]}", "{length}") }
-}
-
 fn open_quiz(buttons: [Str], lengths: [Int] = []) -> BrowserTab {
-  tab = open_tab("/")
-  set_up(tab, buttons, lengths)
+  tab = open_explorer(buttons, lengths)
   tab.click("Quiz me on this")
   tab
 }
@@ -173,7 +166,7 @@ test "changing Explore afterward doesn't change the quiz, even after a reload" {
   locate_with(tab, [1, 5])
   go_on_from_right_answer(tab)
   before = tab.screen()
-  set_up(tab, ["Row-major"], [3, 5])
+  set_up_explorer(tab, ["Row-major"], [3, 5])
   if each(true, false) { tab.reload() } else { tab.click("Drill") }
   expect tab.screen() == before
   finish_from_slice(tab, in_numpy, ["j", "i"])

@@ -1,6 +1,6 @@
 import ../fixtures {
-  element_in_halo, halo_in_c, halo_in_fortran, padded_element, padded_in_c, padded_in_fortran,
-  padded_slice, slice_in_halo, solid_in_c, solid_in_fortran,
+  column_major, element_in_c, element_in_halo, halo_in_c, halo_in_fortran, padded_element,
+  padded_in_c, padded_in_fortran, padded_slice, slice_in_halo, solid_in_c, solid_in_fortran,
 }
 import ./by_hand
 import ./candidates
@@ -8,17 +8,9 @@ import ./convention { Extents, c, fortran }
 import ./layout { Element }
 import ./question { Kind, Topic }
 
-// In C, A[2][1] of a 3 × 5 array is at 2 × 5 + 1 = 11.
-const in_c = Question {
-  extents: Extents { first: 3, second: 5 },
-  stated: c,
-  request: :locate(Element { i: 2, j: 1 }),
-}
-
-const column_major = Convention { ..c, order: :column_major }
 const from_one = Convention { ..c, first_index: 1 }
 
-fn verdict_on(position: Int) -> Verdict { diagnose(in_c, :positions([position])) }
+fn verdict_on(position: Int) -> Verdict { diagnose(element_in_c, :positions([position])) }
 
 expect verdict_on(11) == :right
 expect verdict_on(12) == :explained(:convention(Convention { ..c, first_position: 1 }))
@@ -31,10 +23,10 @@ expect verdict_on(0) == :unexplained
 test "if two mistakes give the same answer, the suspected one is chosen and the other is kept" {
   // Position 5 is 2 + 1 × 3 by columns, and (2 − 1) × 5 + (1 − 1) when counting from 1.
   answer: Answer = :positions([5])
-  expect diagnose(in_c, answer) == :explained(:convention(column_major))
-  expect diagnose(in_c, answer, suspected: Habit.convention(from_one))
+  expect diagnose(element_in_c, answer) == :explained(:convention(column_major))
+  expect diagnose(element_in_c, answer, suspected: Habit.convention(from_one))
     == :explained(:convention(from_one))
-  expect runners_up(in_c, answer, :convention(column_major)) == [:convention(from_one)]
+  expect runners_up(element_in_c, answer, :convention(column_major)) == [:convention(from_one)]
 }
 
 test "only loops that are exactly backwards suit the other order" {
@@ -56,7 +48,7 @@ test "backward loops are put down to the order alone, however the size is stated
     sizing: each(convention.Sizing.as_written, convention.Sizing.reversed),
   }
 
-  expect diagnose(Question { ..in_c, stated, request: :loops }, :loops([:j, :i]))
+  expect diagnose(Question { ..element_in_c, stated, request: :loops }, :loops([:j, :i]))
     == :explained(:convention(Convention { ..stated, order: :column_major }))
 }
 
@@ -137,7 +129,7 @@ expect verdict_on_slice(padded_slice, [2, 10, 18])
   == :explained(:convention(Convention { ..padded_in_c, first_index: 1 }))
 
 test "a plain array is only taken for a padded one, or one with a halo, if that's being followed up" {
-  asked = Question { ..in_c, extents: Extents { first: 4, second: 5 } }
+  asked = Question { ..element_in_c, extents: Extents { first: 4, second: 5 } }
   (theirs, position) = each((padded_in_c, 17), (halo_in_c, 15))
   answer: Answer = :positions([position])
   expect diagnose(asked, answer) == :unexplained

@@ -1,5 +1,6 @@
 import ../fixtures {
-  halo_in_c, halo_in_fortran, is_answerable, padded_in_c, padded_slice, slice_in_halo,
+  column_major, element_in_c, halo_in_c, halo_in_fortran, is_answerable, padded_in_c, padded_slice,
+  slice_in_halo,
 }
 import ./by_hand
 import ./convention { Convention, Extents, c }
@@ -50,30 +51,20 @@ test "each slip has an element and a slice to follow it up, in every convention"
 
 test "loops are used to follow up swapped axes, but not a wrong origin" {
   topic = Topic { kind: :loops, dimensions: 3, stated: c }
-  expect pick(topic, :convention(Convention { ..c, order: :column_major }), [], 1).kind() == :loops
+  expect pick(topic, :convention(column_major), [], 1).kind() == :loops
   expect pick(topic, :convention(Convention { ..c, first_index: 1 }), [], 1).kind() == :locate
 }
 
 test "A[2][1] of a 3 × 5 array isn't put to someone who thinks that it has only two rows" {
   one_shorter = Convention { ..c, sizing: :one_shorter }
-  asked = Question {
-    extents: Extents { first: 3, second: 5 },
-    stated: c,
-    request: :locate(Element { i: 2, j: 1 }),
-  }
-
-  expect asked.exposes(one_shorter) and asked.accepts(asked.answer_under(one_shorter))
-  expect not can_catch(asked, :convention(one_shorter))
+  expect element_in_c.exposes(one_shorter)
+  expect element_in_c.accepts(element_in_c.answer_under(one_shorter))
+  expect not can_catch(element_in_c, :convention(one_shorter))
 }
 
 test "a row of five isn't put to someone who thinks that each row has six" {
   one_longer = Convention { ..c, sizing: :one_longer }
-  asked = Question {
-    extents: Extents { first: 3, second: 5 },
-    stated: c,
-    request: :slice(Element { i: 1, j: 0 }, :j),
-  }
-
+  asked = Question { ..element_in_c, request: :slice(Element { i: 1, j: 0 }, :j) }
   expect not asked.accepts(:positions([6, 7, 8, 9, 10, 11]))
   expect not can_catch(asked, :convention(one_longer))
 }

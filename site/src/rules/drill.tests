@@ -1,4 +1,4 @@
-import ../fixtures { answer_as, column_major, explorable, quiz_on, solid_in_c }
+import ../fixtures { answer_as, Saved, column_major, element_in_c, explorable, quiz_on, solid_in_c }
 import ./convention { Extents, MixUp, c }
 import ./layout { Axis, Element, Order }
 import ./question { Kind }
@@ -126,12 +126,8 @@ test "the four that clear a follow-up are two of the missed kind, and two of the
 
   if not can_be_blamed { return }
   current = FollowUp { missed, subject: theirs }
-  var drill = json.decode<Drill>(json.encode(Saved {
-    question: current.question([], 1),
-    phase: :asking,
-    attempts: [],
-    follow_up: current,
-  }))
+  var drill =
+    json.decode<Drill>(json.encode(Saved { question: current.question([], 1), follow_up: current }))
 
   for streak in stumbles {
     answer_rightly(edit drill, streak)
@@ -172,7 +168,7 @@ test "a second mix-up waits until the first follow-up is over" {
 
 test "someone who's known to count everything from 1 doesn't get the next lesson right that way" {
   from_one = Convention { ..c, first_index: 1, first_position: 1 }
-  asked = Question { ..at_eleven, extents: Extents { first: 6, second: 4 } }
+  asked = Question { ..element_in_c, extents: Extents { first: 6, second: 4 } }
   var drill = starting_on(asked)
   answer_as(edit drill, from_one)
   expect drill.follow_up?.subject == Habit.convention(from_one)
@@ -254,7 +250,7 @@ test "a quiz keeps its lengths where no question of that size names counting eve
 }
 
 fn starting_on(asked: Question) -> Drill {
-  json.decode<Drill>(json.encode(Saved { question: asked, phase: :asking, attempts: [] }))
+  json.decode<Drill>(json.encode(Saved { question: asked }))
 }
 
 fn answer_with(edit drill: Drill, theirs: Habit) {
@@ -352,29 +348,14 @@ test "after any run of guesses, right answers reach the end" {
   expect drill.lessons_answered().size == drill.course.lessons().size
 }
 
-// A drill as it might be written by hand, with nothing to keep it true.
-data Saved is Json {
-  course: Course = :both,
-  question: Question = at_eleven,
-  phase: Phase = :answered,
-  attempts: List<Attempt>,
-  follow_up: FollowUp? = none,
-}
-
-const at_eleven = Question {
-  extents: Extents { first: 3, second: 5 },
-  stated: c,
-  request: :locate(Element { i: 2, j: 1 }),
-}
-
 fn loads(saved: Saved) -> Bool { json.try_decode<Drill>(json.encode(saved)) is not none }
 
 fn picking(position: Int, verdict: Verdict) -> Attempt {
-  Attempt { question: at_eleven, answer: :positions([position]), verdict, is_lesson: true }
+  Attempt { question: element_in_c, answer: :positions([position]), verdict, is_lesson: true }
 }
 
 fn loads_answer(position: Int, verdict: Verdict) -> Bool {
-  loads(Saved { attempts: [picking(position, verdict)] })
+  loads(Saved { attempts: [picking(position, verdict)], phase: :answered })
 }
 
 test loads_answer {
@@ -389,19 +370,19 @@ test loads_answer {
 }
 
 test "saved feedback has to be about the question that's shown" {
-  other = Question { ..at_eleven, request: :loops }
-  expect not loads(Saved { question: other, attempts: [picking(11, :right)] })
+  other = Question { ..element_in_c, request: :loops }
+  expect not loads(Saved { question: other, attempts: [picking(11, :right)], phase: :answered })
   expect loads(Saved { question: other, attempts: [picking(11, :right)], phase: :asking })
 }
 
 test "an earlier question has to be inside its array too" {
-  outside = Question { ..at_eleven, request: :locate(Element { i: 7, j: 7 }) }
+  outside = Question { ..element_in_c, request: :locate(Element { i: 7, j: 7 }) }
   attempt = Attempt { ..picking(0, :unexplained), question: outside }
-  expect not loads(Saved { attempts: [attempt], phase: :asking })
+  expect not loads(Saved { attempts: [attempt] })
 }
 
 test "a saved streak has to have its right answers" {
-  theirs = Question { ..at_eleven, stated: column_major }
+  theirs = Question { ..element_in_c, stated: column_major }
   (position, verdict, streak, is_loaded) = each(
     (5, Verdict.right, 1, true),
     (5, Verdict.right, 2, false),
@@ -414,14 +395,14 @@ test "a saved streak has to have its right answers" {
   ]
   missed = Topic { kind: :locate, dimensions: 2, stated: c }
   current = FollowUp { missed, subject: :convention(column_major), turn: 1, streak }
-  expect loads(Saved { attempts, phase: :asking, follow_up: current }) == is_loaded
+  expect loads(Saved { attempts, follow_up: current }) == is_loaded
 }
 
 test "a saved slip has to give the answer, in three dimensions" {
   (asked, position, is_loaded) =
-    each((solid_in_c, 9, true), (solid_in_c, 10, false), (at_eleven, 11, false))
+    each((solid_in_c, 9, true), (solid_in_c, 10, false), (element_in_c, 11, false))
   attempt = Attempt { ..picking(position, :explained(:slip(:forgotten_product))), question: asked }
-  expect loads(Saved { question: asked, attempts: [attempt] }) == is_loaded
+  expect loads(Saved { question: asked, attempts: [attempt], phase: :answered }) == is_loaded
 }
 
 test "a slip's saved follow-up has to ask something that the slip gets wrong" {
@@ -431,8 +412,7 @@ test "a slip's saved follow-up has to ask something that the slip gets wrong" {
     subject: :slip(made),
   }
 
-  expect loads(Saved { question: solid_in_c, attempts: [], phase: :asking, follow_up: current })
-    == is_loaded
+  expect loads(Saved { question: solid_in_c, follow_up: current }) == is_loaded
 }
 
 test "after any run of mix-ups about halos and padding, right answers reach the end" {
@@ -537,8 +517,8 @@ test loads_quiz {
 
 test "a saved quiz's lessons have to be laid out as its array is" {
   (stated, is_loaded) = each((c, true), (column_major, false))
-  quiz = quiz_on(stated, at_eleven.extents)
-  expect loads(Saved { course: quiz, attempts: [], phase: :asking }) == is_loaded
+  quiz = quiz_on(stated, element_in_c.extents)
+  expect loads(Saved { course: quiz }) == is_loaded
   expect loads(Saved { course: quiz, attempts: [picking(11, :right)], phase: :finished })
     == is_loaded
 }

@@ -1,7 +1,6 @@
-import ./convention { Convention, c }
+import ../fixtures { column_major }
 
 test "a mix-up that comes back and is skipped doesn't count as cleared" {
-  column_major = Convention { ..c, order: :column_major }
   var run = Drill(:c_only, 1)
   for number in 0..6 {
     reading = if number is 0 | 5 { column_major } else { run.question.stated }

@@ -1,10 +1,10 @@
+import ../fixtures { column_major, element_in_c }
 import ./convention { c, fortran }
 
-const three_by_five = Extents { first: 3, second: 5 }
-const column_major = Convention { ..c, order: :column_major }
+const three_by_five = element_in_c.extents
 
 fn locate(i: layout.Index, j: layout.Index) -> Question {
-  Question { extents: three_by_five, stated: c, request: :locate(Element { i, j }) }
+  Question { ..element_in_c, request: :locate(Element { i, j }) }
 }
 
 test "an element's position under each convention" {

@@ -1,11 +1,7 @@
 import json { Json }
+import ../fixtures { c_as_saved, fortran_as_saved }
 import ./convention { c, fortran }
 import ./habit { Habit }
-
-const in_c = `{"order":"row_major","first_index":0,"first_position":0,"sizing":"as_written"}`
-
-const in_fortran =
-  `{"order":"column_major","first_index":1,"first_position":0,"sizing":"as_written"}`
 
 // Only the whole drill is written as JSON, so a part needs something to hold it.
 data Holder is Json { verdict: Verdict? = none, follow_up: FollowUp? = none }
@@ -13,7 +9,7 @@ data Holder is Json { verdict: Verdict? = none, follow_up: FollowUp? = none }
 test "each kind of verdict is written and read in its saved form" {
   cases: List<(Verdict, Text)> = [
     (:right, `"right"`),
-    (:explained(:convention(c)), "\{\"right_under\":{in_c}}"),
+    (:explained(:convention(c)), "\{\"right_under\":{c_as_saved}}"),
     (:explained(:slip(:forgotten_product)), `{"slipped":"forgotten_product"}`),
     (:unexplained, `"unexplained"`),
   ]
@@ -24,15 +20,15 @@ test "each kind of verdict is written and read in its saved form" {
 }
 
 fn follow_up_text(kind: Str, dimensions: Int, suspected: Str, slip: Str) -> Text {
-  missed = "\{\"kind\":\"{kind}\",\"dimensions\":{dimensions},\"stated\":{in_c}}"
+  missed = "\{\"kind\":\"{kind}\",\"dimensions\":{dimensions},\"stated\":{c_as_saved}}"
   slipped = if slip.is_empty() { "" } else { ",\"slip\":\"{slip}\"" }
   "\{\"follow_up\":\{\"missed\":{missed},\"suspected\":{suspected}{slipped},\"turn\":3,\"streak\":2}}"
 }
 
 test "each kind of follow-up is written and read in its saved form" {
   (subject, text) = each(
-    (Habit.convention(fortran), follow_up_text("slice", 3, in_fortran, "")),
-    (Habit.slip(:i_swapped_with_j), follow_up_text("slice", 3, in_c, "i_swapped_with_j")),
+    (Habit.convention(fortran), follow_up_text("slice", 3, fortran_as_saved, "")),
+    (Habit.slip(:i_swapped_with_j), follow_up_text("slice", 3, c_as_saved, "i_swapped_with_j")),
   )
   current = FollowUp {
     missed: Topic { kind: :slice, dimensions: 3, stated: c },
@@ -50,10 +46,10 @@ fn opens_follow_up(kind: Str, dimensions: Int, suspected: Str, slip: Str) -> Boo
 }
 
 test opens_follow_up {
-  "loops", 2, in_fortran, ""                   => true
-  "loops", 2, in_c, ""                         => false
-  "locate", 3, in_c, "forgotten_product"       => true
-  "locate", 3, in_fortran, "forgotten_product" => false
-  "locate", 2, in_c, "forgotten_product"       => false
-  "loops", 3, in_c, "forgotten_product"        => false
+  "loops", 2, fortran_as_saved, ""                   => true
+  "loops", 2, c_as_saved, ""                         => false
+  "locate", 3, c_as_saved, "forgotten_product"       => true
+  "locate", 3, fortran_as_saved, "forgotten_product" => false
+  "locate", 2, c_as_saved, "forgotten_product"       => false
+  "loops", 3, c_as_saved, "forgotten_product"        => false
 }

@@ -1,12 +1,7 @@
-import test_tabs { BrowserTab, css, open_tab, wait }
+import test_tabs { BrowserTab, css, wait }
+import ../fixtures { open_explorer }
 
 with test_tabs
-
-fn open_explorer() -> BrowserTab {
-  tab = open_tab("/")
-  tab.click("Explore")
-  tab
-}
 
 fn indices(tab: BrowserTab, axis: Str) -> Text { tab.texts(css(".index-{axis}")).join("") }
 

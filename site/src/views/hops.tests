@@ -1,7 +1,7 @@
-import test_tabs { BrowserTab, css, open_tab }
+import test_tabs { BrowserTab, css }
 import ../fixtures {
-  element_in_c, halo_in_c, loops_in_fortran, padded_in_c, open_on, slice_in_fortran, solid_in_c,
-  solid_in_fortran,
+  element_in_c, halo_in_c, loops_in_fortran, open_explorer, open_on, padded_in_c, slice_in_fortran,
+  solid_in_c, solid_in_fortran,
 }
 import ../learner
 import ../rules/arithmetic { Arithmetic }
@@ -69,14 +69,6 @@ test "loops that no mix-up explains are drawn as they were ordered" {
   tab.click("Check")
   expect tab.count(css(".is-wrong .back")) == 2
   expect tab.count(css(".is-wrong .back:is(:nth-child(4), :nth-child(8))")) == 2
-}
-
-fn open_explorer(buttons: [Str], lengths: [Int]) -> BrowserTab {
-  tab = open_tab("/")
-  tab.click("Explore")
-  for button in buttons { tab.click(button) }
-  for axis, length in lengths { tab.type("Length of {["i", "j", "k"][axis]}", "{length}") }
-  tab
 }
 
 // The hops that a walk's labels tell of, from left to right. "+1×2" is two hops of 1.
