@@ -3,6 +3,7 @@ import ./fixtures { column_major }
 import ./learner
 import ./rules/convention { Convention, c }
 import ./rules/drill { Drill }
+import ./rules/moves { answer_as }
 
 with test_tabs
 
@@ -92,11 +93,11 @@ fn open_before(press: Press) -> (BrowserTab, Text) {
     :go_on_to_summary => (5, "Continue")
   }
 
-  for _ in 0..right_answers { fixtures.answer_as(edit drill, c) }
+  for _ in 0..right_answers { answer_as(edit drill, c) }
   if button == "Continue" { drill.submit(drill.question.right_answer()) }
-  if button == "Skip these" { fixtures.answer_as(edit drill, column_major) }
+  if button == "Skip these" { answer_as(edit drill, column_major) }
   if press == :skip_to_follow_up {
-    fixtures.answer_as(edit drill, Convention { ..column_major, first_position: 1 })
+    answer_as(edit drill, Convention { ..column_major, first_position: 1 })
   }
 
   (fixtures.open_at(drill), button)

@@ -134,13 +134,6 @@ pub fn set_up_explorer(tab: BrowserTab, buttons: [Str], lengths: [Int] = []) {
   for axis, length in lengths { tab.type("Length of {["i", "j", "k"][axis]}", "{length}") }
 }
 
-// Answers in a convention, and goes on to the next question.
-pub fn answer_as(edit run: Drill, reading: Convention) {
-  run.submit(run.question.answer_under(reading))
-  expect run.phase == :answered
-  run.advance(run.attempts.size)
-}
-
 pub fn is_answerable(asked: Question) -> Bool {
   asked.makes_sense_under(asked.stated) and asked.accepts(asked.right_answer())
 }

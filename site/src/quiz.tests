@@ -4,6 +4,7 @@ import ./fixtures { element_in_c, open_explorer, open_on, set_up_explorer }
 import ./learner
 import ./rules/convention { c }
 import ./rules/drill { Drill }
+import ./rules/moves { answer_as }
 
 with test_tabs
 
@@ -197,7 +198,7 @@ test "the button asks before it replaces a drill that has an answer" {
 test "a drill is unfinished until its summary shows, and then the button doesn't ask" {
   set_time_limit(120s)
   var run = Drill(:c_only, 1)
-  for _ in 0..5 { fixtures.answer_as(edit run, c) }
+  for _ in 0..5 { answer_as(edit run, c) }
   run.submit(run.question.right_answer())
   tab = fixtures.open_at(run)
   for button in ["Explore", "Quiz me on this"] { tab.click(button) }

@@ -4,6 +4,7 @@ import ./fixtures { element_in_c, open_on }
 import ./learner
 import ./rules/convention { Convention, Extents, c }
 import ./rules/layout { Element }
+import ./rules/moves { answer_as }
 import ./rules/question { Question }
 
 with test_tabs
@@ -124,7 +125,7 @@ test "a tab that has fallen behind doesn't go on from feedback that it never sho
 
 fn finished_drill() -> Drill {
   var run = Drill(:c_only, 1)
-  for _ in 0..6 { fixtures.answer_as(edit run, c) }
+  for _ in 0..6 { answer_as(edit run, c) }
   run
 }
 

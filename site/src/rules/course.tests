@@ -3,25 +3,22 @@ import json
 import sha256
 import ./drill { Drill }
 import ./habit { Habit }
+import ./moves { scattered, stumble }
 
 // A drill with a mistake at about every third question, and a follow-up skipped now and then.
 fn stumbled_through(choice: Course, seed: Int) -> Drill {
   var run = Drill(choice, seed)
-  conventions = if choice == :halos_and_padding { 64 } else { 32 }
+  conventions = if choice == :halos_and_padding { convention.all } else { convention.plain }
   for step in 0..40 {
     theirs: Habit = if step % 3 == 0 {
-      :convention(convention.all[(seed * 7 + step * 5) % conventions])
+      scattered(conventions, seed, step)
     } else if step % 7 == 1 {
       habit.slips[step % 3]
     } else {
       :convention(run.question.stated)
     }
 
-    // The second answer is only taken if the first couldn't be clicked.
-    run.submit(theirs.answer_to(run.question))
-    run.submit(run.question.right_answer())
-    if step % 5 == 4 { run.skip_follow_up(step) }
-    run.advance(step)
+    stumble(edit run, theirs, step, skip_every: 5)
   }
 
   run

@@ -1,14 +1,12 @@
-import ../fixtures { answer_as, Saved, column_major, element_in_c, explorable, quiz_on, solid_in_c }
+import ../fixtures { Saved, column_major, element_in_c, explorable, quiz_on, solid_in_c }
 import ./convention { Extents, MixUp, c }
 import ./layout { Axis, Element, Order }
+import ./moves {
+  answer_as, answer_rightly, answer_with, conventions_stated, guess, questions_asked, scattered,
+  starting_on, stumble, wrong_answers,
+}
 import ./question { Kind }
 import ./slip { Slip }
-
-fn answer_rightly(edit drill: Drill, times: Int) {
-  for _ in 0..times { answer_as(edit drill, drill.question.stated) }
-}
-
-fn conventions_stated(drill: Drill) -> List<Convention> { drill.seen().map(asked => asked.stated) }
 
 test "someone who makes no mistakes gets the twelve lessons and no more" {
   var drill = Drill(:both, 1)
@@ -22,7 +20,8 @@ test "a mix-up is followed by its own convention and the stated one, in turn" {
   answer_as(edit drill, column_major)
   answer_rightly(edit drill, 4)
   expect conventions_stated(drill) == [c, column_major, c, column_major, c]
-  expect drill.seen().map(asked => asked.kind()) == [:locate, :locate, :locate, :slice, :slice]
+  expect questions_asked(drill).map(asked => asked.kind())
+    == [:locate, :locate, :locate, :slice, :slice]
   expect drill.follow_up is none and drill.closed.map(ended => ended.is_cleared()) == [true]
   expect drill.lessons_answered().size == 1 and drill.question.kind() == :slice
 }
@@ -33,16 +32,6 @@ test "someone who keeps to one convention never clears the follow-up" {
   answer_as(edit drill, column_major)
   for _ in 0..20 { answer_as(edit drill, habit) }
   expect drill.follow_up?.turn == 20 and drill.waiting.is_empty()
-}
-
-// A run of positions that no mix-up explains.
-fn guess(asked: Question) -> Answer {
-  for start in asked.layout().positions() {
-    answer: Answer = :positions(List.filled_by(asked.targets().size, step => start + step))
-    if asked.accepts(answer) and diagnosis.diagnose(asked, answer) is :unexplained { return answer }
-  }
-
-  panic("every run of positions has an explanation")
 }
 
 type Miss = guess | relapse | new_mix_up
@@ -96,16 +85,6 @@ test "a miss after two right loops goes back to loops, and then on to elements" 
   expect drill.closed.map(ended => ended.is_cleared()) == [true]
 }
 
-// Any answer that's wrong and can be given.
-fn wrong_answer(asked: Question) -> Answer {
-  if asked.right_answer() is :loops(axes) { return :loops(axes.reversed()) }
-  asked.layout()
-      .positions()
-      .map(start => Answer.positions(List.filled_by(asked.targets().size, step => start + step)))
-      .first_where(answer => answer != asked.right_answer())
-    else panic("memory has room for two runs")
-}
-
 // Each number is how many right answers come before a miss.
 type Streak = Int where 0 <= it <= 3
 type Stumbles = List<Streak> where it.size <= 4
@@ -131,7 +110,7 @@ test "the four that clear a follow-up are two of the missed kind, and two of the
 
   for streak in stumbles {
     answer_rightly(edit drill, streak)
-    drill.submit(wrong_answer(drill.question))
+    drill.submit(wrong_answers(drill.question)[0])
     drill.advance(streak)
   }
 
@@ -249,22 +228,13 @@ test "a quiz keeps its lengths where no question of that size names counting eve
   expect drill.question.extents == extents and count_from_one(edit drill) != [:wrong_origin]
 }
 
-fn starting_on(asked: Question) -> Drill {
-  json.decode<Drill>(json.encode(Saved { question: asked }))
-}
-
-fn answer_with(edit drill: Drill, theirs: Habit) {
-  drill.submit(theirs.answer_to(drill.question))
-  expect drill.reviewed()?.verdict.blamed() == theirs
-  drill.advance(1)
-}
-
 test "a slip in a slice is followed up with slices, and then with elements" {
   var drill =
     starting_on(Question { ..solid_in_c, request: :slice(Element { i: 2, j: 1, k: 0 }, :k) })
   answer_with(edit drill, :slip(:i_swapped_with_j))
   answer_rightly(edit drill, 4)
-  expect drill.seen().map(asked => asked.kind()) == [:slice, :slice, :slice, :locate, :locate]
+  expect questions_asked(drill).map(asked => asked.kind())
+    == [:slice, :slice, :slice, :locate, :locate]
   expect conventions_stated(drill) == [c, c, c, c, c] and drill.follow_up is none
 }
 
@@ -336,8 +306,7 @@ test "after any run of guesses, right answers reach the end" {
   seed = each(0..40)
   var drill = Drill([Course.both, :c_only, :fortran_only][seed % 3], seed)
   for step in 0..40 {
-    drill.submit(drill.question.answer_under(convention.all[(seed * 7 + step * 5) % 32]))
-    drill.advance(step)
+    stumble(edit drill, scattered(convention.plain, seed, step), step)
   }
 
   for _ in 0..200 {
@@ -420,15 +389,12 @@ test "after any run of mix-ups about halos and padding, right answers reach the 
   seed = each(0..40)
   var drill = Drill(:halos_and_padding, seed)
   for step in 0..60 {
-    drill.submit(drill.question.answer_under(convention.all[(seed * 7 + step * 5) % 64]))
-    drill.submit(drill.question.right_answer())
-    if step % 3 == 2 { drill.skip_follow_up(step) }
-    drill.advance(step)
+    stumble(edit drill, scattered(convention.all, seed, step), step, skip_every: 3)
   }
 
   while drill.phase != :finished { answer_rightly(edit drill, 1) }
   expect drill.lessons_answered().size == 12
-  expect drill.seen().all(asked => asked.layout().positions().size <= 36)
+  expect questions_asked(drill).all(asked => asked.layout().positions().size <= 36)
   expect json.decode<Drill>(json.encode(drill)) == drill
 }
 
@@ -471,10 +437,7 @@ test "after any run of mix-ups, a quiz has asked three lessons in its own layout
 
   var drill = Drill(quiz_on(stated, extents), seed)
   for step in 0..20 {
-    drill.submit(drill.question.answer_under(convention.all[(seed * 7 + step * 5) % 64]))
-    drill.submit(drill.question.right_answer())
-    if step % 3 == 2 { drill.skip_follow_up(step) }
-    drill.advance(step)
+    stumble(edit drill, scattered(convention.all, seed, step), step, skip_every: 3)
     expect json.decode<Drill>(json.encode(drill)) == drill
   }
 
@@ -491,7 +454,7 @@ test "a quiz's follow-ups choose their own sizes, and its lessons go back to its
   var drill = Drill(quiz_on(c, extents), each(0..10))
   answer_as(edit drill, column_major)
   answer_rightly(edit drill, 6)
-  expect drill.seen().map(asked => asked.extents == extents)
+  expect questions_asked(drill).map(asked => asked.extents == extents)
     == [false, false, false, false, false, true, true]
 }
 

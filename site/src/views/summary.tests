@@ -3,6 +3,7 @@ import ../fixtures { element_in_c, open_on }
 import ../learner
 import ../rules/course { Course }
 import ../rules/drill { Drill }
+import ../rules/moves { answer_as }
 
 with test_tabs
 
@@ -52,7 +53,7 @@ test "the advice on strides only speaks of a halo or padding after a drill that 
     (Course.halos_and_padding, " The faster axes' lengths include the halo or padding."),
   )
   var run = Drill(choice, 1)
-  while run.phase != :finished { fixtures.answer_as(edit run, run.question.stated) }
+  while run.phase != :finished { answer_as(edit run, run.question.stated) }
   given = fixtures.open_at(run).texts(css(".findings p"))
   expect not given[..2].any(text => text.contains("padding"))
   expect given[2]
