@@ -1,5 +1,5 @@
 import test_tabs { BrowserTab, css, open_tab }
-import ./fixtures { column_major }
+import ./fixtures { column_major, each_of }
 import ./learner
 import ./rules/convention { Convention, c }
 import ./rules/drill { Drill }
@@ -109,7 +109,7 @@ fn progress_shown(tab: BrowserTab) -> List<Text> {
 
 test "a double click moves the drill on just as far as a click does" {
   set_time_limit(120s)
-  press = Press.all[each(0..Press.all.size)]
+  press = each_of(Press.all)
   (width, height) = each((1280, 700), (390, 700))
   (tab, button) = open_before(press)
   tab.resize(width, height)

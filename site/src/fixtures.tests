@@ -8,6 +8,9 @@ import ./rules/follow_up { FollowUp }
 import ./rules/layout { Element }
 import ./rules/question { Question }
 
+// Runs the test once with each item.
+pub fn each_of<T: Copy>(items: [T]) -> T { items[each(0..items.size)] }
+
 pub const column_major = Convention { ..c, order: :column_major }
 
 // A[2][1] of a 3 × 5 array is at position 11.
@@ -44,6 +47,7 @@ pub const loops_in_fortran = Question {
   request: :loops,
 }
 
+pub const with_halo_or_padding = convention.all.filter(stated => stated.packing() != :plain)
 pub const halo_in_c = Convention { ..c, sizing: :with_halo }
 pub const halo_in_fortran = Convention { ..column_major, sizing: :with_halo }
 pub const padded_in_c = Convention { ..c, sizing: :padded }

@@ -1,6 +1,6 @@
 import json
 import test_tabs { BrowserTab, css, open_tab }
-import ./fixtures { element_in_c, open_on }
+import ./fixtures { each_of, element_in_c, open_on }
 import ./learner
 import ./rules/convention { Convention, Extents, c }
 import ./rules/layout { Element }
@@ -174,7 +174,7 @@ fn screens() -> List<(Drill, List<Text>)> {
 
 test "a press only changes the saved drill if that's the one on the screen" {
   set_time_limit(120s)
-  (shown, presses) = screens()[each(0..5)]
+  (shown, presses) = each_of(screens())
   tab = open_tab("/")
   for (newest, _) in screens() {
     text = json.encode(newest)

@@ -1,5 +1,5 @@
 import ../fixtures {
-  column_major, element_in_c, element_in_halo, halo_in_c, halo_in_fortran, padded_element,
+  column_major, each_of, element_in_c, element_in_halo, halo_in_c, halo_in_fortran, padded_element,
   padded_in_c, padded_in_fortran, padded_slice, slice_in_halo, solid_in_c, solid_in_fortran,
 }
 import ./by_hand
@@ -157,7 +157,7 @@ test "reading the indices backward keeps the halo or padding, and is one mistake
 
 test "in any 3D element or slice, a slip that shows is put down to just one mistake" {
   set_time_limit(120s)
-  stated = convention.all[each(0..32)]
+  stated = each_of(convention.plain)
   topic = Topic { kind: each(Kind.locate, Kind.slice), dimensions: 3, stated }
   for asked in candidates.on_topic(topic, :large_enough) {
     for (answer, _) in by_hand.named_slips(asked) {

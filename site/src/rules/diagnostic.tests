@@ -1,6 +1,6 @@
 import ../fixtures {
-  column_major, element_in_c, halo_in_c, halo_in_fortran, is_answerable, padded_in_c, padded_slice,
-  slice_in_halo,
+  column_major, each_of, element_in_c, halo_in_c, halo_in_fortran, is_answerable, padded_in_c,
+  padded_slice, slice_in_halo, with_halo_or_padding,
 }
 import ./by_hand
 import ./convention { Convention, Extents, c }
@@ -11,7 +11,7 @@ import ./question { Kind, Request }
 // This is the topic that `pick` falls back on, and the seed only changes the order of its
 // search. So this test shows that it never gives up.
 test "any two conventions can be told apart" {
-  stated = convention.all[each(0..32)]
+  stated = each_of(convention.plain)
   for suspected in convention.plain.filter(other => other != stated) {
     asked = pick(Topic { kind: :locate, dimensions: 2, stated }, :convention(suspected), [], 1)
     expect is_answerable(asked) and asked.accepts(asked.answer_under(suspected))
@@ -21,7 +21,7 @@ test "any two conventions can be told apart" {
 
 // A follow-up only ever sets a convention against one that was blamed in its place, in either turn.
 test "a halo or padding can be told from every convention that it can be followed up with" {
-  stated = convention.all[each(32..64)]
+  stated = each_of(with_halo_or_padding)
   for theirs in convention.all {
     if theirs == stated or not theirs.is_tried_for(stated) { continue }
     if not diagnosis.is_believable(:convention(theirs), stated) { continue }
@@ -38,7 +38,7 @@ test "a halo or padding can be told from every convention that it can be followe
 // up.
 test "each slip has an element and a slice to follow it up, in every convention" {
   set_time_limit(120s)
-  stated = convention.all[each(0..32)]
+  stated = each_of(convention.plain)
   for kind in [Kind.locate, Kind.slice] {
     for at, suspected in habit.slips {
       asked = pick(Topic { kind, dimensions: 3, stated }, suspected, [], 1)

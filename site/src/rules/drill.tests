@@ -1,4 +1,4 @@
-import ../fixtures { Saved, column_major, element_in_c, explorable, quiz_on, solid_in_c }
+import ../fixtures { Saved, column_major, each_of, element_in_c, explorable, quiz_on, solid_in_c }
 import ./convention { Extents, MixUp, c }
 import ./layout { Axis, Element, Order }
 import ./moves {
@@ -268,7 +268,7 @@ test "other mix-ups in a slip's follow-up wait their turn, once each" {
 }
 
 test "someone who keeps to a slip gets no 3D element or slice right, and none of its follow-up" {
-  (theirs, seed) = (habit.slips[each(0..3)], each(0..5))
+  (theirs, seed) = (each_of(habit.slips), each(0..5))
   var drill = Drill(:both, seed), caught = 0
   while drill.phase != :finished {
     if not drill.question.is_open_to_slips()
@@ -427,7 +427,7 @@ test "someone who always forgets the halo or padding gets no element or slice wi
 
 test "after any run of mix-ups, a quiz has asked three lessons in its own layout" {
   set_time_limit(120s)
-  (stated, dimensions) = explorable()[each(0..16)]
+  (stated, dimensions) = each_of(explorable())
   seed = each(0..25)
   extents = Extents {
     first: 2 + seed % 5,

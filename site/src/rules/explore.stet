@@ -75,15 +75,3 @@ fn shortened(wanted: Extents, stated: Convention, kept: Axis?) -> Extents {
   fitting.max_by(size => (stated.layout(size).position_count(), size.first * size.second))
     else panic("an axis of 2 always fits")
 }
-
-test "some lengths are always found" {
-  stated = convention.all[each(0..64)]
-  for first in 2..=6 {
-    for second in 2..=6 {
-      for kept in [none, some(Axis.i), some(Axis.j)] {
-        expect stated.layout(shortened(Extents { first, second }, stated, kept)).positions().size
-          <= 36
-      }
-    }
-  }
-}

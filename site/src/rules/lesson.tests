@@ -1,5 +1,5 @@
 import ../fixtures {
-  explorable, halo_in_c, halo_in_fortran, is_answerable, padded_in_c, padded_in_fortran,
+  each_of, explorable, halo_in_c, halo_in_fortran, is_answerable, padded_in_c, padded_in_fortran,
 }
 import ./by_hand
 import ./convention { MixUp, Sizing, c, fortran }
@@ -169,7 +169,7 @@ test "no lesson asks for A[1][1][2] or A(1,2,2), since swapping two indices gets
 const halos_and_padding = [halo_in_c, halo_in_fortran, padded_in_c, padded_in_fortran]
 
 test "every lesson on halos or padding has a question when all 64 conventions have been blamed" {
-  topic = Topic { kind: Kind.all[each(0..3)], dimensions: 2, stated: halos_and_padding[each(0..4)] }
+  topic = Topic { kind: each_of(Kind.all), dimensions: 2, stated: each_of(halos_and_padding) }
   asked = pick(topic, [], 1, blamed: habit.all)
   expect is_answerable(asked) and asked.kind() == topic.kind
   expect topic.kind == :loops
@@ -223,7 +223,7 @@ test "neither the other language nor a plain array from 1 gets a lesson with a h
 
 test "no padded lesson has rows or columns of 4, even one on loops" {
   stated = each(padded_in_c, padded_in_fortran)
-  topic = Topic { kind: Kind.all[each(0..3)], dimensions: 2, stated }
+  topic = Topic { kind: each_of(Kind.all), dimensions: 2, stated }
   for seed in 0..30 {
     size = pick(topic, [], seed).extents
     expect (if stated == padded_in_c { size.second } else { size.first }) != 4
@@ -231,12 +231,12 @@ test "no padded lesson has rows or columns of 4, even one on loops" {
 }
 
 test "a lesson on halos or padding isn't always the same question" {
-  topic = Topic { kind: Kind.all[each(0..3)], dimensions: 2, stated: halos_and_padding[each(0..4)] }
+  topic = Topic { kind: each_of(Kind.all), dimensions: 2, stated: each_of(halos_and_padding) }
   expect Set.of(List.filled_by(30, seed => pick(topic, [], seed))).size >= 3
 }
 
 test "nobody gets a lesson on halos or padding right by reading it as the other language's plain array" {
-  stated = halos_and_padding[each(0..4)]
+  stated = each_of(halos_and_padding)
   topic = Topic { kind: each(Kind.locate, Kind.slice), dimensions: 2, stated }
   other = if stated.order == :row_major { fortran } else { c }
   for asked in candidates.on_topic(topic, :large_enough) {
@@ -249,8 +249,8 @@ test "nobody gets a lesson on halos or padding right by reading it as the other 
 // The search goes through every size before it gives up, and fewer suspects only let more questions
 // through. So this shows that a quiz always has its lessons.
 test "every layout in Explore has its lessons when all 64 conventions have been blamed" {
-  (stated, dimensions) = explorable()[each(0..16)]
-  topic = Topic { kind: Kind.all[each(0..3)], dimensions, stated }
+  (stated, dimensions) = each_of(explorable())
+  topic = Topic { kind: each_of(Kind.all), dimensions, stated }
   near = Extents { first: 2, second: 2, third: if dimensions == 3 { 2 } else { none } }
   asked = pick(topic, [], 1, blamed: habit.all, near: near)
   expect is_answerable(asked) and asked.kind() == topic.kind and asked.stated == stated

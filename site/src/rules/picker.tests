@@ -1,4 +1,4 @@
-import ../fixtures { explorable, is_answerable, padded_in_c }
+import ../fixtures { each_of, explorable, is_answerable, padded_in_c }
 import ./convention { Dimensions, Extent, c }
 import ./habit { Habit }
 import ./lesson
@@ -89,7 +89,7 @@ fn has_a_lesson(extents: Extents, topic: Topic, blamed: [Habit]) -> Bool {
 
 test "for every array in Explore, no size that has a lesson is closer than the one that's asked" {
   set_time_limit(120s)
-  (stated, dimensions) = explorable()[each(0..16)]
+  (stated, dimensions) = each_of(explorable())
   sizes = sizes_that_fit(stated, dimensions)
   cases: List<(Kind, List<Habit>)> = [
     (:locate, []),

@@ -1,7 +1,7 @@
 import test_tabs { BrowserTab, css }
 import ../fixtures {
-  element_in_c, element_in_halo, loops_in_fortran, open_on, padded_element, padded_slice,
-  slice_in_halo, slice_in_fortran, solid_in_c, solid_in_fortran,
+  each_of, element_in_c, element_in_halo, loops_in_fortran, open_on, padded_element, padded_slice,
+  slice_in_fortran, slice_in_halo, solid_in_c, solid_in_fortran,
 }
 import ../learner
 import ../rules/convention { Convention, Extents, Sizing, c }
@@ -126,7 +126,7 @@ test "each other slip in an element or a slice is named, and worked out to the a
       "1 × 12 + 2 × 4 + 0 = 20 in steps of 1: 20, 21, 22, 23",
     ),
   ]
-  (asked, positions, name, condition, working) = cases[each(0..4)]
+  (asked, positions, name, condition, working) = each_of(cases)
   tab = after_picking(asked, positions)
   expect verdict(tab)[0] == "That looks like {name}."
   expect verdict(tab)[1].contains("You'd get that if {condition}")
@@ -236,7 +236,7 @@ test "a slice of the interior means the same indices, whatever the mix-up" {
     ([3, 9, 15], "a wrong origin", "the indices began at 1.", "(1 − 1) × 6 + (4 − 1) = 3"),
     ([21, 22, 23], "swapped axes", "the storage were column-major.", "4 × 5 + 1 = 21"),
   ]
-  (positions, name, ending, working) = cases[each(0..3)]
+  (positions, name, ending, working) = each_of(cases)
   tab = after_picking(slice_in_halo, positions)
   expect verdict(tab)[0] == "That looks like {name}." and verdict(tab)[1].ends_with(ending)
   expect verdict(tab)[1].contains("the halo was forgotten") == (positions[0] == 8)
@@ -273,7 +273,7 @@ test "a padded slice can pick elements and padding together" {
     ([2, 10, 18], "That looks like a wrong origin.", "A[0][2], A[1][2] and A[2][2]. You'd be"),
     ([5, 8, 23], "Not quite.", "A[1][0] and 2 positions of padding."),
   ]
-  (positions, headline, picked) = cases[each(0..4)]
+  (positions, headline, picked) = each_of(cases)
   said = verdict(after_picking(padded_slice, positions))
   expect said[0] == headline and said[1].starts_with("You picked {picked}")
 }

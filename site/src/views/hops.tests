@@ -1,7 +1,7 @@
 import test_tabs { BrowserTab, css }
 import ../fixtures {
-  element_in_c, halo_in_c, loops_in_fortran, open_explorer, open_on, padded_in_c, slice_in_fortran,
-  solid_in_c, solid_in_fortran,
+  each_of, element_in_c, halo_in_c, loops_in_fortran, open_explorer, open_on, padded_in_c,
+  slice_in_fortran, solid_in_c, solid_in_fortran,
 }
 import ../learner
 import ../rules/arithmetic { Arithmetic }
@@ -191,7 +191,7 @@ fn awkward_answers() -> List<(Question, Answer)> {
 
 test "no two labels overlap in the feedback, at any width" {
   set_time_limit(120s)
-  (asked, answer) = awkward_answers()[each(0..10)]
+  (asked, answer) = each_of(awkward_answers())
   tab = open_on(asked)
   match answer {
     :loops(axes) => learner.order_loops(tab, axes.map(axis => axis.name))

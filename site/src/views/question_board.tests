@@ -1,7 +1,7 @@
 import test_tabs { BrowserTab, css, wait }
 import ../fixtures {
-  element_in_c, element_in_halo, loops_in_fortran, open_on, padded_element, slice_in_fortran,
-  slice_in_halo,
+  each_of, element_in_c, element_in_halo, loops_in_fortran, open_on, padded_element,
+  slice_in_fortran, slice_in_halo, with_halo_or_padding,
 }
 import ../learner
 import ../rules/convention { Convention, Extents, Sizing, c, fortran }
@@ -183,7 +183,7 @@ fn expect_check_to_mark_what_is_seen(gestures: [Gesture], press: Press) {
 
 test "Check marks a loop that's held, even if it was moved while Check had the focus" {
   set_time_limit(120s)
-  press = Press.all[each(0..Press.all.size)]
+  press = each_of(Press.all)
   expect_check_to_mark_what_is_seen([:space(:k), :up, :focus_check, :up], press)
   expect_check_to_mark_what_is_seen([:focus_check, :hold_at_top(:k)], press)
 }
@@ -254,7 +254,7 @@ fn words_shown(tab: BrowserTab) -> List<Text> {
 
 test "every convention is stated in full, and is the one that the answer is judged by" {
   set_time_limit(120s)
-  stated = convention.all[each(0..32)]
+  stated = each_of(convention.plain)
   tab = open_on(Question {
     extents: Extents { first: 4, second: 5 },
     stated,
@@ -295,7 +295,7 @@ test "every kind of question names its language" {
 
 test "every halo and padding is stated in full, and is the one that the answer is judged by" {
   set_time_limit(120s)
-  stated = convention.all[each(32..64)]
+  stated = each_of(with_halo_or_padding)
   tab = open_on(Question {
     extents: Extents { first: 3, second: 5 },
     stated,

@@ -1,3 +1,4 @@
+import ../fixtures { each_of }
 import ../rules/convention { Extents }
 import ../rules/question { Request }
 
@@ -26,7 +27,7 @@ fn questions_on(stated: Convention, extents: Extents) -> List<Question> {
 // Any habit that fits can be the one that's blamed, since it may be the one being followed up.
 test "the runner-up is the first that reads differently, and is left out if there's none" {
   set_time_limit(120s)
-  stated = convention.all[each(0..64)]
+  stated = each_of(convention.all)
   extents = each(
     Extents { first: 4, second: 4 },
     Extents { first: 3, second: 4 },
