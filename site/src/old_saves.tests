@@ -1,5 +1,6 @@
-// Drills as they were saved before the page knew of slips. They're written out, so that they stay
-// as they were when the types change.
+// Drills as earlier versions of the page saved them. They're written out, so that they stay as they
+// were when the types change. The first three are from before it knew of slips, and each later one
+// says when it's from.
 import test_tabs { css }
 import ./fixtures { c_as_saved, fortran_as_saved, open_with }
 import ./learner

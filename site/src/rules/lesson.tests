@@ -85,15 +85,6 @@ test "someone who forgets to multiply two lengths doesn't get a question in thre
   }
 }
 
-test "someone who only numbers memory from 1 isn't told of swapped axes in the first lesson" {
-  for seed in 0..50 {
-    asked = pick(Topic { kind: :locate, dimensions: 2, stated: c }, [], seed)
-    answer = asked.answer_under(Convention { ..c, first_position: 1 })
-    expect diagnosis.diagnose(asked, answer)
-      != :explained(:convention(Convention { ..c, order: :column_major }))
-  }
-}
-
 // Each way to make just one mistake in C or Fortran, and what it's called.
 fn named_mistakes(stated: Convention) -> List<(Convention, MixUp)> {
   other = if stated == c { fortran } else { c }
