@@ -65,6 +65,25 @@ test "on a first visit, the button goes straight to three lessons on Explore's f
     == ["C and Fortran", "Only C", "Only Fortran", "Halos and padding"]
 }
 
+test "README.md's example runs as it's shown" {
+  tab = open_quiz([])
+  expect tab.texts(css("h2")) == ["Where is A[2][0]?"]
+  for button in ["Position 2", "Check"] { tab.click(button) }
+  expect tab.texts(css("#verdict > *")) == [
+    "That looks like swapped axes.",
+    "You picked A[0][2]. You'd be right if the storage were column-major. "
+      + "You'd get the same answer if the indices were read backward (as in a column-major 5 × 3 array).",
+  ]
+  expect tab.texts(css(".working :is(h4, small, .sum)")) == [
+    "As stated",
+    "Strides: 5 for i, 1 for j",
+    "2 × 5 + 0 = 10",
+    "As you answered",
+    "Strides: 1 for i, 3 for j",
+    "0 × 3 + 2 = 2",
+  ]
+}
+
 const in_numpy = "Column-major, 0, 5 × 4, 0, NumPy with order='F', 20"
 
 test "swapped axes in a quiz are followed up, and then it goes back to its array" {
