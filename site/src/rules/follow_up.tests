@@ -1,5 +1,5 @@
 import json
-import ../fixtures { Saved, column_major, solid_in_c }
+import ../fixtures { Saved, column_major, element_in_halo, slice_in_halo, solid_in_c }
 import ./convention { c }
 import ./diagnosis
 import ./drill { Drill }
@@ -176,4 +176,19 @@ test "other mix-ups in a slip's follow-up wait their turn, once each" {
   }
 
   expect drill.waiting.map(next => next.subject) == [from_one, swap]
+}
+
+test "the same slip in another convention gets a follow-up of its own" {
+  var drill = starting_on(Question { ..solid_in_c, request: :locate(Element { i: 2, j: 1, k: 1 }) })
+  answer_with(edit drill, :convention(column_major))
+  for _ in 0..2 { answer_with(edit drill, :slip(:forgotten_product)) }
+  expect drill.waiting.map(next => next.missed.stated) == [column_major, c]
+}
+
+test "a forgotten halo's follow-up from 0 is all elements" {
+  var drill = starting_on(each(element_in_halo, slice_in_halo))
+  answer_with(edit drill, :convention(Convention { ..drill.question.stated, sizing: :as_written }))
+  answer_rightly(edit drill, 4)
+  expect questions_asked(drill)[1..].all(asked => asked.kind() == :locate)
+    and drill.closed.size == 1
 }

@@ -148,3 +148,9 @@ test "2D and 3D each keep their own lengths" {
   tab.click("3D")
   expect size_shown(tab) == ("3 × 4 × 3", 36)
 }
+
+test "lengths that were shortened don't come back" {
+  tab = open_explorer([], [6, 6])
+  for button in ["Halo", "Plain"] { tab.click(button) }
+  expect size_shown(tab) == ("4 × 4", 16)
+}
