@@ -23,7 +23,7 @@ pub fn pick(topic: Topic, suspected: Habit, seen: [Question], seed: Int) -> Ques
       tried,
       seen,
       seed,
-      candidate => can_catch(candidate, suspected),
+      is_suitable: candidate => can_catch(candidate, suspected),
       is_preferred: _ => true,
     )
     if found is some(chosen) { return chosen }

@@ -69,7 +69,7 @@ pub fn exposes_each(candidate: Question, blamed: [Habit]) -> Bool {
   })
 }
 
-// If two common habits led to the same answer, one of them would be blamed for the other.
+// If two habits led to the same answer, one of them would be blamed for the other.
 pub fn tells_mix_ups_apart(candidate: Question) -> Bool {
   claim if result {
     names_every_slip(candidate) and names_every_single_mistake(candidate)

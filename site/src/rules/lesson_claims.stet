@@ -118,7 +118,7 @@ spec fn names_counting_from_one(asked: Question) -> Bool {
       and blamed.mix_ups(asked.stated) == [:wrong_origin])
 }
 
-// This says again what lesson.stet checks, so that a check which is added there or lost shows.
+// This lists a lesson's checks again, so that a stricter search would fail its proof.
 spec fn passes_lesson_checks(asked: Question, blamed: [Habit]) -> Bool {
   asked.takes_every_stride()
     and lesson.marks_each_wrong(asked, watch_list.conventions_to_catch(asked.stated))

@@ -1,4 +1,4 @@
-// The search among a topic's candidates, for a sharp question that passes the caller's checks.
+// The search among a topic's candidates, for a question that passes the caller's checks.
 import random
 import ./candidates { Sizes, has_a_fair_size }
 import ./convention { Convention, Extents }
@@ -116,7 +116,7 @@ fn sharpest(pool: [Question], seen: [Question], passes: pure fn(Question) -> Boo
   shortlist.max_by(candidate => (not seen.has(candidate), sharpness(candidate)))
 }
 
-// A question is sharper if the common habits lead to more different answers, and then if more of
+// A question is sharper if the habits to name lead to more different answers, and then if more of
 // them stay inside the array, which makes them easier to explain.
 fn sharpness(candidate: Question) -> (Int, Int) {
   mistakes = watch_list.habits_to_name(candidate)

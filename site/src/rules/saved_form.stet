@@ -1,6 +1,5 @@
 // How a saved drill spells what's blamed. It has one place for a convention and another for a slip,
-// where the rest of the code has a Habit. Changing a name or a default here would lose saved
-// drills.
+// where the rest of the code has a Habit. Saved drills depend on the names and defaults here.
 import ./convention { Convention }
 import ./diagnosis { Verdict }
 import ./follow_up { FollowUp }
